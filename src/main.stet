@@ -1,0 +1,38 @@
+import cli
+import net
+import system
+import tasks
+import server/config
+import server/listener
+import server/saved_state
+import ./storage { database }
+import ./talk
+
+// Holds unfinished uploads, and frees space by trimming those least likely to be resumed. TOKENS
+// lists the site's and the operators' tokens, as NAME:TOKEN,NAME:TOKEN.
+data Options is cli.Cli {
+  listen: net.Address,  // where clients connect
+  data: cli.File?,      // the folder that holds the uploads (data by default)
+}
+
+fn main() {
+  system.private_file_modes()  // so that this machine's other users can't read what it saves
+  options = cli.read<Options>("uploads")
+  tokens = config.tokens_from_env("TOKENS")
+  folder: Path = options.data?.path() else "data"
+  with saved_state.Store = database.open_in(folder) {
+    database.upkeep().run(() => serve(options.listen, tokens))
+  }
+}
+
+fn serve(address: net.Address, tokens: config.Tokens) {
+  has_listened = listener.serve(
+    address.host,
+    address.port,
+    talk.options,
+    port => Console.line("listening on {address.line_with_port(port)}"),
+    connection => talk.handle_connection(edit connection, tokens),
+    talk.send_goodbye,
+  )
+  if not has_listened { tasks.quit(1) }
+}

@@ -1,0 +1,34 @@
+// Parses the lines that clients send. README.md describes the commands.
+import server/listener
+import ./rejection { Rejection }
+import ./ticket { UploadId }
+
+const max_line_size = 1_024
+
+// The first line says who is calling.
+pub type Greeting = auth(token: Text)
+
+pub type StaffCommand = create(size: Int) | status(UploadId)
+
+// Waits for the next line. A shutdown doesn't wait for a connection that is waiting here.
+pub fn next_line(edit connection: listener.Connection) -> Text {
+  connection.mark_idle()
+  connection.read_line(max_line_size).utf8() else fail Rejection.syntax
+}
+
+pub fn parse_greeting(line: Str) -> Greeting {
+  match line.words().list() {
+    ["AUTH", token] => :auth(token)
+    else => fail Rejection.syntax
+  }
+}
+
+pub fn parse_staff_command(line: Str) -> StaffCommand {
+  match line.words().list() {
+    ["CREATE", size] => :create(parse_number(size))
+    ["STATUS", id] => :status(id)
+    else => fail Rejection.syntax
+  }
+}
+
+fn parse_number(word: Str) -> Int { word.parse_digits(10) else fail Rejection.syntax }

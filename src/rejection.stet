@@ -1,0 +1,8 @@
+// Why a request was rejected. The client gets "ERR" and the case's name.
+pub type Rejection =
+  | syntax    // The line isn't a command that's allowed at this point.
+  | denied    // The token is wrong.
+  | size      // No upload may have that size.
+  | too_many  // The server already remembers as many uploads as it can.
+  | unknown   // There's no such upload.
+  | down      // The disk failed, so the request may or may not have taken effect.
