@@ -5,6 +5,7 @@ import tasks
 import server/config
 import server/listener
 import server/saved_state
+import server/saved_state_disk
 import ./storage { database }
 import ./talk
 
@@ -15,12 +16,12 @@ data Options is cli.Cli {
   data: cli.File?,      // the folder that holds the uploads (data by default)
 }
 
-fn main() {
+pub fn main() {
   system.private_file_modes()  // so that this machine's other users can't read what it saves
   options = cli.read<Options>("uploads")
   tokens = config.tokens_from_env("TOKENS")
   folder: Path = options.data?.path() else "data"
-  with saved_state.Store = database.open_in(folder) {
+  with saved_state.Store = saved_state_disk.open_in(database, folder) {
     database.upkeep().run(() => serve(options.listen, tokens))
   }
 }

@@ -1,13 +1,14 @@
 // Parses the lines that clients send. README.md describes the commands.
 import server/listener
 import ./rejection { Rejection }
-import ./ticket { UploadId }
+import ./ticket { Ticket, UploadId }
 
 const max_line_size = 1_024
 
 // The first line says who is calling.
-pub type Greeting = auth(token: Text)
+pub type Greeting = open(Ticket) | auth(token: Text)
 
+pub type SenderCommand = put(offset: Int, length: Int) | pause
 pub type StaffCommand = create(size: Int) | status(UploadId)
 
 // Waits for the next line. A shutdown doesn't wait for a connection that is waiting here.
@@ -18,7 +19,16 @@ pub fn next_line(edit connection: listener.Connection) -> Text {
 
 pub fn parse_greeting(line: Str) -> Greeting {
   match line.words().list() {
+    ["OPEN", ticket] => :open(Ticket(ticket))
     ["AUTH", token] => :auth(token)
+    else => fail Rejection.syntax
+  }
+}
+
+pub fn parse_sender_command(line: Str) -> SenderCommand {
+  match line.words().list() {
+    ["PUT", offset, length] => :put(parse_number(offset), parse_number(length))
+    ["PAUSE"] => :pause
     else => fail Rejection.syntax
   }
 }

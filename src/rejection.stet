@@ -5,4 +5,6 @@ pub type Rejection =
   | size      // No upload may have that size.
   | too_many  // The server already remembers as many uploads as it can.
   | unknown   // There's no such upload.
+  | piece     // That isn't the offset or the length of the piece that's needed.
+  | ended     // This connection's attempt is over, as when a newer one has taken its place.
   | down      // The disk failed, so the request may or may not have taken effect.

@@ -24,7 +24,10 @@ pub fn serve(edit connection: listener.Connection, token: Str, tokens: config.To
 fn run(command: StaffCommand) -> Text {
   match command {
     :create(size) => create(UploadSize.of(size) else fail Rejection.size)
-    :status(id) => "OK {database.state().upload(id).size}\n"
+    :status(id) => {
+      found = database.state().upload(id)
+      "OK {found.phase.word()} {found.stored()} {found.size}\n"
+    }
   }
 }
 

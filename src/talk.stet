@@ -5,14 +5,23 @@ import server/config
 import server/listener
 import ./protocol
 import ./rejection { Rejection }
+import ./sender
 import ./staff
+import ./upload
 
-pub const options: listener.Options = listener.Options { shutdown_timeout: 4s }
+pub const options: listener.Options = listener.Options {
+  idle_timeout: 60s,
+  request_read_timeout: 2m,  // so that a sender can't keep a reservation by trickling bytes
+  shutdown_timeout: 4s,
+  files_per_connection: 0,
+  memory_per_connection: 4 * upload.piece_size,
+}
 
 // A rejection that gets this far closes the connection, so that what follows it never runs.
 pub fn handle_connection(edit connection: listener.Connection, tokens: config.Tokens) {
   {
     match protocol.parse_greeting(protocol.next_line(edit connection)) {
+      :open(ticket) => sender.serve(edit connection, ticket.upload_id())
       :auth(token) => staff.serve(edit connection, token, tokens)
     }
   } catch Rejection(reason) {

@@ -1,10 +1,73 @@
-// One upload, and the steps that it can take.
+// One upload, and the steps that it can take. Other modules can't write its fields.
+import bytes { Bytes }
+import ./rejection { Rejection }
 
+pub const piece_size = 64 << 10
 pub const max_size = 2 << 30
 
 pub type UploadSize = Int where 1 <= it <= max_size
+pub type PieceCount = Int where 0 <= it <= max_size / piece_size
 
-pub data Upload {
-  size: UploadSize,
-  since: Moment,  // When it was created.
+// An attempt is one connection's turn at sending. The id tells it from a connection that it
+// replaced.
+pub type AttemptId = Text
+
+pub type Phase =
+  | unopened           // Its sender hasn't connected yet.
+  | active(AttemptId)  // Its sender is connected.
+  | away               // Its sender has left, and may return.
+  | finished           // It's whole, and is waiting for the site.
+
+pub type Upload {
+  pub readonly size: UploadSize,
+  pub readonly since: Moment,           // When it last changed its phase or got a piece.
+  pub readonly pieces: PieceCount = 0,  // The server holds this many, from the first on.
+  pub readonly attempts: Size = 0,
+  pub readonly phase: Phase = :unopened,
+}
+
+pub Upload is Bytes
+
+pub fn Upload.new(size: UploadSize, now: Moment) -> Upload { Upload { size, since: now } }
+
+// The bytes that the server holds, which is also the offset that its sender continues from.
+pub fn Upload.stored(self) -> Size { min(@pieces * piece_size, @size) }
+
+pub fn Upload.is_sent_by(self, attempt: AttemptId) -> Bool { @phase == :active(attempt) }
+
+pub fn Upload.is_done(self) -> Bool { @phase is :finished }
+
+// Begins an attempt. It replaces any that's under way, since a phone that changes networks comes
+// back before the server can tell that its old connection is dead.
+pub fn Upload.open(edit self, attempt: AttemptId, now: Moment) {
+  require not @is_done()
+
+  @phase = :active(attempt)
+  @attempts += 1
+  @since = now
+}
+
+pub fn Upload.add_piece(edit self, attempt: AttemptId, offset: Int, length: Int, now: Moment) {
+  if not @is_sent_by(attempt) { fail Rejection.ended }
+  if offset != @stored() or length != min(piece_size, @size - offset) { fail Rejection.piece }
+
+  @pieces += 1
+  if offset + length == @size { @phase = :finished }
+  @since = now
+}
+
+pub fn Upload.leave(edit self, now: Moment) {
+  require @phase is :active(_)
+
+  @phase = :away
+  @since = now
+}
+
+pub fn Phase.word(self) -> Str {
+  match self {
+    :unopened => "unopened"
+    :active(_) => "active"
+    :away => "away"
+    :finished => "finished"
+  }
 }

@@ -1,0 +1,65 @@
+// The clients that the scenes use. They run the real main on a simulated network, disk and clock.
+import server/scenarios { close, write_bytes }
+import ./main
+
+pub const site_token = "0123456789abcdef"
+pub const piece = 65_536
+
+pub fn with_server(scenario: fn()) {
+  scenarios.run(
+    main.main,
+    settings: ["--listen", "127.0.0.1:8090", "TOKENS=site:{site_token}"],
+    scenario,
+  )
+}
+
+// Sends bytes on the named connection, which stays open. Returns the reply, which is empty if there
+// wasn't one.
+pub fn send_bytes(connection: Str, bytes: [u8]) -> Text {
+  write_bytes(connection, bytes, 10s).bytes().utf8_lossy().trim_end()
+}
+
+pub fn send(connection: Str, line: Str) -> Text { send_bytes(connection, "{line}\n") }
+
+// Sends one command as the site, on a connection of its own.
+pub fn ask(command: Str) -> Text {
+  expect send("site", "AUTH {site_token}") == "OK"
+  reply = send("site", command)
+  close("site")
+  reply
+}
+
+// A video's sender uses the connection that's called `name`.
+pub data Video { name: Text, size: Int, id: Text, ticket: Text }
+
+pub fn create(name: Str, size: Int) -> Video {
+  reply = ask("CREATE {size}")
+  ["OK", id, ticket] = reply.words().list() else panic("CREATE got {reply}")
+  Video { name, size, id, ticket }
+}
+
+pub fn Video.status(self) -> Text { ask("STATUS {@id}") }
+
+// Each piece of each video has different contents.
+pub fn Video.contents(self, index: Int) -> Text {
+  pattern = "<{@name} {index}>"
+  pattern.repeat(piece / pattern.size + 1).first_bytes(min(piece, @size - index * piece))
+}
+
+// Only an open connection can be closed, and an empty write opens one.
+pub fn hang_up(connection: Str) {
+  _ = write_bytes(connection, "", 1ms)
+  close(connection)
+}
+
+pub fn Video.open(self) -> Text {
+  hang_up(@name)
+  send(@name, "OPEN {@ticket}")
+}
+
+pub fn Video.put(self, index: Int) -> Text {
+  contents = @contents(index)
+  send_bytes(@name, "PUT {index * piece} {contents.size}\n{contents}")
+}
+
+pub fn Video.pause(self) -> Text { send(@name, "PAUSE") }

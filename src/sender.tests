@@ -1,0 +1,85 @@
+import tasks
+import server/scenarios { close, wait, write_bytes }
+import ./client { create, piece, send, send_bytes, Video, with_server }
+
+with scenarios
+
+test "a sender who returns is told exactly where to continue" {
+  with_server(() => {
+    video = create("ann", 2 * piece + 5)
+    expect video.open() == "OK 0 131077 65536"
+    expect video.put(0) == "OK 65536"
+    expect video.status() == "OK active 65536 131077"
+    expect video.pause() == "OK 65536"
+    expect video.status() == "OK away 65536 131077"
+
+    expect video.open() == "OK 65536 131077 65536"
+    expect video.put(1) == "OK 131072"
+    expect video.put(2) == "DONE"
+    expect video.status() == "OK finished 131077 131077"
+    expect video.open() == "DONE"
+  })
+}
+
+test "half a piece doesn't count, whether the sender hangs up or goes silent" {
+  with_server(() => {
+    video = create("ann", 2 * piece)
+    for is_silent in [false, true] {
+      expect video.open() == "OK 0 131072 65536"
+      expect send_bytes("ann", "PUT 0 65536\nsome of it") == ""
+      if is_silent { wait(61s) } else { close("ann") }
+      expect video.status() == "OK away 0 131072"
+    }
+  })
+}
+
+test "only the next piece is accepted, and only whole" {
+  with_server(() => {
+    video = create("ann", piece + 3)
+    expect video.open() == "OK 0 65539 65536"
+    expect video.put(0) == "OK 65536"
+    for (request, expected) in [
+      ("PUT 0 3\nabc", "ERR piece\n"),
+      ("PUT 65537 2\nbc", "ERR piece\n"),
+      ("PUT 65536 2\nab", "ERR piece\n"),
+      ("PUT 65536 4\nabcd", "ERR piece\n"),
+      ("PUT 65536 0\n", "ERR piece\n"),
+      ("PUT 65536 65537\n", "ERR piece\n"),
+      ("PUT 9223372036854775807 3\nabc", "ERR piece\n"),
+      ("CREATE 5\n", "ERR syntax\n"),
+    ] {
+      expect video.open() == "OK 65536 65539 65536"
+      reply = write_bytes("ann", request, 1s)
+      expect reply.bytes() == expected
+      expect reply.is_closed()
+    }
+  })
+}
+
+test "an upload's id doesn't open it" {
+  with_server(() => {
+    expect send("stranger", "OPEN {create("ann", 5).id}") == "ERR unknown"
+  })
+}
+
+test "a new connection takes over, and the old one can neither add to the upload nor end it" {
+  with_server(() => {
+    on_wifi = create("wifi", 2 * piece)
+    on_mobile = Video { ..on_wifi, name: "mobile" }
+    expect on_wifi.open() == "OK 0 131072 65536"
+    expect on_mobile.open() == "OK 0 131072 65536"
+    expect (if each(true, false) { on_wifi.put(0) } else { on_wifi.pause() }) == "ERR ended"
+    expect on_mobile.status() == "OK active 0 131072"
+    expect on_mobile.put(0) == "OK 65536"
+  })
+}
+
+test "when a piece races with a takeover, the new connection is told whether it counted" {
+  with_server(() => {
+    first = create("first", 2 * piece)
+    second = Video { ..first, name: "second" }
+    expect first.open() == "OK 0 131072 65536"
+    replies = simulate(only: [], () => tasks.all(() => first.put(0), () => second.open()))
+    expect replies is ("OK 65536", "OK 65536 131072 65536") | ("ERR ended", "OK 0 131072 65536")
+  })
+}
