@@ -42,7 +42,7 @@ pub fn Video.status(self) -> Text { ask("STATUS {@id}") }
 
 // Each piece of each video has different contents.
 pub fn Video.contents(self, index: Int) -> Text {
-  pattern = "<{@name} {index}>"
+  pattern = "<{@name}-{index}>"
   pattern.repeat(piece / pattern.size + 1).first_bytes(min(piece, @size - index * piece))
 }
 
@@ -63,3 +63,25 @@ pub fn Video.put(self, index: Int) -> Text {
 }
 
 pub fn Video.pause(self) -> Text { send(@name, "PAUSE") }
+
+// Opens the upload, and sends from where the server says until it holds `count` pieces.
+pub fn Video.send_up_to(self, count: Int) {
+  reply = @open()
+  ["OK", offset, _, _] = reply.words().list() else panic("OPEN got {reply}")
+  for index in (offset.to_int() else panic("OPEN got {reply}")) / piece..count {
+    end = (index + 1) * piece
+    expect @put(index) == if end >= @size { "DONE" } else { "OK {end}" }
+  }
+}
+
+pub fn Video.finish(self) { @send_up_to(@size.ceil_div(piece)) }
+
+// Whether the site gets exactly the bytes that the sender has.
+pub fn Video.arrived_intact(self) -> Bool {
+  for index in 0..@size.ceil_div(piece) {
+    contents = @contents(index)
+    if ask("READ {@id} {index * piece}") != "OK {contents.size}\n{contents}" { return false }
+  }
+
+  true
+}

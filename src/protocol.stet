@@ -9,7 +9,13 @@ const max_line_size = 1_024
 pub type Greeting = open(Ticket) | auth(token: Text)
 
 pub type SenderCommand = put(offset: Int, length: Int) | pause
-pub type StaffCommand = create(size: Int) | status(UploadId)
+
+pub type StaffCommand =
+  | create(size: Int)
+  | status(UploadId)
+  | finished
+  | read_piece(UploadId, offset: Int)
+  | release(UploadId)
 
 // Waits for the next line. A shutdown doesn't wait for a connection that is waiting here.
 pub fn next_line(edit connection: listener.Connection) -> Text {
@@ -37,6 +43,9 @@ pub fn parse_staff_command(line: Str) -> StaffCommand {
   match line.words().list() {
     ["CREATE", size] => :create(parse_number(size))
     ["STATUS", id] => :status(id)
+    ["FINISHED"] => :finished
+    ["READ", id, offset] => :read_piece(id, parse_number(offset))
+    ["RELEASE", id] => :release(id)
     else => fail Rejection.syntax
   }
 }

@@ -1,10 +1,12 @@
 // Why a request was rejected. The client gets "ERR" and the case's name.
 pub type Rejection =
-  | syntax    // The line isn't a command that's allowed at this point.
-  | denied    // The token is wrong.
-  | size      // No upload may have that size.
-  | too_many  // The server already remembers as many uploads as it can.
-  | unknown   // There's no such upload.
-  | piece     // That isn't the offset or the length of the piece that's needed.
-  | ended     // This connection's attempt is over, as when a newer one has taken its place.
-  | down      // The disk failed, so the request may or may not have taken effect.
+  | syntax      // The line isn't a command that's allowed at this point.
+  | denied      // The token is wrong.
+  | size        // No upload may have that size.
+  | too_many    // The server already remembers as many uploads as it can.
+  | unknown     // There's no such upload.
+  | piece       // That isn't the offset or the length of the piece that's needed.
+  | ended       // This connection's attempt is over, as when a newer one has taken its place.
+  | unfinished  // The upload isn't finished yet.
+  | released    // The site has already released the upload.
+  | down        // The disk failed, so the request may or may not have taken effect.

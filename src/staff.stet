@@ -5,8 +5,10 @@ import server/listener
 import ./protocol { StaffCommand }
 import ./rejection { Rejection }
 import ./storage { database }
-import ./ticket
+import ./ticket { UploadId }
 import ./upload { UploadSize }
+
+const max_listed = 1_000
 
 pub fn serve(edit connection: listener.Connection, token: Str, tokens: config.Tokens) {
   if auth_throttle.verify_token_text(connection.socket, token, tokens) is not :valid(_) {
@@ -16,24 +18,49 @@ pub fn serve(edit connection: listener.Connection, token: Str, tokens: config.To
   connection.send("OK\n")
   loop {
     command = protocol.parse_staff_command(protocol.next_line(edit connection))
-    reply = run(command) catch reason { "ERR {reason.name}\n" }
+    reply = run(command) catch reason { line("ERR {reason.name}") }
     connection.send(reply)
   }
 }
 
-fn run(command: StaffCommand) -> Text {
+// Returns the reply.
+fn run(command: StaffCommand) -> List<u8> {
   match command {
-    :create(size) => create(UploadSize.of(size) else fail Rejection.size)
+    :create(size) => create_upload(UploadSize.of(size) else fail Rejection.size)
     :status(id) => {
       found = database.state().upload(id)
-      "OK {found.phase.word()} {found.stored()} {found.size}\n"
+      line("OK {found.phase.word()} {found.stored()} {found.size}")
     }
+    :finished =>
+      listing(database.state().finished_uploads(max_listed).map(((id, row)) => "{id} {row.size}"))
+    :read_piece(id, offset) => {
+      bytes = storage.read_piece(id, offset)
+      concat(["OK {bytes.size}\n", bytes])
+    }
+    :release(id) => release_upload(id)
   }
 }
 
-fn create(size: UploadSize) -> Text {
+fn create_upload(size: UploadSize) -> List<u8> {
   new_ticket = ticket.new_ticket()
   id = new_ticket.upload_id()
   storage.change((state, tx) => state.create(id, size, tx.now))
-  "OK {id} {Text(new_ticket)}\n"
+  line("OK {id} {Text(new_ticket)}")
+}
+
+fn release_upload(id: UploadId) -> List<u8> {
+  loop {
+    is_empty = storage.change((state, tx) => {
+      tx.allow_when_full()
+      state.release(id, tx.now)
+    })
+
+    if is_empty { return line("OK") }
+  }
+}
+
+fn line(text: Str) -> List<u8> { concat([text, "\n"]) }
+
+fn listing(lines: [Text]) -> List<u8> {
+  line("OK {lines.size}") + lines.flat_map(text => line(text))
 }

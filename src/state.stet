@@ -3,14 +3,25 @@ import server/saved_state
 import server/store
 import ./rejection { Rejection }
 import ./ticket { UploadId }
-import ./upload { AttemptId, Upload, UploadSize }
+import ./upload { piece_size, AttemptId, Upload, UploadSize }
 
 const max_uploads = 1_000_000
 
+// A change holds the pieces that it removes in memory, and other changes wait for it. So any more
+// than this are removed in several.
+pub const pieces_per_change = 128
+
 data Piece { bytes: List<u8> }
 
+pub data UploadIndexes { phase: store.Index<(Text, Moment)> }
+
+pub UploadIndexes is store.Indexes<UploadId, Upload> {
+  fn add_keys(edit self, _id: UploadId, row: Upload) { @phase.add((row.phase.word(), row.since)) }
+}
+
 pub type State {
-  pub readonly uploads: store.Table<UploadId, Upload> = store.Table(max_rows: max_uploads),
+  pub readonly uploads: store.Table<UploadId, Upload, store.InMemory, UploadIndexes> =
+    store.Table(max_rows: max_uploads),
   pieces: store.Table<(UploadId, Int), Piece, store.OnDisk> = store.Table(),  // by position
 }
 
@@ -61,4 +72,40 @@ pub fn State.end_attempt(edit self, id: UploadId, attempt: AttemptId, now: Momen
   paused.leave(now)
   @uploads.put(id, paused)
   paused
+}
+
+// ## Collecting
+
+// Those that have waited longest come first.
+pub fn State.finished_uploads(self, limit: Size) -> List<(UploadId, Upload)> {
+  @uploads.all_by(it => it.phase).under("finished").limit(limit).to_list()
+}
+
+pub fn State.read_piece(self, id: UploadId, offset: Int) -> List<u8> {
+  found = @upload(id)
+  if not found.is_done() { fail Rejection.unfinished }
+  if found.phase is :released { fail Rejection.released }
+  if not (0 <= offset < found.size) or offset % piece_size != 0 { fail Rejection.piece }
+  piece = @pieces.get((id, offset / piece_size)) else panic("a finished upload has every piece")
+  piece.bytes
+}
+
+// Releases a finished upload, and removes some of its pieces. Returns true once none is left.
+pub fn State.release(edit self, id: UploadId, now: Moment) -> Bool {
+  var released = @upload(id)
+  released.release(now)
+  @uploads.put(id, released)
+  @trim(id, min(released.pieces, pieces_per_change))
+  released.pieces <= pieces_per_change
+}
+
+// ## Trimming
+
+// This is the only place where pieces are removed.
+fn State.trim(edit self, id: UploadId, count: Size) {
+  var trimmed = @upload(id)
+  end = trimmed.pieces
+  trimmed.trim(count)
+  for position in trimmed.pieces..end { @pieces.remove((id, position)) }
+  @uploads.put(id, trimmed)
 }

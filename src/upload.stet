@@ -17,6 +17,7 @@ pub type Phase =
   | active(AttemptId)  // Its sender is connected.
   | away               // Its sender has left, and may return.
   | finished           // It's whole, and is waiting for the site.
+  | released           // The site has collected it. Only its sender may still want to hear that.
 
 pub type Upload {
   pub readonly size: UploadSize,
@@ -35,7 +36,7 @@ pub fn Upload.stored(self) -> Size { min(@pieces * piece_size, @size) }
 
 pub fn Upload.is_sent_by(self, attempt: AttemptId) -> Bool { @phase == :active(attempt) }
 
-pub fn Upload.is_done(self) -> Bool { @phase is :finished }
+pub fn Upload.is_done(self) -> Bool { @phase is :finished | :released }
 
 // Begins an attempt. It replaces any that's under way, since a phone that changes networks comes
 // back before the server can tell that its old connection is dead.
@@ -63,11 +64,26 @@ pub fn Upload.leave(edit self, now: Moment) {
   @since = now
 }
 
+pub fn Upload.release(edit self, now: Moment) {
+  if not @is_done() { fail Rejection.unfinished }
+  if @phase is :released { return }
+  @phase = :released
+  @since = now
+}
+
+// Gives up the last pieces, so that what's left is still the start of the video.
+pub fn Upload.trim(edit self, count: Size) {
+  require @phase is :released and count <= @pieces
+
+  @pieces -= count
+}
+
 pub fn Phase.word(self) -> Str {
   match self {
     :unopened => "unopened"
     :active(_) => "active"
     :away => "away"
     :finished => "finished"
+    :released => "released"
   }
 }

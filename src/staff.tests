@@ -1,0 +1,51 @@
+import server/scenarios
+import ./client { ask, create, piece, with_server }
+
+with scenarios
+
+test "the site collects finished uploads in order, and releases them" {
+  with_server(() => {
+    (ann, bo) = (create("ann", piece + 7), create("bo", 3))
+    expect ask("FINISHED") == "OK 0"
+    bo.finish()
+    ann.finish()
+    expect ask("FINISHED") == "OK 2\n{bo.id} 3\n{ann.id} 65543"
+    expect ann.arrived_intact() and bo.arrived_intact()
+
+    for _ in 0..2 { expect ask("RELEASE {ann.id}") == "OK" }
+    expect ann.status() == "OK released 0 65543"
+    expect ask("READ {ann.id} 0") == "ERR released"
+    expect ask("FINISHED") == "OK 1\n{bo.id} 3"
+  })
+}
+
+test "a sender who missed the last reply isn't asked to send a released upload again" {
+  with_server(() => {
+    video = create("ann", 3)
+    video.finish()
+    expect ask("RELEASE {video.id}") == "OK"
+    expect video.open() == "DONE"
+  })
+}
+
+test "an unfinished upload can't be read or released, and a read has to begin at a piece" {
+  with_server(() => {
+    video = create("ann", 2 * piece)
+    video.send_up_to(1)
+    expect ask("READ {video.id} 0") == "ERR unfinished"
+    expect ask("RELEASE {video.id}") == "ERR unfinished"
+    expect ask("RELEASE nobody") == "ERR unknown"
+
+    video.finish()
+    for offset in [1, 2 * piece] { expect ask("READ {video.id} {offset}") == "ERR piece" }
+  })
+}
+
+test "releasing a long upload removes all of it" {
+  with_server(() => {
+    video = create("ann", 130 * piece)
+    video.finish()
+    expect ask("RELEASE {video.id}") == "OK"
+    expect video.status() == "OK released 0 {video.size}"
+  })
+}
