@@ -5,12 +5,13 @@ import ./main
 pub const site_token = "0123456789abcdef"
 pub const piece = 65_536
 
-pub fn with_server(scenario: fn()) {
-  scenarios.run(
-    main.main,
-    settings: ["--listen", "127.0.0.1:8090", "TOKENS=site:{site_token}"],
-    scenario,
-  )
+pub fn flags(capacity: Int) -> List<Text> {
+  ["--listen", "127.0.0.1:8090", "--capacity", "{capacity}", "TOKENS=site:{site_token}"]
+}
+
+// The holding area has room for that many pieces.
+pub fn with_server(room: Int, scenario: fn()) {
+  scenarios.run(main.main, settings: flags(room * piece), scenario)
 }
 
 // Sends bytes on the named connection, which stays open. Returns the reply, which is empty if there

@@ -9,10 +9,13 @@ import server/saved_state_disk
 import ./storage { database }
 import ./talk
 
+type Capacity = Size where it > 0
+
 // Holds unfinished uploads, and frees space by trimming those least likely to be resumed. TOKENS
 // lists the site's and the operators' tokens, as NAME:TOKEN,NAME:TOKEN.
 data Options is cli.Cli {
   listen: net.Address,  // where clients connect
+  capacity: Capacity,   // the size of the holding area, in bytes
   data: cli.File?,      // the folder that holds the uploads (data by default)
 }
 
@@ -22,7 +25,17 @@ pub fn main() {
   tokens = config.tokens_from_env("TOKENS")
   folder: Path = options.data?.path() else "data"
   with saved_state.Store = saved_state_disk.open_in(database, folder) {
-    database.upkeep().run(() => serve(options.listen, tokens))
+    database.upkeep().run(() => {
+      set_capacity(options.capacity)
+      serve(options.listen, tokens)
+    })
+  }
+}
+
+fn set_capacity(capacity: Capacity) {
+  if capacity == database.state().capacity { return }
+  storage.change((state, _) => state.resize(capacity)) catch :full {
+    fail config.invalid("--capacity", "is too small for the uploads that have to be kept")
   }
 }
 

@@ -1,10 +1,12 @@
-import server/scenarios { count_writes_containing, power_loss, start, write_bytes }
-import ./client { ask, create, site_token, with_server }
+import server/scenarios {
+  checkpoint, count_writes_containing, power_loss, send_sigterm, start, write_bytes,
+}
+import ./client { ask, create, flags, site_token, with_server }
 
 with scenarios
 
 test "a created upload survives a power failure, and its ticket is never saved" {
-  with_server(() => {
+  with_server(4, () => {
     video = create("ann", 500)
     power_loss()
     start([])
@@ -16,16 +18,17 @@ test "a created upload survives a power failure, and its ticket is never saved" 
 }
 
 test "a size has to be in range" {
-  with_server(() => {
+  with_server(4, () => {
     expect ask("CREATE 0") == "ERR size"
     expect ask("CREATE 2147483649") == "ERR size"
+    expect ask("CREATE 262145") == "ERR size"  // It could never fit.
     expect ask("CREATE -1") == "ERR syntax"
     expect ask("CREATE 99999999999999999999") == "ERR syntax"
   })
 }
 
 test "without the token, nothing runs and the connection is closed" {
-  with_server(() => {
+  with_server(4, () => {
     for (lines, expected) in [
       ("CREATE 5\n", "ERR syntax\n"),
       ("AUTH guess\nCREATE 5\n", "ERR denied\n"),
@@ -37,5 +40,20 @@ test "without the token, nothing runs and the connection is closed" {
       expect reply.is_closed()
       scenarios.close("stranger")
     }
+  })
+}
+
+test "the holding area can be resized at a restart, but not to less than it has to keep" {
+  with_server(4, () => {
+    create("ann", 100).finish()
+    send_sigterm()
+    since = checkpoint()
+    start(flags(99))
+    expect since.exit_codes() == [2]
+    expect since.was_logged("too small")
+
+    start(flags(101))
+    expect create("bo", 2).open() == "ERR full"
+    expect create("cy", 1).open() == "OK 0 1 65536"
   })
 }

@@ -5,7 +5,7 @@ import ./client { create, piece, send, send_bytes, Video, with_server }
 with scenarios
 
 test "a sender who returns is told exactly where to continue" {
-  with_server(() => {
+  with_server(4, () => {
     video = create("ann", 2 * piece + 5)
     expect video.open() == "OK 0 131077 65536"
     expect video.put(0) == "OK 65536"
@@ -22,7 +22,7 @@ test "a sender who returns is told exactly where to continue" {
 }
 
 test "half a piece doesn't count, whether the sender hangs up or goes silent" {
-  with_server(() => {
+  with_server(4, () => {
     video = create("ann", 2 * piece)
     for is_silent in [false, true] {
       expect video.open() == "OK 0 131072 65536"
@@ -34,7 +34,7 @@ test "half a piece doesn't count, whether the sender hangs up or goes silent" {
 }
 
 test "only the next piece is accepted, and only whole" {
-  with_server(() => {
+  with_server(4, () => {
     video = create("ann", piece + 3)
     expect video.open() == "OK 0 65539 65536"
     expect video.put(0) == "OK 65536"
@@ -57,13 +57,13 @@ test "only the next piece is accepted, and only whole" {
 }
 
 test "an upload's id doesn't open it" {
-  with_server(() => {
+  with_server(4, () => {
     expect send("stranger", "OPEN {create("ann", 5).id}") == "ERR unknown"
   })
 }
 
 test "a new connection takes over, and the old one can neither add to the upload nor end it" {
-  with_server(() => {
+  with_server(4, () => {
     on_wifi = create("wifi", 2 * piece)
     on_mobile = Video { ..on_wifi, name: "mobile" }
     expect on_wifi.open() == "OK 0 131072 65536"
@@ -75,11 +75,36 @@ test "a new connection takes over, and the old one can neither add to the upload
 }
 
 test "when a piece races with a takeover, the new connection is told whether it counted" {
-  with_server(() => {
+  with_server(4, () => {
     first = create("first", 2 * piece)
     second = Video { ..first, name: "second" }
     expect first.open() == "OK 0 131072 65536"
     replies = simulate(only: [], () => tasks.all(() => first.put(0), () => second.open()))
     expect replies is ("OK 65536", "OK 65536 131072 65536") | ("ERR ended", "OK 0 131072 65536")
+  })
+}
+
+test "the rest of an upload is reserved for just as long as its sender is connected" {
+  with_server(4, () => {
+    (ann, bo) = (create("ann", 4 * piece), create("bo", 3 * piece))
+    ann.send_up_to(1)
+    expect bo.open() == "ERR full"
+    expect Video { ..ann, name: "ann-again" }.open() == "OK 65536 262144 65536"
+
+    close("ann-again")
+    expect bo.open() == "OK 0 196608 65536"
+    expect ann.open() == "ERR full"
+    bo.finish()
+    expect ann.open() == "ERR full"
+    expect client.ask("RELEASE {bo.id}") == "OK"
+    ann.finish()
+  })
+}
+
+test "of three senders who arrive at once, only the two who fit get in" {
+  with_server(4, () => {
+    videos = ["ann", "bo", "cy"].map(name => create(name, 2 * piece))
+    replies = simulate(only: [], () => tasks.map(videos, video => video.open()))
+    expect replies.sorted() == ["ERR full", "OK 0 131072 65536", "OK 0 131072 65536"]
   })
 }

@@ -4,7 +4,7 @@ import ./client { ask, create, piece, with_server }
 with scenarios
 
 test "the site collects finished uploads in order, and releases them" {
-  with_server(() => {
+  with_server(4, () => {
     (ann, bo) = (create("ann", piece + 7), create("bo", 3))
     expect ask("FINISHED") == "OK 0"
     bo.finish()
@@ -20,7 +20,7 @@ test "the site collects finished uploads in order, and releases them" {
 }
 
 test "a sender who missed the last reply isn't asked to send a released upload again" {
-  with_server(() => {
+  with_server(4, () => {
     video = create("ann", 3)
     video.finish()
     expect ask("RELEASE {video.id}") == "OK"
@@ -29,7 +29,7 @@ test "a sender who missed the last reply isn't asked to send a released upload a
 }
 
 test "an unfinished upload can't be read or released, and a read has to begin at a piece" {
-  with_server(() => {
+  with_server(4, () => {
     video = create("ann", 2 * piece)
     video.send_up_to(1)
     expect ask("READ {video.id} 0") == "ERR unfinished"
@@ -42,7 +42,7 @@ test "an unfinished upload can't be read or released, and a read has to begin at
 }
 
 test "releasing a long upload removes all of it" {
-  with_server(() => {
+  with_server(130, () => {
     video = create("ann", 130 * piece)
     video.finish()
     expect ask("RELEASE {video.id}") == "OK"

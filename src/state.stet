@@ -23,19 +23,56 @@ pub type State {
   pub readonly uploads: store.Table<UploadId, Upload, store.InMemory, UploadIndexes> =
     store.Table(max_rows: max_uploads),
   pieces: store.Table<(UploadId, Int), Piece, store.OnDisk> = store.Table(),  // by position
+  pub readonly capacity: Size = 0,  // The size of the holding area, in bytes.
+  pub readonly stored: Int = 0,  // This and `reserved` are totals over the uploads.
+  pub readonly reserved: Int = 0,
 }
 
 pub State is store.Tables
 
 pub State is saved_state.Stored {
-  fn rules(_before: State, _after: State, edit _tx: saved_state.Tx) {}
+  // This runs after every change, and nothing is saved if a rule is broken.
+  fn rules(before: State, after: State, edit tx: saved_state.Tx) {
+    stored_change = after.uploads.total_change(before.uploads, row => row.stored())
+    reserved_change = after.uploads.total_change(before.uploads, row => row.reserved())
+    totals_add_up = stored_change == i128(after.stored) - before.stored
+      and reserved_change == i128(after.reserved) - before.reserved
+    tx.guard_rule("the stored and reserved bytes add up", totals_add_up)
+
+    fits = after.stored + after.reserved <= after.capacity
+    tx.guard_rule("stored and reserved bytes fit in the holding area", fits)
+  }
 }
 
 pub fn State.upload(self, id: UploadId) -> Upload { @uploads.get(id) else fail Rejection.unknown }
 
 pub fn State.create(edit self, id: UploadId, size: UploadSize, now: Moment) {
+  if size > @capacity { fail Rejection.size }
   if @uploads.size() >= max_uploads { fail Rejection.too_many }
   @uploads.insert(id, Upload(size, now))
+}
+
+// Replaces an upload's row, and keeps the totals in step.
+fn State.save(edit self, id: UploadId, take row: Upload) {
+  earlier = @uploads.get(id) else panic("only an upload that was just read is saved")
+  @stored += row.stored() - earlier.stored()
+  @reserved += row.reserved() - earlier.reserved()
+  @uploads.put(id, row)
+}
+
+// ## The holding area
+
+pub fn State.free(self) -> Int { @capacity - @stored - @reserved }
+
+// The bytes that have to be free before this upload can be opened.
+pub fn State.room_needed(self, id: UploadId) -> Int {
+  found = @upload(id)
+  if found.is_done() { 0 } else { found.missing() - found.reserved() }
+}
+
+pub fn State.resize(edit self, capacity: Size) {
+  if @stored + @reserved > capacity { fail Rejection.full }
+  @capacity = capacity
 }
 
 // ## Sending
@@ -44,8 +81,9 @@ pub fn State.create(edit self, id: UploadId, size: UploadSize, now: Moment) {
 pub fn State.open(edit self, id: UploadId, attempt: AttemptId, now: Moment) -> Upload {
   var opened = @upload(id)
   if opened.is_done() { return opened }
+  if @room_needed(id) > @free() { fail Rejection.full }
   opened.open(attempt, now)
-  @uploads.put(id, opened)
+  @save(id, opened)
   opened
 }
 
@@ -61,7 +99,7 @@ pub fn State.add_piece(
   position = grown.pieces
   grown.add_piece(attempt, offset, bytes.size, now)
   @pieces.put((id, position), Piece { bytes })
-  @uploads.put(id, grown)
+  @save(id, grown)
   grown
 }
 
@@ -70,7 +108,7 @@ pub fn State.end_attempt(edit self, id: UploadId, attempt: AttemptId, now: Momen
   var paused = try @uploads.get(id)
   if not paused.is_sent_by(attempt) { return none }
   paused.leave(now)
-  @uploads.put(id, paused)
+  @save(id, paused)
   paused
 }
 
@@ -94,7 +132,7 @@ pub fn State.read_piece(self, id: UploadId, offset: Int) -> List<u8> {
 pub fn State.release(edit self, id: UploadId, now: Moment) -> Bool {
   var released = @upload(id)
   released.release(now)
-  @uploads.put(id, released)
+  @save(id, released)
   @trim(id, min(released.pieces, pieces_per_change))
   released.pieces <= pieces_per_change
 }
@@ -107,5 +145,5 @@ fn State.trim(edit self, id: UploadId, count: Size) {
   end = trimmed.pieces
   trimmed.trim(count)
   for position in trimmed.pieces..end { @pieces.remove((id, position)) }
-  @uploads.put(id, trimmed)
+  @save(id, trimmed)
 }

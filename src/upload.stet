@@ -34,6 +34,13 @@ pub fn Upload.new(size: UploadSize, now: Moment) -> Upload { Upload { size, sinc
 // The bytes that the server holds, which is also the offset that its sender continues from.
 pub fn Upload.stored(self) -> Size { min(@pieces * piece_size, @size) }
 
+pub fn Upload.missing(self) -> Size { @size - @stored() }
+
+// A connected sender has room set aside for all that's missing, so it can always finish.
+pub fn Upload.reserved(self) -> Size {
+  if @phase is :active(_) { @missing() } else { 0 }
+}
+
 pub fn Upload.is_sent_by(self, attempt: AttemptId) -> Bool { @phase == :active(attempt) }
 
 pub fn Upload.is_done(self) -> Bool { @phase is :finished | :released }
