@@ -8,6 +8,7 @@ import server/saved_state
 import server/saved_state_disk
 import ./storage { database }
 import ./talk
+import ./upkeep
 
 type Capacity = Size where it > 0
 
@@ -26,6 +27,7 @@ pub fn main() {
   folder: Path = options.data?.path() else "data"
   with saved_state.Store = saved_state_disk.open_in(database, folder) {
     database.upkeep().run(() => {
+      upkeep.end_interrupted_attempts()
       set_capacity(options.capacity)
       serve(options.listen, tokens)
     })
@@ -47,6 +49,7 @@ fn serve(address: net.Address, tokens: config.Tokens) {
     port => Console.line("listening on {address.line_with_port(port)}"),
     connection => talk.handle_connection(edit connection, tokens),
     talk.send_goodbye,
+    background: upkeep.run,
   )
   if not has_listened { tasks.quit(1) }
 }

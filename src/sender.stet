@@ -11,7 +11,7 @@ import ./upload { AttemptId, Upload }
 unique type Attempt { upload_id: UploadId, id: AttemptId } cleanup end_attempt(upload_id, id)
 
 fn end_attempt(upload_id: UploadId, attempt: AttemptId) {
-  // `change` has logged any failure.
+  // `change` has logged any failure, and upkeep ends an attempt that has gone silent.
   _ = storage.change((state, tx) => {
     tx.allow_when_full()
     state.end_attempt(upload_id, attempt, tx.now)

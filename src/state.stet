@@ -13,10 +13,13 @@ pub const pieces_per_change = 128
 
 data Piece { bytes: List<u8> }
 
-pub data UploadIndexes { phase: store.Index<(Text, Moment)> }
+pub data UploadIndexes { phase: store.Index<(Text, Moment)>, chore_due: store.Index<Moment> }
 
 pub UploadIndexes is store.Indexes<UploadId, Upload> {
-  fn add_keys(edit self, _id: UploadId, row: Upload) { @phase.add((row.phase.word(), row.since)) }
+  fn add_keys(edit self, _id: UploadId, row: Upload) {
+    @phase.add((row.phase.word(), row.since))
+    if row.chore_due() is some(due) { @chore_due.add(due) }
+  }
 }
 
 pub type State {
@@ -135,6 +138,33 @@ pub fn State.release(edit self, id: UploadId, now: Moment) -> Bool {
   @save(id, released)
   @trim(id, min(released.pieces, pieces_per_change))
   released.pieces <= pieces_per_change
+}
+
+// ## Upkeep
+
+pub fn State.end_all_attempts(edit self, now: Moment) {
+  for id in @uploads.all_by(it => it.phase).under("active").keys() {
+    if @upload(id).phase is :active(attempt) { _ = @end_attempt(id, attempt, now) }
+  }
+}
+
+pub fn State.next_chore(self, now: Moment) -> UploadId? {
+  @uploads.all_by(it => it.chore_due).through(now).limit(1).keys().first()
+}
+
+// Takes one step for the upload whose chore is most overdue. Returns false if none is due.
+pub fn State.do_chore(edit self, now: Moment) -> Bool {
+  id = @next_chore(now) else return false
+  overdue = @upload(id)
+  if overdue.phase is :active(attempt) {
+    _ = @end_attempt(id, attempt, now)
+  } else if overdue.pieces > 0 {
+    @trim(id, min(overdue.pieces, pieces_per_change))
+  } else {
+    @uploads.remove(id)
+  }
+
+  true
 }
 
 // ## Trimming

@@ -5,6 +5,12 @@ import ./rejection { Rejection }
 pub const piece_size = 64 << 10
 pub const max_size = 2 << 30
 
+// How long the server remembers an upload that nothing happens to.
+pub const remembered_for = 168h
+
+// No live connection goes this long between two pieces (see `talk.options`).
+const max_silence = 5m
+
 pub type UploadSize = Int where 1 <= it <= max_size
 pub type PieceCount = Int where 0 <= it <= max_size / piece_size
 
@@ -45,6 +51,16 @@ pub fn Upload.is_sent_by(self, attempt: AttemptId) -> Bool { @phase == :active(a
 
 pub fn Upload.is_done(self) -> Bool { @phase is :finished | :released }
 
+// When the server next has to see to this upload without being asked.
+pub fn Upload.chore_due(self) -> Moment? {
+  match @phase {
+    :active(_) => @since + max_silence
+    :unopened | :away => @since + remembered_for
+    :finished => none
+    :released => if @pieces > 0 { @since } else { @since + remembered_for }
+  }
+}
+
 // Begins an attempt. It replaces any that's under way, since a phone that changes networks comes
 // back before the server can tell that its old connection is dead.
 pub fn Upload.open(edit self, attempt: AttemptId, now: Moment) {
@@ -80,7 +96,7 @@ pub fn Upload.release(edit self, now: Moment) {
 
 // Gives up the last pieces, so that what's left is still the start of the video.
 pub fn Upload.trim(edit self, count: Size) {
-  require @phase is :released and count <= @pieces
+  require @phase is :away | :released and count <= @pieces
 
   @pieces -= count
 }

@@ -1,0 +1,31 @@
+// The work that no client asks for.
+import tasks
+import ./storage { database }
+
+const pause_between_rounds = 10s
+
+// Call this before listening. The attempts that a crash cut off still have their reservations.
+pub fn end_interrupted_attempts() {
+  // `change` has logged any failure, and `run` ends these attempts once they've been silent.
+  storage.change((state, tx) => {
+    tx.allow_when_full()
+    state.end_all_attempts(tx.now)
+  }) catch _ {}
+}
+
+pub fn run() {
+  while tasks.sleep(pause_between_rounds) is :woke {
+    do_chores() catch _ {}  // `change` has logged any failure, and the next round tries again.
+  }
+}
+
+fn do_chores() {
+  while database.state().next_chore(Clock.now()) is not none {
+    did_one = storage.change((state, tx) => {
+      tx.allow_when_full()
+      state.do_chore(tx.now)
+    })
+
+    if not did_one { return }
+  }
+}

@@ -1,0 +1,60 @@
+import server/scenarios { close, day, kill, move_clock, set_disk_fault, start, wait }
+import ./client { ask, create, piece, with_server }
+
+with scenarios
+
+test "a crash ends every attempt, and frees its reservation" {
+  with_server(4, () => {
+    ann = create("ann", 4 * piece)
+    ann.send_up_to(1)
+    kill()
+    start([])
+    expect ann.status() == "OK away 65536 262144"
+    create("bo", 3 * piece).finish()
+  })
+}
+
+test "an attempt whose end couldn't be saved is ended later" {
+  with_server(4, () => {
+    ann = create("ann", 4 * piece)
+    ann.send_up_to(1)
+    set_disk_fault(:error)
+    close("ann")
+    wait(1s)
+    set_disk_fault(:ok)
+    wait(6m)
+    expect ann.status() == "OK away 65536 262144"
+  })
+}
+
+test "a slow sender stays active for as long as pieces keep coming" {
+  with_server(12, () => {
+    ann = create("ann", 12 * piece)
+    ann.send_up_to(0)
+    for index in 0..11 {
+      wait(50s)
+      expect ann.put(index) == "OK {(index + 1) * piece}"
+    }
+  })
+}
+
+test "an upload is forgotten after seven idle days, unless it's waiting for the site" {
+  with_server(4, () => {
+    (unopened, away) = (create("ann", 5), create("bo", 2 * piece))
+    (finished, released) = (create("cy", piece), create("di", 5))
+    away.send_up_to(1)
+    close("bo")
+    for video in [finished, released] { video.finish() }
+    expect ask("RELEASE {released.id}") == "OK"
+
+    move_clock(day * 7 - 1m)
+    wait(20s)
+    for video in [unopened, away, released] { expect video.status().starts_with("OK") }
+
+    wait(1m)
+    for video in [unopened, away, released] { expect video.status() == "ERR unknown" }
+    expect away.open() == "ERR unknown"
+    expect finished.arrived_intact()
+    create("ed", 3 * piece).finish()
+  })
+}
