@@ -4,6 +4,7 @@ import server/config
 import server/listener
 import ./protocol { StaffCommand }
 import ./rejection { Rejection }
+import ./reports
 import ./storage { database }
 import ./ticket { UploadId }
 import ./upload { UploadSize }
@@ -38,6 +39,7 @@ fn run(command: StaffCommand) -> List<u8> {
       concat(["OK {bytes.size}\n", bytes])
     }
     :release(id) => release_upload(id)
+    :odds => listing(reports.odds(database.state(), Clock.now()))
   }
 }
 

@@ -1,6 +1,8 @@
 // The saved data. Other modules can read it, but only change it through the methods here.
+import arrays
 import server/saved_state
 import server/store
+import ./forecast { band_ends, Cohort, Endings, Evidence, Forecast }
 import ./rejection { Rejection }
 import ./ticket { UploadId }
 import ./upload { piece_size, AttemptId, Upload, UploadSize }
@@ -13,12 +15,17 @@ pub const pieces_per_change = 128
 
 data Piece { bytes: List<u8> }
 
-pub data UploadIndexes { phase: store.Index<(Text, Moment)>, chore_due: store.Index<Moment> }
+pub data UploadIndexes {
+  phase: store.Index<(Text, Moment)>,
+  chore_due: store.Index<Moment>,
+  away: store.Index<(Cohort, Moment)>,
+}
 
 pub UploadIndexes is store.Indexes<UploadId, Upload> {
   fn add_keys(edit self, _id: UploadId, row: Upload) {
     @phase.add((row.phase.word(), row.since))
     if row.chore_due() is some(due) { @chore_due.add(due) }
+    if row.cohort() is some(cohort) { @away.add((cohort, row.since)) }
   }
 }
 
@@ -26,8 +33,9 @@ pub type State {
   pub readonly uploads: store.Table<UploadId, Upload, store.InMemory, UploadIndexes> =
     store.Table(max_rows: max_uploads),
   pieces: store.Table<(UploadId, Int), Piece, store.OnDisk> = store.Table(),  // by position
+  endings: store.Table<Cohort, Endings> = store.Table(),
   pub readonly capacity: Size = 0,  // The size of the holding area, in bytes.
-  pub readonly stored: Int = 0,  // This and `reserved` are totals over the uploads.
+  pub readonly stored: Int = 0,     // This and `reserved` are totals over the uploads.
   pub readonly reserved: Int = 0,
 }
 
@@ -85,6 +93,7 @@ pub fn State.open(edit self, id: UploadId, attempt: AttemptId, now: Moment) -> U
   var opened = @upload(id)
   if opened.is_done() { return opened }
   if @room_needed(id) > @free() { fail Rejection.full }
+  @record_return(opened, now)
   opened.open(attempt, now)
   @save(id, opened)
   opened
@@ -161,11 +170,40 @@ pub fn State.do_chore(edit self, now: Moment) -> Bool {
   } else if overdue.pieces > 0 {
     @trim(id, min(overdue.pieces, pieces_per_change))
   } else {
+    @record_no_return(overdue)
     @uploads.remove(id)
   }
 
   true
 }
+
+// ## Past returns
+
+fn State.endings_of(self, cohort: Cohort) -> Endings { @endings.get(cohort) else Endings {} }
+
+fn State.record_return(edit self, row: Upload, now: Moment) {
+  cohort = row.cohort() else return
+  var endings = @endings_of(cohort)
+  endings.add_return(now - row.since)
+  @endings.put(cohort, endings)
+}
+
+fn State.record_no_return(edit self, row: Upload) {
+  cohort = row.cohort() else return
+  var endings = @endings_of(cohort)
+  endings.never_returned += 1
+  @endings.put(cohort, endings)
+}
+
+pub fn State.evidence(self, cohort: Cohort, now: Moment) -> Evidence {
+  still_away = arrays.map(band_ends, end => {
+    @uploads.all_by(it => it.away).under(cohort).through((cohort, now - end)).count()
+  })
+
+  Evidence { endings: @endings_of(cohort), still_away }
+}
+
+pub fn State.forecast(self, now: Moment) -> Forecast { Forecast(cohort => @evidence(cohort, now)) }
 
 // ## Trimming
 

@@ -1,5 +1,6 @@
 // One upload, and the steps that it can take. Other modules can't write its fields.
 import bytes { Bytes }
+import ./forecast { Cohort }
 import ./rejection { Rejection }
 
 pub const piece_size = 64 << 10
@@ -18,10 +19,14 @@ pub type PieceCount = Int where 0 <= it <= max_size / piece_size
 // replaced.
 pub type AttemptId = Text
 
+pub data Absence {
+  reached: PieceCount,  // How far the sender had got, whatever has been trimmed since.
+}
+
 pub type Phase =
   | unopened           // Its sender hasn't connected yet.
   | active(AttemptId)  // Its sender is connected.
-  | away               // Its sender has left, and may return.
+  | away(Absence)      // Its sender has left, and may return.
   | finished           // It's whole, and is waiting for the site.
   | released           // The site has collected it. Only its sender may still want to hear that.
 
@@ -51,11 +56,17 @@ pub fn Upload.is_sent_by(self, attempt: AttemptId) -> Bool { @phase == :active(a
 
 pub fn Upload.is_done(self) -> Bool { @phase is :finished | :released }
 
+// This is none unless the sender is away.
+pub fn Upload.cohort(self) -> Cohort? {
+  :away(absence) = @phase else return none
+  Cohort { quarter: 4 * absence.reached * piece_size / @size, attempts: min(@attempts, 3) }
+}
+
 // When the server next has to see to this upload without being asked.
 pub fn Upload.chore_due(self) -> Moment? {
   match @phase {
     :active(_) => @since + max_silence
-    :unopened | :away => @since + remembered_for
+    :unopened | :away(_) => @since + remembered_for
     :finished => none
     :released => if @pieces > 0 { @since } else { @since + remembered_for }
   }
@@ -83,7 +94,7 @@ pub fn Upload.add_piece(edit self, attempt: AttemptId, offset: Int, length: Int,
 pub fn Upload.leave(edit self, now: Moment) {
   require @phase is :active(_)
 
-  @phase = :away
+  @phase = :away(Absence { reached: @pieces })
   @since = now
 }
 
@@ -96,7 +107,7 @@ pub fn Upload.release(edit self, now: Moment) {
 
 // Gives up the last pieces, so that what's left is still the start of the video.
 pub fn Upload.trim(edit self, count: Size) {
-  require @phase is :away | :released and count <= @pieces
+  require @phase is :away(_) | :released and count <= @pieces
 
   @pieces -= count
 }
@@ -105,7 +116,7 @@ pub fn Phase.word(self) -> Str {
   match self {
     :unopened => "unopened"
     :active(_) => "active"
-    :away => "away"
+    :away(_) => "away"
     :finished => "finished"
     :released => "released"
   }

@@ -1,0 +1,42 @@
+// What an operator is shown.
+import ./forecast { band_count, band_start, Cohort, cohorts }
+import ./state { State }
+
+// A table of what has been seen of each cohort, and its chance of a return at each idle time.
+pub fn odds(state: State, now: Moment) -> List<Text> {
+  current = state.forecast(now)
+  idle_times = List.filled_by(band_count, band => band_start(band))
+  var lines: List<Text> = [
+    row(["sent", "attempts", "returned", "lost"], idle_times.map(idle => label(idle))),
+  ]
+  for cohort in cohorts {
+    endings = state.evidence(cohort, now).endings
+    lines.push(
+      row(
+        [
+          sent_label(cohort),
+          attempts_label(cohort),
+          "{endings.returns.sum()}",
+          "{endings.never_returned}",
+        ],
+        idle_times.map(idle => "{(100.0 * current.chance(cohort, idle)).to_fixed(0)}%"),
+      )
+    )
+  }
+
+  lines
+}
+
+fn row(facts: [Text], chances: [Text]) -> Text {
+  (facts.map(cell => cell.pad_end(8)) + chances.map(cell => cell.pad_start(4))).join(" ")
+}
+
+fn label(idle: Duration) -> Text {
+  if idle < 1h { "{idle / 1m}m" } else { "{idle / 1h}h" }
+}
+
+fn sent_label(cohort: Cohort) -> Text { "{25 * cohort.quarter}-{25 * cohort.quarter + 24}%" }
+
+fn attempts_label(cohort: Cohort) -> Text {
+  if cohort.attempts == 3 { "3+" } else { "{cohort.attempts}" }
+}

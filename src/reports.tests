@@ -1,0 +1,30 @@
+import server/scenarios { day, move_clock, power_loss, start, wait }
+import ./client { ask, create, piece, with_server }
+
+with scenarios
+
+test "ODDS shows what was learned from each absence, even after a power failure" {
+  with_server(8, () => {
+    (ann, bo) = (create("ann", 4 * piece), create("bo", 4 * piece))
+    ann.send_up_to(3)
+    bo.send_up_to(0)
+    for video in [ann, bo] { expect video.pause().starts_with("OK") }
+    move_clock(2h)
+    ann.finish()
+    move_clock(day * 7)
+    wait(20s)
+    power_loss()
+    start([])
+
+    lines = ask("ODDS").lines()
+    expect lines[0] == "OK 13"
+    expect lines[1]
+      == "sent     attempts returned lost       0m  15m   1h   3h   6h  12h  24h  48h  96h"
+    expect lines[2].words().list()[..4] == ["0-24%", "1", "0", "1"]
+    expect lines[11].words().list()[..4] == ["75-99%", "1", "1", "0"]
+
+    // Over an hour: 1 - (1 - (1 + 5 * 1.5 / 7) / 6) * (1 - 0.5 / 6)^6. After three, only the last
+    // factor.
+    expect lines[11].words().list()[6..8] == ["61%", "41%"]
+  })
+}
