@@ -68,7 +68,7 @@ pub fn Video.pause(self) -> Text { send(@name, "PAUSE") }
 // Opens the upload, and sends from where the server says until it holds `count` pieces.
 pub fn Video.send_up_to(self, count: Int) {
   reply = @open()
-  ["OK", offset, _, _] = reply.words().list() else panic("OPEN got {reply}")
+  ["OK", offset, _, _, _] = reply.words().list() else panic("OPEN got {reply}")
   for index in (offset.to_int() else panic("OPEN got {reply}")) / piece..count {
     end = (index + 1) * piece
     expect @put(index) == if end >= @size { "DONE" } else { "OK {end}" }

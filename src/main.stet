@@ -8,16 +8,19 @@ import server/saved_state
 import server/saved_state_disk
 import ./storage { database }
 import ./talk
+import ./trimming
 import ./upkeep
+import ./upload { HoldTime }
 
 type Capacity = Size where it > 0
 
 // Holds unfinished uploads, and frees space by trimming those least likely to be resumed. TOKENS
 // lists the site's and the operators' tokens, as NAME:TOKEN,NAME:TOKEN.
 data Options is cli.Cli {
-  listen: net.Address,  // where clients connect
-  capacity: Capacity,   // the size of the holding area, in bytes
-  data: cli.File?,      // the folder that holds the uploads (data by default)
+  listen: net.Address,   // where clients connect
+  capacity: Capacity,    // the size of the holding area, in bytes
+  hold: HoldTime = 15m,  // how long an upload is safe after its sender leaves, up to 24h
+  data: cli.File?,       // the folder that holds the uploads (data by default)
 }
 
 pub fn main() {
@@ -29,25 +32,30 @@ pub fn main() {
     database.upkeep().run(() => {
       upkeep.end_interrupted_attempts()
       set_capacity(options.capacity)
-      serve(options.listen, tokens)
+      serve(options.listen, tokens, options.hold)
     })
   }
 }
 
 fn set_capacity(capacity: Capacity) {
-  if capacity == database.state().capacity { return }
-  storage.change((state, _) => state.resize(capacity)) catch :full {
-    fail config.invalid("--capacity", "is too small for the uploads that have to be kept")
+  while database.state().capacity != capacity {
+    storage.change((state, tx) => {
+      tx.allow_when_full()
+      reduction = state.capacity - capacity
+      if trimming.make_room(edit state, reduction, none, tx.now) { state.resize(capacity) }
+    }) catch :full {
+      fail config.invalid("--capacity", "is too small for the uploads that have to be kept")
+    }
   }
 }
 
-fn serve(address: net.Address, tokens: config.Tokens) {
+fn serve(address: net.Address, tokens: config.Tokens, hold: HoldTime) {
   has_listened = listener.serve(
     address.host,
     address.port,
     talk.options,
     port => Console.line("listening on {address.line_with_port(port)}"),
-    connection => talk.handle_connection(edit connection, tokens),
+    connection => talk.handle_connection(edit connection, tokens, hold),
     talk.send_goodbye,
     background: upkeep.run,
   )

@@ -54,6 +54,6 @@ test "the holding area can be resized at a restart, but not to less than it has 
 
     start(flags(101))
     expect create("bo", 2).open() == "ERR full"
-    expect create("cy", 1).open() == "OK 0 1 65536"
+    expect create("cy", 1).open() == "OK 0 1 65536 900"
   })
 }

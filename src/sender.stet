@@ -5,10 +5,11 @@ import ./protocol
 import ./rejection { Rejection }
 import ./storage
 import ./ticket { UploadId }
-import ./upload { AttemptId, Upload }
+import ./trimming
+import ./upload { Attempt, AttemptId, HoldTime, Upload }
 
 // However the connection ends, dropping this ends its attempt.
-unique type Attempt { upload_id: UploadId, id: AttemptId } cleanup end_attempt(upload_id, id)
+unique type Turn { upload_id: UploadId, id: AttemptId } cleanup end_attempt(upload_id, id)
 
 fn end_attempt(upload_id: UploadId, attempt: AttemptId) {
   // `change` has logged any failure, and upkeep ends an attempt that has gone silent.
@@ -18,25 +19,25 @@ fn end_attempt(upload_id: UploadId, attempt: AttemptId) {
   }) catch _ {}
 }
 
-pub fn serve(edit connection: listener.Connection, id: UploadId) {
+pub fn serve(edit connection: listener.Connection, id: UploadId, hold: HoldTime) {
   // This comes first, since a change that seems to fail may still be saved.
-  attempt = Attempt { upload_id: id, id: codec.hex(Random.bytes(16)) }
-  opened = storage.change((state, tx) => state.open(id, attempt.id, tx.now))
+  turn = Turn { upload_id: id, id: codec.hex(Random.bytes(16)) }
+  opened = open_upload(id, Attempt { id: turn.id, promised: hold })
   if opened.is_done() { return connection.send("DONE\n") }
-  connection.send("OK {opened.stored()} {opened.size} {upload.piece_size}\n")
+  connection.send("OK {opened.stored()} {opened.size} {upload.piece_size} {hold.seconds()}\n")
 
   loop {
     connection.flush()  // Don't hold a confirmation back for the pieces that are queued behind it.
     match protocol.parse_sender_command(protocol.next_line(edit connection)) {
       :put(offset, length) => {
-        grown = receive_piece(edit connection, attempt, offset, length)
+        grown = receive_piece(edit connection, turn, offset, length)
         if grown.is_done() { return connection.send("DONE\n") }
         connection.send("OK {grown.stored()}\n")
       }
       :pause => {
         paused = storage.change((state, tx) => {
           tx.allow_when_full()
-          state.end_attempt(id, attempt.id, tx.now) else fail Rejection.ended
+          state.end_attempt(id, turn.id, tx.now) else fail Rejection.ended
         })
 
         return connection.send("OK {paused.stored()}\n")
@@ -45,15 +46,25 @@ pub fn serve(edit connection: listener.Connection, id: UploadId) {
   }
 }
 
+// The reply describes the upload as the last change left it, and from then on it's protected.
+fn open_upload(id: UploadId, attempt: Attempt) -> Upload {
+  loop {
+    opened = storage.change((state, tx) => {
+      has_room = trimming.make_room(edit state, state.room_needed(id), id, tx.now)
+      if has_room { some(state.open(id, attempt, tx.now)) } else { none }
+    })
+
+    return opened else continue
+  }
+}
+
 fn receive_piece(
   edit connection: listener.Connection,
-  attempt: Attempt,
+  turn: Turn,
   offset: Int,
   length: Int,
 ) -> Upload {
   if not (1 <= length <= upload.piece_size) { fail Rejection.piece }
   bytes = connection.read_exact(length)
-  storage.change(
-    (state, tx) => state.add_piece(attempt.upload_id, attempt.id, offset, bytes, tx.now)
-  )
+  storage.change((state, tx) => state.add_piece(turn.upload_id, turn.id, offset, bytes, tx.now))
 }

@@ -7,13 +7,13 @@ with scenarios
 test "a sender who returns is told exactly where to continue" {
   with_server(4, () => {
     video = create("ann", 2 * piece + 5)
-    expect video.open() == "OK 0 131077 65536"
+    expect video.open() == "OK 0 131077 65536 900"
     expect video.put(0) == "OK 65536"
     expect video.status() == "OK active 65536 131077"
     expect video.pause() == "OK 65536"
     expect video.status() == "OK away 65536 131077"
 
-    expect video.open() == "OK 65536 131077 65536"
+    expect video.open() == "OK 65536 131077 65536 900"
     expect video.put(1) == "OK 131072"
     expect video.put(2) == "DONE"
     expect video.status() == "OK finished 131077 131077"
@@ -25,7 +25,7 @@ test "half a piece doesn't count, whether the sender hangs up or goes silent" {
   with_server(4, () => {
     video = create("ann", 2 * piece)
     for is_silent in [false, true] {
-      expect video.open() == "OK 0 131072 65536"
+      expect video.open() == "OK 0 131072 65536 900"
       expect send_bytes("ann", "PUT 0 65536\nsome of it") == ""
       if is_silent { wait(61s) } else { close("ann") }
       expect video.status() == "OK away 0 131072"
@@ -36,7 +36,7 @@ test "half a piece doesn't count, whether the sender hangs up or goes silent" {
 test "only the next piece is accepted, and only whole" {
   with_server(4, () => {
     video = create("ann", piece + 3)
-    expect video.open() == "OK 0 65539 65536"
+    expect video.open() == "OK 0 65539 65536 900"
     expect video.put(0) == "OK 65536"
     for (request, expected) in [
       ("PUT 0 3\nabc", "ERR piece\n"),
@@ -48,7 +48,7 @@ test "only the next piece is accepted, and only whole" {
       ("PUT 9223372036854775807 3\nabc", "ERR piece\n"),
       ("CREATE 5\n", "ERR syntax\n"),
     ] {
-      expect video.open() == "OK 65536 65539 65536"
+      expect video.open() == "OK 65536 65539 65536 900"
       reply = write_bytes("ann", request, 1s)
       expect reply.bytes() == expected
       expect reply.is_closed()
@@ -66,8 +66,8 @@ test "a new connection takes over, and the old one can neither add to the upload
   with_server(4, () => {
     on_wifi = create("wifi", 2 * piece)
     on_mobile = Video { ..on_wifi, name: "mobile" }
-    expect on_wifi.open() == "OK 0 131072 65536"
-    expect on_mobile.open() == "OK 0 131072 65536"
+    expect on_wifi.open() == "OK 0 131072 65536 900"
+    expect on_mobile.open() == "OK 0 131072 65536 900"
     expect (if each(true, false) { on_wifi.put(0) } else { on_wifi.pause() }) == "ERR ended"
     expect on_mobile.status() == "OK active 0 131072"
     expect on_mobile.put(0) == "OK 65536"
@@ -78,9 +78,10 @@ test "when a piece races with a takeover, the new connection is told whether it 
   with_server(4, () => {
     first = create("first", 2 * piece)
     second = Video { ..first, name: "second" }
-    expect first.open() == "OK 0 131072 65536"
+    expect first.open() == "OK 0 131072 65536 900"
     replies = simulate(only: [], () => tasks.all(() => first.put(0), () => second.open()))
-    expect replies is ("OK 65536", "OK 65536 131072 65536") | ("ERR ended", "OK 0 131072 65536")
+    expect replies is ("OK 65536", "OK 65536 131072 65536 900")
+      | ("ERR ended", "OK 0 131072 65536 900")
   })
 }
 
@@ -89,10 +90,10 @@ test "the rest of an upload is reserved for just as long as its sender is connec
     (ann, bo) = (create("ann", 4 * piece), create("bo", 3 * piece))
     ann.send_up_to(1)
     expect bo.open() == "ERR full"
-    expect Video { ..ann, name: "ann-again" }.open() == "OK 65536 262144 65536"
+    expect Video { ..ann, name: "ann-again" }.open() == "OK 65536 262144 65536 900"
 
     close("ann-again")
-    expect bo.open() == "OK 0 196608 65536"
+    expect bo.open() == "OK 0 196608 65536 900"
     expect ann.open() == "ERR full"
     bo.finish()
     expect ann.open() == "ERR full"
@@ -105,6 +106,6 @@ test "of three senders who arrive at once, only the two who fit get in" {
   with_server(4, () => {
     videos = ["ann", "bo", "cy"].map(name => create(name, 2 * piece))
     replies = simulate(only: [], () => tasks.map(videos, video => video.open()))
-    expect replies.sorted() == ["ERR full", "OK 0 131072 65536", "OK 0 131072 65536"]
+    expect replies.sorted() == ["ERR full", "OK 0 131072 65536 900", "OK 0 131072 65536 900"]
   })
 }

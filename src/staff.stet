@@ -51,10 +51,16 @@ fn create_upload(size: UploadSize) -> List<u8> {
 }
 
 fn release_upload(id: UploadId) -> List<u8> {
+  storage.change((state, tx) => {
+    tx.allow_when_full()
+    state.release(id, tx.now)
+  })
+
+  // If this is interrupted, upkeep removes the rest.
   loop {
     is_empty = storage.change((state, tx) => {
       tx.allow_when_full()
-      state.release(id, tx.now)
+      state.clear_some(id, tx.now)
     })
 
     if is_empty { return line("OK") }

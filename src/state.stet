@@ -5,7 +5,7 @@ import server/store
 import ./forecast { band_ends, Cohort, Endings, Evidence, Forecast }
 import ./rejection { Rejection }
 import ./ticket { UploadId }
-import ./upload { piece_size, AttemptId, Upload, UploadSize }
+import ./upload { piece_size, Attempt, AttemptId, Upload, UploadSize }
 
 const max_uploads = 1_000_000
 
@@ -19,13 +19,17 @@ pub data UploadIndexes {
   phase: store.Index<(Text, Moment)>,
   chore_due: store.Index<Moment>,
   away: store.Index<(Cohort, Moment)>,
+  away_with_pieces: store.Index<(Cohort, Moment)>,
 }
 
 pub UploadIndexes is store.Indexes<UploadId, Upload> {
   fn add_keys(edit self, _id: UploadId, row: Upload) {
     @phase.add((row.phase.word(), row.since))
     if row.chore_due() is some(due) { @chore_due.add(due) }
-    if row.cohort() is some(cohort) { @away.add((cohort, row.since)) }
+    if row.cohort() is some(cohort) {
+      @away.add((cohort, row.since))
+      if row.pieces > 0 { @away_with_pieces.add((cohort, row.since)) }
+    }
   }
 }
 
@@ -52,6 +56,13 @@ pub State is saved_state.Stored {
 
     fits = after.stored + after.reserved <= after.capacity
     tx.guard_rule("stored and reserved bytes fit in the holding area", fits)
+
+    spares_protected = after.uploads.all_changes(before.uploads, (_, earlier, later) => {
+      row = earlier else return true
+      not row.is_protected(tx.now) or (later is some(kept) and kept.pieces >= row.pieces)
+    })
+
+    tx.guard_rule("an active, held or uncollected upload is never trimmed", spares_protected)
   }
 }
 
@@ -89,7 +100,7 @@ pub fn State.resize(edit self, capacity: Size) {
 // ## Sending
 
 // Begins an attempt, unless nothing is left to send. Returns the upload as it now is.
-pub fn State.open(edit self, id: UploadId, attempt: AttemptId, now: Moment) -> Upload {
+pub fn State.open(edit self, id: UploadId, attempt: Attempt, now: Moment) -> Upload {
   var opened = @upload(id)
   if opened.is_done() { return opened }
   if @room_needed(id) > @free() { fail Rejection.full }
@@ -140,20 +151,25 @@ pub fn State.read_piece(self, id: UploadId, offset: Int) -> List<u8> {
   piece.bytes
 }
 
-// Releases a finished upload, and removes some of its pieces. Returns true once none is left.
-pub fn State.release(edit self, id: UploadId, now: Moment) -> Bool {
+// Ends a finished upload's protection, so that a later change can remove its pieces.
+pub fn State.release(edit self, id: UploadId, now: Moment) {
   var released = @upload(id)
   released.release(now)
   @save(id, released)
-  @trim(id, min(released.pieces, pieces_per_change))
-  released.pieces <= pieces_per_change
+}
+
+// Removes some pieces of an upload that nobody needs. Returns true once none is left.
+pub fn State.clear_some(edit self, id: UploadId, now: Moment) -> Bool {
+  pieces = @upload(id).pieces
+  @trim(id, min(pieces, pieces_per_change), now)
+  pieces <= pieces_per_change
 }
 
 // ## Upkeep
 
 pub fn State.end_all_attempts(edit self, now: Moment) {
   for id in @uploads.all_by(it => it.phase).under("active").keys() {
-    if @upload(id).phase is :active(attempt) { _ = @end_attempt(id, attempt, now) }
+    if @upload(id).phase is :active(attempt) { _ = @end_attempt(id, attempt.id, now) }
   }
 }
 
@@ -166,9 +182,9 @@ pub fn State.do_chore(edit self, now: Moment) -> Bool {
   id = @next_chore(now) else return false
   overdue = @upload(id)
   if overdue.phase is :active(attempt) {
-    _ = @end_attempt(id, attempt, now)
+    _ = @end_attempt(id, attempt.id, now)
   } else if overdue.pieces > 0 {
-    @trim(id, min(overdue.pieces, pieces_per_change))
+    _ = @clear_some(id, now)
   } else {
     @record_no_return(overdue)
     @uploads.remove(id)
@@ -208,10 +224,10 @@ pub fn State.forecast(self, now: Moment) -> Forecast { Forecast(cohort => @evide
 // ## Trimming
 
 // This is the only place where pieces are removed.
-fn State.trim(edit self, id: UploadId, count: Size) {
+pub fn State.trim(edit self, id: UploadId, count: Size, now: Moment) {
   var trimmed = @upload(id)
   end = trimmed.pieces
-  trimmed.trim(count)
+  trimmed.trim(count, now)
   for position in trimmed.pieces..end { @pieces.remove((id, position)) }
   @save(id, trimmed)
 }

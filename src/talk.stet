@@ -18,10 +18,14 @@ pub const options: listener.Options = listener.Options {
 }
 
 // A rejection that gets this far closes the connection, so that what follows it never runs.
-pub fn handle_connection(edit connection: listener.Connection, tokens: config.Tokens) {
+pub fn handle_connection(
+  edit connection: listener.Connection,
+  tokens: config.Tokens,
+  hold: upload.HoldTime,
+) {
   {
     match protocol.parse_greeting(protocol.next_line(edit connection)) {
-      :open(ticket) => sender.serve(edit connection, ticket.upload_id())
+      :open(ticket) => sender.serve(edit connection, ticket.upload_id(), hold)
       :auth(token) => staff.serve(edit connection, token, tokens)
     }
   } catch Rejection(reason) {

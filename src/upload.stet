@@ -19,16 +19,22 @@ pub type PieceCount = Int where 0 <= it <= max_size / piece_size
 // replaced.
 pub type AttemptId = Text
 
+// How long an upload is safe from trimming after its sender leaves.
+pub type HoldTime = Duration where 0s <= it <= 24h
+
+pub data Attempt { id: AttemptId, promised: HoldTime }
+
 pub data Absence {
+  held_until: Moment,
   reached: PieceCount,  // How far the sender had got, whatever has been trimmed since.
 }
 
 pub type Phase =
-  | unopened           // Its sender hasn't connected yet.
-  | active(AttemptId)  // Its sender is connected.
-  | away(Absence)      // Its sender has left, and may return.
-  | finished           // It's whole, and is waiting for the site.
-  | released           // The site has collected it. Only its sender may still want to hear that.
+  | unopened         // Its sender hasn't connected yet.
+  | active(Attempt)  // Its sender is connected.
+  | away(Absence)    // Its sender has left, and may return.
+  | finished         // It's whole, and is waiting for the site.
+  | released         // The site has collected it. Only its sender may still want to hear that.
 
 pub type Upload {
   pub readonly size: UploadSize,
@@ -52,9 +58,20 @@ pub fn Upload.reserved(self) -> Size {
   if @phase is :active(_) { @missing() } else { 0 }
 }
 
-pub fn Upload.is_sent_by(self, attempt: AttemptId) -> Bool { @phase == :active(attempt) }
+pub fn Upload.is_sent_by(self, attempt: AttemptId) -> Bool {
+  @phase is :active(current) and current.id == attempt
+}
 
 pub fn Upload.is_done(self) -> Bool { @phase is :finished | :released }
+
+// Whether all of its pieces have to be kept.
+pub fn Upload.is_protected(self, now: Moment) -> Bool {
+  match @phase {
+    :active(_) | :finished => true
+    :away(absence) => now < absence.held_until
+    :unopened | :released => false
+  }
+}
 
 // This is none unless the sender is away.
 pub fn Upload.cohort(self) -> Cohort? {
@@ -74,7 +91,7 @@ pub fn Upload.chore_due(self) -> Moment? {
 
 // Begins an attempt. It replaces any that's under way, since a phone that changes networks comes
 // back before the server can tell that its old connection is dead.
-pub fn Upload.open(edit self, attempt: AttemptId, now: Moment) {
+pub fn Upload.open(edit self, take attempt: Attempt, now: Moment) {
   require not @is_done()
 
   @phase = :active(attempt)
@@ -92,9 +109,8 @@ pub fn Upload.add_piece(edit self, attempt: AttemptId, offset: Int, length: Int,
 }
 
 pub fn Upload.leave(edit self, now: Moment) {
-  require @phase is :active(_)
-
-  @phase = :away(Absence { reached: @pieces })
+  :active(attempt) = @phase else panic("only a connected sender can leave")
+  @phase = :away(Absence { held_until: now + attempt.promised, reached: @pieces })
   @since = now
 }
 
@@ -106,8 +122,8 @@ pub fn Upload.release(edit self, now: Moment) {
 }
 
 // Gives up the last pieces, so that what's left is still the start of the video.
-pub fn Upload.trim(edit self, count: Size) {
-  require @phase is :away(_) | :released and count <= @pieces
+pub fn Upload.trim(edit self, count: Size, now: Moment) {
+  require not @is_protected(now) and count <= @pieces
 
   @pieces -= count
 }

@@ -1,0 +1,65 @@
+// Chooses what to trim. A byte that's kept saves a resend only if its sender returns, so the bytes
+// to lose are those with the lowest chance of that, however large their upload is.
+import ./forecast { Cohort, cohorts }
+import ./rejection { Rejection }
+import ./state { pieces_per_change, State }
+import ./ticket { UploadId }
+import ./upload { piece_size }
+
+data Candidate { id: UploadId, cohort: Cohort, left_at: Moment, pieces: Size }
+
+// Trims toward having `needed` bytes free, and returns whether they are. If not, call it again in a
+// new change. It fails without trimming anything if that much can't be freed. `spared` is the
+// upload that the room is for.
+pub fn make_room(edit state: State, needed: Int, spared: UploadId?, now: Moment) -> Bool {
+  if needed <= state.free() { return true }
+  shortfall = (needed - state.free()).ceil_div(piece_size)
+  if not can_trim(state, shortfall, spared, now) { fail Rejection.full }
+
+  var left = min(shortfall, pieces_per_change)
+  for candidate in least_promising(state, left, spared, now) {
+    count = min(candidate.pieces, left)
+    state.trim(candidate.id, count, now)
+    left -= count
+    if left == 0 { break }
+  }
+
+  needed <= state.free()
+}
+
+fn can_trim(state: State, pieces: Int, spared: UploadId?, now: Moment) -> Bool {
+  var found = 0
+  for cohort in cohorts {
+    found += longest_idle(state, cohort, pieces - found, spared, now).sum(it => it.pieces)
+  }
+
+  found >= pieces
+}
+
+// Within a cohort, the longest idle are the least likely to return. So there's no need to look
+// past those that have enough pieces between them.
+fn least_promising(state: State, pieces: Int, spared: UploadId?, now: Moment) -> List<Candidate> {
+  odds = state.forecast(now)
+  candidates = cohorts.flat_map(cohort => longest_idle(state, cohort, pieces, spared, now))
+  candidates.sorted_by(it => (odds.chance(it.cohort, now - it.left_at), it.left_at))
+}
+
+// The cohort's uploads that may be trimmed, until they have that many pieces between them.
+fn longest_idle(
+  state: State,
+  cohort: Cohort,
+  pieces: Int,
+  spared: UploadId?,
+  now: Moment,
+) -> List<Candidate> {
+  var candidates = List<Candidate>(), found = 0
+  for entry in state.uploads.all_by(it => it.away_with_pieces).under(cohort) {
+    if found >= pieces { break }
+    (id, row) = (entry.key(), entry.value())
+    if row.is_protected(now) or spared == id { continue }
+    candidates.push(Candidate { id, cohort, left_at: row.since, pieces: row.pieces })
+    found += row.pieces
+  }
+
+  candidates
+}

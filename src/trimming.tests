@@ -1,0 +1,109 @@
+import tasks
+import server/scenarios { kill, move_clock, send_sigterm, start }
+import ./client { ask, create, flags, piece, Video, with_server }
+
+with scenarios
+
+fn abandon(name: Str, sent: Int, of: Int) -> Video {
+  video = create(name, of * piece)
+  video.send_up_to(sent)
+  expect video.pause().starts_with("OK")
+  video
+}
+
+fn pieces_held(video: Video) -> Int {
+  (video.status().words().get(2)?.to_int() else panic("STATUS failed")) / piece
+}
+
+test "nothing is trimmed in the holding time, and then only what's needed" {
+  with_server(5, () => {
+    ann = abandon("ann", 3, of: 4)
+    bo = create("bo", 2 * piece + 1)
+    move_clock(14m)
+    expect bo.open() == "ERR full"
+    move_clock(1m)
+    bo.finish()
+    expect pieces_held(ann) == 2
+
+    expect ask("RELEASE {bo.id}") == "OK"
+    expect ann.open() == "OK 131072 262144 65536 900"
+    ann.finish()
+    expect ann.arrived_intact()
+  })
+}
+
+test "nobody is trimmed for a sender who still wouldn't fit" {
+  with_server(5, () => {
+    ann = abandon("ann", 1, of: 2)
+    move_clock(1h)
+    create("active", 2 * piece).send_up_to(1)
+    create("finished", piece).finish()
+    expect create("bo", 3 * piece).open() == "ERR full"
+    expect pieces_held(ann) == 1
+  })
+}
+
+test "a returning sender's own pieces aren't trimmed to make room for the rest" {
+  with_server(4, () => {
+    ann = abandon("ann", 2, of: 4)
+    bo = abandon("bo", 1, of: 2)
+    move_clock(1h)
+    expect ann.open() == "OK 131072 262144 65536 900"
+    expect pieces_held(bo) == 0
+  })
+}
+
+test "with no history the longest idle goes first, but a record of returning protects it" {
+  has_history = each(false, true)
+  with_server(8, () => {
+    if has_history {
+      regular = abandon("regular", 3, of: 4)
+      _ = abandon("quitter", 0, of: 4)
+      move_clock(4h)
+      regular.finish()
+      expect ask("RELEASE {regular.id}") == "OK"
+    }
+
+    nearly_done = abandon("ann", 3, of: 4)
+    barely_begun = abandon("bo", 1, of: 5)
+    move_clock(2h)
+    create("cy", 5 * piece).send_up_to(0)
+    expect (pieces_held(nearly_done), pieces_held(barely_begun))
+      == if has_history { (3, 0) } else { (2, 1) }
+  })
+}
+
+test "a promise outlasts a crash, and a restart with a shorter holding time" {
+  with_server(2, () => {
+    create("ann", 2 * piece).send_up_to(1)
+    kill()
+    move_clock(1h)
+    start(flags(2 * piece) + ["--hold", "0s"])
+    bo = create("bo", 2 * piece)
+    move_clock(14m)
+    expect bo.open() == "ERR full"
+    move_clock(1m)
+    expect bo.open() == "OK 0 131072 65536 0"
+  })
+}
+
+test "a smaller holding area is trimmed to fit, in as many changes as that takes" {
+  with_server(140, () => {
+    ann = abandon("ann", 135, of: 140)
+    send_sigterm()
+    move_clock(1h)
+    start(flags(3 * piece))
+    expect pieces_held(ann) == 3
+  })
+}
+
+test "a sender who returns just as their room is wanted is told what's really left" {
+  with_server(4, () => {
+    ann = abandon("ann", 2, of: 3)
+    bo = create("bo", 3 * piece)
+    move_clock(1h)
+    replies = simulate(only: [], () => tasks.all(() => ann.open(), () => bo.open()))
+    expect (replies.0, replies.1, pieces_held(ann)) is ("OK 131072 196608 65536 900", "ERR full", 2)
+      | ("ERR full", "OK 0 196608 65536 900", 1)
+  })
+}
