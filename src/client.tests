@@ -86,3 +86,11 @@ pub fn Video.arrived_intact(self) -> Bool {
 
   true
 }
+
+// Sends some of a new video's pieces, and leaves.
+pub fn abandon(name: Str, sent: Int, of: Int) -> Video {
+  video = create(name, of * piece)
+  video.send_up_to(sent)
+  expect video.pause().starts_with("OK")
+  video
+}

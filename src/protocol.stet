@@ -16,6 +16,7 @@ pub type StaffCommand =
   | finished
   | read_piece(UploadId, offset: Int)
   | release(UploadId)
+  | report
   | odds
 
 // Waits for the next line. A shutdown doesn't wait for a connection that is waiting here.
@@ -47,6 +48,7 @@ pub fn parse_staff_command(line: Str) -> StaffCommand {
     ["FINISHED"] => :finished
     ["READ", id, offset] => :read_piece(id, parse_number(offset))
     ["RELEASE", id] => :release(id)
+    ["REPORT"] => :report
     ["ODDS"] => :odds
     else => fail Rejection.syntax
   }

@@ -1,18 +1,47 @@
 // What an operator is shown.
 import ./forecast { band_count, band_start, Cohort, cohorts }
+import ./score { Scores }
 import ./state { State }
+
+// How the holding area is used, and how the policy compares with dropping the oldest.
+pub fn summary(state: State) -> List<Text> {
+  Scores { returns, policy, baseline } = copy state.scores
+  upload_counts = ["unopened", "active", "away", "finished", "released"].map(
+    phase => figures(phase, [state.uploads.all_by(it => it.phase).under(phase).count()])
+  )
+
+  upload_counts + [
+    figures("capacity", [state.capacity]),
+    figures("stored", [state.stored]),
+    figures("reserved", [state.reserved]),
+    figures("returns", [returns]),
+    summary_row("compared", ["policy", "oldest"]),
+    figures("discarded", [policy.discarded, baseline.discarded]),
+    figures("saved", [policy.saved, baseline.saved]),
+    figures("lost", [policy.lost, baseline.lost]),
+    figures("setbacks", [policy.setbacks, baseline.setbacks]),
+  ]
+}
+
+fn figures(name: Str, numbers: [Int]) -> Text {
+  summary_row(name, numbers.map(number => "{number}"))
+}
+
+fn summary_row(name: Str, cells: [Text]) -> Text {
+  "{name.pad_end(9)} {cells.map(cell => cell.pad_start(13)).join(" ")}"
+}
 
 // A table of what has been seen of each cohort, and its chance of a return at each idle time.
 pub fn odds(state: State, now: Moment) -> List<Text> {
   current = state.forecast(now)
   idle_times = List.filled_by(band_count, band => band_start(band))
   var lines: List<Text> = [
-    row(["sent", "attempts", "returned", "lost"], idle_times.map(idle => label(idle))),
+    odds_row(["sent", "attempts", "returned", "lost"], idle_times.map(idle => label(idle))),
   ]
   for cohort in cohorts {
     endings = state.evidence(cohort, now).endings
     lines.push(
-      row(
+      odds_row(
         [
           sent_label(cohort),
           attempts_label(cohort),
@@ -27,7 +56,7 @@ pub fn odds(state: State, now: Moment) -> List<Text> {
   lines
 }
 
-fn row(facts: [Text], chances: [Text]) -> Text {
+fn odds_row(facts: [Text], chances: [Text]) -> Text {
   (facts.map(cell => cell.pad_end(8)) + chances.map(cell => cell.pad_start(4))).join(" ")
 }
 

@@ -1,5 +1,5 @@
 import server/scenarios { day, move_clock, power_loss, start, wait }
-import ./client { ask, create, piece, with_server }
+import ./client { abandon, ask, create, piece, with_server }
 
 with scenarios
 
@@ -26,5 +26,38 @@ test "ODDS shows what was learned from each absence, even after a power failure"
     // Over an hour: 1 - (1 - (1 + 5 * 1.5 / 7) / 6) * (1 - 0.5 / 6)^6. After three, only the last
     // factor.
     expect lines[11].words().list()[6..8] == ["61%", "41%"]
+  })
+}
+
+test "REPORT compares the policy with dropping the oldest" {
+  with_server(8, () => {
+    (ann, bo) = (abandon("ann", 3, of: 4), abandon("bo", 2, of: 3))
+    move_clock(2h)
+
+    // This needs one piece of Ann's. The baseline drops all three.
+    cy = create("cy", 4 * piece)
+    cy.finish()
+    expect ask("RELEASE {cy.id}") == "OK"
+    ann.send_up_to(3)
+    bo.finish()
+    _ = create("di", 1)
+
+    expect ask("REPORT") == """
+      OK 14
+      unopened              1
+      active                1
+      away                  0
+      finished              1
+      released              1
+      capacity         524288
+      stored           393216
+      reserved          65536
+      returns               2
+      compared         policy        oldest
+      discarded         65536        196608
+      saved            262144        131072
+      lost              65536        196608
+      setbacks              1             1
+      """
   })
 }

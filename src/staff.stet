@@ -39,6 +39,7 @@ fn run(command: StaffCommand) -> List<u8> {
       concat(["OK {bytes.size}\n", bytes])
     }
     :release(id) => release_upload(id)
+    :report => listing(reports.summary(database.state()))
     :odds => listing(reports.odds(database.state(), Clock.now()))
   }
 }

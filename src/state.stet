@@ -4,6 +4,7 @@ import server/saved_state
 import server/store
 import ./forecast { band_ends, Cohort, Endings, Evidence, Forecast }
 import ./rejection { Rejection }
+import ./score { Scores }
 import ./ticket { UploadId }
 import ./upload { piece_size, Attempt, AttemptId, Upload, UploadSize }
 
@@ -20,6 +21,7 @@ pub data UploadIndexes {
   chore_due: store.Index<Moment>,
   away: store.Index<(Cohort, Moment)>,
   away_with_pieces: store.Index<(Cohort, Moment)>,
+  away_in_baseline: store.Index<Moment>,
 }
 
 pub UploadIndexes is store.Indexes<UploadId, Upload> {
@@ -29,6 +31,7 @@ pub UploadIndexes is store.Indexes<UploadId, Upload> {
     if row.cohort() is some(cohort) {
       @away.add((cohort, row.since))
       if row.pieces > 0 { @away_with_pieces.add((cohort, row.since)) }
+      if row.baseline_room() > 0 { @away_in_baseline.add(row.since) }
     }
   }
 }
@@ -39,8 +42,10 @@ pub type State {
   pieces: store.Table<(UploadId, Int), Piece, store.OnDisk> = store.Table(),  // by position
   endings: store.Table<Cohort, Endings> = store.Table(),
   pub readonly capacity: Size = 0,  // The size of the holding area, in bytes.
-  pub readonly stored: Int = 0,     // This and `reserved` are totals over the uploads.
+  pub readonly stored: Int = 0,     // This and the next two are totals over the uploads.
   pub readonly reserved: Int = 0,
+  baseline_room: Int = 0,
+  pub readonly scores: Scores = Scores {},
 }
 
 pub State is store.Tables
@@ -79,6 +84,7 @@ fn State.save(edit self, id: UploadId, take row: Upload) {
   earlier = @uploads.get(id) else panic("only an upload that was just read is saved")
   @stored += row.stored() - earlier.stored()
   @reserved += row.reserved() - earlier.reserved()
+  @baseline_room += row.baseline_room() - earlier.baseline_room()
   @uploads.put(id, row)
 }
 
@@ -92,9 +98,10 @@ pub fn State.room_needed(self, id: UploadId) -> Int {
   if found.is_done() { 0 } else { found.missing() - found.reserved() }
 }
 
-pub fn State.resize(edit self, capacity: Size) {
+pub fn State.resize(edit self, capacity: Size, now: Moment) {
   if @stored + @reserved > capacity { fail Rejection.full }
   @capacity = capacity
+  @fit_baseline(now)
 }
 
 // ## Sending
@@ -107,6 +114,7 @@ pub fn State.open(edit self, id: UploadId, attempt: Attempt, now: Moment) -> Upl
   @record_return(opened, now)
   opened.open(attempt, now)
   @save(id, opened)
+  @fit_baseline(now)
   opened
 }
 
@@ -161,7 +169,7 @@ pub fn State.release(edit self, id: UploadId, now: Moment) {
 // Removes some pieces of an upload that nobody needs. Returns true once none is left.
 pub fn State.clear_some(edit self, id: UploadId, now: Moment) -> Bool {
   pieces = @upload(id).pieces
-  @trim(id, min(pieces, pieces_per_change), now)
+  @remove_pieces(id, min(pieces, pieces_per_change), now)
   pieces <= pieces_per_change
 }
 
@@ -187,6 +195,7 @@ pub fn State.do_chore(edit self, now: Moment) -> Bool {
     _ = @clear_some(id, now)
   } else {
     @record_no_return(overdue)
+    @baseline_room -= overdue.baseline_room()
     @uploads.remove(id)
   }
 
@@ -202,6 +211,9 @@ fn State.record_return(edit self, row: Upload, now: Moment) {
   var endings = @endings_of(cohort)
   endings.add_return(now - row.since)
   @endings.put(cohort, endings)
+  if row.phase is :away(absence) {
+    @scores.add_return(absence.bytes_sent(), row.stored(), row.baseline_room())
+  }
 }
 
 fn State.record_no_return(edit self, row: Upload) {
@@ -223,11 +235,39 @@ pub fn State.forecast(self, now: Moment) -> Forecast { Forecast(cohort => @evide
 
 // ## Trimming
 
-// This is the only place where pieces are removed.
 pub fn State.trim(edit self, id: UploadId, count: Size, now: Moment) {
+  @remove_pieces(id, count, now)
+  @scores.policy.discarded += count * piece_size
+}
+
+// This is the only place where pieces are removed.
+fn State.remove_pieces(edit self, id: UploadId, count: Size, now: Moment) {
   var trimmed = @upload(id)
   end = trimmed.pieces
   trimmed.trim(count, now)
   for position in trimmed.pieces..end { @pieces.remove((id, position)) }
   @save(id, trimmed)
+}
+
+// Drops the longest idle uploads, on paper only, until the baseline fits in the holding area.
+fn State.fit_baseline(edit self, now: Moment) {
+  for id in @baseline_victims(now) {
+    var dropped = @uploads.get(id) else panic("a victim was just found in the table")
+    @scores.baseline.discarded += dropped.baseline_room()
+    dropped.drop_from_baseline()
+    @save(id, dropped)
+  }
+}
+
+fn State.baseline_victims(self, now: Moment) -> List<UploadId> {
+  var victims = List<UploadId>(), excess = @baseline_room - @capacity
+  for entry in @uploads.all_by(it => it.away_in_baseline) {
+    if excess <= 0 { break }
+    row = entry.value()
+    if row.is_protected(now) { continue }
+    victims.push(entry.key())
+    excess -= row.baseline_room()
+  }
+
+  victims
 }

@@ -1,15 +1,8 @@
 import tasks
 import server/scenarios { kill, move_clock, send_sigterm, start }
-import ./client { ask, create, flags, piece, Video, with_server }
+import ./client { abandon, ask, create, flags, piece, Video, with_server }
 
 with scenarios
-
-fn abandon(name: Str, sent: Int, of: Int) -> Video {
-  video = create(name, of * piece)
-  video.send_up_to(sent)
-  expect video.pause().starts_with("OK")
-  video
-}
 
 fn pieces_held(video: Video) -> Int {
   (video.status().words().get(2)?.to_int() else panic("STATUS failed")) / piece

@@ -27,7 +27,10 @@ pub data Attempt { id: AttemptId, promised: HoldTime }
 pub data Absence {
   held_until: Moment,
   reached: PieceCount,  // How far the sender had got, whatever has been trimmed since.
+  is_dropped_by_baseline: Bool = false,  // See score.stet.
 }
+
+pub fn Absence.bytes_sent(self) -> Size { @reached * piece_size }
 
 pub type Phase =
   | unopened         // Its sender hasn't connected yet.
@@ -58,6 +61,12 @@ pub fn Upload.reserved(self) -> Size {
   if @phase is :active(_) { @missing() } else { 0 }
 }
 
+// The room that this upload would take up under the baseline.
+pub fn Upload.baseline_room(self) -> Size {
+  :away(absence) = @phase else return @stored() + @reserved()
+  if absence.is_dropped_by_baseline { 0 } else { absence.bytes_sent() }
+}
+
 pub fn Upload.is_sent_by(self, attempt: AttemptId) -> Bool {
   @phase is :active(current) and current.id == attempt
 }
@@ -76,7 +85,7 @@ pub fn Upload.is_protected(self, now: Moment) -> Bool {
 // This is none unless the sender is away.
 pub fn Upload.cohort(self) -> Cohort? {
   :away(absence) = @phase else return none
-  Cohort { quarter: 4 * absence.reached * piece_size / @size, attempts: min(@attempts, 3) }
+  Cohort { quarter: 4 * absence.bytes_sent() / @size, attempts: min(@attempts, 3) }
 }
 
 // When the server next has to see to this upload without being asked.
@@ -126,6 +135,11 @@ pub fn Upload.trim(edit self, count: Size, now: Moment) {
   require not @is_protected(now) and count <= @pieces
 
   @pieces -= count
+}
+
+pub fn Upload.drop_from_baseline(edit self) {
+  :away(absence) = @phase else panic("the baseline only drops an upload whose sender is away")
+  @phase = :away(Absence { ..absence, is_dropped_by_baseline: true })
 }
 
 pub fn Phase.word(self) -> Str {
