@@ -51,8 +51,27 @@ pub type State {
 pub State is store.Tables
 
 pub State is saved_state.Stored {
-  // This runs after every change, and nothing is saved if a rule is broken.
+  // These are proved of every change, including any that's added later.
   fn rules(before: State, after: State, edit tx: saved_state.Tx) {
+    spares_protected = after.uploads.all_changes(before.uploads, (_, earlier, later) => {
+      row = earlier else return true
+      not row.is_protected(tx.now) or (later is some(kept) and kept.pieces >= row.pieces)
+    })
+
+    kept_protected =
+      tx.keeps_rule("an active, held or uncollected upload is never trimmed", spares_protected)
+    proved require kept_protected
+
+    honors_promises = after.uploads.all_changes(before.uploads, (_, earlier, later) => {
+      promised = earlier?.promised_until(tx.now) else return true
+      row = later else return promised <= tx.now
+      row.phase is :active(_) | :finished
+        or (row.promised_until(tx.now) is some(end) and end >= promised)
+    })
+
+    kept_promises = tx.keeps_rule("a holding time is never cut short", honors_promises)
+    proved require kept_promises
+
     stored_change = after.uploads.total_change(before.uploads, row => row.stored())
     reserved_change = after.uploads.total_change(before.uploads, row => row.reserved())
     totals_add_up = stored_change == i128(after.stored) - before.stored
@@ -62,14 +81,43 @@ pub State is saved_state.Stored {
     fits = after.stored + after.reserved <= after.capacity
     tx.guard_rule("stored and reserved bytes fit in the holding area", fits)
 
-    spares_protected = after.uploads.all_changes(before.uploads, (_, earlier, later) => {
-      row = earlier else return true
-      not row.is_protected(tx.now) or (later is some(kept) and kept.pieces >= row.pieces)
-    })
-
-    tx.guard_rule("an active, held or uncollected upload is never trimmed", spares_protected)
+    if not tx.skips_proof {
+      proved require if before.fits_area() { after.fits_area() }
+      proved require if before.has_its_pieces() { after.has_its_pieces() }
+    }
   }
 }
+
+pub spec fn State.fits_area(self) -> Bool {
+  @stored == @uploads.sum(row => row.stored())
+    and @reserved == @uploads.sum(row => row.reserved())
+    and @stored + @reserved <= @capacity
+}
+
+// The pieces on disk are exactly those that the uploads say they have, each at its full length.
+pub spec fn State.has_its_pieces(self) -> Bool {
+  every id: UploadId, position: Int {
+    if @uploads.row(id) is some(row) and 0 <= position < row.pieces {
+      @pieces.row((id, position)) is some(piece)
+        and piece.bytes.size == min(piece_size, row.size - position * piece_size)
+    } else {
+      @pieces.row((id, position)) is none
+    }
+  }
+}
+
+// Every upload is still there to be resumed, and none that's protected has lost a piece.
+pub spec fn State.spares(self, before: State, now: Moment) -> Bool {
+  every id: UploadId {
+    if before.uploads.row(id) is some(row) {
+      @uploads.row(id) is some(kept)
+        and kept.promised_until(now) == row.promised_until(now)
+        and (if row.is_protected(now) { kept.is_protected(now) and kept.pieces == row.pieces })
+    }
+  }
+}
+
+pub proof fn new_state_is_sound() { claim State {}.fits_area() and State {}.has_its_pieces() }
 
 pub fn State.upload(self, id: UploadId) -> Upload { @uploads.get(id) else fail Rejection.unknown }
 
@@ -108,6 +156,11 @@ pub fn State.resize(edit self, capacity: Size, now: Moment) {
 
 // Begins an attempt, unless nothing is left to send. Returns the upload as it now is.
 pub fn State.open(edit self, id: UploadId, attempt: Attempt, now: Moment) -> Upload {
+  // The sender's reply is made from the result, so it has to describe what's saved.
+  claim if succeeds {
+    @uploads.row(id) is some(row) and row.stored() == result.stored()
+  }
+
   var opened = @upload(id)
   if opened.is_done() { return opened }
   if @room_needed(id) > @free() { fail Rejection.full }
@@ -194,12 +247,18 @@ pub fn State.do_chore(edit self, now: Moment) -> Bool {
   } else if overdue.pieces > 0 {
     _ = @clear_some(id, now)
   } else {
-    @record_no_return(overdue)
-    @baseline_room -= overdue.baseline_room()
-    @uploads.remove(id)
+    @forget(id, overdue, now)
   }
 
   true
+}
+
+fn State.forget(edit self, id: UploadId, row: Upload, now: Moment) {
+  require row.pieces == 0 and not row.is_protected(now)
+
+  @record_no_return(row)
+  @baseline_room -= row.baseline_room()
+  @uploads.remove(id)
 }
 
 // ## Past returns
@@ -242,16 +301,40 @@ pub fn State.trim(edit self, id: UploadId, count: Size, now: Moment) {
 
 // This is the only place where pieces are removed.
 fn State.remove_pieces(edit self, id: UploadId, count: Size, now: Moment) {
+  claim if succeeds { @free() <= (old self).free() + count * piece_size }
+  claim if succeeds { @spares(old self, now) }
+  claim if succeeds and (old self).fits_area() { @fits_area() }
+  claim if succeeds and (old self).has_its_pieces() { @has_its_pieces() }
+
   var trimmed = @upload(id)
   end = trimmed.pieces
   trimmed.trim(count, now)
-  for position in trimmed.pieces..end { @pieces.remove((id, position)) }
+  for position in trimmed.pieces..end {
+    invariant every other: UploadId, at: Int {
+      if other == id and trimmed.pieces <= at < position {
+        @pieces.row((other, at)) is none
+      } else {
+        identical(@pieces.row((other, at)), (old @pieces).row((other, at)))
+      }
+    }
+
+    @pieces.remove((id, position))
+  }
+
   @save(id, trimmed)
 }
 
 // Drops the longest idle uploads, on paper only, until the baseline fits in the holding area.
 fn State.fit_baseline(edit self, now: Moment) {
+  claim @spares(old self, now)
+  claim if (old self).fits_area() { @fits_area() }
+  claim if (old self).has_its_pieces() { @has_its_pieces() }
+
   for id in @baseline_victims(now) {
+    invariant @spares(old self, now)
+    invariant if (old self).fits_area() { @fits_area() }
+    invariant if (old self).has_its_pieces() { @has_its_pieces() }
+
     var dropped = @uploads.get(id) else panic("a victim was just found in the table")
     @scores.baseline.discarded += dropped.baseline_room()
     dropped.drop_from_baseline()

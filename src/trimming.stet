@@ -12,12 +12,28 @@ data Candidate { id: UploadId, cohort: Cohort, left_at: Moment, pieces: Size }
 // new change. It fails without trimming anything if that much can't be freed. `spared` is the
 // upload that the room is for.
 pub fn make_room(edit state: State, needed: Int, spared: UploadId?, now: Moment) -> Bool {
+  claim if succeeds { result == (needed <= state.free()) }
+
+  // It never frees a whole piece more than it was asked for.
+  claim if succeeds {
+    state.free() <= max((old state).free(), needed + piece_size - 1)
+  }
+
+  claim if succeeds { state.spares(old state, now) }
+  claim if succeeds and (old state).fits_area() { state.fits_area() }
+  claim if succeeds and (old state).has_its_pieces() { state.has_its_pieces() }
+
   if needed <= state.free() { return true }
   shortfall = (needed - state.free()).ceil_div(piece_size)
   if not can_trim(state, shortfall, spared, now) { fail Rejection.full }
 
   var left = min(shortfall, pieces_per_change)
   for candidate in least_promising(state, left, spared, now) {
+    invariant 0 <= left and state.free() + left * piece_size < needed + piece_size
+    invariant state.spares(old state, now)
+    invariant if (old state).fits_area() { state.fits_area() }
+    invariant if (old state).has_its_pieces() { state.has_its_pieces() }
+
     count = min(candidate.pieces, left)
     state.trim(candidate.id, count, now)
     left -= count

@@ -46,6 +46,14 @@ pub type Upload {
   pub readonly attempts: Size = 0,
   pub readonly phase: Phase = :unopened,
 }
+  // An upload is finished exactly when the server has all of it.
+  claim match @phase {
+    :unopened => @pieces == 0
+    :active(_) => @pieces * piece_size < @size
+    :away(absence) => @pieces <= absence.reached and absence.reached * piece_size < @size
+    :finished => (@pieces - 1) * piece_size < @size <= @pieces * piece_size
+    :released => (@pieces - 1) * piece_size < @size
+  }
 
 pub Upload is Bytes
 
@@ -58,6 +66,8 @@ pub fn Upload.missing(self) -> Size { @size - @stored() }
 
 // A connected sender has room set aside for all that's missing, so it can always finish.
 pub fn Upload.reserved(self) -> Size {
+  claim if @phase is :active(_) { @stored() + result == @size } else { result == 0 }
+
   if @phase is :active(_) { @missing() } else { 0 }
 }
 
@@ -75,10 +85,23 @@ pub fn Upload.is_done(self) -> Bool { @phase is :finished | :released }
 
 // Whether all of its pieces have to be kept.
 pub fn Upload.is_protected(self, now: Moment) -> Bool {
+  // The rules and the code both call this, so only these claims would notice a mistake in it.
+  claim if @phase is :active(_) | :finished { result }
+  claim if @phase is :away(absence) { result == (now < absence.held_until) }
+
   match @phase {
     :active(_) | :finished => true
     :away(absence) => now < absence.held_until
     :unopened | :released => false
+  }
+}
+
+// When the promised holding time ends, or would end if the sender left now.
+pub fn Upload.promised_until(self, now: Moment) -> Moment? {
+  match @phase {
+    :active(attempt) => now + attempt.promised
+    :away(absence) => absence.held_until
+    :unopened | :finished | :released => none
   }
 }
 
@@ -118,6 +141,11 @@ pub fn Upload.add_piece(edit self, attempt: AttemptId, offset: Int, length: Int,
 }
 
 pub fn Upload.leave(edit self, now: Moment) {
+  // The holding time that was promised starts now.
+  claim old @phase is :active(ended)
+    and @phase is :away(absence)
+    and absence.held_until == now + ended.promised
+
   :active(attempt) = @phase else panic("only a connected sender can leave")
   @phase = :away(Absence { held_until: now + attempt.promised, reached: @pieces })
   @since = now
