@@ -50,6 +50,8 @@ pub type State {
 
 pub State is store.Tables
 
+pub fn State.new() -> State { State {} }
+
 pub State is saved_state.Stored {
   // These are proved of every change, including any that's added later.
   fn rules(before: State, after: State, edit tx: saved_state.Tx) {

@@ -1,0 +1,216 @@
+// Compares the State and the trimming policy with a plain model, which has no indexes or running
+// totals and trims one piece at a time. Only the arithmetic of a Forecast is shared with the code.
+import sim
+import ./forecast { Cohort, Endings, Evidence, Forecast }
+import ./state { State }
+import ./trimming
+import ./upload { Attempt }
+
+const piece = 65_536
+const capacity = 9 * piece + 100
+const band_ends: [Duration; 9] = [15m, 1h, 3h, 6h, 12h, 24h, 48h, 96h, 168h]
+
+type Stage = unopened | active | away | finished | released
+
+type Video {
+  size: Int,
+  since: Moment,
+  stage: Stage = :unopened,
+  attempts: Int = 0,
+  hold: Duration = 0s,
+  stored: Int = 0,
+  sent: Int = 0,         // when its sender last left
+  oldest_kept: Int = 0,  // how much of that the baseline has
+}
+
+data PastAbsence { cohort: Cohort, returned_after: Duration? }
+
+type Model {
+  now: Moment = Moment.epoch(),
+  videos: Map<Text, Video> = Map(),
+  past: List<PastAbsence> = [],
+  discarded: (Int, Int) = (0, 0),  // by the policy, and by the baseline
+  lost: (Int, Int) = (0, 0),
+}
+
+fn Video.cohort(self) -> Cohort {
+  Cohort { quarter: 4 * @sent / @size, attempts: min(@attempts, 3) }
+}
+
+fn Video.room(self) -> Int {
+  if @stage is :active { @size } else { @stored }
+}
+
+fn Video.oldest_room(self) -> Int {
+  if @stage is :away { @oldest_kept } else { @room() }
+}
+
+fn Video.is_exposed(self, now: Moment) -> Bool { @stage is :away and now - @since >= @hold }
+
+fn Video.leave(edit self, now: Moment) {
+  @stage = :away
+  @since = now
+  @sent = @stored
+  @oldest_kept = @stored
+}
+
+fn Model.evidence(self, cohort: Cohort) -> Evidence {
+  var evidence = Evidence { endings: Endings {}, still_away: [0; 9] }
+  for absence in @past.filter(it => it.cohort == cohort) {
+    match absence.returned_after {
+      some(idle) => evidence.endings.returns[band_ends.count(end => end <= idle)] += 1
+      none => evidence.endings.never_returned += 1
+    }
+  }
+
+  for band, end in band_ends {
+    evidence.still_away[band] = @videos.count(
+      (_, it) => it.stage is :away and it.cohort() == cohort and @now - it.since >= end
+    )
+  }
+
+  evidence
+}
+
+// Returns whether the sender was let in.
+fn Model.open(edit self, id: Text, hold: Duration) -> Bool {
+  var video = copy @videos[id]
+  if video.stage is :finished | :released { return true }
+  var others = @videos.filter((other, _) => other != id)
+  kept_room = others.values().sum(it => if it.is_exposed(@now) { 0 } else { it.room() })
+  if kept_room + video.size > capacity { return false }
+
+  odds = Forecast(cohort => @evidence(cohort))
+  while others.values().sum(it => it.room()) + video.size > capacity {
+    victim = others.keys()
+        .filter(key => others[key].is_exposed(@now) and others[key].stored > 0)
+        .min_by(
+          key => (odds.chance(others[key].cohort(), @now - others[key].since), others[key].since)
+        )
+      else panic("there was enough to trim")
+    others[victim].stored -= piece
+    @discarded.0 += piece
+  }
+
+  while others.values().sum(it => it.oldest_room()) + video.size > capacity {
+    victim = others.keys()
+        .filter(key => others[key].is_exposed(@now) and others[key].oldest_kept > 0)
+        .min_by(key => others[key].since)
+      else panic("there was enough to drop")
+    @discarded.1 += replace(edit others[victim].oldest_kept, 0)
+  }
+
+  if video.stage is :away {
+    @past.push(PastAbsence { cohort: video.cohort(), returned_after: @now - video.since })
+    @lost.0 += video.sent - video.stored
+    @lost.1 += video.sent - video.oldest_kept
+  }
+
+  others[id] = Video { ..video, stage: :active, since: @now, attempts: video.attempts + 1, hold }
+  @videos = others
+  true
+}
+
+fn Model.forget_idle(edit self) {
+  for id in @videos.keys() {
+    video = copy @videos[id]
+    if video.stage is :finished or @now - video.since < 168h { continue }
+    if video.stage is :away {
+      @past.push(PastAbsence { cohort: video.cohort(), returned_after: none })
+    }
+
+    @videos.swap_remove(id)
+  }
+}
+
+// ## Taking each step in both
+
+// The sender opens the upload and sends some pieces. They may then stay connected.
+fn visit(edit state: State, edit model: Model, id: Text) {
+  hold = sim.one_of([0s, 15m, 2h])
+  attempt = Attempt { id: "only", promised: hold }
+  has_room = trimming.make_room(edit state, state.room_needed(id), id, model.now) catch :full {
+    false
+  }
+
+  expect has_room == model.open(id, hold)
+  if not has_room or state.open(id, attempt, model.now).is_done() { return }
+
+  edit video = model.videos[id]
+  for _ in 0..Sim.below(4) {
+    length = min(piece, video.size - video.stored)
+    _ = state.add_piece(id, attempt.id, video.stored, List.filled(length, u8(0)), model.now)
+    video.stored += length
+    if video.stored == video.size {
+      video.stage = :finished
+      return
+    }
+  }
+
+  if Sim.below(4) > 0 {
+    _ = state.end_attempt(id, attempt.id, model.now)
+    video.leave(model.now)
+  }
+}
+
+fn collect(edit state: State, edit model: Model) {
+  for (id, _) in state.finished_uploads(99) {
+    state.release(id, model.now)
+    expect state.clear_some(id, model.now)
+    model.videos[id] = Video { ..model.videos[id], stage: :released, stored: 0, since: model.now }
+  }
+}
+
+// Whoever is still connected leaves first. No two leave at once, so there's always an oldest.
+fn let_time_pass(edit state: State, edit model: Model) {
+  for id in model.videos.keys() {
+    if model.videos[id].stage is not :active { continue }
+    model.now += 1ms
+    _ = state.end_attempt(id, "only", model.now)
+    model.videos[id].leave(model.now)
+  }
+
+  model.now += sim.one_of([15m, 15m, 2h, 2h, 9h, 60h])
+}
+
+fn expect_same(state: State, model: Model) {
+  expect state.uploads.size() == model.videos.size
+  for id, video in model.videos {
+    row = state.upload(id)
+    expect (row.phase.word(), row.stored()) == (video.stage.name, video.stored)
+  }
+
+  expect state.stored + state.reserved == model.videos.values().sum(it => it.room())
+  expect (state.scores.policy.discarded, state.scores.baseline.discarded) == model.discarded
+  expect (state.scores.policy.lost, state.scores.baseline.lost) == model.lost
+}
+
+test "who gets in, what's trimmed and what's reported all match a plain model" {
+  simulate(() => {
+    var state = State(), model = Model {}
+    state.resize(capacity, model.now)
+    for _ in 0..150 {
+      id = "video-{Sim.below(12)}"
+      if not model.videos.has(id) {
+        size = (2 + Sim.below(5)) * piece - Sim.below(2)
+        state.create(id, size, model.now)
+        model.videos[id] = Video { size, since: model.now }
+      }
+
+      match Sim.below(6) {
+        0 => collect(edit state, edit model)
+        1 => let_time_pass(edit state, edit model)
+        else => visit(edit state, edit model, id)
+      }
+
+      model.now += 1ms
+      while state.do_chore(model.now) {}
+      model.forget_idle()
+      expect_same(state, model)
+    }
+
+    for cohort in forecast.cohorts {
+      expect state.evidence(cohort, model.now) == model.evidence(cohort)
+    }
+  })
+}
