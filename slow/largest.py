@@ -1,0 +1,63 @@
+#!/usr/bin/env python3
+"""The largest upload, and the most uploads. It takes minutes, and about 15 GB of disk.
+
+Run it in an empty folder, with the built server's path in PROGRAM and a free port in PORT.
+"""
+import contextlib
+import pathlib
+import sys
+import time
+from concurrent.futures import ThreadPoolExecutor
+
+sys.dont_write_bytecode = True
+sys.path.insert(0, str(pathlib.Path(__file__).resolve().parents[1] / "test"))
+from support.harness import PIECE, Video, client, report, server, site
+
+MAX_SIZE = 2 << 30
+MAX_UPLOADS = 1_000_000
+ABANDONED = 32_000
+
+
+@contextlib.contextmanager
+def timed(name):
+    start = time.monotonic()
+    yield
+    print(f"{name}: {time.monotonic() - start:.2f} s", flush=True)
+
+
+def create_many(count):
+    with site() as connection:
+        for done in range(0, count, 100):
+            batch = min(100, count - done)
+            connection.socket.sendall(b"CREATE 1\n" * batch)
+            for _ in range(batch):
+                connection.read_reply()
+
+
+with server(MAX_SIZE):
+    first, second = Video(MAX_SIZE), Video(MAX_SIZE)
+    with timed("sending all but one piece"):
+        first.send(MAX_SIZE // PIECE - 1)
+    with timed("trimming all of that"):
+        assert second.send(0) == (0, 0)
+    with timed("sending it again"):
+        assert first.send() == (0, MAX_SIZE)
+    with timed("reading and releasing it"):
+        first.check_and_release()
+
+    with timed("filling the area with one-piece uploads"), ThreadPoolExecutor(20) as pool:
+        list(pool.map(lambda _: Video(2 * PIECE).send(1), range(ABANDONED)))
+    with timed("trimming all of those"):
+        assert second.send(0) == (0, 0)
+
+    with timed("creating the most uploads"), ThreadPoolExecutor(100) as pool:
+        left = MAX_UPLOADS - ABANDONED - 2
+        list(pool.map(create_many, [len(range(i, left, 100)) for i in range(100)]))
+    try:
+        Video(1)
+        sys.exit("one upload too many was accepted")
+    except client.Rejected as rejection:
+        assert str(rejection) == "too_many", rejection
+
+with timed("restarting and reporting"), server(MAX_SIZE):
+    assert report()["unopened"] == MAX_UPLOADS - ABANDONED - 2

@@ -1,0 +1,59 @@
+"""Runs the built server, which PROGRAM names, in the current folder."""
+import contextlib
+import hashlib
+import os
+import pathlib
+import subprocess
+import sys
+
+sys.path.insert(0, str(pathlib.Path(__file__).resolve().parents[2] / "examples"))
+import client
+
+PIECE = 65536
+TOKEN = "0123456789abcdef"
+ADDRESS = f"127.0.0.1:{os.environ['PORT']}"
+
+
+@contextlib.contextmanager
+def server(capacity, hold="0s"):
+    command = [os.environ["PROGRAM"], "--listen", ADDRESS, "--capacity", str(capacity), "--hold", hold]
+    env = {**os.environ, "TOKENS": f"site:{TOKEN}"}
+    with subprocess.Popen(command, env=env, stdout=subprocess.PIPE) as process:
+        try:
+            assert process.stdout.readline().startswith(b"listening"), "the server didn't start"
+            yield process
+        finally:
+            process.kill()
+
+
+def site():
+    return client.Site(ADDRESS, TOKEN)
+
+
+def report():
+    """Returns REPORT's figures by name. Of those that are compared, it has the policy's."""
+    with site() as connection:
+        rows = [line.split() for line in connection.listing("REPORT")]
+    return {row[0]: int(row[1]) for row in rows if row[0] != "compared"}
+
+
+class Video:
+    """An upload in which every piece has different bytes."""
+
+    def __init__(self, size):
+        self.size = size
+        with site() as connection:
+            self.id, self.ticket = connection.create(size)
+
+    def read_at(self, offset, length):
+        return hashlib.shake_128(f"{self.id} {offset}".encode()).digest(length)
+
+    def send(self, max_pieces=None):
+        return client.send(ADDRESS, self.ticket, self.read_at, max_pieces)
+
+    def check_and_release(self):
+        with site() as connection:
+            offsets = range(0, self.size, PIECE)
+            for offset, piece in zip(offsets, connection.pieces(self.id), strict=True):
+                assert piece == self.read_at(offset, min(PIECE, self.size - offset)), offset
+            connection.ask(f"RELEASE {self.id}")
