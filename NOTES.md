@@ -27,3 +27,24 @@ SPEC.md is a brief, so these were decided here. The owner may want them otherwis
    until the site releases it.
 6. Nobody is trimmed needlessly: no more pieces go than the room that's needed, and the least
    promising go first.
+
+## Other rules
+- An upload has 1 byte to 2 GiB, and no more than the holding area. The server remembers 1,000,000
+  uploads at most.
+- An upload that's never opened is forgotten after seven days. So is a released one, and until then
+  its sender is told `DONE`.
+- A second `OPEN` of a ticket takes over, and the older connection gets `ERR ended`. That counts as
+  an attempt, but not as a return.
+- A connection is closed after 60 s of silence, or if one request takes over two minutes to arrive.
+- The holding time starts when the server sees the sender leave, or at the restart after a crash.
+  It's the one that was promised at `OPEN`, and it goes by the machine's clock, even while the server
+  is down.
+- A sender who couldn't fit even after all allowed trimming gets `ERR full`, and nobody is trimmed.
+  That renews no holding time and isn't counted as a return, or senders who kept trying could hold
+  each other out forever.
+- Over 8 MiB is trimmed in several steps. Another sender may take the room meanwhile, so the first
+  can still get `ERR full`.
+- Restarting with a smaller `--capacity` trims to fit. If what's protected doesn't fit, the server
+  exits with 2.
+- Nobody can cancel an unfinished upload, and a ticket's holder can keep reopening theirs.
+- History and scores cover all time, and old returns count as much as new ones.

@@ -1,3 +1,96 @@
 # Which uploads will return
 
-A TCP server that holds unfinished video uploads. SPEC.md says what it's for.
+A TCP server that holds the unfinished video uploads of a classifieds site. When its holding area
+fills, it trims pieces off the uploads whose senders are least likely to come back, going by what
+earlier senders did. A trimmed upload can still be resumed, and its sender is told exactly where.
+
+## Running it
+Build it with `stet build`, and start it with a holding area of 1 MiB and no holding time:
+
+    export TOKEN=$(python3 -c 'import secrets; print(secrets.token_hex(16))')
+    TOKENS=site:$TOKEN tmp/main --listen 127.0.0.1:9000 --capacity 1048576 --hold 0s &
+
+Once it's listening, Ann sends ten pieces of a video and leaves. Bo's video needs some of her room.
+She returns, and continues from what's left:
+
+    client="examples/client.py 127.0.0.1:9000"
+    head -c 800000 /dev/urandom > tmp/video
+    read ok ann ann_ticket <<< "$($client CREATE 800000)"
+    read ok bo bo_ticket <<< "$($client CREATE 800000)"
+    $client send $ann_ticket tmp/video 10    # sent from 0 to 655360
+    $client send $bo_ticket tmp/video        # sent from 0 to 800000
+    $client RELEASE $bo                      # OK
+    $client send $ann_ticket tmp/video       # sent from 196608 to 800000
+    $client fetch $ann | cmp - tmp/video
+    $client REPORT
+
+| Setting | Meaning |
+|-|-|
+| `--listen HOST:PORT` | Where clients connect. There's no TLS, so put a proxy that has it in front. |
+| `--capacity BYTES` | The holding area. It counts video bytes, and the files can take three times that, plus 350 MB. |
+| `--hold DURATION` | How long an upload is safe after its sender leaves: 15m by default, and 24h at most. |
+| `--data FOLDER` | Where everything is saved: `data` by default. |
+| `TOKENS` | The site's and the operators' tokens, as `NAME:TOKEN,NAME:TOKEN`. |
+
+## The protocol
+A request is a line of words, and so is a reply. A sender's connection begins with `OPEN`, whether
+it's their first visit or a return, and ends after `DONE`, `PAUSE` or any error.
+
+| A sender sends | The reply |
+|-|-|
+| `OPEN ticket` | `OK offset size piece_size hold_seconds`, or `DONE` if nothing is left to send |
+| `PUT offset length`, and then the bytes | `OK next_offset` once the piece is on disk, or `DONE` for the last |
+| `PAUSE` | `OK offset`. Hanging up has the same effect. |
+
+Pieces go in order, and each is 65,536 bytes, apart from the last. Always continue from the offset
+that `OPEN` gives, which may be before pieces that were confirmed on an earlier visit.
+
+| The site or an operator sends | The reply |
+|-|-|
+| `AUTH token`, first | `OK` |
+| `CREATE size` | `OK id ticket`. Keep the id, and give the ticket to the sender. |
+| `STATUS id` | `OK phase stored size`. The phase is `unopened`, `active`, `away`, `finished` or `released`. |
+| `FINISHED` | `OK n`, and n lines of `id size`: the 1,000 that have waited longest, at most |
+| `READ id offset` | `OK length`, and then the piece of a finished upload that begins there |
+| `RELEASE id` | `OK` once a finished upload's room is free |
+| `REPORT` | `OK n`, and n lines on the use of the area and on how the policy compares |
+| `ODDS` | `OK n`, and a table of each kind of sender's chance of returning, by idle time |
+
+An error is `ERR word`. Try again later after `full` (no room just now), `busy` (too many
+connections) or `down` (a disk fault, so the request may or may not have taken effect).
+src/rejection.stet explains the other words.
+
+## How it chooses
+A kept byte saves a resend only if its sender returns, so pieces are taken from the end of the
+upload with the lowest chance of that. Senders are grouped by the quarter of the video that they
+reached and by whether they've made one, two or more attempts. For each group, the server counts who
+came back within each of nine bands of idle time, and who stayed away through it. A group with
+little history leans on the figures for all senders. Among equal chances, the longest idle goes
+first.
+
+`REPORT` sets this beside a server that drops whole uploads, oldest first, which is run on paper on
+the same visits. For each, it shows the bytes `discarded` for room, the bytes that returning senders
+found `saved` or `lost`, and the returns that found any loss (`setbacks`).
+
+## What's proved
+These hold for every change to the saved data, given that the library's store does what it says:
+- An upload loses no piece while it's active, inside its holding time, or finished and not yet
+  released. A holding time is never cut short, unless its sender returns.
+- The pieces that are saved are exactly those that each upload's record counts, each at its full
+  length. Opening an upload returns that record's offset.
+- Stored and reserved bytes together never exceed the holding area, and an active upload has all of
+  its missing bytes reserved.
+
+It's also proved that making room never removes an upload's record, and frees less than one piece
+more than it was asked to. The first and third rules are checked again before each change is saved.
+
+The rest is only tested:
+- The wording of replies, that an upload is active for as long as its sender is connected, and that
+  the site reads back the bytes that were sent.
+- That confirmed pieces and trims survive crashes, power failures and disk faults, and that races
+  between senders end well.
+- Who is let in, who is trimmed, and the baseline, against a plain model.
+- The estimates. On one simulated crowd with strong habits, senders lose less than half of what they
+  would by dropping the oldest. It hasn't met real traffic.
+
+test/run.py runs a crowd against the built server, and slow/largest.py the largest sizes.
