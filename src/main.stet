@@ -12,7 +12,7 @@ import ./trimming
 import ./upkeep
 import ./upload { HoldTime }
 
-type Capacity = Size where it > 0
+type Capacity = Int where 1 <= it <= 1 << 50
 
 // Holds unfinished uploads, and frees space by trimming those least likely to be resumed. TOKENS
 // lists the site's and the operators' tokens, as NAME:TOKEN,NAME:TOKEN.

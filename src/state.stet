@@ -160,7 +160,7 @@ pub fn State.resize(edit self, capacity: Size, now: Moment) {
 pub fn State.open(edit self, id: UploadId, attempt: Attempt, now: Moment) -> Upload {
   // The sender's reply is made from the result, so it has to describe what's saved.
   claim if succeeds {
-    @uploads.row(id) is some(row) and row.stored() == result.stored()
+    @uploads.row(id) is some(row) and result.stored() == min(row.pieces * piece_size, row.size)
   }
 
   var opened = @upload(id)
