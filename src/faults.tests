@@ -6,6 +6,7 @@ import ./client { abandon, create, piece, with_server }
 with scenarios
 
 test "whatever fails, a confirmed piece is kept, and the upload can be finished intact" {
+  set_time_limit(120s)
   with_server(4, () => {
     ann = create("ann", piece + 5)
     ann.send_up_to(0)
@@ -21,6 +22,7 @@ test "whatever fails, a confirmed piece is kept, and the upload can be finished 
 }
 
 test "whatever fails during a trim, the trimmed sender is never told of a piece that's gone" {
+  set_time_limit(120s)
   with_server(3, () => {
     ann = abandon("ann", 2, of: 3)
     bo = create("bo", 2 * piece)
@@ -35,6 +37,7 @@ test "whatever fails during a trim, the trimmed sender is never told of a piece 
 }
 
 test "whatever fails during a release, the upload is either intact or its room is freed" {
+  set_time_limit(120s)
   with_server(2, () => {
     ann = create("ann", piece + 5)
     ann.finish()

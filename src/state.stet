@@ -1,5 +1,4 @@
 // The saved data. Other modules can read it, but only change it through the methods here.
-import arrays
 import server/saved_state
 import server/store
 import ./forecast { band_ends, Cohort, Endings, Evidence, Forecast }
@@ -285,9 +284,11 @@ fn State.record_no_return(edit self, row: Upload) {
 }
 
 pub fn State.evidence(self, cohort: Cohort, now: Moment) -> Evidence {
-  still_away = arrays.map(band_ends, end => {
-    @uploads.all_by(it => it.away).under(cohort).through((cohort, now - end)).count()
-  })
+  var still_away: [Size; forecast.band_count] = [0; forecast.band_count]
+  for band, end in band_ends {
+    still_away[band] =
+      @uploads.all_by(it => it.away).under(cohort).through((cohort, now - end)).count()
+  }
 
   Evidence { endings: @endings_of(cohort), still_away }
 }
