@@ -25,6 +25,17 @@ test "nothing is trimmed in the holding time, and then only what's needed" {
   })
 }
 
+test "a sender is let in however many changes the trimming takes, and no piece too many goes" {
+  trimmed = each(128, 129, 200, 257)  // One change trims 128 at most.
+  with_server(300, () => {
+    (ann, bo) = (abandon("ann", 130, of: 131), abandon("bo", 130, of: 131))
+    move_clock(1h)
+    cy = create("cy", (40 + trimmed) * piece)
+    expect cy.open() == "OK 0 {cy.size} 65536 900"
+    expect (pieces_held(ann), pieces_held(bo)) == (max(130 - trimmed, 0), min(260 - trimmed, 130))
+  })
+}
+
 test "nobody is trimmed for a sender who still wouldn't fit" {
   with_server(5, () => {
     ann = abandon("ann", 1, of: 2)
@@ -33,6 +44,16 @@ test "nobody is trimmed for a sender who still wouldn't fit" {
     create("finished", piece).finish()
     expect create("bo", 3 * piece).open() == "ERR full"
     expect pieces_held(ann) == 1
+  })
+}
+
+test "nor for one who would need several changes, and be one byte short after the last" {
+  with_server(140, () => {
+    ann = abandon("ann", 135, of: 140)
+    move_clock(1h)
+    create("finished", 1).finish()
+    expect create("bo", 140 * piece).open() == "ERR full"
+    expect pieces_held(ann) == 135
   })
 }
 
