@@ -27,6 +27,25 @@ test "a size has to be in range" {
   })
 }
 
+test "an upload may have 2 GiB and no more, however large the holding area is" {
+  with_server(100_000, () => {
+    expect create("ann", 2_147_483_648).open() == "OK 0 2147483648 65536 900"
+    expect ask("CREATE 2147483649") == "ERR size"
+  })
+}
+
+test "a holding time may be 24 hours and no more" {
+  with_server(4, () => {
+    send_sigterm()
+    since = checkpoint()
+    start(flags(100) + ["--hold", "86401s"])
+    expect since.exit_codes() == [2]
+
+    start(flags(100) + ["--hold", "24h"])
+    expect create("ann", 1).open() == "OK 0 1 65536 86400"
+  })
+}
+
 test "without the token, nothing runs and the connection is closed" {
   with_server(4, () => {
     for (lines, expected) in [

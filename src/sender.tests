@@ -33,6 +33,38 @@ test "half a piece doesn't count, whether the sender hangs up or goes silent" {
   })
 }
 
+test "a sender may be silent for up to a minute" {
+  with_server(4, () => {
+    video = create("ann", 2 * piece)
+    video.send_up_to(0)
+    wait(58s)
+    expect video.put(0) == "OK 65536"
+    wait(61s)
+    expect video.status() == "OK away 65536 131072"
+  })
+}
+
+test "a request has two minutes to arrive, however steadily its bytes trickle in" {
+  (opening, ending, reply) = each(("PUT 0 7\n", "abc", "DONE"), ("PAUSE", "\n", "OK 0"))
+  is_late = each(false, true)
+  with_server(4, () => {
+    video = create("ann", 7)
+    video.send_up_to(0)
+    _ = write_bytes("ann", opening, 1ms)
+    for _ in 0..4 {
+      wait(29s)
+      expect not write_bytes("ann", " ", 1ms).is_closed()
+    }
+
+    if is_late {
+      wait(6s)
+      expect video.status() == "OK away 0 7"
+    } else {
+      expect send_bytes("ann", ending) == reply
+    }
+  })
+}
+
 test "only the next piece is accepted, and only whole" {
   with_server(4, () => {
     video = create("ann", piece + 3)

@@ -1,5 +1,5 @@
-import server/scenarios
-import ./client { ask, create, piece, with_server }
+import server/scenarios { close, write_bytes }
+import ./client { ask, create, piece, send, site_token, with_server }
 
 with scenarios
 
@@ -16,6 +16,28 @@ test "the site collects finished uploads in order, and releases them" {
     expect ann.status() == "OK released 0 65543"
     expect ask("READ {ann.id} 0") == "ERR released"
     expect ask("FINISHED") == "OK 1\n{bo.id} 3"
+  })
+}
+
+test "FINISHED lists the 1,000 that have waited longest" {
+  set_time_limit(120s)
+  with_server(1, () => {
+    videos = List.filled_by(1_001, _ => create("ann", 1))
+    for video in videos { video.finish() }
+    lines = videos[..1_000].map(video => "{video.id} 1")
+    expect ask("FINISHED") == "OK 1000\n{lines.join("\n")}"
+  })
+}
+
+test "a line that isn't a command closes the connection, and what follows it never runs" {
+  with_server(4, () => {
+    video = create("ann", 3)
+    video.finish()
+    expect send("site", "AUTH {site_token}") == "OK"
+    reply = write_bytes("site", "DELETE\nRELEASE {video.id}\n", 1s)
+    expect reply.bytes() == "ERR syntax\n" and reply.is_closed()
+    close("site")
+    expect video.arrived_intact()
   })
 }
 

@@ -124,7 +124,7 @@ pub fn State.upload(self, id: UploadId) -> Upload { @uploads.get(id) else fail R
 
 pub fn State.create(edit self, id: UploadId, size: UploadSize, now: Moment) {
   if size > @capacity { fail Rejection.size }
-  if @uploads.size() >= max_uploads { fail Rejection.too_many }
+  if @uploads.size() >= @uploads.max_rows { fail Rejection.too_many }
   @uploads.insert(id, Upload(size, now))
 }
 

@@ -1,6 +1,18 @@
-// These tests break each rule in `State.rules` on purpose, which the commands never do.
-
 const left_at = Moment.epoch()
+
+// slow/largest.py reaches the real limit.
+expect State().uploads.max_rows == 1_000_000
+
+test "no upload is created while the server remembers as many as it can" {
+  var state = State { uploads: store.Table(max_rows: 2), capacity: 1 }
+  for id in ["ann", "bo"] { state.create(id, 1, left_at) }
+  expect state.create("cy", 1, left_at) fails :too_many
+
+  expect state.do_chore(left_at + 168h)
+  expect state.create("cy", 1, left_at + 168h) succeeds
+}
+
+// ## Breaking each rule in `State.rules` on purpose, which the commands never do
 
 // Returns whether the rules allow this edit, a while after Ann sent one piece of two and left.
 fn is_allowed(later: Duration, make_edit: fn(edit State) fails Rejection) -> Bool {
