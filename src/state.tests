@@ -14,36 +14,83 @@ test "no upload is created while the server remembers as many as it can" {
 
 // ## Breaking each rule in `State.rules` on purpose, which the commands never do
 
-// Returns whether the rules allow this edit, a while after Ann sent one piece of two and left.
-fn is_allowed(later: Duration, make_edit: fn(edit State) fails Rejection) -> Bool {
-  var before = State {}
-  before.resize(2 * piece_size, left_at)
-  before.create("ann", 2 * piece_size, left_at)
-  _ = before.open("ann", Attempt { id: "first", promised: 15m }, left_at)
-  _ = before.add_piece("ann", "first", 0, "x".repeat(piece_size), left_at)
-  _ = before.end_attempt("ann", "first", left_at)
+const first = Attempt { id: "first", promised: 15m }
 
+// Ann's upload has two pieces, and fills the area. She's connected unless she has sent both.
+fn after_sending(pieces: Int) -> State {
+  var state = State {}
+  state.resize(2 * piece_size, left_at)
+  state.create("ann", 2 * piece_size, left_at)
+  _ = state.open("ann", first, left_at)
+  for position in 0..pieces {
+    _ = state.add_piece("ann", first.id, position * piece_size, "x".repeat(piece_size), left_at)
+  }
+
+  state
+}
+
+fn active() -> State { after_sending(1) }
+
+fn finished() -> State { after_sending(2) }
+
+fn away() -> State {
+  var state = active()
+  _ = state.end_attempt("ann", first.id, left_at)
+  state
+}
+
+// Makes an edit a while after Ann was last seen. Returns the first rule that it breaks, if any.
+fn broken_rule(before: State, later: Duration, make_edit: fn(edit State) fails Rejection) -> Text? {
   var after = copy before, tx = saved_state.fake_tx("", left_at + later)
   make_edit(edit after)
   saved_state.run_rules(before, after, edit tx)
-  tx.broken_rule is none
+  (tx.broken_rule?.text()).map(line => copy Str(line))
 }
 
+const never_trimmed = "an active, held or uncollected upload is never trimmed"
+
 test "an upload can be trimmed from the moment that its holding time ends" {
-  expect not is_allowed(15m - 1ms, state => state.trim("ann", 1, left_at + 1h))
-  expect is_allowed(15m, state => state.trim("ann", 1, left_at + 1h))
+  expect broken_rule(away(), 15m - 1ms, state => state.trim("ann", 1, left_at + 1h))
+    == never_trimmed
+  expect broken_rule(away(), 15m, state => state.trim("ann", 1, left_at + 1h)) is none
+}
+
+test "an active upload can't be trimmed, however long it has been active" {
+  later = each(0s, 1h, 1_000h)
+  expect broken_rule(active(), later, state => state.save("ann", after_sending(0).upload("ann")))
+    == never_trimmed
+  expect broken_rule(active(), later, state => state.uploads.remove("ann")) == never_trimmed
+}
+
+test "a finished upload can't be trimmed until an earlier change has released it" {
+  later = each(0s, 1h, 1_000h)
+  now = left_at + later
+  expect broken_rule(finished(), later, state => state.save("ann", away().upload("ann")))
+    == never_trimmed
+  expect broken_rule(finished(), later, state => state.uploads.remove("ann")) == never_trimmed
+  expect broken_rule(finished(), later, state => {
+    state.release("ann", now)
+    _ = state.clear_some("ann", now)
+  }) == never_trimmed
+
+  var released = finished()
+  released.release("ann", now)
+  expect broken_rule(released, later, state => { _ = state.clear_some("ann", now) }) is none
 }
 
 test "a holding time can't be cut short" {
-  expect not is_allowed(1m, state => {
+  expect broken_rule(away(), 1m, state => {
     _ = state.open("ann", Attempt { id: "second", promised: 0s }, left_at)
     _ = state.end_attempt("ann", "second", left_at)
-  })
+  }) == "a holding time is never cut short"
 }
 
 test "the totals have to add up, and to fit" {
-  expect not is_allowed(1h, state => { state.stored -= 1 })
-  expect not is_allowed(1h, state => { state.reserved += 1 })
-  expect not is_allowed(1h, state => { state.capacity = piece_size - 1 })
-  expect is_allowed(1h, state => { state.capacity = piece_size })
+  add_up = "the stored and reserved bytes add up"
+  fit = "stored and reserved bytes fit in the holding area"
+  expect broken_rule(away(), 1h, state => { state.stored -= 1 }) == add_up
+  expect broken_rule(away(), 1h, state => { state.reserved += 1 }) == add_up
+  expect broken_rule(away(), 1h, state => { state.capacity = piece_size - 1 }) == fit
+  expect broken_rule(away(), 1h, state => { state.capacity = piece_size }) is none
+  expect broken_rule(active(), 1h, state => { state.capacity -= 1 }) == fit
 }
