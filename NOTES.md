@@ -42,8 +42,10 @@ SPEC.md is a brief, so these were decided here. The owner may want them otherwis
 - A sender who couldn't fit even after all allowed trimming gets `ERR full`, and nobody is trimmed.
   That renews no holding time and isn't counted as a return, or senders who kept trying could hold
   each other out forever.
-- Over 8 MiB is trimmed in several steps. Another sender may take the room meanwhile, so the first
-  can still get `ERR full`.
+- Over 8 MiB is trimmed in several steps. From the first one, the upload is `active` and the room is
+  owed to it, so a later sender is let in only if both can fit. If a crash or a disk fault cuts the
+  steps short, or the clock is set back so that others are held again, what was trimmed stays so.
+- A sender's return counts in the estimates before anyone is trimmed for it.
 - Restarting with a smaller `--capacity` trims to fit. If what's protected doesn't fit, the server
   exits with 2.
 - Nobody can cancel an unfinished upload, and a ticket's holder can keep reopening theirs.

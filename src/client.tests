@@ -41,6 +41,10 @@ pub fn create(name: Str, size: Int) -> Video {
 
 pub fn Video.status(self) -> Text { ask("STATUS {@id}") }
 
+pub fn Video.pieces_held(self) -> Int {
+  (@status().words().get(2)?.to_int() else panic("STATUS failed")) / piece
+}
+
 // Each piece of each video has different contents.
 pub fn Video.contents(self, index: Int) -> Text {
   pattern = "<{@name}-{index}>"

@@ -1,17 +1,16 @@
 // The policy starts with no history, and meets a crowd whose habits it has to learn.
 import random
+import ./admission
 import ./state { State }
-import ./trimming
 import ./upload { Attempt, piece_size }
 
 const video_pieces = 8
 
 // The sender goes on until the server holds that many pieces, and then leaves.
 fn send(edit state: State, id: Text, pieces: Int, now: Moment) {
-  expect trimming.make_room(edit state, state.room_needed(id), id, now)
   attempt = Attempt { id: "only", promised: 15m }
   bytes = List.filled(piece_size, u8(0))
-  for position in state.open(id, attempt, now).pieces..pieces {
+  for position in admission.begin(edit state, id, attempt, now).pieces..pieces {
     _ = state.add_piece(id, attempt.id, position * piece_size, bytes, now)
   }
 

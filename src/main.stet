@@ -42,7 +42,7 @@ fn set_capacity(capacity: Capacity) {
     storage.change((state, tx) => {
       tx.allow_when_full()
       reduction = state.capacity - capacity
-      if trimming.make_room(edit state, reduction, none, tx.now) { state.resize(capacity, tx.now) }
+      if trimming.make_room(edit state, reduction, tx.now) { state.resize(capacity, tx.now) }
     }) catch :full {
       fail config.invalid("--capacity", "is too small for the uploads that have to be kept")
     }

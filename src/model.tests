@@ -1,16 +1,16 @@
 // Compares the State and the trimming policy with a plain model, which has no indexes or running
 // totals and trims one piece at a time. Only the arithmetic of a Forecast is shared with the code.
 import sim
+import ./admission
 import ./forecast { Cohort, Endings, Evidence, Forecast }
 import ./state { State }
-import ./trimming
 import ./upload { Attempt }
 
 const piece = 65_536
 const capacity = 9 * piece + 100
 const band_ends: [Duration; 9] = [15m, 1h, 3h, 6h, 12h, 24h, 48h, 96h, 168h]
 
-type Stage = unopened | active | away | finished | released
+type Stage = unopened | admitted | active | away | finished | released
 
 type Video {
   size: Int,
@@ -41,8 +41,14 @@ fn Video.room(self) -> Int {
   if @stage is :active { @size } else { @stored }
 }
 
+fn Video.is_connected(self) -> Bool { @stage is :admitted | :active }
+
+fn Video.promised_room(self) -> Int {
+  if @is_connected() { @size } else { @stored }
+}
+
 fn Video.oldest_room(self) -> Int {
-  if @stage is :away { @oldest_kept } else { @room() }
+  if @stage is :away { @oldest_kept } else { @promised_room() }
 }
 
 fn Video.is_exposed(self, now: Moment) -> Bool { @stage is :away and now - @since >= @hold }
@@ -77,20 +83,8 @@ fn Model.open(edit self, id: Text, hold: Duration) -> Bool {
   var video = copy @videos[id]
   if video.stage is :finished | :released { return true }
   var others = @videos.filter((other, _) => other != id)
-  kept_room = others.values().sum(it => if it.is_exposed(@now) { 0 } else { it.room() })
+  kept_room = others.values().sum(it => if it.is_exposed(@now) { 0 } else { it.promised_room() })
   if kept_room + video.size > capacity { return false }
-
-  odds = Forecast(cohort => @evidence(cohort))
-  while others.values().sum(it => it.room()) + video.size > capacity {
-    victim = others.keys()
-        .filter(key => others[key].is_exposed(@now) and others[key].stored > 0)
-        .min_by(
-          key => (odds.chance(others[key].cohort(), @now - others[key].since), others[key].since)
-        )
-      else panic("there was enough to trim")
-    others[victim].stored -= piece
-    @discarded.0 += piece
-  }
 
   while others.values().sum(it => it.oldest_room()) + video.size > capacity {
     victim = others.keys()
@@ -106,9 +100,33 @@ fn Model.open(edit self, id: Text, hold: Duration) -> Bool {
     @lost.1 += video.sent - video.oldest_kept
   }
 
-  others[id] = Video { ..video, stage: :active, since: @now, attempts: video.attempts + 1, hold }
+  stage: Stage = if video.stage is :active { :active } else { :admitted }
+  others[id] = Video { ..video, stage, since: @now, attempts: video.attempts + 1, hold }
   @videos = others
   true
+}
+
+fn Model.has_room_for(self, id: Text) -> Bool {
+  @videos.values().sum(it => it.room()) + @videos[id].size - @videos[id].stored <= capacity
+}
+
+// Whoever else has come or gone since a sender was let in, there's always enough left to trim.
+fn Model.make_room(edit self, id: Text, max_pieces: Int) {
+  if @videos[id].stage is not :admitted { return }
+  odds = Forecast(cohort => @evidence(cohort))
+  for _ in 0..max_pieces {
+    if @has_room_for(id) { break }
+    victim = @videos.keys()
+        .filter(key => @videos[key].is_exposed(@now) and @videos[key].stored > 0)
+        .min_by(
+          key => (odds.chance(@videos[key].cohort(), @now - @videos[key].since), @videos[key].since)
+        )
+      else panic("there was enough to trim")
+    @videos[victim].stored -= piece
+    @discarded.0 += piece
+  }
+
+  if @has_room_for(id) { @videos[id].stage = :active }
 }
 
 fn Model.forget_idle(edit self) {
@@ -125,21 +143,37 @@ fn Model.forget_idle(edit self) {
 
 // ## Taking each step in both
 
-// The sender opens the upload and sends some pieces. They may then stay connected.
-fn visit(edit state: State, edit model: Model, id: Text) {
+// The sender opens the upload, and sends some pieces if one change makes enough room.
+fn visit(edit state: State, edit model: Model, id: Text, max_pieces: Size) {
   hold = sim.one_of([0s, 15m, 2h])
   attempt = Attempt { id: "only", promised: hold }
-  has_room = trimming.make_room(edit state, state.room_needed(id), id, model.now) catch :full {
-    false
+  if not model.open(id, hold) {
+    expect admission.begin(edit state, id, attempt, model.now, max_pieces) fails :full
+    return
   }
 
-  expect has_room == model.open(id, hold)
-  if not has_room or state.open(id, attempt, model.now).is_done() { return }
+  _ = admission.begin(edit state, id, attempt, model.now, max_pieces)
+  model.make_room(id, max_pieces)
+  send_some(edit state, edit model, id)
+}
 
+// One of the senders who are waiting for room gets another change.
+fn proceed(edit state: State, edit model: Model, max_pieces: Size) {
+  waiting = model.videos.keys().filter(id => model.videos[id].stage is :admitted)
+  if waiting.is_empty() { return }
+  id = copy waiting[Sim.below(waiting.size)]
+  _ = admission.proceed(edit state, id, "only", model.now, max_pieces)
+  model.make_room(id, max_pieces)
+  send_some(edit state, edit model, id)
+}
+
+// The sender may then stay connected.
+fn send_some(edit state: State, edit model: Model, id: Text) {
+  if model.videos[id].stage is not :active { return }
   edit video = model.videos[id]
   for _ in 0..Sim.below(4) {
     length = min(piece, video.size - video.stored)
-    _ = state.add_piece(id, attempt.id, video.stored, List.filled(length, u8(0)), model.now)
+    _ = state.add_piece(id, "only", video.stored, List.filled(length, u8(0)), model.now)
     video.stored += length
     if video.stored == video.size {
       video.stage = :finished
@@ -148,7 +182,7 @@ fn visit(edit state: State, edit model: Model, id: Text) {
   }
 
   if Sim.below(4) > 0 {
-    _ = state.end_attempt(id, attempt.id, model.now)
+    _ = state.end_attempt(id, "only", model.now)
     video.leave(model.now)
   }
 }
@@ -164,7 +198,7 @@ fn collect(edit state: State, edit model: Model) {
 // Whoever is still connected leaves first. No two leave at once, so there's always an oldest.
 fn let_time_pass(edit state: State, edit model: Model) {
   for id in model.videos.keys() {
-    if model.videos[id].stage is not :active { continue }
+    if not model.videos[id].is_connected() { continue }
     model.now += 1ms
     _ = state.end_attempt(id, "only", model.now)
     model.videos[id].leave(model.now)
@@ -177,15 +211,18 @@ fn expect_same(state: State, model: Model) {
   expect state.uploads.size() == model.videos.size
   for id, video in model.videos {
     row = state.upload(id)
-    expect (row.phase.word(), row.stored()) == (video.stage.name, video.stored)
+    stage = if row.phase is :admitted(_) { "admitted" } else { row.phase.word() }
+    expect (stage, row.stored()) == (video.stage.name, video.stored)
   }
 
   expect state.stored + state.reserved == model.videos.values().sum(it => it.room())
+  expect state.owed == model.videos.values().sum(it => it.promised_room() - it.room())
   expect (state.scores.policy.discarded, state.scores.baseline.discarded) == model.discarded
   expect (state.scores.policy.lost, state.scores.baseline.lost) == model.lost
 }
 
 test "who gets in, what's trimmed and what's reported all match a plain model" {
+  max_pieces = each(1, 2, 128)  // The most that one change may trim.
   simulate(() => {
     var state = State(), model = Model {}
     state.resize(capacity, model.now)
@@ -200,8 +237,11 @@ test "who gets in, what's trimmed and what's reported all match a plain model" {
       match Sim.below(6) {
         0 => collect(edit state, edit model)
         1 => let_time_pass(edit state, edit model)
-        else => visit(edit state, edit model, id)
+        else => visit(edit state, edit model, id, max_pieces)
       }
+
+      model.now += 1ms
+      if Sim.below(2) == 0 { proceed(edit state, edit model, max_pieces) }
 
       model.now += 1ms
       while state.do_chore(model.now) {}

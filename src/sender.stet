@@ -1,11 +1,11 @@
 // Talks to somebody who is sending a video. Each connection makes one attempt at one upload.
 import codec
 import server/listener
+import ./admission
 import ./protocol
 import ./rejection { Rejection }
 import ./storage
 import ./ticket { UploadId }
-import ./trimming
 import ./upload { Attempt, AttemptId, HoldTime, Upload }
 
 // However the connection ends, dropping this ends its attempt.
@@ -46,16 +46,14 @@ pub fn serve(edit connection: listener.Connection, id: UploadId, hold: HoldTime)
   }
 }
 
-// The reply describes the upload as the last change left it, and from then on it's protected.
+// The reply describes the upload as the last change left it. It's protected from the first one on.
 fn open_upload(id: UploadId, attempt: Attempt) -> Upload {
-  loop {
-    opened = storage.change((state, tx) => {
-      has_room = trimming.make_room(edit state, state.room_needed(id), id, tx.now)
-      if has_room { some(state.open(id, attempt, tx.now)) } else { none }
-    })
-
-    return opened else continue
+  var opened = storage.change((state, tx) => admission.begin(edit state, id, attempt, tx.now))
+  while opened.phase is :admitted(_) {
+    opened = storage.change((state, tx) => admission.proceed(edit state, id, attempt.id, tx.now))
   }
+
+  opened
 }
 
 fn receive_piece(

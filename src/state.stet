@@ -41,8 +41,9 @@ pub type State {
   pieces: store.Table<(UploadId, Int), Piece, store.OnDisk> = store.Table(),  // by position
   endings: store.Table<Cohort, Endings> = store.Table(),
   pub readonly capacity: Size = 0,  // The size of the holding area, in bytes.
-  pub readonly stored: Int = 0,     // This and the next two are totals over the uploads.
+  pub readonly stored: Int = 0,     // This and the next three are totals over the uploads.
   pub readonly reserved: Int = 0,
+  pub readonly owed: Int = 0,
   baseline_room: Int = 0,
   pub readonly scores: Scores = Scores {},
 }
@@ -66,7 +67,7 @@ pub State is saved_state.Stored {
     honors_promises = after.uploads.all_changes(before.uploads, (_, earlier, later) => {
       promised = earlier?.promised_until(tx.now) else return true
       row = later else return promised <= tx.now
-      row.phase is :active(_) | :finished
+      row.phase is :admitted(_) | :active(_) | :finished
         or (row.promised_until(tx.now) is some(end) and end >= promised)
     })
 
@@ -75,9 +76,11 @@ pub State is saved_state.Stored {
 
     stored_change = after.uploads.total_change(before.uploads, row => row.stored())
     reserved_change = after.uploads.total_change(before.uploads, row => row.reserved())
+    owed_change = after.uploads.total_change(before.uploads, row => row.owed())
     totals_add_up = stored_change == i128(after.stored) - before.stored
       and reserved_change == i128(after.reserved) - before.reserved
-    tx.guard_rule("the stored and reserved bytes add up", totals_add_up)
+      and owed_change == i128(after.owed) - before.owed
+    tx.guard_rule("the stored, reserved and owed bytes add up", totals_add_up)
 
     fits = after.stored + after.reserved <= after.capacity
     tx.guard_rule("stored and reserved bytes fit in the holding area", fits)
@@ -92,6 +95,7 @@ pub State is saved_state.Stored {
 pub spec fn State.fits_area(self) -> Bool {
   @stored == @uploads.sum(row => row.stored())
     and @reserved == @uploads.sum(row => row.reserved())
+    and @owed == @uploads.sum(row => row.owed())
     and @stored + @reserved <= @capacity
 }
 
@@ -133,6 +137,7 @@ fn State.save(edit self, id: UploadId, take row: Upload) {
   earlier = @uploads.get(id) else panic("only an upload that was just read is saved")
   @stored += row.stored() - earlier.stored()
   @reserved += row.reserved() - earlier.reserved()
+  @owed += row.owed() - earlier.owed()
   @baseline_room += row.baseline_room() - earlier.baseline_room()
   @uploads.put(id, row)
 }
@@ -140,12 +145,6 @@ fn State.save(edit self, id: UploadId, take row: Upload) {
 // ## The holding area
 
 pub fn State.free(self) -> Int { @capacity - @stored - @reserved }
-
-// The bytes that have to be free before this upload can be opened.
-pub fn State.room_needed(self, id: UploadId) -> Int {
-  found = @upload(id)
-  if found.is_done() { 0 } else { found.missing() - found.reserved() }
-}
 
 pub fn State.resize(edit self, capacity: Size, now: Moment) {
   if @stored + @reserved > capacity { fail Rejection.full }
@@ -155,21 +154,21 @@ pub fn State.resize(edit self, capacity: Size, now: Moment) {
 
 // ## Sending
 
-// Begins an attempt, unless nothing is left to send. Returns the upload as it now is.
-pub fn State.open(edit self, id: UploadId, attempt: Attempt, now: Moment) -> Upload {
-  // The sender's reply is made from the result, so it has to describe what's saved.
-  claim if succeeds {
-    @uploads.row(id) is some(row) and result.stored() == min(row.pieces * piece_size, row.size)
-  }
-
+// Begins an attempt, which is owed its room until `reserve_if_free` finds it.
+pub fn State.open(edit self, id: UploadId, attempt: Attempt, now: Moment) {
   var opened = @upload(id)
-  if opened.is_done() { return opened }
-  if @room_needed(id) > @free() { fail Rejection.full }
   @record_return(opened, now)
   opened.open(attempt, now)
   @save(id, opened)
   @fit_baseline(now)
-  opened
+}
+
+// Makes an admitted upload active, if all that it's owed is free. Returns the upload as it now is.
+pub fn State.reserve_if_free(edit self, id: UploadId, now: Moment) -> Upload {
+  var waiting = @upload(id)
+  waiting.await_room(has_room: waiting.owed() <= @free(), now: now)
+  @save(id, waiting)
+  waiting
 }
 
 pub fn State.add_piece(
@@ -231,7 +230,8 @@ pub fn State.clear_some(edit self, id: UploadId, now: Moment) -> Bool {
 
 pub fn State.end_all_attempts(edit self, now: Moment) {
   for id in @uploads.all_by(it => it.phase).under("active").keys() {
-    if @upload(id).phase is :active(attempt) { _ = @end_attempt(id, attempt.id, now) }
+    found = @upload(id)
+    if found.attempt() is some(attempt) { _ = @end_attempt(id, attempt.id, now) }
   }
 }
 
@@ -243,7 +243,7 @@ pub fn State.next_chore(self, now: Moment) -> UploadId? {
 pub fn State.do_chore(edit self, now: Moment) -> Bool {
   id = @next_chore(now) else return false
   overdue = @upload(id)
-  if overdue.phase is :active(attempt) {
+  if overdue.attempt() is some(attempt) {
     _ = @end_attempt(id, attempt.id, now)
   } else if overdue.pieces > 0 {
     _ = @clear_some(id, now)

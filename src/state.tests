@@ -21,7 +21,8 @@ fn after_sending(pieces: Int) -> State {
   var state = State {}
   state.resize(2 * piece_size, left_at)
   state.create("ann", 2 * piece_size, left_at)
-  _ = state.open("ann", first, left_at)
+  state.open("ann", first, left_at)
+  _ = state.reserve_if_free("ann", left_at)
   for position in 0..pieces {
     _ = state.add_piece("ann", first.id, position * piece_size, "x".repeat(piece_size), left_at)
   }
@@ -62,6 +63,15 @@ test "an active upload can't be trimmed, however long it has been active" {
   expect broken_rule(active(), later, state => state.uploads.remove("ann")) == never_trimmed
 }
 
+test "nor can one whose sender is waiting for room" {
+  var waiting = away(), emptied = away()
+  emptied.trim("ann", 1, left_at + 1h)
+  waiting.open("ann", first, left_at + 1h)
+  emptied.open("ann", first, left_at + 1h)
+  expect broken_rule(waiting, 2h, state => state.save("ann", emptied.upload("ann")))
+    == never_trimmed
+}
+
 test "a finished upload can't be trimmed until an earlier change has released it" {
   later = each(0s, 1h, 1_000h)
   now = left_at + later
@@ -80,16 +90,17 @@ test "a finished upload can't be trimmed until an earlier change has released it
 
 test "a holding time can't be cut short" {
   expect broken_rule(away(), 1m, state => {
-    _ = state.open("ann", Attempt { id: "second", promised: 0s }, left_at)
+    state.open("ann", Attempt { id: "second", promised: 0s }, left_at)
     _ = state.end_attempt("ann", "second", left_at)
   }) == "a holding time is never cut short"
 }
 
 test "the totals have to add up, and to fit" {
-  add_up = "the stored and reserved bytes add up"
+  add_up = "the stored, reserved and owed bytes add up"
   fit = "stored and reserved bytes fit in the holding area"
   expect broken_rule(away(), 1h, state => { state.stored -= 1 }) == add_up
   expect broken_rule(away(), 1h, state => { state.reserved += 1 }) == add_up
+  expect broken_rule(away(), 1h, state => { state.owed += 1 }) == add_up
   expect broken_rule(away(), 1h, state => { state.capacity = piece_size - 1 }) == fit
   expect broken_rule(away(), 1h, state => { state.capacity = piece_size }) is none
   expect broken_rule(active(), 1h, state => { state.capacity -= 1 }) == fit

@@ -9,9 +9,13 @@ import ./upload { piece_size }
 data Candidate { id: UploadId, cohort: Cohort, left_at: Moment, pieces: Size }
 
 // Trims toward having `needed` bytes free, and returns whether they are. If not, call it again in a
-// new change. It fails without trimming anything if that much can't be freed. `spared` is the
-// upload that the room is for.
-pub fn make_room(edit state: State, needed: Int, spared: UploadId?, now: Moment) -> Bool {
+// new change. It fails without trimming anything if that much can't be freed.
+pub fn make_room(
+  edit state: State,
+  needed: Int,
+  now: Moment,
+  max_pieces: Size = pieces_per_change,
+) -> Bool {
   claim if succeeds { result == (needed <= state.free()) }
 
   // It never frees a whole piece more than it was asked for.
@@ -24,11 +28,10 @@ pub fn make_room(edit state: State, needed: Int, spared: UploadId?, now: Moment)
   claim if succeeds and (old state).has_its_pieces() { state.has_its_pieces() }
 
   if needed <= state.free() { return true }
-  shortfall = (needed - state.free()).ceil_div(piece_size)
-  if not can_trim(state, shortfall, spared, now) { fail Rejection.full }
+  if not can_free(state, needed, none, now) { fail Rejection.full }
 
-  var left = min(shortfall, pieces_per_change)
-  for candidate in least_promising(state, left, spared, now) {
+  var left = min(shortfall(state, needed), max_pieces)
+  for candidate in least_promising(state, left, now) {
     invariant 0 <= left and state.free() + left * piece_size < needed + piece_size
     invariant state.spares(old state, now)
     invariant if (old state).fits_area() { state.fits_area() }
@@ -43,7 +46,13 @@ pub fn make_room(edit state: State, needed: Int, spared: UploadId?, now: Moment)
   needed <= state.free()
 }
 
-fn can_trim(state: State, pieces: Int, spared: UploadId?, now: Moment) -> Bool {
+// The pieces that have to go before `needed` bytes are free.
+fn shortfall(state: State, needed: Int) -> Int { (needed - state.free()).ceil_div(piece_size) }
+
+// Whether trimming could leave `needed` bytes free, without touching `spared`.
+pub fn can_free(state: State, needed: Int, spared: UploadId?, now: Moment) -> Bool {
+  if needed <= state.free() { return true }
+  pieces = shortfall(state, needed)
   var found = 0
   for cohort in cohorts {
     found += longest_idle(state, cohort, pieces - found, spared, now).sum(it => it.pieces)
@@ -54,9 +63,9 @@ fn can_trim(state: State, pieces: Int, spared: UploadId?, now: Moment) -> Bool {
 
 // Within a cohort, the longest idle are the least likely to return. So there's no need to look
 // past those that have enough pieces between them.
-fn least_promising(state: State, pieces: Int, spared: UploadId?, now: Moment) -> List<Candidate> {
+fn least_promising(state: State, pieces: Int, now: Moment) -> List<Candidate> {
   odds = state.forecast(now)
-  candidates = cohorts.flat_map(cohort => longest_idle(state, cohort, pieces, spared, now))
+  candidates = cohorts.flat_map(cohort => longest_idle(state, cohort, pieces, none, now))
   candidates.sorted_by(it => (odds.chance(it.cohort, now - it.left_at), it.left_at))
 }
 

@@ -1,12 +1,8 @@
 import tasks
 import server/scenarios { kill, move_clock, send_sigterm, start }
-import ./client { abandon, ask, create, flags, piece, Video, with_server }
+import ./client { abandon, ask, create, flags, piece, with_server }
 
 with scenarios
-
-fn pieces_held(video: Video) -> Int {
-  (video.status().words().get(2)?.to_int() else panic("STATUS failed")) / piece
-}
 
 test "nothing is trimmed in the holding time, and then only what's needed" {
   with_server(5, () => {
@@ -16,7 +12,7 @@ test "nothing is trimmed in the holding time, and then only what's needed" {
     expect bo.open() == "ERR full"
     move_clock(1m)
     bo.finish()
-    expect pieces_held(ann) == 2
+    expect ann.pieces_held() == 2
 
     expect ask("RELEASE {bo.id}") == "OK"
     expect ann.open() == "OK 131072 262144 65536 900"
@@ -32,7 +28,7 @@ test "a sender is let in however many changes the trimming takes, and no piece t
     move_clock(1h)
     cy = create("cy", (40 + trimmed) * piece)
     expect cy.open() == "OK 0 {cy.size} 65536 900"
-    expect (pieces_held(ann), pieces_held(bo)) == (max(130 - trimmed, 0), min(260 - trimmed, 130))
+    expect (ann.pieces_held(), bo.pieces_held()) == (max(130 - trimmed, 0), min(260 - trimmed, 130))
   })
 }
 
@@ -43,7 +39,7 @@ test "nobody is trimmed for a sender who still wouldn't fit" {
     create("active", 2 * piece).send_up_to(1)
     create("finished", piece).finish()
     expect create("bo", 3 * piece).open() == "ERR full"
-    expect pieces_held(ann) == 1
+    expect ann.pieces_held() == 1
   })
 }
 
@@ -53,7 +49,7 @@ test "nor for one who would need several changes, and be one byte short after th
     move_clock(1h)
     create("finished", 1).finish()
     expect create("bo", 140 * piece).open() == "ERR full"
-    expect pieces_held(ann) == 135
+    expect ann.pieces_held() == 135
   })
 }
 
@@ -63,7 +59,7 @@ test "a returning sender's own pieces aren't trimmed to make room for the rest" 
     bo = abandon("bo", 1, of: 2)
     move_clock(1h)
     expect ann.open() == "OK 131072 262144 65536 900"
-    expect pieces_held(bo) == 0
+    expect bo.pieces_held() == 0
   })
 }
 
@@ -82,7 +78,7 @@ test "with no history the longest idle goes first, but a record of returning pro
     barely_begun = abandon("bo", 1, of: 5)
     move_clock(2h)
     create("cy", 5 * piece).send_up_to(0)
-    expect (pieces_held(nearly_done), pieces_held(barely_begun))
+    expect (nearly_done.pieces_held(), barely_begun.pieces_held())
       == if has_history { (3, 0) } else { (2, 1) }
   })
 }
@@ -107,7 +103,7 @@ test "a smaller holding area is trimmed to fit, in as many changes as that takes
     send_sigterm()
     move_clock(1h)
     start(flags(3 * piece))
-    expect pieces_held(ann) == 3
+    expect ann.pieces_held() == 3
   })
 }
 
@@ -117,7 +113,10 @@ test "a sender who returns just as their room is wanted is told what's really le
     bo = create("bo", 3 * piece)
     move_clock(1h)
     replies = simulate(only: [], () => tasks.all(() => ann.open(), () => bo.open()))
-    expect (replies.0, replies.1, pieces_held(ann)) is ("OK 131072 196608 65536 900", "ERR full", 2)
-      | ("ERR full", "OK 0 196608 65536 900", 1)
+    expect (replies.0, replies.1, ann.pieces_held()) is (
+      "OK 131072 196608 65536 900",
+      "ERR full",
+      2,
+    ) | ("ERR full", "OK 0 196608 65536 900", 1)
   })
 }

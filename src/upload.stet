@@ -33,15 +33,16 @@ pub data Absence {
 pub fn Absence.bytes_sent(self) -> Size { @reached * piece_size }
 
 pub type Phase =
-  | unopened         // Its sender hasn't connected yet.
-  | active(Attempt)  // Its sender is connected.
-  | away(Absence)    // Its sender has left, and may return.
-  | finished         // It's whole, and is waiting for the site.
-  | released         // The site has collected it. Only its sender may still want to hear that.
+  | unopened           // Its sender hasn't connected yet.
+  | admitted(Attempt)  // Its sender is connected, and is waiting for room to be made.
+  | active(Attempt)    // Its sender is connected, and may send.
+  | away(Absence)      // Its sender has left, and may return.
+  | finished           // It's whole, and is waiting for the site.
+  | released           // The site has collected it. Only its sender may still want to hear that.
 
 pub type Upload {
   pub readonly size: UploadSize,
-  pub readonly since: Moment,           // When it last changed its phase or got a piece.
+  pub readonly since: Moment,           // When it last changed its phase or made progress.
   pub readonly pieces: PieceCount = 0,  // The server holds this many, from the first on.
   pub readonly attempts: Size = 0,
   pub readonly phase: Phase = :unopened,
@@ -49,7 +50,7 @@ pub type Upload {
   // An upload is finished exactly when the server has all of it.
   claim match @phase {
     :unopened => @pieces == 0
-    :active(_) => @pieces * piece_size < @size
+    :admitted(_) | :active(_) => @pieces * piece_size < @size
     :away(absence) => @pieces <= absence.reached and absence.reached * piece_size < @size
     :finished => (@pieces - 1) * piece_size < @size <= @pieces * piece_size
     :released => (@pieces - 1) * piece_size < @size
@@ -64,21 +65,36 @@ pub fn Upload.stored(self) -> Size { min(@pieces * piece_size, @size) }
 
 pub fn Upload.missing(self) -> Size { @size - @stored() }
 
-// A connected sender has room set aside for all that's missing, so it can always finish.
+// An active sender has room set aside for all that's missing, so it can always finish.
 pub fn Upload.reserved(self) -> Size {
   claim if @phase is :active(_) { @stored() + result == @size } else { result == 0 }
 
   if @phase is :active(_) { @missing() } else { 0 }
 }
 
+// The room that its sender was admitted to, and that isn't set aside yet.
+pub fn Upload.owed(self) -> Size {
+  claim if @phase is :admitted(_) { @stored() + result == @size } else { result == 0 }
+
+  if @phase is :admitted(_) { @missing() } else { 0 }
+}
+
 // The room that this upload would take up under the baseline.
 pub fn Upload.baseline_room(self) -> Size {
-  :away(absence) = @phase else return @stored() + @reserved()
+  :away(absence) = @phase else return @stored() + @reserved() + @owed()
   if absence.is_dropped_by_baseline { 0 } else { absence.bytes_sent() }
 }
 
+// This is none unless the sender is connected.
+pub fn Upload.attempt(self) -> read Attempt? {
+  match @phase {
+    :admitted(attempt) | :active(attempt) => attempt
+    :unopened | :away(_) | :finished | :released => none
+  }
+}
+
 pub fn Upload.is_sent_by(self, attempt: AttemptId) -> Bool {
-  @phase is :active(current) and current.id == attempt
+  @attempt() is some(current) and current.id == attempt
 }
 
 pub fn Upload.is_done(self) -> Bool { @phase is :finished | :released }
@@ -86,11 +102,11 @@ pub fn Upload.is_done(self) -> Bool { @phase is :finished | :released }
 // Whether all of its pieces have to be kept.
 pub fn Upload.is_protected(self, now: Moment) -> Bool {
   // The rules and the code both call this, so only these claims would notice a mistake in it.
-  claim if @phase is :active(_) | :finished { result }
+  claim if @phase is :admitted(_) | :active(_) | :finished { result }
   claim if @phase is :away(absence) { result == (now < absence.held_until) }
 
   match @phase {
-    :active(_) | :finished => true
+    :admitted(_) | :active(_) | :finished => true
     :away(absence) => now < absence.held_until
     :unopened | :released => false
   }
@@ -99,7 +115,7 @@ pub fn Upload.is_protected(self, now: Moment) -> Bool {
 // When the promised holding time ends, or would end if the sender left now.
 pub fn Upload.promised_until(self, now: Moment) -> Moment? {
   match @phase {
-    :active(attempt) => now + attempt.promised
+    :admitted(attempt) | :active(attempt) => now + attempt.promised
     :away(absence) => absence.held_until
     :unopened | :finished | :released => none
   }
@@ -114,7 +130,7 @@ pub fn Upload.cohort(self) -> Cohort? {
 // When the server next has to see to this upload without being asked.
 pub fn Upload.chore_due(self) -> Moment? {
   match @phase {
-    :active(_) => @since + max_silence
+    :admitted(_) | :active(_) => @since + max_silence
     :unopened | :away(_) => @since + remembered_for
     :finished => none
     :released => if @pieces > 0 { @since } else { @since + remembered_for }
@@ -126,13 +142,20 @@ pub fn Upload.chore_due(self) -> Moment? {
 pub fn Upload.open(edit self, take attempt: Attempt, now: Moment) {
   require not @is_done()
 
-  @phase = :active(attempt)
+  @phase = if @phase is :active(_) { :active(attempt) } else { :admitted(attempt) }
   @attempts += 1
   @since = now
 }
 
+// Each step of making room counts as progress, so a slow trim isn't taken for a silent sender.
+pub fn Upload.await_room(edit self, has_room: Bool, now: Moment) {
+  :admitted(attempt) = @phase else panic("only an admitted sender waits for room")
+  if has_room { @phase = :active(attempt) }
+  @since = now
+}
+
 pub fn Upload.add_piece(edit self, attempt: AttemptId, offset: Int, length: Int, now: Moment) {
-  if not @is_sent_by(attempt) { fail Rejection.ended }
+  if @phase is not :active(_) or not @is_sent_by(attempt) { fail Rejection.ended }
   if offset != @stored() or length != min(piece_size, @size - offset) { fail Rejection.piece }
 
   @pieces += 1
@@ -142,11 +165,11 @@ pub fn Upload.add_piece(edit self, attempt: AttemptId, offset: Int, length: Int,
 
 pub fn Upload.leave(edit self, now: Moment) {
   // The holding time that was promised starts now.
-  claim old @phase is :active(ended)
+  claim old @phase is :admitted(ended) | :active(ended)
     and @phase is :away(absence)
     and absence.held_until == now + ended.promised
 
-  :active(attempt) = @phase else panic("only a connected sender can leave")
+  attempt = @attempt() else panic("only a connected sender can leave")
   @phase = :away(Absence { held_until: now + attempt.promised, reached: @pieces })
   @since = now
 }
@@ -173,7 +196,7 @@ pub fn Upload.drop_from_baseline(edit self) {
 pub fn Phase.word(self) -> Str {
   match self {
     :unopened => "unopened"
-    :active(_) => "active"
+    :admitted(_) | :active(_) => "active"
     :away(_) => "away"
     :finished => "finished"
     :released => "released"

@@ -1,0 +1,51 @@
+// Lets a sender in. Making room can take several changes, and other senders arrive between them. So
+// the first change decides, and from then on the room is owed to the sender whom it admitted.
+import ./rejection { Rejection }
+import ./state { pieces_per_change, State }
+import ./ticket { UploadId }
+import ./trimming
+import ./upload { Attempt, AttemptId, piece_size, Upload }
+
+// Begins an attempt, unless nothing is left to send. Returns the upload as it now is. For as long
+// as that's `:admitted`, call `proceed` in a new change.
+pub fn begin(
+  edit state: State,
+  id: UploadId,
+  attempt: Attempt,
+  now: Moment,
+  max_pieces: Size = pieces_per_change,
+) -> Upload {
+  // The sender's reply is made from the result, so it has to describe what's saved.
+  claim if succeeds {
+    state.uploads.row(id) is some(row) and result.stored() == min(row.pieces * piece_size, row.size)
+  }
+
+  found = state.upload(id)
+  if found.is_done() { return found }
+  is_takeover = found.attempt() is not none
+  if not is_takeover and not trimming.can_free(state, state.owed + found.missing(), id, now) {
+    fail Rejection.full
+  }
+
+  state.open(id, attempt, now)
+  proceed(edit state, id, attempt.id, now, max_pieces)
+}
+
+// Trims toward the room that the upload is owed, and reserves it once it's all free.
+pub fn proceed(
+  edit state: State,
+  id: UploadId,
+  attempt: AttemptId,
+  now: Moment,
+  max_pieces: Size = pieces_per_change,
+) -> Upload {
+  claim if succeeds {
+    state.uploads.row(id) is some(row) and result.stored() == min(row.pieces * piece_size, row.size)
+  }
+
+  found = state.upload(id)
+  if not found.is_sent_by(attempt) { fail Rejection.ended }
+  if found.phase is :active(_) { return found }
+  _ = trimming.make_room(edit state, found.owed(), now, max_pieces)
+  state.reserve_if_free(id, now)
+}

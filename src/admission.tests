@@ -1,0 +1,124 @@
+// What happens while room is being made for a sender, in several changes.
+import tasks
+import server/scenarios { kill, move_clock, set_disk_fault, start, wait, write_bytes }
+import ./client { abandon, create, piece, Video, with_server }
+
+with scenarios
+
+// Sends OPEN on a slow disk, and returns while the first of its changes is being saved.
+fn Video.begin_opening(self) {
+  set_disk_fault(:slow(1s))
+  client.hang_up(@name)
+  expect write_bytes(@name, "OPEN {@ticket}\n", 500ms).bytes().is_empty()
+}
+
+fn Video.await_reply(self) -> Text { client.send_bytes(@name, "") }
+
+test "a latecomer can't take the room that others are being trimmed for" {
+  with_server(300, () => {
+    ann = abandon("ann", 290, of: 300)
+    (large, small) = (create("large", 300 * piece), create("small", piece))
+    move_clock(1h)
+    large.begin_opening()
+    expect small.open() == "ERR full"
+    expect large.await_reply() == "OK 0 {large.size} 65536 900"
+    expect ann.pieces_held() == 0
+  })
+}
+
+test "a latecomer who fits beside them is let in, and doesn't wait for their trimming" {
+  with_server(400, () => {
+    ann = abandon("ann", 399, of: 400)
+    (large, small) = (create("large", 398 * piece), create("small", 2 * piece))
+    move_clock(1h)
+    large.begin_opening()
+    expect small.open() == "OK 0 131072 65536 900"
+    expect ann.pieces_held() > 0
+    expect large.await_reply() == "OK 0 {large.size} 65536 900"
+    expect ann.pieces_held() == 0
+  })
+}
+
+test "a latecomer doesn't trim the pieces of a sender who is waiting for room" {
+  with_server(450, () => {
+    ann = abandon("ann", 10, of: 300)
+    move_clock(48h)
+    bo = abandon("bo", 439, of: 440)
+    cy = create("cy", 150 * piece)
+    move_clock(1h)
+    ann.begin_opening()
+    expect cy.open() == "OK 0 {cy.size} 65536 900"
+    expect ann.await_reply() == "OK 655360 {ann.size} 65536 900"
+    expect bo.pieces_held() == 0
+  })
+}
+
+test "a connection that takes over gets the room that was being made for the old one" {
+  with_server(300, () => {
+    _ = abandon("ann", 290, of: 300)
+    on_wifi = create("wifi", 300 * piece)
+    move_clock(1h)
+    on_wifi.begin_opening()
+    expect Video { ..on_wifi, name: "mobile" }.open() == "OK 0 {on_wifi.size} 65536 900"
+    expect on_wifi.await_reply() == "ERR ended"
+  })
+}
+
+test "room isn't kept for a sender whom a crash or a disk fault cut off while it was being made" {
+  is_crash = each(true, false)
+  with_server(300, () => {
+    ann = abandon("ann", 290, of: 300)
+    large = create("large", 300 * piece)
+    move_clock(1h)
+    large.begin_opening()
+    wait(1s)
+    if is_crash {
+      kill()
+      set_disk_fault(:ok)
+      start([])
+    } else {
+      set_disk_fault(:error)
+      expect large.await_reply() == "ERR down"
+      wait(5s)
+      set_disk_fault(:ok)
+      wait(6m)
+    }
+
+    expect large.status() == "OK away 0 {large.size}"
+    expect ann.pieces_held() < 290
+    ann.finish()
+    expect ann.arrived_intact()
+  })
+}
+
+test "of two large senders who arrive at once, one gets in, and only that one's room is trimmed" {
+  set_time_limit(120s)
+  with_server(140, () => {
+    ann = abandon("ann", 139, of: 140)
+    videos = [create("bo", 130 * piece), create("cy", 135 * piece)]
+    move_clock(1h)
+    replies = simulate(only: [], () => tasks.map(videos, video => video.open()))
+    expect (replies[0], replies[1], ann.pieces_held()) is ("OK 0 8519680 65536 900", "ERR full", 10)
+      | ("ERR full", "OK 0 8847360 65536 900", 5)
+  })
+}
+
+test "a sender who is waiting for room is only given up on five minutes after the last step" {
+  var state = State(), now = Moment.epoch()
+  attempt = Attempt { id: "only", promised: 0s }
+  state.resize(4 * piece, now)
+  for id in ["ann", "bo"] { state.create(id, 4 * piece, now) }
+  _ = begin(edit state, "ann", attempt, now)
+  for index in 0..3 {
+    _ = state.add_piece("ann", attempt.id, index * piece, "x".repeat(piece), now)
+  }
+
+  _ = state.end_attempt("ann", attempt.id, now)
+  _ = begin(edit state, "bo", attempt, now, max_pieces: 1)
+  now += 4m
+  expect proceed(edit state, "bo", attempt.id, now, max_pieces: 1).phase is :admitted(_)
+  expect state.add_piece("bo", attempt.id, 0, "x".repeat(piece), now) fails :ended
+  expect not state.do_chore(now + 5m - 1ms)
+  expect state.do_chore(now + 5m)
+  expect state.owed == 0
+}

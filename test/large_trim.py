@@ -1,0 +1,31 @@
+#!/usr/bin/env python3
+"""Small senders keep arriving on real sockets while the whole area is trimmed for a large one."""
+import sys
+from concurrent.futures import ThreadPoolExecutor
+
+sys.dont_write_bytecode = True
+from support.harness import PIECE, Video, client, report, server
+
+CAPACITY = 3000 * PIECE
+
+
+def is_let_in(video):
+    try:
+        video.send()
+        return True
+    except client.Rejected as rejection:
+        assert str(rejection) == "full", rejection
+        return False
+
+
+with server(CAPACITY), ThreadPoolExecutor(10) as senders:
+    list(senders.map(lambda _: Video(101 * PIECE).send(100), range(29)))
+    large, latecomers = Video(CAPACITY), [Video(PIECE) for _ in range(9)]
+
+    sending = senders.submit(large.send)
+    while report()["discarded"] == 0 and not sending.done():
+        pass
+    assert not any(senders.map(is_let_in, latecomers))
+    assert sending.result() == (0, CAPACITY)
+    assert report()["discarded"] == 2900 * PIECE
+    large.check_and_release()
