@@ -46,6 +46,7 @@ pub fn proceed(
   found = state.upload(id)
   if not found.is_sent_by(attempt) { fail Rejection.ended }
   if found.phase is :active(_) { return found }
-  _ = trimming.make_room(edit state, found.owed(), now, max_pieces)
+  prove if state.fits_area() { found.owed() <= state.owed }
+  trimming.make_room(edit state, found.owed(), now, max_pieces)
   state.reserve_if_free(id, now)
 }

@@ -41,8 +41,10 @@ fn set_capacity(capacity: Capacity) {
   while database.state().capacity != capacity {
     storage.change((state, tx) => {
       tx.allow_when_full()
-      reduction = state.capacity - capacity
-      if trimming.make_room(edit state, reduction, tx.now) { state.resize(capacity, tx.now) }
+      trimming.make_room(edit state, state.capacity - capacity, tx.now)
+
+      // The area gives up what each step frees.
+      state.resize(max(capacity, state.stored + state.reserved), tx.now)
     }) catch :full {
       fail config.invalid("--capacity", "is too small for the uploads that have to be kept")
     }

@@ -85,12 +85,25 @@ pub State is saved_state.Stored {
     fits = after.stored + after.reserved <= after.capacity
     tx.guard_rule("stored and reserved bytes fit in the holding area", fits)
 
+    trims_nobody = after.uploads.all_changes(before.uploads, (_, earlier, later) => {
+      row = earlier else return true
+      row.phase is :released or has_expired(row, tx.now) or (later?.pieces else 0) >= row.pieces
+    })
+
+    is_needed =
+      trims_nobody or after.capacity - after.stored - after.reserved - after.owed < piece_size
+    tx.guard_rule("nobody is trimmed if that leaves a piece of room to spare", is_needed)
+
     if not tx.skips_proof {
+      proved require if before.fits_area() { is_needed }
       proved require if before.fits_area() { after.fits_area() }
       proved require if before.has_its_pieces() { after.has_its_pieces() }
     }
   }
 }
+
+// Only the rules call this, so they don't share a mistake in `Upload.chore_due`.
+fn has_expired(row: Upload, now: Moment) -> Bool { now - row.since >= 168h }
 
 pub spec fn State.fits_area(self) -> Bool {
   @stored == @uploads.sum(row => row.stored())
@@ -121,6 +134,13 @@ pub spec fn State.spares(self, before: State, now: Moment) -> Bool {
     }
   }
 }
+
+// No upload has gained or lost a piece.
+spec fn State.counts_same_pieces(self, before: State) -> Bool {
+  every id: UploadId { @uploads.row(id)?.pieces == before.uploads.row(id)?.pieces }
+}
+
+spec fn State.area(self) -> (Size, Int, Int, Int) { (@capacity, @stored, @reserved, @owed) }
 
 pub proof fn new_state_is_sound() { claim State {}.fits_area() and State {}.has_its_pieces() }
 
@@ -221,15 +241,21 @@ pub fn State.release(edit self, id: UploadId, now: Moment) {
 
 // Removes some pieces of an upload that nobody needs. Returns true once none is left.
 pub fn State.clear_some(edit self, id: UploadId, now: Moment) -> Bool {
-  pieces = @upload(id).pieces
-  @remove_pieces(id, min(pieces, pieces_per_change), now)
-  pieces <= pieces_per_change
+  found = @upload(id)
+  if found.phase is not :released and now < found.since + upload.remembered_for {
+    panic("only a released or an expired upload is cleared")
+  }
+
+  @remove_pieces(id, min(found.pieces, pieces_per_change), now)
+  found.pieces <= pieces_per_change
 }
 
 // ## Upkeep
 
 pub fn State.end_all_attempts(edit self, now: Moment) {
   for id in @uploads.all_by(it => it.phase).under("active").keys() {
+    invariant @counts_same_pieces(old self)
+
     found = @upload(id)
     if found.attempt() is some(attempt) { _ = @end_attempt(id, attempt.id, now) }
   }
@@ -305,7 +331,11 @@ pub fn State.trim(edit self, id: UploadId, count: Size, now: Moment) {
 // This is the only place where pieces are removed.
 fn State.remove_pieces(edit self, id: UploadId, count: Size, now: Moment) {
   claim if succeeds { @free() <= (old self).free() + count * piece_size }
-  claim if succeeds { @spares(old self, now) }
+  claim if succeeds {
+    @spares(old self, now) and @uploads.differs_only_at(old @uploads, id)
+  }
+
+  claim if succeeds { @capacity == old @capacity and @owed == old @owed }
   claim if succeeds and (old self).fits_area() { @fits_area() }
   claim if succeeds and (old self).has_its_pieces() { @has_its_pieces() }
 
@@ -329,12 +359,13 @@ fn State.remove_pieces(edit self, id: UploadId, count: Size, now: Moment) {
 
 // Drops the longest idle uploads, on paper only, until the baseline fits in the holding area.
 fn State.fit_baseline(edit self, now: Moment) {
-  claim @spares(old self, now)
+  claim @spares(old self, now) and @counts_same_pieces(old self) and @area() == (old self).area()
   claim if (old self).fits_area() { @fits_area() }
   claim if (old self).has_its_pieces() { @has_its_pieces() }
 
   for id in @baseline_victims(now) {
-    invariant @spares(old self, now)
+    invariant @spares(old self, now) and @counts_same_pieces(old self)
+    invariant @area() == (old self).area()
     invariant if (old self).fits_area() { @fits_area() }
     invariant if (old self).has_its_pieces() { @has_its_pieces() }
 

@@ -50,10 +50,24 @@ fn broken_rule(before: State, later: Duration, make_edit: fn(edit State) fails R
 
 const never_trimmed = "an active, held or uncollected upload is never trimmed"
 
+fn trim_for_bo(edit state: State, size: UploadSize) {
+  now = left_at + 1h
+  state.create("bo", size, now)
+  state.open("bo", first, now)
+  state.trim("ann", 1, now)
+}
+
 test "an upload can be trimmed from the moment that its holding time ends" {
-  expect broken_rule(away(), 15m - 1ms, state => state.trim("ann", 1, left_at + 1h))
+  expect broken_rule(away(), 15m - 1ms, state => trim_for_bo(edit state, 2 * piece_size))
     == never_trimmed
-  expect broken_rule(away(), 15m, state => state.trim("ann", 1, left_at + 1h)) is none
+  expect broken_rule(away(), 15m, state => trim_for_bo(edit state, 2 * piece_size)) is none
+}
+
+test "an upload can't be trimmed for nobody, or for a sender who would fit anyway" {
+  needless = "nobody is trimmed if that leaves a piece of room to spare"
+  expect broken_rule(away(), 1h, state => state.trim("ann", 1, left_at + 1h)) == needless
+  expect broken_rule(away(), 1h, state => trim_for_bo(edit state, piece_size)) == needless
+  expect broken_rule(away(), 1h, state => trim_for_bo(edit state, piece_size + 1)) is none
 }
 
 test "an active upload can't be trimmed, however long it has been active" {

@@ -8,31 +8,35 @@ import ./upload { piece_size }
 
 data Candidate { id: UploadId, cohort: Cohort, left_at: Moment, pieces: Size }
 
-// Trims toward having `needed` bytes free, and returns whether they are. If not, call it again in a
+// Trims toward having `needed` bytes free. If that takes more than `max_pieces`, call it again in a
 // new change. It fails without trimming anything if that much can't be freed.
 pub fn make_room(
   edit state: State,
   needed: Int,
   now: Moment,
   max_pieces: Size = pieces_per_change,
-) -> Bool {
-  claim if succeeds { result == (needed <= state.free()) }
-
+) {
   // It never frees a whole piece more than it was asked for.
   claim if succeeds {
     state.free() <= max((old state).free(), needed + piece_size - 1)
+  }
+
+  claim if needed <= (old state).free() { identical(state, old state) }
+  claim if succeeds {
+    state.capacity == old state.capacity and state.owed == old state.owed
   }
 
   claim if succeeds { state.spares(old state, now) }
   claim if succeeds and (old state).fits_area() { state.fits_area() }
   claim if succeeds and (old state).has_its_pieces() { state.has_its_pieces() }
 
-  if needed <= state.free() { return true }
+  if needed <= state.free() { return }
   if not can_free(state, needed, none, now) { fail Rejection.full }
 
   var left = min(shortfall(state, needed), max_pieces)
   for candidate in least_promising(state, left, now) {
     invariant 0 <= left and state.free() + left * piece_size < needed + piece_size
+    invariant state.capacity == old state.capacity and state.owed == old state.owed
     invariant state.spares(old state, now)
     invariant if (old state).fits_area() { state.fits_area() }
     invariant if (old state).has_its_pieces() { state.has_its_pieces() }
@@ -42,8 +46,6 @@ pub fn make_room(
     left -= count
     if left == 0 { break }
   }
-
-  needed <= state.free()
 }
 
 // The pieces that have to go before `needed` bytes are free.
