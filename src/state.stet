@@ -74,6 +74,36 @@ pub State is saved_state.Stored {
     kept_promises = tx.keeps_rule("a holding time is never cut short", honors_promises)
     proved require kept_promises
 
+    // `since` is when the seven days begin, so a change can't set it to any time but now.
+    remembers = after.uploads.all_changes(before.uploads, (_, earlier, later) => {
+      match (earlier, later) {
+        (some(row), none) => has_expired(row, tx.now)
+        (some(row), some(kept)) => kept.since == tx.now
+          or (kept.since == row.since and kept.phase.word() == row.phase.word())
+        (none, some(created)) => created.since == tx.now
+        (none, none) => true
+      }
+    })
+
+    kept_records = tx.keeps_rule("an upload is only forgotten after seven idle days", remembers)
+    proved require kept_records
+
+    moves_in_order = after.uploads.all_changes(before.uploads, (_, earlier, later) => {
+      row = earlier else return true
+      kept = later else return true
+      kept.size == row.size and match row.phase {
+        :unopened | :admitted(_) | :active(_) | :away(_) => kept.phase is not :released
+        :finished => kept.phase is :finished | :released
+        :released => kept.phase is :released
+      }
+    })
+
+    kept_order = tx.keeps_rule(
+      "an upload keeps its size, and is finished once before its release",
+      moves_in_order,
+    )
+    proved require kept_order
+
     stored_change = after.uploads.total_change(before.uploads, row => row.stored())
     reserved_change = after.uploads.total_change(before.uploads, row => row.reserved())
     owed_change = after.uploads.total_change(before.uploads, row => row.owed())
@@ -124,13 +154,18 @@ pub spec fn State.has_its_pieces(self) -> Bool {
   }
 }
 
-// Every upload is still there to be resumed, and none that's protected has lost a piece.
+// Every upload is still there to be resumed, for as long as it was, and none that's protected has
+// lost a piece.
 pub spec fn State.spares(self, before: State, now: Moment) -> Bool {
   every id: UploadId {
     if before.uploads.row(id) is some(row) {
       @uploads.row(id) is some(kept)
+        and (kept.size, kept.since) == (row.size, row.since)
+        and (kept.phase == row.phase or (kept.phase is :away(_) and row.phase is :away(_)))
         and kept.promised_until(now) == row.promised_until(now)
         and (if row.is_protected(now) { kept.is_protected(now) and kept.pieces == row.pieces })
+    } else {
+      @uploads.row(id) is none
     }
   }
 }

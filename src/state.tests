@@ -50,24 +50,25 @@ fn broken_rule(before: State, later: Duration, make_edit: fn(edit State) fails R
 
 const never_trimmed = "an active, held or uncollected upload is never trimmed"
 
-fn trim_for_bo(edit state: State, size: UploadSize) {
-  now = left_at + 1h
-  state.create("bo", size, now)
-  state.open("bo", first, now)
-  state.trim("ann", 1, now)
+// Admits Bo, and trims Ann's piece whether or not she's held.
+fn trim_for_bo(later: Duration, size: UploadSize) -> Text? {
+  broken_rule(away(), later, state => {
+    state.create("bo", size, left_at + later)
+    state.open("bo", first, left_at + later)
+    state.trim("ann", 1, left_at + 1h)
+  })
 }
 
 test "an upload can be trimmed from the moment that its holding time ends" {
-  expect broken_rule(away(), 15m - 1ms, state => trim_for_bo(edit state, 2 * piece_size))
-    == never_trimmed
-  expect broken_rule(away(), 15m, state => trim_for_bo(edit state, 2 * piece_size)) is none
+  expect trim_for_bo(15m - 1ms, 2 * piece_size) == never_trimmed
+  expect trim_for_bo(15m, 2 * piece_size) is none
 }
 
 test "an upload can't be trimmed for nobody, or for a sender who would fit anyway" {
   needless = "nobody is trimmed if that leaves a piece of room to spare"
   expect broken_rule(away(), 1h, state => state.trim("ann", 1, left_at + 1h)) == needless
-  expect broken_rule(away(), 1h, state => trim_for_bo(edit state, piece_size)) == needless
-  expect broken_rule(away(), 1h, state => trim_for_bo(edit state, piece_size + 1)) is none
+  expect trim_for_bo(1h, piece_size) == needless
+  expect trim_for_bo(1h, piece_size + 1) is none
 }
 
 test "an active upload can't be trimmed, however long it has been active" {
@@ -107,6 +108,43 @@ test "a holding time can't be cut short" {
     state.open("ann", Attempt { id: "second", promised: 0s }, left_at)
     _ = state.end_attempt("ann", "second", left_at)
   }) == "a holding time is never cut short"
+}
+
+const seven_days = "an upload is only forgotten after seven idle days"
+
+fn forget_ann(edit state: State) {
+  now = left_at + 1_000h
+  while state.do_chore(now) {}
+}
+
+test "an upload can't be forgotten between the end of its holding time and of its seven days" {
+  var unopened = State { capacity: 1 }, released = finished()
+  unopened.create("ann", 1, left_at)
+  released.release("ann", left_at)
+  for before in [unopened, away(), released] {
+    for later in [15m, 168h - 1ms] {
+      expect broken_rule(before, later, state => forget_ann(edit state)) == seven_days
+    }
+
+    expect broken_rule(before, 168h, state => forget_ann(edit state)) is none
+  }
+}
+
+test "the seven days can't be made to start early" {
+  expect broken_rule(away(), 1h, state => state.create("bo", 1, left_at)) == seven_days
+  expect broken_rule(finished(), 1h, state => state.release("ann", left_at)) == seven_days
+  expect broken_rule(finished(), 1h, state => state.release("ann", left_at + 1h)) is none
+}
+
+test "an unfinished upload can't be resized or released, and a release can't be undone" {
+  in_order = "an upload keeps its size, and is finished once before its release"
+  var released = finished()
+  released.release("ann", left_at)
+  var unopened = State { capacity: 2 * piece_size }
+  unopened.create("ann", 2 * piece_size, left_at)
+  expect broken_rule(unopened, 0s, state => state.save("ann", Upload(1, left_at))) == in_order
+  expect broken_rule(unopened, 0s, state => state.save("ann", released.upload("ann"))) == in_order
+  expect broken_rule(released, 0s, state => state.save("ann", away().upload("ann"))) == in_order
 }
 
 test "the totals have to add up, and to fit" {
