@@ -6,12 +6,24 @@ import ./ticket { UploadId }
 import ./trimming
 import ./upload { Attempt, AttemptId, piece_size, Upload }
 
-// Begins an attempt, unless nothing is left to send. Returns the upload as it now is. For as long
-// as that's `:admitted`, call `proceed` in a new change.
-pub fn begin(
+// Begins an attempt, unless nothing is left to send. Call `proceed` next, in the same change.
+pub fn admit(edit state: State, id: UploadId, attempt: Attempt, now: Moment) {
+  found = state.upload(id)
+  if found.is_done() { return }
+  is_takeover = found.attempt() is not none
+  if not is_takeover and not trimming.can_free(state, state.owed + found.missing(), id, now) {
+    fail Rejection.full
+  }
+
+  state.open(id, attempt, now)
+}
+
+// Trims toward the room that the upload is owed, and reserves it once it's all free. Returns the
+// upload as it now is. For as long as that's `:admitted`, call this again in a new change.
+pub fn proceed(
   edit state: State,
   id: UploadId,
-  attempt: Attempt,
+  attempt: AttemptId,
   now: Moment,
   max_pieces: Size = pieces_per_change,
 ) -> Upload {
@@ -22,28 +34,6 @@ pub fn begin(
 
   found = state.upload(id)
   if found.is_done() { return found }
-  is_takeover = found.attempt() is not none
-  if not is_takeover and not trimming.can_free(state, state.owed + found.missing(), id, now) {
-    fail Rejection.full
-  }
-
-  state.open(id, attempt, now)
-  proceed(edit state, id, attempt.id, now, max_pieces)
-}
-
-// Trims toward the room that the upload is owed, and reserves it once it's all free.
-pub fn proceed(
-  edit state: State,
-  id: UploadId,
-  attempt: AttemptId,
-  now: Moment,
-  max_pieces: Size = pieces_per_change,
-) -> Upload {
-  claim if succeeds {
-    state.uploads.row(id) is some(row) and result.stored() == min(row.pieces * piece_size, row.size)
-  }
-
-  found = state.upload(id)
   if not found.is_sent_by(attempt) { fail Rejection.ended }
   if found.phase is :active(_) { return found }
   prove if state.fits_area() { found.owed() <= state.owed }

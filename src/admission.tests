@@ -108,13 +108,14 @@ test "a sender who is waiting for room is only given up on five minutes after th
   attempt = Attempt { id: "only", promised: 0s }
   state.resize(4 * piece, now)
   for id in ["ann", "bo"] { state.create(id, 4 * piece, now) }
-  _ = begin(edit state, "ann", attempt, now)
+  admit(edit state, "ann", attempt, now)
+  _ = proceed(edit state, "ann", attempt.id, now)
   for index in 0..3 {
     _ = state.add_piece("ann", attempt.id, index * piece, "x".repeat(piece), now)
   }
 
   _ = state.end_attempt("ann", attempt.id, now)
-  _ = begin(edit state, "bo", attempt, now, max_pieces: 1)
+  admit(edit state, "bo", attempt, now)
   now += 4m
   expect proceed(edit state, "bo", attempt.id, now, max_pieces: 1).phase is :admitted(_)
   expect state.add_piece("bo", attempt.id, 0, "x".repeat(piece), now) fails :ended

@@ -10,7 +10,8 @@ const video_pieces = 8
 fn send(edit state: State, id: Text, pieces: Int, now: Moment) {
   attempt = Attempt { id: "only", promised: 15m }
   bytes = List.filled(piece_size, u8(0))
-  for position in admission.begin(edit state, id, attempt, now).pieces..pieces {
+  admission.admit(edit state, id, attempt, now)
+  for position in admission.proceed(edit state, id, attempt.id, now).pieces..pieces {
     _ = state.add_piece(id, attempt.id, position * piece_size, bytes, now)
   }
 

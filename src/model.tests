@@ -148,11 +148,12 @@ fn visit(edit state: State, edit model: Model, id: Text, max_pieces: Size) {
   hold = sim.one_of([0s, 15m, 2h])
   attempt = Attempt { id: "only", promised: hold }
   if not model.open(id, hold) {
-    expect admission.begin(edit state, id, attempt, model.now, max_pieces) fails :full
+    expect admission.admit(edit state, id, attempt, model.now) fails :full
     return
   }
 
-  _ = admission.begin(edit state, id, attempt, model.now, max_pieces)
+  admission.admit(edit state, id, attempt, model.now)
+  _ = admission.proceed(edit state, id, attempt.id, model.now, max_pieces)
   model.make_room(id, max_pieces)
   send_some(edit state, edit model, id)
 }

@@ -48,7 +48,11 @@ pub fn serve(edit connection: listener.Connection, id: UploadId, hold: HoldTime)
 
 // The reply describes the upload as the last change left it. It's protected from the first one on.
 fn open_upload(id: UploadId, attempt: Attempt) -> Upload {
-  var opened = storage.change((state, tx) => admission.begin(edit state, id, attempt, tx.now))
+  var opened = storage.change((state, tx) => {
+    admission.admit(edit state, id, attempt, tx.now)
+    admission.proceed(edit state, id, attempt.id, tx.now)
+  })
+
   while opened.phase is :admitted(_) {
     opened = storage.change((state, tx) => admission.proceed(edit state, id, attempt.id, tx.now))
   }

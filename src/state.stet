@@ -104,6 +104,12 @@ pub State is saved_state.Stored {
     )
     proved require kept_order
 
+    keeps_bytes = after.pieces.all_changes(before.pieces, (_, earlier, later) => {
+      earlier is none or later is none
+    })
+
+    tx.guard_rule("a saved piece's bytes never change", keeps_bytes)
+
     stored_change = after.uploads.total_change(before.uploads, row => row.stored())
     reserved_change = after.uploads.total_change(before.uploads, row => row.reserved())
     owed_change = after.uploads.total_change(before.uploads, row => row.owed())
@@ -127,6 +133,7 @@ pub State is saved_state.Stored {
     if not tx.skips_proof {
       proved require if before.fits_area() { is_needed }
       proved require if before.fits_area() { after.fits_area() }
+      proved require if before.has_its_pieces() { keeps_bytes }
       proved require if before.has_its_pieces() { after.has_its_pieces() }
     }
   }
@@ -168,6 +175,20 @@ pub spec fn State.spares(self, before: State, now: Moment) -> Bool {
       @uploads.row(id) is none
     }
   }
+}
+
+// Every piece that's saved was there before, with the same bytes.
+pub spec fn State.has_no_new_bytes(self, before: State) -> Bool {
+  every key: (UploadId, Int) {
+    @pieces.row(key) is none or identical(@pieces.row(key), before.pieces.row(key))
+  }
+}
+
+// The piece that begins at this offset is saved, and these are its bytes.
+pub spec fn State.holds(self, id: UploadId, offset: Int, bytes: [u8]) -> Bool {
+  offset % piece_size == 0
+    and @pieces.row((id, offset / piece_size)) is some(piece)
+    and piece.bytes == bytes
 }
 
 // No upload has gained or lost a piece.
@@ -234,6 +255,14 @@ pub fn State.add_piece(
   bytes: [u8],
   now: Moment,
 ) -> Upload {
+  claim if succeeds {
+    @holds(id, offset, bytes) and result.stored() == offset + bytes.size
+  }
+
+  claim if succeeds {
+    (old @uploads).row(id) is some(row) and row.is_sent_by(attempt)
+  }
+
   var grown = @upload(id)
   position = grown.pieces
   grown.add_piece(attempt, offset, bytes.size, now)
@@ -259,6 +288,8 @@ pub fn State.finished_uploads(self, limit: Size) -> List<(UploadId, Upload)> {
 }
 
 pub fn State.read_piece(self, id: UploadId, offset: Int) -> List<u8> {
+  claim if succeeds { @holds(id, offset, result) }
+
   found = @upload(id)
   if not found.is_done() { fail Rejection.unfinished }
   if found.phase is :released { fail Rejection.released }
@@ -373,6 +404,7 @@ fn State.remove_pieces(edit self, id: UploadId, count: Size, now: Moment) {
   claim if succeeds { @capacity == old @capacity and @owed == old @owed }
   claim if succeeds and (old self).fits_area() { @fits_area() }
   claim if succeeds and (old self).has_its_pieces() { @has_its_pieces() }
+  claim if succeeds { @has_no_new_bytes(old self) }
 
   var trimmed = @upload(id)
   end = trimmed.pieces
@@ -397,6 +429,7 @@ fn State.fit_baseline(edit self, now: Moment) {
   claim @spares(old self, now) and @counts_same_pieces(old self) and @area() == (old self).area()
   claim if (old self).fits_area() { @fits_area() }
   claim if (old self).has_its_pieces() { @has_its_pieces() }
+  claim identical(@pieces, old @pieces)
 
   for id in @baseline_victims(now) {
     invariant @spares(old self, now) and @counts_same_pieces(old self)

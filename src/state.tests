@@ -147,6 +147,18 @@ test "an unfinished upload can't be resized or released, and a release can't be 
   expect broken_rule(released, 0s, state => state.save("ann", away().upload("ann"))) == in_order
 }
 
+test "a saved piece can't be given other bytes, even of the same length" {
+  for before in [active(), away(), finished()] {
+    expect broken_rule(before, 1h, state => {
+      state.pieces.put(("ann", 0), Piece { bytes: "y".repeat(piece_size).into_bytes() })
+    }) == "a saved piece's bytes never change"
+  }
+
+  expect broken_rule(active(), 0s, state => {
+    _ = state.add_piece("ann", first.id, piece_size, "y".repeat(piece_size), left_at)
+  }) is none
+}
+
 test "the totals have to add up, and to fit" {
   add_up = "the stored, reserved and owed bytes add up"
   fit = "stored and reserved bytes fit in the holding area"

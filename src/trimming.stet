@@ -26,7 +26,10 @@ pub fn make_room(
     state.capacity == old state.capacity and state.owed == old state.owed
   }
 
-  claim if succeeds { state.spares(old state, now) }
+  claim if succeeds {
+    state.spares(old state, now) and state.has_no_new_bytes(old state)
+  }
+
   claim if succeeds and (old state).fits_area() { state.fits_area() }
   claim if succeeds and (old state).has_its_pieces() { state.has_its_pieces() }
 
@@ -37,7 +40,7 @@ pub fn make_room(
   for candidate in least_promising(state, left, now) {
     invariant 0 <= left and state.free() + left * piece_size < needed + piece_size
     invariant state.capacity == old state.capacity and state.owed == old state.owed
-    invariant state.spares(old state, now)
+    invariant state.spares(old state, now) and state.has_no_new_bytes(old state)
     invariant if (old state).fits_area() { state.fits_area() }
     invariant if (old state).has_its_pieces() { state.has_its_pieces() }
 
