@@ -2,15 +2,33 @@ import cli
 import net
 import system
 import tasks
+import server/auth_throttle
 import server/config
 import server/listener
 import server/saved_state
 import server/saved_state_disk
+import ./sender
+import ./staff
+import ./state
 import ./storage { database }
 import ./talk
 import ./trimming
 import ./upkeep
 import ./upload { HoldTime }
+
+// Whatever is saved as a piece was read from its sender's connection, and is saved as it came.
+claim before state.State.add_piece(_, _, _, _, bytes, _) inside sender.receive_piece {
+  any listener.Connection.read_exact(_, _) returned received { received == bytes }
+}
+
+// A video is only read or released, and an upload only created, for a caller with a valid token.
+claim before staff.run(_) inside talk.handle_connection {
+  auth_throttle.verify_token_text returned :valid(_)
+}
+
+claim never uses state.State.read_piece except [staff.run]
+claim never uses state.State.release except [staff.run]
+claim never uses state.State.create except [staff.run]
 
 type Capacity = Int where 1 <= it <= 1 << 50
 

@@ -1,7 +1,7 @@
 import server/scenarios {
-  checkpoint, count_writes_containing, power_loss, send_sigterm, start, write_bytes,
+  checkpoint, count_writes_containing, power_loss, send_sigterm, set_disk_fault, start, write_bytes,
 }
-import ./client { ask, create, flags, site_token, with_server }
+import ./client { ask, create, flags, send, site_token, with_server }
 
 with scenarios
 
@@ -58,6 +58,44 @@ test "without the token, nothing runs and the connection is closed" {
       expect reply.bytes() == expected
       expect reply.is_closed()
       scenarios.close("stranger")
+    }
+  })
+}
+
+test "a sender gets nothing of another's video, and a wrong guess is answered like any other" {
+  with_server(4, () => {
+    (ann, bo) = (create("ann", 5), create("bo", 5))
+    ann.finish()
+    for command in ["READ {ann.id} 0", "STATUS {ann.id}", "RELEASE {ann.id}", "FINISHED"] {
+      bo.send_up_to(0)
+      expect send("bo", command) == "ERR syntax"
+    }
+
+    for guess in ["guess", ann.id, ann.ticket[..31], site_token[..15], "{site_token}0"] {
+      for (command, reply) in [("OPEN", "ERR unknown"), ("AUTH", "ERR denied")] {
+        expect send("stranger", "{command} {guess}") == reply
+        scenarios.close("stranger")
+      }
+    }
+
+    expect send("stranger", "AUTH {bo.ticket}") == "ERR denied"
+    expect ann.arrived_intact()
+  })
+}
+
+test "no token, ticket or video reaches the log, even when the disk fails" {
+  with_server(4, () => {
+    since = checkpoint()
+    video = create("ann", 50)
+    video.send_up_to(0)
+    set_disk_fault(:error)
+    expect video.put(0) == "ERR down"
+    expect ask("CREATE 5") == "ERR down"
+    set_disk_fault(:ok)
+
+    expect since.places_reached("can't save a change") == [:log]
+    for secret in [site_token, video.ticket, video.contents(0)] {
+      expect since.places_reached(secret).is_empty()
     }
   })
 }
