@@ -91,6 +91,20 @@ test "room isn't kept for a sender whom a crash or a disk fault cut off while it
   })
 }
 
+test "if the clock is set back into a holding time, the trimming stops and nothing stays owed" {
+  with_server(300, () => {
+    ann = abandon("ann", 290, of: 300)
+    large = create("large", 300 * piece)
+    move_clock(1h)
+    large.begin_opening()
+    move_clock(-1h)
+    expect large.await_reply() == "ERR full"
+    set_disk_fault(:ok)
+    wait(5s)
+    expect ann.open() == "OK {162 * piece} {ann.size} 65536 900"
+  })
+}
+
 test "of two large senders who arrive at once, one gets in, and only that one's room is trimmed" {
   set_time_limit(120s)
   with_server(140, () => {

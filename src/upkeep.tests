@@ -1,5 +1,5 @@
 import server/scenarios { close, day, kill, move_clock, set_disk_fault, start, wait }
-import ./client { ask, create, piece, with_server }
+import ./client { abandon, ask, create, piece, with_server }
 
 with scenarios
 
@@ -35,6 +35,37 @@ test "a slow sender stays active for as long as pieces keep coming" {
       wait(50s)
       expect ann.put(index) == "OK {(index + 1) * piece}"
     }
+  })
+}
+
+test "a sender who is cut off by a jump of the clock still gets the whole holding time" {
+  with_server(2, () => {
+    ann = create("ann", 2 * piece)
+    ann.send_up_to(1)
+    move_clock(day * 30)
+    wait(20s)
+    expect ann.put(1) == "ERR ended"
+    bo = create("bo", 2 * piece)
+    move_clock(14m)
+    expect bo.open() == "ERR full"
+    expect ann.open() == "OK 65536 131072 65536 900"
+  })
+}
+
+test "each visit starts the seven days again, even once every piece has been trimmed" {
+  with_server(2, () => {
+    ann = abandon("ann", 1, of: 2)
+    move_clock(day * 6)
+    _ = abandon("bo", 0, of: 2)
+    for _ in 0..2 {
+      expect ann.open() == "OK 0 131072 65536 900"
+      expect ann.pause() == "OK 0"
+      move_clock(day * 6)
+      wait(20s)
+    }
+
+    ann.finish()
+    expect ann.arrived_intact()
   })
 }
 
