@@ -27,7 +27,7 @@ claim before staff.run(_) inside talk.handle_connection {
 }
 
 claim never uses state.State.read_piece except [staff.run]
-claim never uses state.State.release except [staff.run]
+claim never uses upload.Upload.release except [staff.run]
 claim never uses state.State.create except [staff.run]
 
 type Capacity = Int where 1 <= it <= 1 << 50

@@ -104,6 +104,13 @@ pub State is saved_state.Stored {
     )
     proved require kept_order
 
+    grows_by_sending = after.uploads.all_changes(before.uploads, (_, earlier, later) => {
+      (later?.pieces else 0) <= (earlier?.pieces else 0) or earlier?.phase is some(:active(_))
+    })
+
+    kept_growth = tx.keeps_rule("only an active upload gains a piece", grows_by_sending)
+    proved require kept_growth
+
     keeps_bytes = after.pieces.all_changes(before.pieces, (_, earlier, later) => {
       earlier is none or later is none
     })
@@ -168,6 +175,7 @@ pub spec fn State.spares(self, before: State, now: Moment) -> Bool {
     if before.uploads.row(id) is some(row) {
       @uploads.row(id) is some(kept)
         and (kept.size, kept.since) == (row.size, row.since)
+        and kept.pieces <= row.pieces
         and (kept.phase == row.phase or (kept.phase is :away(_) and row.phase is :away(_)))
         and kept.promised_until(now) == row.promised_until(now)
         and (if row.is_protected(now) { kept.is_protected(now) and kept.pieces == row.pieces })

@@ -159,6 +159,13 @@ test "a saved piece can't be given other bytes, even of the same length" {
   }) is none
 }
 
+test "a trimmed piece can't be counted again unless its sender is back to send it" {
+  var trimmed = away()
+  trimmed.trim("ann", 1, left_at + 1h)
+  expect broken_rule(trimmed, 1h, state => state.save("ann", away().upload("ann")))
+    == "only an active upload gains a piece"
+}
+
 test "the totals have to add up, and to fit" {
   add_up = "the stored, reserved and owed bytes add up"
   fit = "stored and reserved bytes fit in the holding area"
