@@ -36,6 +36,8 @@ pub fn proceed(
   if found.is_done() { return found }
   if not found.is_sent_by(attempt) { fail Rejection.ended }
   if found.phase is :active(_) { return found }
+
+  // So whatever is trimmed here is for room that's owed.
   prove if state.fits_area() { found.owed() <= state.owed }
   trimming.make_room(edit state, found.owed(), now, max_pieces)
   state.reserve_if_free(id, now)

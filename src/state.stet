@@ -3,6 +3,9 @@ import server/saved_state
 import server/store
 import ./forecast { band_ends, Cohort, Endings, Evidence, Forecast }
 import ./rejection { Rejection }
+import ./row_rules {
+  grows_by_sending, honors_promise, is_trim, moves_in_order, remembers, spares_protected,
+}
 import ./score { Scores }
 import ./ticket { UploadId }
 import ./upload { piece_size, Attempt, AttemptId, Upload, UploadSize }
@@ -55,66 +58,37 @@ pub fn State.new() -> State { State {} }
 pub State is saved_state.Stored {
   // These are proved of every change, including any that's added later.
   fn rules(before: State, after: State, edit tx: saved_state.Tx) {
-    spares_protected = after.uploads.all_changes(before.uploads, (_, earlier, later) => {
-      row = earlier else return true
-      not row.is_protected(tx.now) or (later is some(kept) and kept.pieces >= row.pieces)
-    })
-
-    kept_protected =
-      tx.keeps_rule("an active, held or uncollected upload is never trimmed", spares_protected)
+    kept_protected = tx.keeps_rule(
+      "an active, held or uncollected upload is never trimmed",
+      after.uploads.all_changes(before.uploads, (_, a, b) => spares_protected(a, b, tx.now)),
+    )
     proved require kept_protected
 
-    honors_promises = after.uploads.all_changes(before.uploads, (_, earlier, later) => {
-      promised = earlier?.promised_until(tx.now) else return true
-      row = later else return promised <= tx.now
-      row.phase is :admitted(_) | :active(_) | :finished
-        or (row.promised_until(tx.now) is some(end) and end >= promised)
-    })
-
-    kept_promises = tx.keeps_rule("a holding time is never cut short", honors_promises)
+    kept_promises = tx.keeps_rule(
+      "a holding time is never cut short",
+      after.uploads.all_changes(before.uploads, (_, a, b) => honors_promise(a, b, tx.now)),
+    )
     proved require kept_promises
 
-    // `since` is when the seven days begin, so a change can't set it to any time but now.
-    remembers = after.uploads.all_changes(before.uploads, (_, earlier, later) => {
-      match (earlier, later) {
-        (some(row), none) => has_expired(row, tx.now)
-        (some(row), some(kept)) => kept.since == tx.now
-          or (kept.since == row.since and kept.phase.word() == row.phase.word())
-        (none, some(created)) => created.since == tx.now
-        (none, none) => true
-      }
-    })
-
-    kept_records = tx.keeps_rule("an upload is only forgotten after seven idle days", remembers)
+    kept_records = tx.keeps_rule(
+      "an upload is only forgotten after seven idle days",
+      after.uploads.all_changes(before.uploads, (_, a, b) => remembers(a, b, tx.now)),
+    )
     proved require kept_records
-
-    moves_in_order = after.uploads.all_changes(before.uploads, (_, earlier, later) => {
-      row = earlier else return true
-      kept = later else return true
-      kept.size == row.size and match row.phase {
-        :unopened | :admitted(_) | :active(_) | :away(_) => kept.phase is not :released
-        :finished => kept.phase is :finished | :released
-        :released => kept.phase is :released
-      }
-    })
 
     kept_order = tx.keeps_rule(
       "an upload keeps its size, and is finished once before its release",
-      moves_in_order,
+      after.uploads.all_changes(before.uploads, (_, a, b) => moves_in_order(a, b)),
     )
     proved require kept_order
 
-    grows_by_sending = after.uploads.all_changes(before.uploads, (_, earlier, later) => {
-      (later?.pieces else 0) <= (earlier?.pieces else 0) or earlier?.phase is some(:active(_))
-    })
-
-    kept_growth = tx.keeps_rule("only an active upload gains a piece", grows_by_sending)
+    kept_growth = tx.keeps_rule(
+      "only an active upload gains a piece",
+      after.uploads.all_changes(before.uploads, (_, a, b) => grows_by_sending(a, b)),
+    )
     proved require kept_growth
 
-    keeps_bytes = after.pieces.all_changes(before.pieces, (_, earlier, later) => {
-      earlier is none or later is none
-    })
-
+    keeps_bytes = after.pieces.all_changes(before.pieces, (_, a, b) => a is none or b is none)
     tx.guard_rule("a saved piece's bytes never change", keeps_bytes)
 
     stored_change = after.uploads.total_change(before.uploads, row => row.stored())
@@ -128,11 +102,7 @@ pub State is saved_state.Stored {
     fits = after.stored + after.reserved <= after.capacity
     tx.guard_rule("stored and reserved bytes fit in the holding area", fits)
 
-    trims_nobody = after.uploads.all_changes(before.uploads, (_, earlier, later) => {
-      row = earlier else return true
-      row.phase is :released or has_expired(row, tx.now) or (later?.pieces else 0) >= row.pieces
-    })
-
+    trims_nobody = after.uploads.all_changes(before.uploads, (_, a, b) => not is_trim(a, b, tx.now))
     is_needed =
       trims_nobody or after.capacity - after.stored - after.reserved - after.owed < piece_size
     tx.guard_rule("nobody is trimmed if that leaves a piece of room to spare", is_needed)
@@ -145,9 +115,6 @@ pub State is saved_state.Stored {
     }
   }
 }
-
-// Only the rules call this, so they don't share a mistake in `Upload.chore_due`.
-fn has_expired(row: Upload, now: Moment) -> Bool { now - row.since >= 168h }
 
 pub spec fn State.fits_area(self) -> Bool {
   @stored == @uploads.sum(row => row.stored())

@@ -1,0 +1,49 @@
+// What one change may do to one upload. `State.rules` asks these of every row that it edits.
+// `earlier` is none for a row that's added, and `later` for one that's removed.
+import ./upload { Upload }
+
+pub fn spares_protected(earlier: Upload?, later: Upload?, now: Moment) -> Bool {
+  row = earlier else return true
+  not row.is_protected(now) or (later is some(kept) and kept.pieces >= row.pieces)
+}
+
+pub fn honors_promise(earlier: Upload?, later: Upload?, now: Moment) -> Bool {
+  promised = earlier?.promised_until(now) else return true
+  row = later else return promised <= now
+  row.phase is :admitted(_) | :active(_) | :finished
+    or (row.promised_until(now) is some(end) and end >= promised)
+}
+
+// `since` is when the seven days begin, so a change can't set it to any time but now.
+pub fn remembers(earlier: Upload?, later: Upload?, now: Moment) -> Bool {
+  match (earlier, later) {
+    (some(row), none) => has_expired(row, now)
+    (some(row), some(kept)) =>
+      kept.since == now or (kept.since == row.since and kept.phase.word() == row.phase.word())
+    (none, some(created)) => created.since == now
+    (none, none) => true
+  }
+}
+
+pub fn moves_in_order(earlier: Upload?, later: Upload?) -> Bool {
+  row = earlier else return true
+  kept = later else return true
+  kept.size == row.size and match row.phase {
+    :unopened | :admitted(_) | :active(_) | :away(_) => kept.phase is not :released
+    :finished => kept.phase is :finished | :released
+    :released => kept.phase is :released
+  }
+}
+
+pub fn grows_by_sending(earlier: Upload?, later: Upload?) -> Bool {
+  (later?.pieces else 0) <= (earlier?.pieces else 0) or earlier?.phase is some(:active(_))
+}
+
+// Clearing a released or an expired upload isn't a trim.
+pub fn is_trim(earlier: Upload?, later: Upload?, now: Moment) -> Bool {
+  row = earlier else return false
+  (later?.pieces else 0) < row.pieces and row.phase is not :released and not has_expired(row, now)
+}
+
+// This has its own figure, so that the rules don't share a mistake in `Upload.chore_due`.
+fn has_expired(row: Upload, now: Moment) -> Bool { now - row.since >= 168h }
