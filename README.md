@@ -73,24 +73,43 @@ the same visits. For each, it shows the bytes `discarded` for room, the bytes th
 found `saved` or `lost`, and the returns that found any loss (`setbacks`).
 
 ## What's proved
-These hold for every change to the saved data, given that the library's store does what it says:
+These hold for every change to the saved data, including any that's added later, given that the
+library's store does what it says:
 - An upload loses no piece while it's active, inside its holding time, or finished and not yet
   released. A holding time is never cut short, unless its sender returns.
 - The pieces that are saved are exactly those that each upload's record counts, each at its full
-  length. Opening an upload returns that record's offset.
-- Stored and reserved bytes together never exceed the holding area, and an active upload has all of
-  its missing bytes reserved.
+  length. An upload only gains a piece while it's active, and a saved piece's bytes never change.
+- Stored and reserved bytes together never exceed the holding area, and a sender who may send has
+  all of their missing bytes reserved.
+- An upload is only forgotten after seven idle days. It keeps its size, it can't be released until
+  it's finished, and it never goes back to being unfinished.
+- A change that trims leaves less than one piece free, beyond the room that's owed to senders who
+  have been admitted and are waiting for it. Clearing a released or an expired upload isn't a trim.
 
-It's also proved that making room never removes an upload's record, and frees less than one piece
-more than it was asked to. The first and third rules are checked again before each change is saved.
+They're also checked before each change is saved, apart from the match between pieces and records,
+and that a sender's missing bytes are reserved.
+
+These are proved of the commands:
+- The bytes that `PUT` saves are ones that it read from a connection, unchanged. They're saved at the
+  offset that was asked for, and only for the upload's current attempt. Reading a piece returns
+  what's saved there, and opening an upload returns the offset that its record has.
+- No command of the site's runs until a token has been accepted on that connection. Only those
+  commands call the functions that create an upload, read a piece out or release one.
 
 The rest is only tested:
-- The wording of replies, that an upload is active for as long as its sender is connected, and that
-  the site reads back the bytes that were sent.
+- Parsing requests and wording replies, so also that the offset and the bytes above are the ones that
+  a client is sent. That an upload is active for as long as its sender is connected.
+- That a sender who can fit is let in, and that one who was admitted gets their room however many
+  steps it takes and whoever else arrives. That the least promising go first, and the baseline.
+  These are compared with a plain model.
 - That confirmed pieces and trims survive crashes, power failures and disk faults, and that races
   between senders end well.
-- Who is let in, who is trimmed, and the baseline, against a plain model.
+- The limits and timeouts, jumps of the clock, that idle uploads do get forgotten, and that no token,
+  ticket or video reaches a stranger or the log.
 - The estimates. On one simulated crowd with strong habits, senders lose less than half of what they
   would by dropping the oldest. It hasn't met real traffic.
 
-test/run.py runs a crowd against the built server, and slow/largest.py the largest sizes.
+Nothing checks `ERR busy`, or `ERR down` after a failed read.
+
+The scripts in test/ run a crowd and a long trim against the built server, and slow/largest.py the
+largest sizes.
