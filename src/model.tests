@@ -222,8 +222,8 @@ fn expect_same(state: State, model: Model) {
   expect (state.scores.policy.lost, state.scores.baseline.lost) == model.lost
 }
 
-test "who gets in, what's trimmed and what's reported all match a plain model" {
-  max_pieces = each(1, 2, 128)  // The most that one change may trim.
+// `max_pieces` is the most that one change may trim.
+fn compare_with_model(max_pieces: Size) {
   simulate(() => {
     var state = State(), model = Model {}
     state.resize(capacity, model.now)
@@ -255,3 +255,14 @@ test "who gets in, what's trimmed and what's reported all match a plain model" {
     }
   })
 }
+
+// These are separate tests, so that each gets all of a simulation's runs.
+test "who gets in, what's trimmed and what's reported all match a plain model" {
+  compare_with_model(128)
+}
+
+test "they also match when each change trims one piece, with other senders in between" {
+  compare_with_model(1)
+}
+
+test "they also match when each change trims two pieces" { compare_with_model(2) }
