@@ -1,6 +1,6 @@
 import tasks
-import server/scenarios { kill, move_clock, send_sigterm, start }
-import ./client { abandon, ask, create, flags, piece, with_server }
+import server/scenarios { day, kill, move_clock, send_sigterm, set_disk_fault, start, wait }
+import ./client { abandon, ask, create, flags, piece, Video, with_server }
 
 with scenarios
 
@@ -118,5 +118,70 @@ test "a sender who returns just as their room is wanted is told what's really le
       "ERR full",
       2,
     ) | ("ERR full", "OK 0 196608 65536 900", 1)
+  })
+}
+
+// ## Pieces that are about to be removed anyway
+
+// Sends RELEASE on a slow disk, and returns once it's saved but before any piece is removed.
+fn Video.begin_releasing(self) {
+  expect client.send("collector", "AUTH {client.site_token}") == "OK"
+  set_disk_fault(:slow(1s))
+  _ = scenarios.write_bytes("collector", "RELEASE {@id}\n", 1ms)
+  expect scenarios.becomes_true(5s, () => @status() == "OK released {@size} {@size}")
+}
+
+test "nobody is trimmed or refused for room that a release is still freeing" {
+  (wanted, is_crash) = (each(150, 250), each(false, true))
+  with_server(302, () => {
+    ann = abandon("ann", 2, of: 3)
+    (collected, bo) = (create("collected", 300 * piece), create("bo", wanted * piece))
+    collected.finish()
+    move_clock(1h)
+    collected.begin_releasing()
+    if is_crash {
+      kill()
+      set_disk_fault(:ok)
+      start([])
+    }
+
+    expect bo.open() == "OK 0 {bo.size} 65536 900"
+    expect ann.pieces_held() == 2
+  })
+}
+
+test "a release that a crash cut short doesn't stand in the way of a smaller holding area" {
+  with_server(302, () => {
+    ann = abandon("ann", 2, of: 3)
+    collected = create("collected", 300 * piece)
+    collected.finish()
+    move_clock(1h)
+    collected.begin_releasing()
+    kill()
+    set_disk_fault(:ok)
+    start(flags(3 * piece))
+    expect ann.pieces_held() == 2
+  })
+}
+
+test "an upload whose seven days ran out while the server was down goes before any other" {
+  with_server(40, () => {
+    // Those who got far come back late, and those who didn't never do.
+    regulars = List.filled_by(4, _ => abandon("regular", 3, of: 4))
+    for _ in 0..20 { _ = abandon("quitter", 0, of: 4) }
+    move_clock(day * 5)
+    for regular in regulars {
+      regular.finish()
+      expect ask("RELEASE {regular.id}") == "OK"
+    }
+
+    _ = abandon("expired", 3, of: 4)
+    move_clock(day * 3)
+    wait(20s)
+    ann = abandon("ann", 1, of: 5)
+    send_sigterm()
+    move_clock(day * 5)
+    start(flags(3 * piece))
+    expect ann.pieces_held() == 1
   })
 }
