@@ -53,6 +53,13 @@ fn Video.oldest_room(self) -> Int {
 
 fn Video.is_exposed(self, now: Moment) -> Bool { @stage is :away and now - @since >= @hold }
 
+fn Video.has_expired(self, now: Moment) -> Bool { now - @since >= 168h }
+
+// There's no point in keeping the pieces of an upload that's about to be forgotten.
+fn Video.promise(self, odds: Forecast, now: Moment) -> F64 {
+  if @has_expired(now) { 0.0 } else { odds.chance(@cohort(), now - @since) }
+}
+
 fn Video.leave(edit self, now: Moment) {
   @stage = :away
   @since = now
@@ -64,7 +71,7 @@ fn Model.evidence(self, cohort: Cohort) -> Evidence {
   var evidence = Evidence { endings: Endings {}, still_away: [0; 9] }
   for absence in @past.filter(it => it.cohort == cohort) {
     match absence.returned_after {
-      some(idle) => evidence.endings.returns[band_ends.count(end => end <= idle)] += 1
+      some(idle) => evidence.endings.returns[band_ends[..8].count(end => end <= idle)] += 1
       none => evidence.endings.never_returned += 1
     }
   }
@@ -118,9 +125,7 @@ fn Model.make_room(edit self, id: Text, max_pieces: Int) {
     if @has_room_for(id) { break }
     victim = @videos.keys()
         .filter(key => @videos[key].is_exposed(@now) and @videos[key].stored > 0)
-        .min_by(
-          key => (odds.chance(@videos[key].cohort(), @now - @videos[key].since), @videos[key].since)
-        )
+        .min_by(key => (@videos[key].promise(odds, @now), @videos[key].since))
       else panic("there was enough to trim")
     @videos[victim].stored -= piece
     @discarded.0 += piece
@@ -132,7 +137,7 @@ fn Model.make_room(edit self, id: Text, max_pieces: Int) {
 fn Model.forget_idle(edit self) {
   for id in @videos.keys() {
     video = copy @videos[id]
-    if video.stage is :finished or @now - video.since < 168h { continue }
+    if video.stage is :finished or not video.has_expired(@now) { continue }
     if video.stage is :away {
       @past.push(PastAbsence { cohort: video.cohort(), returned_after: none })
     }
@@ -142,6 +147,22 @@ fn Model.forget_idle(edit self) {
 }
 
 // ## Taking each step in both
+
+fn left_to_clear(state: State) -> Int {
+  state.uploads.all().values().sum(row => if row.phase is :released { row.stored() } else { 0 })
+}
+
+// In the model a release frees its room at once, so a change that clears some of it isn't a step.
+fn take_step(edit state: State, edit model: Model, id: Text, max_pieces: Size) {
+  loop {
+    earlier = left_to_clear(state)
+    row = admission.proceed(edit state, id, "only", model.now, max_pieces)
+    if row.phase is not :admitted(_) or left_to_clear(state) == earlier { break }
+  }
+
+  model.make_room(id, max_pieces)
+  send_some(edit state, edit model, id)
+}
 
 // The sender opens the upload, and sends some pieces if one change makes enough room.
 fn visit(edit state: State, edit model: Model, id: Text, max_pieces: Size) {
@@ -153,19 +174,14 @@ fn visit(edit state: State, edit model: Model, id: Text, max_pieces: Size) {
   }
 
   admission.admit(edit state, id, attempt, model.now)
-  _ = admission.proceed(edit state, id, attempt.id, model.now, max_pieces)
-  model.make_room(id, max_pieces)
-  send_some(edit state, edit model, id)
+  take_step(edit state, edit model, id, max_pieces)
 }
 
 // One of the senders who are waiting for room gets another change.
 fn proceed(edit state: State, edit model: Model, max_pieces: Size) {
   waiting = model.videos.keys().filter(id => model.videos[id].stage is :admitted)
   if waiting.is_empty() { return }
-  id = copy waiting[Sim.below(waiting.size)]
-  _ = admission.proceed(edit state, id, "only", model.now, max_pieces)
-  model.make_room(id, max_pieces)
-  send_some(edit state, edit model, id)
+  take_step(edit state, edit model, waiting[Sim.below(waiting.size)], max_pieces)
 }
 
 // The sender may then stay connected.
@@ -188,10 +204,11 @@ fn send_some(edit state: State, edit model: Model, id: Text) {
   }
 }
 
+// A release may be cut short before its pieces are removed.
 fn collect(edit state: State, edit model: Model) {
   for (id, _) in state.finished_uploads(99) {
     state.release(id, model.now)
-    expect state.clear_some(id, model.now)
+    if Sim.below(2) == 0 { expect state.clear_some(id, model.now) }
     model.videos[id] = Video { ..model.videos[id], stage: :released, stored: 0, since: model.now }
   }
 }
@@ -213,10 +230,12 @@ fn expect_same(state: State, model: Model) {
   for id, video in model.videos {
     row = state.upload(id)
     stage = if row.phase is :admitted(_) { "admitted" } else { row.phase.word() }
-    expect (stage, row.stored()) == (video.stage.name, video.stored)
+    expect stage == video.stage.name
+    if video.stage is not :released { expect row.stored() == video.stored }
   }
 
-  expect state.stored + state.reserved == model.videos.values().sum(it => it.room())
+  expect state.stored + state.reserved - left_to_clear(state)
+    == model.videos.values().sum(it => it.room())
   expect state.owed == model.videos.values().sum(it => it.promised_room() - it.room())
   expect (state.scores.policy.discarded, state.scores.baseline.discarded) == model.discarded
   expect (state.scores.policy.lost, state.scores.baseline.lost) == model.lost
@@ -245,8 +264,12 @@ fn compare_with_model(max_pieces: Size) {
       if Sim.below(2) == 0 { proceed(edit state, edit model, max_pieces) }
 
       model.now += 1ms
-      while state.do_chore(model.now) {}
-      model.forget_idle()
+      if Sim.below(4) == 0 {  // Upkeep may be far behind, as it is after a restart.
+        while state.do_chore(model.now) {}
+        model.forget_idle()
+        expect left_to_clear(state) == 0
+      }
+
       expect_same(state, model)
     }
 

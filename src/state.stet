@@ -24,12 +24,14 @@ pub data UploadIndexes {
   away: store.Index<(Cohort, Moment)>,
   away_with_pieces: store.Index<(Cohort, Moment)>,
   away_in_baseline: store.Index<Moment>,
+  to_clear: store.Index<Bool>,  // Released uploads that still have pieces, all under `true`.
 }
 
 pub UploadIndexes is store.Indexes<UploadId, Upload> {
   fn add_keys(edit self, _id: UploadId, row: Upload) {
     @phase.add((row.phase.word(), row.since))
     if row.chore_due() is some(due) { @chore_due.add(due) }
+    if row.phase is :released and row.pieces > 0 { @to_clear.add_amount(true, row.stored()) }
     if row.cohort() is some(cohort) {
       @away.add((cohort, row.since))
       if row.pieces > 0 { @away_with_pieces.add((cohort, row.since)) }
@@ -106,6 +108,12 @@ pub State is saved_state.Stored {
     is_needed =
       trims_nobody or after.capacity - after.stored - after.reserved - after.owed < piece_size
     tx.guard_rule("nobody is trimmed if that leaves a piece of room to spare", is_needed)
+
+    kept_clearing_first = tx.keeps_rule(
+      "nobody is trimmed while a released upload still takes up room",
+      trims_nobody or after.uploads.count_by(it => it.to_clear, true) == 0,
+    )
+    proved require kept_clearing_first
 
     if not tx.skips_proof {
       proved require if before.fits_area() { is_needed }

@@ -71,6 +71,23 @@ test "an upload can't be trimmed for nobody, or for a sender who would fit anywa
   expect trim_for_bo(1h, piece_size + 1) is none
 }
 
+test "an upload can't be trimmed until the released ones have been cleared" {
+  var before = away(), now = left_at + 1h
+  before.resize(2 * piece_size + 1, left_at)
+  before.create("cy", 1, left_at)
+  before.open("cy", first, left_at)
+  _ = before.reserve_if_free("cy", left_at)
+  _ = before.add_piece("cy", first.id, 0, "x", left_at)
+  before.release("cy", left_at)
+  before.create("bo", 2 * piece_size, left_at)
+  before.open("bo", first, left_at)
+  expect broken_rule(before, 1h, state => state.trim("ann", 1, now))
+    == "nobody is trimmed while a released upload still takes up room"
+
+  expect before.clear_some("cy", now)
+  expect broken_rule(before, 1h, state => state.trim("ann", 1, now)) is none
+}
+
 test "an active upload can't be trimmed, however long it has been active" {
   later = each(0s, 1h, 1_000h)
   expect broken_rule(active(), later, state => state.save("ann", after_sending(0).upload("ann")))
