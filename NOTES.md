@@ -47,6 +47,8 @@ SPEC.md is a brief, so these were decided here. The owner may want them otherwis
 - Over 8 MiB is trimmed in several steps. From the first one, the upload is `active` and the room is
   owed to it, so a later sender is let in only if both can fit. If a crash or a disk fault cuts the
   steps short, or the clock is set back so that others are held again, what was trimmed stays so.
+- Room comes first from released uploads whose pieces are still being removed, and then from any
+  whose seven days are over.
 - A sender's return counts in the estimates before anyone is trimmed for it.
 - Restarting with a smaller `--capacity` trims to fit. If what's protected doesn't fit, the server
   exits with 2.

@@ -85,6 +85,7 @@ library's store does what it says:
   it's finished, and it never goes back to being unfinished.
 - A change that trims leaves less than one piece free, beyond the room that's owed to senders who
   have been admitted and are waiting for it. Clearing a released or an expired upload isn't a trim.
+- Nobody is trimmed while a released upload still takes up room.
 
 They're also checked before each change is saved, apart from the match between pieces and records,
 and that a sender's missing bytes are reserved.

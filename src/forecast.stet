@@ -83,6 +83,7 @@ fn chances_by_band(evidence: Evidence, overall_rates: [F64]) -> [F64; band_count
 
 // Within a cohort, this never rises with idle time.
 pub fn Forecast.chance(self, cohort: Cohort, idle: Duration) -> F64 {
+  if idle >= band_ends[band_count - 1] { return 0.0 }  // The upload is about to be forgotten.
   chances = @chances.get(cohort) else panic("`cohorts` lists every cohort")
   chances[band_of(idle)]
 }

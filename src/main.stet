@@ -59,6 +59,7 @@ fn set_capacity(capacity: Capacity) {
   while database.state().capacity != capacity {
     storage.change((state, tx) => {
       tx.allow_when_full()
+      proof state.owed_is_never_negative()
       trimming.make_room(edit state, state.capacity - capacity, tx.now)
 
       // The area gives up what each step frees.

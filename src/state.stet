@@ -109,14 +109,12 @@ pub State is saved_state.Stored {
       trims_nobody or after.capacity - after.stored - after.reserved - after.owed < piece_size
     tx.guard_rule("nobody is trimmed if that leaves a piece of room to spare", is_needed)
 
-    kept_clearing_first = tx.keeps_rule(
-      "nobody is trimmed while a released upload still takes up room",
-      trims_nobody or after.uploads.count_by(it => it.to_clear, true) == 0,
-    )
-    proved require kept_clearing_first
+    clears_first = trims_nobody or after.uploads.count_by(it => it.to_clear, true) == 0
+    tx.guard_rule("nobody is trimmed while a released upload still takes up room", clears_first)
 
     if not tx.skips_proof {
       proved require if before.fits_area() { is_needed }
+      proved require trims_nobody or after.has_nothing_to_clear()
       proved require if before.fits_area() { after.fits_area() }
       proved require if before.has_its_pieces() { keeps_bytes }
       proved require if before.has_its_pieces() { after.has_its_pieces() }
@@ -174,6 +172,21 @@ pub spec fn State.holds(self, id: UploadId, offset: Int, bytes: [u8]) -> Bool {
     and piece.bytes == bytes
 }
 
+pub spec fn State.has_nothing_to_clear(self) -> Bool {
+  every id: UploadId {
+    if @uploads.row(id) is some(row) and row.phase is :released { row.pieces == 0 }
+  }
+}
+
+// Only released uploads have lost any pieces.
+pub spec fn State.has_only_cleared(self, before: State) -> Bool {
+  every id: UploadId {
+    if before.uploads.row(id) is some(row) and row.phase is not :released {
+      @uploads.row(id)?.pieces == some(row.pieces)
+    }
+  }
+}
+
 // No upload has gained or lost a piece.
 spec fn State.counts_same_pieces(self, before: State) -> Bool {
   every id: UploadId { @uploads.row(id)?.pieces == before.uploads.row(id)?.pieces }
@@ -182,6 +195,10 @@ spec fn State.counts_same_pieces(self, before: State) -> Bool {
 spec fn State.area(self) -> (Size, Int, Int, Int) { (@capacity, @stored, @reserved, @owed) }
 
 pub proof fn new_state_is_sound() { claim State {}.fits_area() and State {}.has_its_pieces() }
+
+pub proof fn State.owed_is_never_negative(self) {
+  claim if @fits_area() { @owed >= 0 }
+}
 
 pub fn State.upload(self, id: UploadId) -> Upload { @uploads.get(id) else fail Rejection.unknown }
 
@@ -204,6 +221,18 @@ fn State.save(edit self, id: UploadId, take row: Upload) {
 // ## The holding area
 
 pub fn State.free(self) -> Int { @capacity - @stored - @reserved }
+
+// The bytes of released uploads that haven't been removed yet.
+pub fn State.left_to_clear(self) -> Size { @uploads.sum_by(it => it.to_clear, true) }
+
+pub fn State.next_to_clear(self) -> UploadId? {
+  claim match result {
+    some(id) => @uploads.row(id) is some(row) and row.phase is :released
+    none => @has_nothing_to_clear()
+  }
+
+  @uploads.all_with_key(it => it.to_clear, true).limit(1).keys().first()
+}
 
 pub fn State.resize(edit self, capacity: Size, now: Moment) {
   if @stored + @reserved > capacity { fail Rejection.full }
@@ -289,14 +318,19 @@ pub fn State.release(edit self, id: UploadId, now: Moment) {
 }
 
 // Removes some pieces of an upload that nobody needs. Returns true once none is left.
-pub fn State.clear_some(edit self, id: UploadId, now: Moment) -> Bool {
+pub fn State.clear_some(
+  edit self,
+  id: UploadId,
+  now: Moment,
+  max_pieces: Size = pieces_per_change,
+) -> Bool {
   found = @upload(id)
   if found.phase is not :released and now < found.since + upload.remembered_for {
     panic("only a released or an expired upload is cleared")
   }
 
-  @remove_pieces(id, min(found.pieces, pieces_per_change), now)
-  found.pieces <= pieces_per_change
+  @remove_pieces(id, min(found.pieces, max_pieces), now)
+  found.pieces <= max_pieces
 }
 
 // ## Upkeep
@@ -428,7 +462,7 @@ fn State.fit_baseline(edit self, now: Moment) {
 }
 
 fn State.baseline_victims(self, now: Moment) -> List<UploadId> {
-  var victims = List<UploadId>(), excess = @baseline_room - @capacity
+  var victims = List<UploadId>(), excess = @baseline_room - @left_to_clear() - @capacity
   for entry in @uploads.all_by(it => it.away_in_baseline) {
     if excess <= 0 { break }
     row = entry.value()

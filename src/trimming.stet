@@ -8,8 +8,9 @@ import ./upload { piece_size }
 
 data Candidate { id: UploadId, cohort: Cohort, left_at: Moment, pieces: Size }
 
-// Trims toward having `needed` bytes free. If that takes more than `max_pieces`, call it again in a
-// new change. It fails without trimming anything if that much can't be freed.
+// Removes at most `max_pieces` toward having `needed` bytes free, beginning with what's left of any
+// released upload. Until that much is free, call it again in a new change. It fails without
+// removing anything if that much can't be freed.
 pub fn make_room(
   edit state: State,
   needed: Int,
@@ -30,6 +31,10 @@ pub fn make_room(
     state.spares(old state, now) and state.has_no_new_bytes(old state)
   }
 
+  claim if succeeds {
+    state.has_only_cleared(old state) or state.has_nothing_to_clear()
+  }
+
   claim if succeeds and (old state).fits_area() { state.fits_area() }
   claim if succeeds and (old state).has_its_pieces() { state.has_its_pieces() }
 
@@ -37,6 +42,11 @@ pub fn make_room(
   if not can_free(state, needed, none, now) { fail Rejection.full }
 
   var left = min(shortfall(state, needed), max_pieces)
+  if state.next_to_clear() is some(released) {
+    _ = state.clear_some(released, now, left)
+    return
+  }
+
   for candidate in least_promising(state, left, now) {
     invariant 0 <= left and state.free() + left * piece_size < needed + piece_size
     invariant state.capacity == old state.capacity and state.owed == old state.owed
@@ -54,10 +64,10 @@ pub fn make_room(
 // The pieces that have to go before `needed` bytes are free.
 fn shortfall(state: State, needed: Int) -> Int { (needed - state.free()).ceil_div(piece_size) }
 
-// Whether trimming could leave `needed` bytes free, without touching `spared`.
+// Whether clearing and trimming could leave `needed` bytes free, without touching `spared`.
 pub fn can_free(state: State, needed: Int, spared: UploadId?, now: Moment) -> Bool {
-  if needed <= state.free() { return true }
-  pieces = shortfall(state, needed)
+  pieces = shortfall(state, needed - state.left_to_clear())
+  if pieces <= 0 { return true }
   var found = 0
   for cohort in cohorts {
     found += longest_idle(state, cohort, pieces - found, spared, now).sum(it => it.pieces)
