@@ -1,5 +1,6 @@
 import server/scenarios { close, day, kill, move_clock, set_disk_fault, start, wait }
 import ./client { abandon, ask, create, piece, with_server }
+import ./main
 
 with scenarios
 
@@ -35,6 +36,17 @@ test "a slow sender stays active for as long as pieces keep coming" {
       wait(50s)
       expect ann.put(index) == "OK {(index + 1) * piece}"
     }
+  })
+}
+
+test "a connected sender isn't trimmed when the clock jumps ahead" {
+  scenarios.run(main.main, settings: client.flags(2 * piece) + ["--hold", "0s"], () => {
+    (ann, bo) = (create("ann", 2 * piece), create("bo", 2 * piece))
+    ann.send_up_to(1)
+    move_clock(6m)
+    wait(20s)
+    expect (bo.open(), ann.pieces_held()) == ("ERR full", 1)
+    expect ann.put(1) == "DONE"
   })
 }
 
