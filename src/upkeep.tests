@@ -50,6 +50,45 @@ test "a connected sender isn't trimmed when the clock jumps ahead" {
   })
 }
 
+type Jump = Duration where -1_000h <= it <= 1_000h
+type Event = move_clock(Jump) | connect | hang_up | hang_up_unsaved
+type Events = List<Event> where it.size <= 8
+
+test "an upload is active just while its sender is connected, whatever the clock does" (
+  events: Events,
+) {
+  set_time_limit(120s)
+  with_server(4, () => {
+    ann = create("ann", 4 * piece)
+    ann.send_up_to(1)
+    var is_connected = true
+    for event in events {
+      match event {
+        :move_clock(jump) => move_clock(jump)
+        :connect => {
+          ann.send_up_to(1)
+          is_connected = true
+        }
+        :hang_up | :hang_up_unsaved => if is_connected {
+          if event is :hang_up_unsaved { set_disk_fault(:error) }
+          close("ann")
+          wait(1s)
+          set_disk_fault(:ok)
+          is_connected = false
+        }
+      }
+
+      wait(25s)
+      status = ann.status()
+      if not is_connected and status == "ERR unknown" { return }  // Its seven days are over.
+      expect status == "OK {if is_connected { "active" } else { "away" }} 65536 262144"
+
+      // This keeps the connection from going idle, without adding a piece.
+      if is_connected { ann.send_up_to(1) }
+    }
+  })
+}
+
 test "a sender who is cut off by a jump of the clock still gets the whole holding time" {
   with_server(2, () => {
     ann = create("ann", 2 * piece)
