@@ -36,8 +36,8 @@ SPEC.md is a brief, so these were decided here. The owner may want them otherwis
 - A second `OPEN` of a ticket takes over, and the older connection gets `ERR ended`. That counts as
   an attempt, but not as a return.
 - A connection is closed after 60 s of silence, or if one request takes over two minutes to arrive.
-- If the clock jumps ahead by minutes, a connected sender may be taken for silent. They get
-  `ERR ended`, and their holding time starts.
+- If a disk fault hides that a sender has left, their upload stays `active` until some 10 s after the
+  disk recovers.
 - The holding time starts when the server sees the sender leave, or at the restart after a crash.
   It's the one that was promised at `OPEN`, and it goes by the machine's clock, even while the server
   is down.

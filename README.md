@@ -94,6 +94,7 @@ These are proved of the commands:
 - The bytes that `PUT` saves are ones that it read from a connection, unchanged. They're saved at the
   offset that was asked for, and only for the upload's current attempt. Reading a piece returns
   what's saved there, and opening an upload returns the offset that its record has.
+- Upkeep only ends an attempt that's no longer listed as connected.
 - No command of the site's runs until a token has been accepted on that connection. Only those
   commands call the functions that create an upload, read a piece out or release one.
 

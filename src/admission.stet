@@ -40,5 +40,5 @@ pub fn proceed(
   // So whatever is trimmed here is for room that's owed.
   prove if state.fits_area() { found.owed() <= state.owed }
   trimming.make_room(edit state, found.owed(), now, max_pieces)
-  state.reserve_if_free(id, now)
+  state.reserve_if_free(id)
 }

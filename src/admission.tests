@@ -117,7 +117,7 @@ test "of two large senders who arrive at once, one gets in, and only that one's 
   })
 }
 
-test "a sender who is waiting for room is only given up on five minutes after the last step" {
+test "a sender who is waiting for room can't send yet, and isn't given up on however long it takes" {
   var state = State(), now = Moment.epoch()
   attempt = Attempt { id: "only", promised: 0s }
   state.resize(4 * piece, now)
@@ -133,7 +133,6 @@ test "a sender who is waiting for room is only given up on five minutes after th
   now += 4m
   expect proceed(edit state, "bo", attempt.id, now, max_pieces: 1).phase is :admitted(_)
   expect state.add_piece("bo", attempt.id, 0, "x".repeat(piece), now) fails :ended
-  expect not state.do_chore(now + 5m - 1ms)
-  expect state.do_chore(now + 5m)
-  expect state.owed == 0
+  while state.do_chore(now + 1_000h) {}
+  expect state.owed == 4 * piece
 }

@@ -7,6 +7,7 @@ import server/config
 import server/listener
 import server/saved_state
 import server/saved_state_disk
+import ./connected { Connected, Register }
 import ./sender
 import ./staff
 import ./state
@@ -30,6 +31,13 @@ claim never uses state.State.read_piece except [staff.run]
 claim never uses upload.Upload.release except [staff.run]
 claim never uses state.State.create except [staff.run]
 
+// Once the server is up, an attempt is only ended by its own connection, or after that has closed.
+claim never uses upload.Upload.leave except [
+  sender.serve,
+  upkeep.end_abandoned_attempts,
+  upkeep.end_interrupted_attempts,
+]
+
 type Capacity = Int where 1 <= it <= 1 << 50
 
 // Holds unfinished uploads, and frees space by trimming those least likely to be resumed. TOKENS
@@ -46,7 +54,7 @@ pub fn main() {
   options = cli.read<Options>("uploads")
   tokens = config.tokens_from_env("TOKENS")
   folder: Path = options.data?.path() else "data"
-  with saved_state.Store = saved_state_disk.open_in(database, folder) {
+  with saved_state.Store = saved_state_disk.open_in(database, folder), Connected = Register() {
     database.upkeep().run(() => {
       upkeep.end_interrupted_attempts()
       set_capacity(options.capacity)

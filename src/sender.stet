@@ -2,6 +2,7 @@
 import codec
 import server/listener
 import ./admission
+import ./connected { Connected }
 import ./protocol
 import ./rejection { Rejection }
 import ./storage
@@ -11,8 +12,10 @@ import ./upload { Attempt, AttemptId, HoldTime, Upload }
 // However the connection ends, dropping this ends its attempt.
 unique type Turn { upload_id: UploadId, id: AttemptId } cleanup end_attempt(upload_id, id)
 
-fn end_attempt(upload_id: UploadId, attempt: AttemptId) {
-  // `change` has logged any failure, and upkeep ends an attempt that has gone silent.
+pub fn end_attempt(upload_id: UploadId, attempt: AttemptId) {
+  Connected.leave(attempt)
+
+  // `change` has logged any failure, and upkeep tries again.
   _ = storage.change((state, tx) => {
     tx.allow_when_full()
     state.end_attempt(upload_id, attempt, tx.now)
@@ -22,6 +25,7 @@ fn end_attempt(upload_id: UploadId, attempt: AttemptId) {
 pub fn serve(edit connection: listener.Connection, id: UploadId, hold: HoldTime) {
   // This comes first, since a change that seems to fail may still be saved.
   turn = Turn { upload_id: id, id: codec.hex(Random.bytes(16)) }
+  Connected.join(turn.id)
   opened = open_upload(id, Attempt { id: turn.id, promised: hold })
   if opened.is_done() { return connection.send("DONE\n") }
   connection.send("OK {opened.stored()} {opened.size} {upload.piece_size} {hold.seconds()}\n")

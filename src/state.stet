@@ -252,9 +252,10 @@ pub fn State.open(edit self, id: UploadId, attempt: Attempt, now: Moment) {
 }
 
 // Makes an admitted upload active, if all that it's owed is free. Returns the upload as it now is.
-pub fn State.reserve_if_free(edit self, id: UploadId, now: Moment) -> Upload {
+pub fn State.reserve_if_free(edit self, id: UploadId) -> Upload {
   var waiting = @upload(id)
-  waiting.await_room(has_room: waiting.owed() <= @free(), now: now)
+  if waiting.owed() > @free() { return waiting }
+  waiting.activate()
   @save(id, waiting)
   waiting
 }
@@ -335,12 +336,19 @@ pub fn State.clear_some(
 
 // ## Upkeep
 
+// The attempts that are saved as being under way.
+pub fn State.attempts(self) -> List<(UploadId, AttemptId)> {
+  @uploads.all_by(it => it.phase).under("active").to_list().map(((id, row)) => {
+    attempt = row.attempt() else panic("an active upload has an attempt")
+    (id, attempt.id)
+  })
+}
+
 pub fn State.end_all_attempts(edit self, now: Moment) {
-  for id in @uploads.all_by(it => it.phase).under("active").keys() {
+  for (id, attempt) in @attempts() {
     invariant @counts_same_pieces(old self)
 
-    found = @upload(id)
-    if found.attempt() is some(attempt) { _ = @end_attempt(id, attempt.id, now) }
+    _ = @end_attempt(id, attempt, now)
   }
 }
 
@@ -352,13 +360,7 @@ pub fn State.next_chore(self, now: Moment) -> UploadId? {
 pub fn State.do_chore(edit self, now: Moment) -> Bool {
   id = @next_chore(now) else return false
   overdue = @upload(id)
-  if overdue.attempt() is some(attempt) {
-    _ = @end_attempt(id, attempt.id, now)
-  } else if overdue.pieces > 0 {
-    _ = @clear_some(id, now)
-  } else {
-    @forget(id, overdue, now)
-  }
+  if overdue.pieces > 0 { _ = @clear_some(id, now) } else { @forget(id, overdue, now) }
 
   true
 }

@@ -22,7 +22,7 @@ fn after_sending(pieces: Int) -> State {
   state.resize(2 * piece_size, left_at)
   state.create("ann", 2 * piece_size, left_at)
   state.open("ann", first, left_at)
-  _ = state.reserve_if_free("ann", left_at)
+  _ = state.reserve_if_free("ann")
   for position in 0..pieces {
     _ = state.add_piece("ann", first.id, position * piece_size, "x".repeat(piece_size), left_at)
   }
@@ -76,7 +76,7 @@ test "an upload can't be trimmed until the released ones have been cleared" {
   before.resize(2 * piece_size + 1, left_at)
   before.create("cy", 1, left_at)
   before.open("cy", first, left_at)
-  _ = before.reserve_if_free("cy", left_at)
+  _ = before.reserve_if_free("cy")
   _ = before.add_piece("cy", first.id, 0, "x", left_at)
   before.release("cy", left_at)
   before.create("bo", 2 * piece_size, left_at)

@@ -1,12 +1,14 @@
 // The work that no client asks for.
 import tasks
+import ./connected { Connected }
+import ./sender
 import ./storage { database }
 
 const pause_between_rounds = 10s
 
 // Call this before listening. The attempts that a crash cut off still have their reservations.
 pub fn end_interrupted_attempts() {
-  // `change` has logged any failure, and `run` ends these attempts once they've been silent.
+  // `change` has logged any failure, and `run` then finds that these attempts have no connection.
   storage.change((state, tx) => {
     tx.allow_when_full()
     state.end_all_attempts(tx.now)
@@ -15,7 +17,17 @@ pub fn end_interrupted_attempts() {
 
 pub fn run() {
   while tasks.sleep(pause_between_rounds) is :woke {
+    end_abandoned_attempts()
     do_chores() catch _ {}  // `change` has logged any failure, and the next round tries again.
+  }
+}
+
+// Ends the attempts whose connections closed while the disk was failing.
+fn end_abandoned_attempts() {
+  claim before sender.end_attempt(_, ended) { last Connected.has(ended) returned false }
+
+  for (id, attempt) in database.state().attempts() {
+    if not Connected.has(attempt) { sender.end_attempt(id, attempt) }
   }
 }
 

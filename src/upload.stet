@@ -9,9 +9,6 @@ pub const max_size = 2 << 30
 // How long the server remembers an upload that nothing happens to.
 pub const remembered_for = 168h
 
-// No live connection goes this long between two pieces (see `talk.options`).
-const max_silence = 5m
-
 pub type UploadSize = Int where 1 <= it <= max_size
 pub type PieceCount = Int where 0 <= it <= max_size / piece_size
 
@@ -127,12 +124,11 @@ pub fn Upload.cohort(self) -> Cohort? {
   Cohort { quarter: 4 * absence.bytes_sent() / @size, attempts: min(@attempts, 3) }
 }
 
-// When the server next has to see to this upload without being asked.
+// When the server next has to clear or forget this upload without being asked.
 pub fn Upload.chore_due(self) -> Moment? {
   match @phase {
-    :admitted(_) | :active(_) => @since + max_silence
+    :admitted(_) | :active(_) | :finished => none
     :unopened | :away(_) => @since + remembered_for
-    :finished => none
     :released => if @pieces > 0 { @since } else { @since + remembered_for }
   }
 }
@@ -147,11 +143,9 @@ pub fn Upload.open(edit self, take attempt: Attempt, now: Moment) {
   @since = now
 }
 
-// Each step of making room counts as progress, so a slow trim isn't taken for a silent sender.
-pub fn Upload.await_room(edit self, has_room: Bool, now: Moment) {
+pub fn Upload.activate(edit self) {
   :admitted(attempt) = @phase else panic("only an admitted sender waits for room")
-  if has_room { @phase = :active(attempt) }
-  @since = now
+  @phase = :active(attempt)
 }
 
 pub fn Upload.add_piece(edit self, attempt: AttemptId, offset: Int, length: Int, now: Moment) {
