@@ -3,6 +3,7 @@ import contextlib
 import hashlib
 import os
 import pathlib
+import resource
 import subprocess
 import sys
 
@@ -15,10 +16,11 @@ ADDRESS = f"127.0.0.1:{os.environ['PORT']}"
 
 
 @contextlib.contextmanager
-def server(capacity, hold="0s"):
+def server(capacity, hold="0s", max_files=None):
     command = [os.environ["PROGRAM"], "--listen", ADDRESS, "--capacity", str(capacity), "--hold", hold]
     env = {**os.environ, "TOKENS": f"site:{TOKEN}"}
-    with subprocess.Popen(command, env=env, stdout=subprocess.PIPE) as process:
+    limit = max_files and (lambda: resource.setrlimit(resource.RLIMIT_NOFILE, (max_files, max_files)))
+    with subprocess.Popen(command, env=env, stdout=subprocess.PIPE, preexec_fn=limit) as process:
         try:
             assert process.stdout.readline().startswith(b"listening"), "the server didn't start"
             yield process

@@ -1,0 +1,32 @@
+#!/usr/bin/env python3
+"""Senders use up the connections of a server that has few. One ticket can't do that alone."""
+import contextlib
+import sys
+
+sys.dont_write_bytecode = True
+from support.harness import ADDRESS, PIECE, Video, client, server
+
+MAX_FILES = 400
+
+
+def open_until_busy(videos, connections):
+    """Leaves the connections open, and returns how many there are."""
+    for count, video in enumerate(videos):
+        connection = connections.enter_context(client.Connection(ADDRESS))
+        try:
+            connection.ask(f"OPEN {video.ticket}")
+        except client.Rejected as rejection:
+            assert str(rejection) == "busy", rejection
+            return count
+    sys.exit("nobody was told that the server is busy")
+
+
+with server(1000 * PIECE, max_files=MAX_FILES):
+    greedy, other = Video(1), Video(1)
+    crowd = [Video(1) for _ in range(MAX_FILES)]
+    with contextlib.ExitStack() as connections:
+        open_until_busy([greedy] * MAX_FILES, connections)
+        assert other.send() == (0, 1)
+        other.check_and_release()
+
+        assert open_until_busy(crowd, connections) > MAX_FILES // 2
