@@ -106,6 +106,47 @@ test "a new connection takes over, and the old one can neither add to the upload
   })
 }
 
+type Ending = goes_silent | stalls_in_a_line | stalls_in_a_piece | hangs_up
+
+test "a ticket holds eight connections at most, whatever they do, and gets in if it has fewer" (
+  endings: [Ending; 16],
+) {
+  set_time_limit(120s)
+  with_server(4, () => {
+    video = create("ann", 2 * piece)
+    var left_open = 0
+    for number, ending in endings {
+      name = "ann-{number}"
+      reply = send(name, "OPEN {video.ticket}")
+      expect reply == if left_open < 8 { "OK 0 131072 65536 900" } else { "ERR busy" }
+      if left_open == 8 { continue }
+      match ending {
+        :goes_silent => {}
+        :stalls_in_a_line => _ = write_bytes(name, "PU", 1ms)
+        :stalls_in_a_piece => _ = write_bytes(name, "PUT 0 65536\nsome of it", 1ms)
+        :hangs_up => close(name)
+      }
+
+      if ending is not :hangs_up { left_open += 1 }
+    }
+
+    create("bo", 1).finish()
+    wait(61s)
+    video.finish()
+  })
+}
+
+test "of many connections that a ticket opens at once, eight get in, and one of those can send" {
+  with_server(4, () => {
+    video = create("ann", 2 * piece)
+    rivals = List.filled_by(10, number => Video { ..video, name: "ann-{number}" })
+    replies = simulate(only: [], () => tasks.map(rivals, rival => rival.open()))
+    expect replies.count(it => it == "OK 0 131072 65536 900") == 8
+    expect replies.count(it => it == "ERR busy") == 2
+    expect rivals.count(rival => rival.put(0) == "OK 65536") == 1
+  })
+}
+
 test "when a piece races with a takeover, the new connection is told whether it counted" {
   with_server(4, () => {
     first = create("first", 2 * piece)
