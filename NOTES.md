@@ -34,7 +34,8 @@ SPEC.md is a brief, so these were decided here. The owner may want them otherwis
 - An upload that's never opened is forgotten after seven days. So is a released one, and until then
   its sender is told `DONE`.
 - A second `OPEN` of a ticket takes over, and the older connection gets `ERR ended`. That counts as
-  an attempt, but not as a return.
+  an attempt, but not as a return. While eight of a ticket's connections are still open, another
+  gets `ERR busy`.
 - A connection is closed after 60 s of silence, or if one request takes over two minutes to arrive.
 - If a disk fault hides that a sender has left, their upload stays `active` until some 10 s after the
   disk recovers.

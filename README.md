@@ -111,7 +111,7 @@ The rest is only tested:
 - The estimates. On one simulated crowd with strong habits, senders lose less than half of what they
   would by dropping the oldest. It hasn't met real traffic.
 
-Nothing checks `ERR busy`, or `ERR down` after a failed read.
+Nothing checks `ERR down` after a failed read.
 
-The scripts in test/ run a crowd and a long trim against the built server, and slow/largest.py the
-largest sizes.
+The scripts in test/ run a crowd, a long trim and too many connections against the built server, and
+slow/largest.py the largest sizes.

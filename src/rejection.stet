@@ -6,6 +6,7 @@ pub type Rejection =
   | too_many    // The server already remembers as many uploads as it can.
   | unknown     // There's no such upload.
   | full        // There's no room for the rest of the upload just now.
+  | busy        // Too many connections are open with this ticket.
   | piece       // That isn't the offset or the length of the piece that's needed.
   | ended       // This connection's attempt is over, as when a newer one has taken its place.
   | unfinished  // The upload isn't finished yet.

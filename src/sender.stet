@@ -13,7 +13,7 @@ import ./upload { Attempt, AttemptId, HoldTime, Upload }
 unique type Turn { upload_id: UploadId, id: AttemptId } cleanup end_attempt(upload_id, id)
 
 pub fn end_attempt(upload_id: UploadId, attempt: AttemptId) {
-  Connected.leave(attempt)
+  Connected.leave(upload_id, attempt)
 
   // `change` has logged any failure, and upkeep tries again.
   _ = storage.change((state, tx) => {
@@ -23,9 +23,11 @@ pub fn end_attempt(upload_id: UploadId, attempt: AttemptId) {
 }
 
 pub fn serve(edit connection: listener.Connection, id: UploadId, hold: HoldTime) {
-  // This comes first, since a change that seems to fail may still be saved.
-  turn = Turn { upload_id: id, id: codec.hex(Random.bytes(16)) }
-  Connected.join(turn.id)
+  attempt = codec.hex(Random.bytes(16))
+  if not Connected.join(id, attempt) { fail Rejection.busy }
+
+  // This comes before any change, since one that seems to fail may still be saved.
+  turn = Turn { upload_id: id, id: attempt }
   opened = open_upload(id, Attempt { id: turn.id, promised: hold })
   if opened.is_done() { return connection.send("DONE\n") }
   connection.send("OK {opened.stored()} {opened.size} {upload.piece_size} {hold.seconds()}\n")

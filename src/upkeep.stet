@@ -24,10 +24,10 @@ pub fn run() {
 
 // Ends the attempts whose connections closed while the disk was failing.
 fn end_abandoned_attempts() {
-  claim before sender.end_attempt(_, ended) { last Connected.has(ended) returned false }
+  claim before sender.end_attempt(of, ended) { last Connected.has(of, ended) returned false }
 
   for (id, attempt) in database.state().attempts() {
-    if not Connected.has(attempt) { sender.end_attempt(id, attempt) }
+    if not Connected.has(id, attempt) { sender.end_attempt(id, attempt) }
   }
 }
 
