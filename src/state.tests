@@ -12,6 +12,14 @@ test "no upload is created while the server remembers as many as it can" {
   expect state.create("cy", 1, left_at + 168h) succeeds
 }
 
+test "a sender can still return after others have run up the report's figures" {
+  // Reopening a 2 GiB upload 2^25 times gets here, and that takes about two hours.
+  var state = away()
+  state.scores.policy.saved = 1 << 56
+  state.open("ann", first, left_at)
+  expect state.reserve_if_free("ann").stored() == piece_size
+}
+
 // ## Breaking each rule in `State.rules` on purpose, which the commands never do
 
 const first = Attempt { id: "first", promised: 15m }
