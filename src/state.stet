@@ -410,7 +410,7 @@ pub fn State.forecast(self, now: Moment) -> Forecast { Forecast(cohort => @evide
 
 pub fn State.trim(edit self, id: UploadId, count: Size, now: Moment) {
   @remove_pieces(id, count, now)
-  @scores.policy.discarded += count * piece_size
+  @scores.policy.add_discarded(count * piece_size)
 }
 
 // This is the only place where pieces are removed.
@@ -457,7 +457,7 @@ fn State.fit_baseline(edit self, now: Moment) {
     invariant if (old self).has_its_pieces() { @has_its_pieces() }
 
     var dropped = @uploads.get(id) else panic("a victim was just found in the table")
-    @scores.baseline.discarded += dropped.baseline_room()
+    @scores.baseline.add_discarded(dropped.baseline_room())
     dropped.drop_from_baseline()
     @save(id, dropped)
   }
