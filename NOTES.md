@@ -54,4 +54,5 @@ SPEC.md is a brief, so these were decided here. The owner may want them otherwis
 - Restarting with a smaller `--capacity` trims to fit. If what's protected doesn't fit, the server
   exits with 2.
 - Nobody can cancel an unfinished upload, and a ticket's holder can keep reopening theirs.
-- History and scores cover all time, and old returns count as much as new ones.
+- History and scores cover all time, and old returns count as much as new ones. A figure in
+  `REPORT` stops growing at 2^56.

@@ -20,17 +20,17 @@ pub data Scores { returns: Size = 0, policy: Score = Score {}, baseline: Score =
 pub fn Scores.add_return(edit self, sent: Size, policy_kept: Size, baseline_kept: Size) {
   require policy_kept <= sent and baseline_kept <= sent
 
-  @returns += 1
+  @returns.increment_capped()
   @policy.add_return(sent, policy_kept)
   @baseline.add_return(sent, baseline_kept)
 }
 
-pub fn Score.add_discarded(edit self, bytes: Size) { @discarded += bytes }
+pub fn Score.add_discarded(edit self, bytes: Size) { @discarded.add_capped(bytes) }
 
 fn Score.add_return(edit self, sent: Size, kept: Size) {
   require kept <= sent
 
-  @saved += kept
-  @lost += sent - kept
-  if kept < sent { @setbacks += 1 }
+  @saved.add_capped(kept)
+  @lost.add_capped(sent - kept)
+  if kept < sent { @setbacks.increment_capped() }
 }

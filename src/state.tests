@@ -18,6 +18,7 @@ test "a sender can still return after others have run up the report's figures" {
   state.scores.policy.saved = 1 << 56
   state.open("ann", first, left_at)
   expect state.reserve_if_free("ann").stored() == piece_size
+  expect (state.scores.policy.saved, state.scores.baseline.saved) == (1 << 56, piece_size)
 }
 
 // ## Breaking each rule in `State.rules` on purpose, which the commands never do
