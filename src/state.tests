@@ -1,3 +1,6 @@
+import ./admission
+import ./upload { HoldTime }
+
 const left_at = Moment.epoch()
 
 // slow/largest.py reaches the real limit.
@@ -19,6 +22,37 @@ test "a sender can still return after others have run up the report's figures" {
   state.open("ann", first, left_at)
   expect state.reserve_if_free("ann").stored() == piece_size
   expect (state.scores.policy.saved, state.scores.baseline.saved) == (1 << 56, piece_size)
+}
+
+// ## A crowded holding area
+//
+// Every other change waits while a sender is let in or refused, so that mustn't take longer as the
+// area gets more uploads. If it did, these tests would run out of time.
+
+const crowd_size = 30_000
+const opens = 20_000
+
+// Adds uploads whose senders left after one piece. To save memory, only their rows are there.
+fn State.add_crowd(edit self, name: Str, count: Int, hold: HoldTime, now: Moment) {
+  var row = Upload(2 * piece_size, now)
+  row.open(Attempt { id: "only", promised: hold }, now)
+  row.activate()
+  row.add_piece("only", 0, piece_size, now)
+  row.leave(now)
+  for number in 0..count {
+    @create("{name}-{number}", row.size, now)
+    @save("{name}-{number}", row)
+  }
+}
+
+test "senders are refused quickly, however many uploads are being held" {
+  set_time_limit(30s)
+  var state = State { capacity: crowd_size * piece_size }
+  state.add_crowd("held", crowd_size, 24h, left_at)
+  state.create("ann", piece_size, left_at)
+  for _ in 0..opens {
+    expect admission.admit(edit state, "ann", first, left_at) fails :full
+  }
 }
 
 // ## Breaking each rule in `State.rules` on purpose, which the commands never do
