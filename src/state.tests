@@ -55,6 +55,31 @@ test "senders are refused quickly, however many uploads are being held" {
   }
 }
 
+test "or however many could be trimmed, if that's still too few" {
+  set_time_limit(30s)
+  var state = State { capacity: (crowd_size + 1) * piece_size }
+  state.add_crowd("exposed", crowd_size, 0s, left_at)
+  state.add_crowd("held", 1, 24h, left_at)
+  state.create("ann", state.capacity, left_at)
+  for _ in 0..opens {
+    expect admission.admit(edit state, "ann", first, left_at) fails :full
+  }
+}
+
+test "and they're let in quickly, whether the held uploads are newer than the rest or older" {
+  set_time_limit(30s)
+  held_at = each(left_at + 1m, left_at - 1m)  // A restart may have shortened the holding time.
+  var state = State { capacity: (crowd_size + opens / 4) * piece_size }
+  state.add_crowd("held", crowd_size, 24h, held_at)
+  state.add_crowd("exposed", opens / 4, 0s, left_at)
+  for number in 0..opens / 4 {
+    (id, now) = ("new-{number}", left_at + 1h)
+    state.create(id, piece_size, now)
+    admission.admit(edit state, id, first, now)
+    expect admission.proceed(edit state, id, first.id, now).phase is :active(_)
+  }
+}
+
 // ## Breaking each rule in `State.rules` on purpose, which the commands never do
 
 const first = Attempt { id: "first", promised: 15m }
