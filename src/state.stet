@@ -16,14 +16,24 @@ const max_uploads = 1_000_000
 // than this are removed in several.
 pub const pieces_per_change = 128
 
+const piece_count_bits = 16  // enough for any PieceCount
+
 data Piece { bytes: List<u8> }
 
 pub data UploadIndexes {
   phase: store.Index<(Text, Moment)>,
   chore_due: store.Index<Moment>,
   away: store.Index<(Cohort, Moment)>,
-  away_with_pieces: store.Index<(Cohort, Moment)>,
-  away_in_baseline: store.Index<Moment>,
+
+  // A restart can change the holding time. Among uploads that were given the same one, those that
+  // are still held come last, so a walk can stop at the first of them.
+  hold: store.Index<Duration>,
+  away_with_pieces: store.Index<(Duration, Cohort, Moment)>,
+  away_in_baseline: store.Index<(Duration, Moment)>,
+
+  // An index can count a range without walking it, but can't add one up. So an upload is listed by
+  // the end of its holding time once for each bit that's set in its number of pieces.
+  piece_bits: store.Index<(Int, Moment)>,
   to_clear: store.Index<Bool>,  // Released uploads that still have pieces, all under `true`.
 }
 
@@ -32,11 +42,19 @@ pub UploadIndexes is store.Indexes<UploadId, Upload> {
     @phase.add((row.phase.word(), row.since))
     if row.chore_due() is some(due) { @chore_due.add(due) }
     if row.phase is :released and row.pieces > 0 { @to_clear.add_amount(true, row.stored()) }
-    if row.cohort() is some(cohort) {
+    if row.cohort() is some(cohort) and row.hold() is some(hold) {
       @away.add((cohort, row.since))
-      if row.pieces > 0 { @away_with_pieces.add((cohort, row.since)) }
-      if row.baseline_room() > 0 { @away_in_baseline.add(row.since) }
+      @hold.add(hold)
+      if row.pieces > 0 { @away_with_pieces.add((hold, cohort, row.since)) }
+      if row.baseline_room() > 0 { @away_in_baseline.add((hold, row.since)) }
+      add_bits(edit @piece_bits, row.pieces, row.since + hold)
     }
+  }
+}
+
+fn add_bits(edit index: store.Index<(Int, Moment)>, pieces: Int, held_until: Moment) {
+  for bit in 0..piece_count_bits {
+    if (pieces >> bit) & 1 == 1 { index.add((bit, held_until)) }
   }
 }
 
@@ -408,6 +426,25 @@ pub fn State.forecast(self, now: Moment) -> Forecast { Forecast(cohort => @evide
 
 // ## Trimming
 
+// The pieces of all the uploads whose senders are away, and whose holding time is over.
+pub fn State.exposed_pieces(self, now: Moment) -> Int {
+  var pieces = 0
+  for bit in 0..piece_count_bits {
+    pieces += @uploads.all_by(it => it.piece_bits).under(bit).through((bit, now)).count() << bit
+  }
+
+  pieces
+}
+
+// The holding times that the senders who are away were given. There's seldom more than one.
+pub fn State.holds_in_use(self) -> List<Duration> {
+  var holds = List<Duration>()
+  loop {
+    next = @uploads.all_by(it => it.hold).after(holds.last()).limit(1).values()
+    holds.push(next.first()?.hold() else return holds)
+  }
+}
+
 pub fn State.trim(edit self, id: UploadId, count: Size, now: Moment) {
   @remove_pieces(id, count, now)
   @scores.policy.add_discarded(count * piece_size)
@@ -465,13 +502,30 @@ fn State.fit_baseline(edit self, now: Moment) {
 
 fn State.baseline_victims(self, now: Moment) -> List<UploadId> {
   var victims = List<UploadId>(), excess = @baseline_room - @left_to_clear() - @capacity
-  for entry in @uploads.all_by(it => it.away_in_baseline) {
+  candidates = @holds_in_use().flat_map(hold => @oldest_in_baseline(hold, excess, now))
+  for (id, row) in candidates.sorted_by(((_, row)) => row.since) {
     if excess <= 0 { break }
-    row = entry.value()
-    if row.is_protected(now) { continue }
-    victims.push(entry.key())
+    victims.push(id)
     excess -= row.baseline_room()
   }
 
   victims
+}
+
+// The uploads with that holding time that may be dropped, until they have that much room in all.
+fn State.oldest_in_baseline(
+  self,
+  hold: Duration,
+  room: Int,
+  now: Moment,
+) -> List<(UploadId, Upload)> {
+  var oldest = List<(UploadId, Upload)>(), found = 0
+  for entry in @uploads.all_by(it => it.away_in_baseline).under(hold) {
+    row = entry.value()
+    if found >= room or row.is_protected(now) { break }
+    found += row.baseline_room()
+    oldest.push((entry.key(), row))
+  }
+
+  oldest
 }

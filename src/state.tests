@@ -6,6 +6,8 @@ const left_at = Moment.epoch()
 // slow/largest.py reaches the real limit.
 expect State().uploads.max_rows == 1_000_000
 
+expect upload.max_size / piece_size < 1 << piece_count_bits
+
 test "no upload is created while the server remembers as many as it can" {
   var state = State { uploads: store.Table(max_rows: 2), capacity: 1 }
   for id in ["ann", "bo"] { state.create(id, 1, left_at) }
@@ -24,21 +26,46 @@ test "a sender can still return after others have run up the report's figures" {
   expect (state.scores.policy.saved, state.scores.baseline.saved) == (1 << 56, piece_size)
 }
 
+type Unfinished = Int where 0 <= it < upload.max_size / piece_size
+type Absences = List<(Unfinished, HoldTime)> where it.size <= 6
+
+test "the pieces that may be trimmed add up as they do one upload at a time" (
+  absences: Absences,
+  later: HoldTime,
+) {
+  var state = State { capacity: upload.max_size }
+  for number, (pieces, hold) in absences {
+    state.create("{number}", upload.max_size, left_at)
+    state.save("{number}", left_after(pieces, upload.max_size, hold, left_at))
+  }
+
+  expect state.exposed_pieces(left_at + later)
+    == absences.sum(((pieces, hold)) => if hold <= later { pieces } else { 0 })
+}
+
+fn left_after(pieces: Int, size: UploadSize, hold: HoldTime, now: Moment) -> Upload {
+  var row = Upload(size, now)
+  row.open(Attempt { id: "only", promised: hold }, now)
+  row.activate()
+  for position in 0..pieces {
+    row.add_piece("only", position * piece_size, piece_size, now)
+  }
+
+  row.leave(now)
+  row
+}
+
 // ## A crowded holding area
 //
 // Every other change waits while a sender is let in or refused, so that mustn't take longer as the
 // area gets more uploads. If it did, these tests would run out of time.
 
-const crowd_size = 30_000
+const crowd_size = 100_000
 const opens = 20_000
 
 // Adds uploads whose senders left after one piece. To save memory, only their rows are there.
 fn State.add_crowd(edit self, name: Str, count: Int, hold: HoldTime, now: Moment) {
-  var row = Upload(2 * piece_size, now)
-  row.open(Attempt { id: "only", promised: hold }, now)
-  row.activate()
-  row.add_piece("only", 0, piece_size, now)
-  row.leave(now)
+  row = left_after(1, 2 * piece_size, hold, now)
   for number in 0..count {
     @create("{name}-{number}", row.size, now)
     @save("{name}-{number}", row)
@@ -46,7 +73,7 @@ fn State.add_crowd(edit self, name: Str, count: Int, hold: HoldTime, now: Moment
 }
 
 test "senders are refused quickly, however many uploads are being held" {
-  set_time_limit(30s)
+  set_time_limit(60s)
   var state = State { capacity: crowd_size * piece_size }
   state.add_crowd("held", crowd_size, 24h, left_at)
   state.create("ann", piece_size, left_at)
@@ -56,23 +83,23 @@ test "senders are refused quickly, however many uploads are being held" {
 }
 
 test "or however many could be trimmed, if that's still too few" {
-  set_time_limit(30s)
-  var state = State { capacity: (crowd_size + 1) * piece_size }
-  state.add_crowd("exposed", crowd_size, 0s, left_at)
+  set_time_limit(60s)
+  var state = State { capacity: upload.max_size }
+  state.add_crowd("exposed", upload.max_size / piece_size - 1, 0s, left_at)
   state.add_crowd("held", 1, 24h, left_at)
-  state.create("ann", state.capacity, left_at)
+  state.create("ann", upload.max_size, left_at)
   for _ in 0..opens {
     expect admission.admit(edit state, "ann", first, left_at) fails :full
   }
 }
 
 test "and they're let in quickly, whether the held uploads are newer than the rest or older" {
-  set_time_limit(30s)
+  set_time_limit(60s)
   held_at = each(left_at + 1m, left_at - 1m)  // A restart may have shortened the holding time.
-  var state = State { capacity: (crowd_size + opens / 4) * piece_size }
+  var state = State { capacity: (crowd_size + opens / 8) * piece_size }
   state.add_crowd("held", crowd_size, 24h, held_at)
-  state.add_crowd("exposed", opens / 4, 0s, left_at)
-  for number in 0..opens / 4 {
+  state.add_crowd("exposed", opens / 8, 0s, left_at)
+  for number in 0..opens / 8 {
     (id, now) = ("new-{number}", left_at + 1h)
     state.create(id, piece_size, now)
     admission.admit(edit state, id, first, now)

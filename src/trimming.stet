@@ -66,37 +66,36 @@ fn shortfall(state: State, needed: Int) -> Int { (needed - state.free()).ceil_di
 
 // Whether clearing and trimming could leave `needed` bytes free, without touching `spared`.
 pub fn can_free(state: State, needed: Int, spared: UploadId?, now: Moment) -> Bool {
-  pieces = shortfall(state, needed - state.left_to_clear())
-  if pieces <= 0 { return true }
-  var found = 0
-  for cohort in cohorts {
-    found += longest_idle(state, cohort, pieces - found, spared, now).sum(it => it.pieces)
+  var pieces = state.exposed_pieces(now)
+  if spared is some(id) and state.uploads.get(id) is some(row) and not row.is_protected(now) {
+    pieces -= row.pieces
   }
 
-  found >= pieces
+  needed <= state.free() + state.left_to_clear() + pieces * piece_size
 }
 
 // Within a cohort, the longest idle are the least likely to return. So there's no need to look
 // past those that have enough pieces between them.
 fn least_promising(state: State, pieces: Int, now: Moment) -> List<Candidate> {
   odds = state.forecast(now)
-  candidates = cohorts.flat_map(cohort => longest_idle(state, cohort, pieces, none, now))
+  candidates = state.holds_in_use()
+    .flat_map(hold => cohorts.flat_map(cohort => longest_idle(state, hold, cohort, pieces, now)))
   candidates.sorted_by(it => (odds.chance(it.cohort, now - it.left_at), it.left_at))
 }
 
-// The cohort's uploads that may be trimmed, until they have that many pieces between them.
+// The cohort's uploads with that holding time that may be trimmed, until they have that many pieces
+// between them.
 fn longest_idle(
   state: State,
+  hold: Duration,
   cohort: Cohort,
   pieces: Int,
-  spared: UploadId?,
   now: Moment,
 ) -> List<Candidate> {
   var candidates = List<Candidate>(), found = 0
-  for entry in state.uploads.all_by(it => it.away_with_pieces).under(cohort) {
-    if found >= pieces { break }
+  for entry in state.uploads.all_by(it => it.away_with_pieces).under((hold, cohort)) {
     (id, row) = (entry.key(), entry.value())
-    if row.is_protected(now) or spared == id { continue }
+    if found >= pieces or row.is_protected(now) { break }
     candidates.push(Candidate { id, cohort, left_at: row.since, pieces: row.pieces })
     found += row.pieces
   }

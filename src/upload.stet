@@ -118,6 +118,12 @@ pub fn Upload.promised_until(self, now: Moment) -> Moment? {
   }
 }
 
+// The holding time that its sender was given on leaving. This is none unless they're away.
+pub fn Upload.hold(self) -> Duration? {
+  :away(absence) = @phase else return none
+  absence.held_until - @since
+}
+
 // This is none unless the sender is away.
 pub fn Upload.cohort(self) -> Cohort? {
   :away(absence) = @phase else return none
