@@ -104,14 +104,12 @@ The rest is only tested:
 - That a sender who can fit is let in, and that one who was admitted gets their room however many
   steps it takes and whoever else arrives. That the least promising go first, and the baseline.
   These are compared with a plain model.
-- That confirmed pieces and trims survive crashes, power failures and disk faults, and that races
-  between senders end well.
+- That confirmed pieces and trims survive crashes, power failures and disk faults, that a piece
+  that can't be read gets `ERR down`, and that races between senders end well.
 - The limits and timeouts, jumps of the clock, that idle uploads do get forgotten, and that no token,
   ticket or video reaches a stranger or the log.
 - The estimates. On one simulated crowd with strong habits, senders lose less than half of what they
   would by dropping the oldest. It hasn't met real traffic.
 
-Nothing checks `ERR down` after a failed read.
-
-The scripts in test/ run a crowd, a long trim and too many connections against the built server, and
-slow/largest.py the largest sizes.
+The scripts in test/ run a crowd, a long trim, too many connections and a damaged file against the
+built server, and slow/largest.py the largest sizes.

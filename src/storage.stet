@@ -1,5 +1,6 @@
 // Reads and changes the saved State. A failure of the disk is logged, and becomes `:down`.
 import error
+import tasks
 import server/rules
 import server/saved_state
 import server/store
@@ -11,8 +12,14 @@ pub const database = saved_state.Database<State>.new()
 
 // Returns once the edits are on disk. If `apply` fails, they're discarded.
 pub inline fn change<T: Copy + Owned>(apply: saved_state.Edit<State, T, Rejection>) -> T {
-  database.change(rules.no_caller(), apply) catch error.Error(failure) {
-    Log.line("can't save a change: {failure}")
+  // A piece that can't be read stops the change's task, so the change gets one of its own.
+  tasks.isolated(() => database.change(rules.no_caller(), apply)) catch failure {
+    match failure {
+      Rejection(reason) => fail reason
+      error.Error(cause) => Log.line("can't save a change: {cause}")
+      tasks.StopReport(cause) => Log.line("can't save a change: {cause}")
+    }
+
     fail Rejection.down
   }
 }
