@@ -16,6 +16,10 @@ class Rejected(Exception):
     """The server replied with ERR, and this word."""
 
 
+class WrongSize(Exception):
+    """The file doesn't have the size that the upload was created with."""
+
+
 class Connection:
     def __init__(self, address):
         host, port = address.rsplit(":", 1)
@@ -69,13 +73,15 @@ class Site(Connection):
             offset += length
 
 
-def send(address, ticket, read_at, max_pieces=None):
+def send(address, ticket, file_size, read_at, max_pieces=None):
     """Sends what the server lacks. Returns where it began and stopped, or None if nothing was left."""
     with Connection(address) as server:
         reply = server.ask(f"OPEN {ticket}")
         if reply == ["DONE"]:
             return None
         start, size, piece_size = map(int, reply[1:4])
+        if size != file_size:
+            raise WrongSize(f"the upload has {size} bytes, and the file {file_size}")
         for offset in range(start, size, piece_size)[:max_pieces]:
             length = min(piece_size, size - offset)
             if server.ask(f"PUT {offset} {length}", read_at(offset, length)) == ["DONE"]:
@@ -88,7 +94,7 @@ def main(address, command, *args):
         max_pieces = int(args[2]) if len(args) > 2 else None
         with open(args[1], "rb") as file:
             read_at = lambda offset, length: os.pread(file.fileno(), length, offset)
-            sent = send(address, args[0], read_at, max_pieces)
+            sent = send(address, args[0], os.fstat(file.fileno()).st_size, read_at, max_pieces)
         print(f"sent from {sent[0]} to {sent[1]}" if sent else "already finished")
         return
     with Site(address, os.environ["TOKEN"]) as site:
@@ -105,5 +111,5 @@ if __name__ == "__main__":
         sys.exit(__doc__)
     try:
         main(*sys.argv[1:])
-    except (Rejected, OSError) as error:
+    except (Rejected, WrongSize, OSError) as error:
         sys.exit(f"failed: {error}")

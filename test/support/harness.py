@@ -51,7 +51,7 @@ class Video:
         return hashlib.shake_128(f"{self.id} {offset}".encode()).digest(length)
 
     def send(self, max_pieces=None):
-        return client.send(ADDRESS, self.ticket, self.read_at, max_pieces)
+        return client.send(ADDRESS, self.ticket, self.size, self.read_at, max_pieces)
 
     def check_and_release(self):
         with site() as connection:
