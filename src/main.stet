@@ -31,6 +31,9 @@ claim never uses state.State.read_piece except [staff.run]
 claim never uses upload.Upload.release except [staff.run]
 claim never uses state.State.create except [staff.run]
 
+// The holding area only changes its size as the server starts.
+claim never uses state.State.resize except [set_capacity]
+
 // Once the server is up, an attempt is only ended by its own connection, or after that has closed.
 claim never uses upload.Upload.leave except [
   sender.serve,

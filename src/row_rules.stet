@@ -10,7 +10,10 @@ pub fn spares_protected(earlier: Upload?, later: Upload?, now: Moment) -> Bool {
 pub fn honors_promise(earlier: Upload?, later: Upload?, now: Moment) -> Bool {
   promised = earlier?.promised_until(now) else return true
   row = later else return promised <= now
-  row.phase is :admitted(_) | :active(_) | :finished
+  has_returned =
+    row.phase is :admitted(_) | :active(_) and row.attempts > (earlier?.attempts else 0)
+  has_returned
+    or row.phase is :finished
     or (row.promised_until(now) is some(end) and end >= promised)
 }
 

@@ -165,7 +165,7 @@ pub spec fn State.spares(self, before: State, now: Moment) -> Bool {
   every id: UploadId {
     if before.uploads.row(id) is some(row) {
       @uploads.row(id) is some(kept)
-        and (kept.size, kept.since) == (row.size, row.since)
+        and (kept.size, kept.since, kept.attempts) == (row.size, row.since, row.attempts)
         and kept.pieces <= row.pieces
         and (kept.phase == row.phase or (kept.phase is :away(_) and row.phase is :away(_)))
         and kept.promised_until(now) == row.promised_until(now)

@@ -222,6 +222,14 @@ test "a holding time can't be cut short" {
   }) == "a holding time is never cut short"
 }
 
+test "nor can a promise be lowered while the sender who was given it is still connected" {
+  var lowered = Upload(2 * piece_size, left_at)
+  lowered.open(Attempt { ..first, promised: 15m - 1ms }, left_at)
+  lowered.activate()
+  expect broken_rule(after_sending(0), 0s, state => state.save("ann", lowered))
+    == "a holding time is never cut short"
+}
+
 const seven_days = "an upload is only forgotten after seven idle days"
 
 fn forget_ann(edit state: State) {

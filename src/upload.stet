@@ -91,6 +91,9 @@ pub fn Upload.attempt(self) -> read Attempt? {
 }
 
 pub fn Upload.is_sent_by(self, attempt: AttemptId) -> Bool {
+  // The claims and the code both call this, so only this would notice a mistake in it.
+  claim result == (@phase is :admitted(current) | :active(current) and current.id == attempt)
+
   @attempt() is some(current) and current.id == attempt
 }
 
