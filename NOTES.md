@@ -15,6 +15,24 @@ SPEC.md is a brief, so these were decided here. The owner may want them otherwis
   of its pieces were trimmed.
 - **What is "dropping the oldest"?** Dropping whole uploads, the longest idle first, while keeping
   the same promises to active and held uploads.
+- **May a ticket's holder keep room without sending?** Yes. One `OPEN` of a 2 GiB upload trims that
+  much from others, and reopening it every minute keeps the room for good. Nobody can cancel it.
+  The site could be given a command to cancel, or room could be reserved a few pieces at a time.
+- **Does a sender who gets `ERR full` count as having returned?** No, so they can be trimmed, and
+  after seven days forgotten, while they keep trying. A refusal could start the seven days again.
+- **What if `--capacity` is lowered below an upload's size?** It gets `ERR full` until the area
+  grows or it's forgotten, and keeps its pieces like any other. It could get `ERR size` instead.
+- **Does time pass while the server is down?** Yes, and so it does when the clock jumps. A long stop
+  uses up holding times, even of those whom the shutdown cut off, and the seven days too. They could
+  be extended by the time that was lost.
+- **Should every return count?** Each does, even one that sends nothing. So a sender who keeps
+  reopening inflates `saved` on both sides of `REPORT`, and their group's odds in the first band.
+  Only returns that add a piece could count.
+- **May a long trim be left half done?** Yes, if it's cut short (see below). The alternative is one
+  change, which would hold up to 2 GiB in memory while everyone else waits.
+- **What if a piece is damaged on disk?** The server stays up, but can't remove it. Whatever needs
+  that piece gets `ERR down`, and that can be every `OPEN` that needs room, until the file is restored
+  from a backup. Nothing makes backups yet.
 
 ## Rules that must always hold
 1. My upload is never trimmed while I'm sending it, or during the holding time that I was promised.
@@ -46,8 +64,9 @@ SPEC.md is a brief, so these were decided here. The owner may want them otherwis
   That renews no holding time and isn't counted as a return, or senders who kept trying could hold
   each other out forever.
 - Over 8 MiB is trimmed in several steps. From the first one, the upload is `active` and the room is
-  owed to it, so a later sender is let in only if both can fit. If a crash or a disk fault cuts the
-  steps short, or the clock is set back so that others are held again, what was trimmed stays so.
+  owed to it, so a later sender is let in only if both can fit. If a crash, a shutdown or a disk
+  fault cuts the steps short, or the clock is set back so that others are held again, what was
+  trimmed stays so.
 - Room comes first from released uploads whose pieces are still being removed, and then from any
   whose seven days are over.
 - A sender's return counts in the estimates before anyone is trimmed for it.

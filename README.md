@@ -76,7 +76,8 @@ found `saved` or `lost`, and the returns that found any loss (`setbacks`).
 These hold for every change to the saved data, including any that's added later, given that the
 library's store does what it says:
 - An upload loses no piece while it's active, inside its holding time, or finished and not yet
-  released. A holding time is never cut short, unless its sender returns.
+  released. A holding time goes by the machine's clock, and is never cut short unless its sender
+  returns.
 - The pieces that are saved are exactly those that each upload's record counts, each at its full
   length. An upload only gains a piece while it's active, and a saved piece's bytes never change.
 - Stored and reserved bytes together never exceed the holding area, and a sender who may send has
@@ -94,13 +95,16 @@ These are proved of the commands:
 - The bytes that `PUT` saves are ones that it read from a connection, unchanged. They're saved at the
   offset that was asked for, and only for the upload's current attempt. Reading a piece returns
   what's saved there, and opening an upload returns the offset that its record has.
-- Upkeep only ends an attempt that's no longer listed as connected.
+- While the server runs, an attempt is only ended by a sender's connection, or once it's no longer
+  listed as connected. The holding area's size is only set as the server starts.
+- Adding to the figures in `REPORT` can't overflow.
 - No command of the site's runs until a token has been accepted on that connection. Only those
   commands call the functions that create an upload, read a piece out or release one.
 
 The rest is only tested:
 - Parsing requests and wording replies, so also that the offset and the bytes above are the ones that
-  a client is sent. That an upload is active for as long as its sender is connected.
+  a client is sent. That an upload is active for as long as its sender is connected, and that the
+  holding time and the area's size are the ones in the settings.
 - That a sender who can fit is let in, and that one who was admitted gets their room however many
   steps it takes and whoever else arrives. That the least promising go first, and the baseline.
   These are compared with a plain model.
@@ -108,6 +112,7 @@ The rest is only tested:
   that can't be read gets `ERR down`, and that races between senders end well.
 - The limits and timeouts, jumps of the clock, that idle uploads do get forgotten, and that no token,
   ticket or video reaches a stranger or the log.
+- That letting a sender in, or refusing one, stays quick among 100,000 other uploads.
 - The estimates. On one simulated crowd with strong habits, senders lose less than half of what they
   would by dropping the oldest. It hasn't met real traffic.
 
