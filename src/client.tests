@@ -14,6 +14,11 @@ pub fn with_server(room: Int, scenario: fn()) {
   scenarios.run(main.main, settings: flags(room * piece), scenario)
 }
 
+// The area has room for ten pieces, and the holding time is the one given.
+pub fn with_hold(hold: Duration, scenario: fn()) {
+  scenarios.run(main.main, settings: flags(10 * piece) + ["--hold", "{hold}"], scenario)
+}
+
 // Sends bytes on the named connection, which stays open. Returns the reply, which is empty if there
 // wasn't one.
 pub fn send_bytes(connection: Str, bytes: [u8]) -> Text {
