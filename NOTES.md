@@ -23,8 +23,8 @@ SPEC.md is a brief, so these were decided here. The owner may want them otherwis
 - **What if `--capacity` is lowered below an upload's size?** It gets `ERR full` until the area
   grows or it's forgotten, and keeps its pieces like any other. It could get `ERR size` instead.
 - **Does time pass while the server is down?** Yes, and so it does when the clock jumps. A long stop
-  uses up holding times, even of those whom the shutdown cut off, and the seven days too. They could
-  be extended by the time that was lost.
+  uses up the holding times of those who had left, and the seven days too. They could be extended by
+  the time that was lost.
 - **Should every return count?** Each does, even one that sends nothing. So a sender who keeps
   reopening inflates `saved` on both sides of `REPORT`, and their group's odds in the first band.
   Only returns that add a piece could count.
@@ -35,7 +35,8 @@ SPEC.md is a brief, so these were decided here. The owner may want them otherwis
   from a backup. Nothing makes backups yet.
 
 ## Rules that must always hold
-1. My upload is never trimmed while I'm sending it, or during the holding time that I was promised.
+1. My upload is never trimmed while I'm sending it, or during the holding time that I was promised,
+   even across a shutdown.
 2. When I come back, the server really holds every byte before the place where it tells me to
    continue.
 3. Stored and reserved bytes together never exceed the holding area.
@@ -57,9 +58,10 @@ SPEC.md is a brief, so these were decided here. The owner may want them otherwis
 - A connection is closed after 60 s of silence, or if one request takes over two minutes to arrive.
 - If a disk fault hides that a sender has left, their upload stays `active` until some 10 s after the
   disk recovers.
-- The holding time starts when the server sees the sender leave, or at the restart after a crash.
-  It's the one that was promised at `OPEN`, and it goes by the machine's clock, even while the server
-  is down.
+- The holding time starts when the server sees the sender leave. It's the one that was promised at
+  `OPEN`, and once it has started it goes by the machine's clock, even while the server is down.
+- For a sender whom a crash or a shutdown cuts off, it starts at the next restart, even one that then
+  exits with 2. Once a shutdown has begun, only `PAUSE` and hanging up count as leaving.
 - A sender who couldn't fit even after all allowed trimming gets `ERR full`, and nobody is trimmed.
   That renews no holding time and isn't counted as a return, or senders who kept trying could hold
   each other out forever.

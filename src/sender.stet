@@ -9,12 +9,17 @@ import ./storage
 import ./ticket { UploadId }
 import ./upload { Attempt, AttemptId, HoldTime, Upload }
 
-// However the connection ends, dropping this ends its attempt.
-unique type Turn { upload_id: UploadId, id: AttemptId } cleanup end_attempt(upload_id, id)
+// However the connection ends, dropping this ends its turn.
+unique type Turn { upload_id: UploadId, id: AttemptId } cleanup end_turn(upload_id, id)
 
-pub fn end_attempt(upload_id: UploadId, attempt: AttemptId) {
+// A shutdown leaves the attempt for the restart to end, as a crash does, so that the holding time
+// doesn't run while the sender can't return.
+pub fn end_turn(upload_id: UploadId, attempt: AttemptId) {
   Connected.leave(upload_id, attempt)
+  if not listener.is_stopping() { end_attempt(upload_id, attempt) }
+}
 
+fn end_attempt(upload_id: UploadId, attempt: AttemptId) {
   // `change` has logged any failure, and upkeep tries again.
   _ = storage.change((state, tx) => {
     tx.allow_when_full()
@@ -31,7 +36,15 @@ pub fn serve(edit connection: listener.Connection, id: UploadId, hold: HoldTime)
   opened = open_upload(id, Attempt { id: turn.id, promised: hold })
   if opened.is_done() { return connection.send("DONE\n") }
   connection.send("OK {opened.stored()} {opened.size} {upload.piece_size} {hold.seconds()}\n")
+  receive_pieces(edit connection, turn) catch listener.EndReason.closed {
+    // Hanging up is the sender's own doing, even during a shutdown.
+    as_cleanup(() => end_attempt(id, turn.id))
+    fail listener.EndReason.closed
+  }
+}
 
+// Goes on until the upload is finished or its sender pauses.
+fn receive_pieces(edit connection: listener.Connection, turn: Turn) {
   loop {
     connection.flush()  // Don't hold a confirmation back for the pieces that are queued behind it.
     match protocol.parse_sender_command(protocol.next_line(edit connection)) {
@@ -43,7 +56,7 @@ pub fn serve(edit connection: listener.Connection, id: UploadId, hold: HoldTime)
       :pause => {
         paused = storage.change((state, tx) => {
           tx.allow_when_full()
-          state.end_attempt(id, turn.id, tx.now) else fail Rejection.ended
+          state.end_attempt(turn.upload_id, turn.id, tx.now) else fail Rejection.ended
         })
 
         return connection.send("OK {paused.stored()}\n")

@@ -6,7 +6,8 @@ import ./storage { database }
 
 const pause_between_rounds = 10s
 
-// Call this before listening. The attempts that a crash cut off still have their reservations.
+// Call this before listening. The attempts that a crash or a shutdown cut off still have their
+// reservations, and their holding times start now.
 pub fn end_interrupted_attempts() {
   // `change` has logged any failure, and `run` then finds that these attempts have no connection.
   storage.change((state, tx) => {
@@ -24,10 +25,10 @@ pub fn run() {
 
 // Ends the attempts whose connections closed while the disk was failing.
 fn end_abandoned_attempts() {
-  claim before sender.end_attempt(of, ended) { last Connected.has(of, ended) returned false }
+  claim before sender.end_turn(of, ended) { last Connected.has(of, ended) returned false }
 
   for (id, attempt) in database.state().attempts() {
-    if not Connected.has(id, attempt) { sender.end_attempt(id, attempt) }
+    if not Connected.has(id, attempt) { sender.end_turn(id, attempt) }
   }
 }
 
