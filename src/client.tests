@@ -35,6 +35,13 @@ pub fn ask(command: Str) -> Text {
   reply
 }
 
+// The figures on that line of REPORT.
+pub fn reported(name: Str) -> Text {
+  report = ask("REPORT")
+  line = report.lines().first_where(it => it.starts_with("{name} ")) else panic("no {name} line")
+  line.words().list()[1..].join(" ")
+}
+
 // A video's sender uses the connection that's called `name`.
 pub data Video { name: Text, size: Int, id: Text, ticket: Text }
 

@@ -1,7 +1,7 @@
 import server/scenarios {
   checkpoint, count_writes_containing, power_loss, send_sigterm, set_disk_fault, start, write_bytes,
 }
-import ./client { ask, create, flags, send, site_token, with_server }
+import ./client { abandon, ask, create, flags, reported, send, site_token, with_hold, with_server }
 
 with scenarios
 
@@ -112,5 +112,20 @@ test "the holding area can be resized at a restart, but not to less than it has 
     start(flags(101))
     expect create("bo", 2).open() == "ERR full"
     expect create("cy", 1).open() == "OK 0 1 65536 900"
+  })
+}
+
+test "an upload that's larger than a lowered area is told so, and resumes if the area grows" {
+  with_hold(0s, () => {
+    ann = abandon("ann", 3, of: 8)
+    send_sigterm()
+    start(flags(327_680) + ["--hold", "0s"])
+    expect ann.open() == "ERR size"
+    expect ann.status() == "OK away 196608 524288"
+    expect reported("returns") == "0"
+
+    send_sigterm()
+    start(flags(655_360) + ["--hold", "0s"])
+    expect ann.open() == "OK 196608 524288 65536 0"
   })
 }
