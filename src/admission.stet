@@ -8,6 +8,17 @@ import ./upload { Attempt, AttemptId, piece_size, Upload }
 
 // Begins an attempt, unless nothing is left to send. Call `proceed` next, in the same change.
 pub fn admit(edit state: State, id: UploadId, attempt: Attempt, now: Moment) {
+  // A sender is only told to try later if waiting could help, and only told to give up if it can't.
+  claim if (old state).uploads.row(id) is some(row) {
+    if row.size <= old state.capacity {
+      never fails Rejection.size
+    } else {
+      fails Rejection.size or (succeeds and row.phase is :finished | :released)
+    }
+  }
+
+  claim if fails { identical(state, old state) }
+
   found = state.upload(id)
   if found.is_done() { return }
   is_takeover = found.attempt() is not none
