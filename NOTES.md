@@ -20,8 +20,6 @@ SPEC.md is a brief, so these were decided here. The owner may want them otherwis
   The site could be given a command to cancel, or room could be reserved a few pieces at a time.
 - **Does a sender who gets `ERR full` count as having returned?** No, so they can be trimmed, and
   after seven days forgotten, while they keep trying. A refusal could start the seven days again.
-- **What if `--capacity` is lowered below an upload's size?** It gets `ERR full` until the area
-  grows or it's forgotten, and keeps its pieces like any other. It could get `ERR size` instead.
 - **Does time pass while the server is down?** Yes, and so it does when the clock jumps. A long stop
   uses up the holding times of those who had left, and the seven days too. They could be extended by
   the time that was lost.
@@ -74,6 +72,8 @@ SPEC.md is a brief, so these were decided here. The owner may want them otherwis
 - A sender's return counts in the estimates before anyone is trimmed for it.
 - Restarting with a smaller `--capacity` trims to fit. If what's protected doesn't fit, the server
   exits with 2.
+- While an unfinished upload is larger than the area, its `OPEN` gets `ERR size` and changes nothing.
+  It's trimmed and forgotten like any other, and can be resumed if the area grows again.
 - Nobody can cancel an unfinished upload, and a ticket's holder can keep reopening theirs.
 - History and scores cover all time, and old returns count as much as new ones. A figure in
   `REPORT` stops growing at 2^56.

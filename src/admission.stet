@@ -21,6 +21,7 @@ pub fn admit(edit state: State, id: UploadId, attempt: Attempt, now: Moment) {
 
   found = state.upload(id)
   if found.is_done() { return }
+  if found.size > state.capacity { fail Rejection.size }  // The area has shrunk since its creation.
   is_takeover = found.attempt() is not none
   if not is_takeover and not trimming.can_free(state, state.owed + found.missing(), id, now) {
     fail Rejection.full

@@ -2,7 +2,7 @@
 pub type Rejection =
   | syntax      // The line isn't a command that's allowed at this point.
   | denied      // The token is wrong.
-  | size        // No upload may have that size.
+  | size        // No upload may have that size, or it's larger than the holding area now is.
   | too_many    // The server already remembers as many uploads as it can.
   | unknown     // There's no such upload.
   | full        // There's no room for the rest of the upload just now.
