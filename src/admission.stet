@@ -10,7 +10,9 @@ import ./upload { Attempt, AttemptId, piece_size, Upload }
 pub fn admit(edit state: State, id: UploadId, attempt: Attempt, now: Moment) {
   // A sender is only told to try later if waiting could help, and only told to give up if it can't.
   claim if (old state).uploads.row(id) is some(row) {
-    if row.size <= old state.capacity {
+    if row.phase is :cancelled {
+      fails Rejection.cancelled
+    } else if row.size <= old state.capacity {
       never fails Rejection.size
     } else {
       fails Rejection.size or (succeeds and row.phase is :finished | :released)
@@ -21,6 +23,7 @@ pub fn admit(edit state: State, id: UploadId, attempt: Attempt, now: Moment) {
 
   found = state.upload(id)
   if found.is_done() { return }
+  if found.phase is :cancelled { fail Rejection.cancelled }
   if found.size > state.capacity { fail Rejection.size }  // The area has shrunk since its creation.
   is_takeover = found.attempt() is not none
   if not is_takeover and not trimming.can_free(state, state.owed + found.missing(), id, now) {

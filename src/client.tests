@@ -53,6 +53,8 @@ pub fn create(name: Str, size: Int) -> Video {
 
 pub fn Video.status(self) -> Text { ask("STATUS {@id}") }
 
+pub fn Video.cancel(self) -> Text { ask("CANCEL {@id}") }
+
 pub fn Video.pieces_held(self) -> Int {
   (@status().words().get(2)?.to_int() else panic("STATUS failed")) / piece
 }

@@ -16,6 +16,7 @@ pub type StaffCommand =
   | finished
   | read_piece(UploadId, offset: Int)
   | release(UploadId)
+  | cancel(UploadId)
   | report
   | odds
 
@@ -48,6 +49,7 @@ pub fn parse_staff_command(line: Str) -> StaffCommand {
     ["FINISHED"] => :finished
     ["READ", id, offset] => :read_piece(id, parse_number(offset))
     ["RELEASE", id] => :release(id)
+    ["CANCEL", id] => :cancel(id)
     ["REPORT"] => :report
     ["ODDS"] => :odds
     else => fail Rejection.syntax

@@ -10,5 +10,7 @@ pub type Rejection =
   | piece       // That isn't the offset or the length of the piece that's needed.
   | ended       // This connection's attempt is over, as when a newer one has taken its place.
   | unfinished  // The upload isn't finished yet.
+  | finished    // The upload is finished, so it's too late to cancel it.
   | released    // The site has already released the upload.
+  | cancelled   // The site has cancelled the upload.
   | down        // The disk failed, so the request may or may not have taken effect.

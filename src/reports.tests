@@ -43,12 +43,13 @@ test "REPORT compares the policy with dropping the oldest" {
     _ = create("di", 1)
 
     expect ask("REPORT") == """
-      OK 14
+      OK 15
       unopened              1
       active                1
       away                  0
       finished              1
       released              1
+      cancelled             0
       capacity         524288
       stored           393216
       reserved          65536

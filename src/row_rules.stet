@@ -13,7 +13,7 @@ pub fn honors_promise(earlier: Upload?, later: Upload?, now: Moment) -> Bool {
   has_returned =
     row.phase is :admitted(_) | :active(_) and row.attempts > (earlier?.attempts else 0)
   has_returned
-    or row.phase is :finished
+    or row.phase is :finished | :cancelled
     or (row.promised_until(now) is some(end) and end >= promised)
 }
 
@@ -35,6 +35,7 @@ pub fn moves_in_order(earlier: Upload?, later: Upload?) -> Bool {
     :unopened | :admitted(_) | :active(_) | :away(_) => kept.phase is not :released
     :finished => kept.phase is :finished | :released
     :released => kept.phase is :released
+    :cancelled => kept.phase is :cancelled
   }
 }
 
@@ -42,10 +43,12 @@ pub fn grows_by_sending(earlier: Upload?, later: Upload?) -> Bool {
   (later?.pieces else 0) <= (earlier?.pieces else 0) or earlier?.phase is some(:active(_))
 }
 
-// Clearing a released or an expired upload isn't a trim.
+// Clearing a released, a cancelled or an expired upload isn't a trim.
 pub fn is_trim(earlier: Upload?, later: Upload?, now: Moment) -> Bool {
   row = earlier else return false
-  (later?.pieces else 0) < row.pieces and row.phase is not :released and not has_expired(row, now)
+  (later?.pieces else 0) < row.pieces
+    and row.phase is not :released | :cancelled
+    and not has_expired(row, now)
 }
 
 // This has its own figure, so that the rules don't share a mistake in `Upload.chore_due`.

@@ -39,6 +39,7 @@ fn run(command: StaffCommand) -> List<u8> {
       concat(["OK {bytes.size}\n", bytes])
     }
     :release(id) => release_upload(id)
+    :cancel(id) => cancel_upload(id)
     :report => listing(reports.summary(database.state()))
     :odds => listing(reports.odds(database.state(), Clock.now()))
   }
@@ -57,14 +58,29 @@ fn release_upload(id: UploadId) -> List<u8> {
     state.release(id, tx.now)
   })
 
-  // If this is interrupted, upkeep removes the rest.
+  clear(id)
+  line("OK")
+}
+
+fn cancel_upload(id: UploadId) -> List<u8> {
+  storage.change((state, tx) => {
+    tx.allow_when_full()
+    state.cancel(id, tx.now)
+  })
+
+  clear(id)
+  line("OK")
+}
+
+// Removes every piece of an unwanted upload. If this is interrupted, upkeep removes the rest.
+fn clear(id: UploadId) {
   loop {
     is_empty = storage.change((state, tx) => {
       tx.allow_when_full()
       state.clear_some(id, tx.now)
     })
 
-    if is_empty { return line("OK") }
+    if is_empty { return }
   }
 }
 

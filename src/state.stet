@@ -34,14 +34,14 @@ pub data UploadIndexes {
   // An index can count a range without walking it, but can't add one up. So an upload is listed by
   // the end of its holding time once for each bit that's set in its number of pieces.
   piece_bits: store.Index<(Int, Moment)>,
-  to_clear: store.Index<Bool>,  // Released uploads that still have pieces, all under `true`.
+  to_clear: store.Index<Bool>,  // Unwanted uploads that still have pieces, all under `true`.
 }
 
 pub UploadIndexes is store.Indexes<UploadId, Upload> {
   fn add_keys(edit self, _id: UploadId, row: Upload) {
     @phase.add((row.phase.word(), row.since))
     if row.chore_due() is some(due) { @chore_due.add(due) }
-    if row.phase is :released and row.pieces > 0 { @to_clear.add_amount(true, row.stored()) }
+    if row.is_unwanted() and row.pieces > 0 { @to_clear.add_amount(true, row.stored()) }
     if row.cohort() is some(cohort) and row.hold() is some(hold) {
       @away.add((cohort, row.since))
       @hold.add(hold)
@@ -85,7 +85,7 @@ pub State is saved_state.Stored {
     proved require kept_protected
 
     kept_promises = tx.keeps_rule(
-      "a holding time is never cut short",
+      "only a cancel cuts a holding time short",
       after.uploads.all_changes(before.uploads, (_, a, b) => honors_promise(a, b, tx.now)),
     )
     proved require kept_promises
@@ -97,7 +97,7 @@ pub State is saved_state.Stored {
     proved require kept_records
 
     kept_order = tx.keeps_rule(
-      "an upload keeps its size, and is finished once before its release",
+      "an upload keeps its size, and is either finished and then released, or cancelled for good",
       after.uploads.all_changes(before.uploads, (_, a, b) => moves_in_order(a, b)),
     )
     proved require kept_order
@@ -128,7 +128,7 @@ pub State is saved_state.Stored {
     tx.guard_rule("nobody is trimmed if that leaves a piece of room to spare", is_needed)
 
     clears_first = trims_nobody or after.uploads.count_by(it => it.to_clear, true) == 0
-    tx.guard_rule("nobody is trimmed while a released upload still takes up room", clears_first)
+    tx.guard_rule("nobody is trimmed while an unwanted upload still takes up room", clears_first)
 
     if not tx.skips_proof {
       proved require if before.fits_area() { is_needed }
@@ -192,14 +192,14 @@ pub spec fn State.holds(self, id: UploadId, offset: Int, bytes: [u8]) -> Bool {
 
 pub spec fn State.has_nothing_to_clear(self) -> Bool {
   every id: UploadId {
-    if @uploads.row(id) is some(row) and row.phase is :released { row.pieces == 0 }
+    if @uploads.row(id) is some(row) and row.phase is :released | :cancelled { row.pieces == 0 }
   }
 }
 
-// Only released uploads have lost any pieces.
+// Only released and cancelled uploads have lost any pieces.
 pub spec fn State.has_only_cleared(self, before: State) -> Bool {
   every id: UploadId {
-    if before.uploads.row(id) is some(row) and row.phase is not :released {
+    if before.uploads.row(id) is some(row) and row.phase is not :released | :cancelled {
       @uploads.row(id)?.pieces == some(row.pieces)
     }
   }
@@ -240,12 +240,12 @@ fn State.save(edit self, id: UploadId, take row: Upload) {
 
 pub fn State.free(self) -> Int { @capacity - @stored - @reserved }
 
-// The bytes of released uploads that haven't been removed yet.
+// The bytes of released and cancelled uploads that haven't been removed yet.
 pub fn State.left_to_clear(self) -> Size { @uploads.sum_by(it => it.to_clear, true) }
 
 pub fn State.next_to_clear(self) -> UploadId? {
   claim match result {
-    some(id) => @uploads.row(id) is some(row) and row.phase is :released
+    some(id) => @uploads.row(id) is some(row) and row.is_unwanted()
     none => @has_nothing_to_clear()
   }
 
@@ -311,7 +311,7 @@ pub fn State.end_attempt(edit self, id: UploadId, attempt: AttemptId, now: Momen
   paused
 }
 
-// ## Collecting
+// ## Collecting and cancelling
 
 // Those that have waited longest come first.
 pub fn State.finished_uploads(self, limit: Size) -> List<(UploadId, Upload)> {
@@ -322,6 +322,7 @@ pub fn State.read_piece(self, id: UploadId, offset: Int) -> List<u8> {
   claim if succeeds { @holds(id, offset, result) }
 
   found = @upload(id)
+  if found.phase is :cancelled { fail Rejection.cancelled }
   if not found.is_done() { fail Rejection.unfinished }
   if found.phase is :released { fail Rejection.released }
   if not (0 <= offset < found.size) or offset % piece_size != 0 { fail Rejection.piece }
@@ -336,6 +337,16 @@ pub fn State.release(edit self, id: UploadId, now: Moment) {
   @save(id, released)
 }
 
+// Frees what's reserved for an unfinished upload or owed to it, and ends its protection, so that a
+// later change can remove its pieces.
+pub fn State.cancel(edit self, id: UploadId, now: Moment) {
+  found = @upload(id)
+  var cancelled = copy found
+  cancelled.cancel(now)
+  @record_no_return(found)
+  @save(id, cancelled)
+}
+
 // Removes some pieces of an upload that nobody needs. Returns true once none is left.
 pub fn State.clear_some(
   edit self,
@@ -344,8 +355,8 @@ pub fn State.clear_some(
   max_pieces: Size = pieces_per_change,
 ) -> Bool {
   found = @upload(id)
-  if found.phase is not :released and now < found.since + upload.remembered_for {
-    panic("only a released or an expired upload is cleared")
+  if not found.is_unwanted() and now < found.since + upload.remembered_for {
+    panic("only an unwanted or an expired upload is cleared")
   }
 
   @remove_pieces(id, min(found.pieces, max_pieces), now)

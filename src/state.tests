@@ -177,7 +177,7 @@ test "an upload can't be trimmed until the released ones have been cleared" {
   before.create("bo", 2 * piece_size, left_at)
   before.open("bo", first, left_at)
   expect broken_rule(before, 1h, state => state.trim("ann", 1, now))
-    == "nobody is trimmed while a released upload still takes up room"
+    == "nobody is trimmed while an unwanted upload still takes up room"
 
   expect before.clear_some("cy", now)
   expect broken_rule(before, 1h, state => state.trim("ann", 1, now)) is none
@@ -219,7 +219,7 @@ test "a holding time can't be cut short" {
   expect broken_rule(away(), 1m, state => {
     state.open("ann", Attempt { id: "second", promised: 0s }, left_at)
     _ = state.end_attempt("ann", "second", left_at)
-  }) == "a holding time is never cut short"
+  }) == "only a cancel cuts a holding time short"
 }
 
 test "nor can a promise be lowered while the sender who was given it is still connected" {
@@ -227,7 +227,7 @@ test "nor can a promise be lowered while the sender who was given it is still co
   lowered.open(Attempt { ..first, promised: 15m - 1ms }, left_at)
   lowered.activate()
   expect broken_rule(after_sending(0), 0s, state => state.save("ann", lowered))
-    == "a holding time is never cut short"
+    == "only a cancel cuts a holding time short"
 }
 
 const seven_days = "an upload is only forgotten after seven idle days"
@@ -256,8 +256,10 @@ test "the seven days can't be made to start early" {
   expect broken_rule(finished(), 1h, state => state.release("ann", left_at + 1h)) is none
 }
 
+const in_order =
+  "an upload keeps its size, and is either finished and then released, or cancelled for good"
+
 test "an unfinished upload can't be resized or released, and a release can't be undone" {
-  in_order = "an upload keeps its size, and is finished once before its release"
   var released = finished()
   released.release("ann", left_at)
   var unopened = State { capacity: 2 * piece_size }
@@ -265,6 +267,39 @@ test "an unfinished upload can't be resized or released, and a release can't be 
   expect broken_rule(unopened, 0s, state => state.save("ann", Upload(1, left_at))) == in_order
   expect broken_rule(unopened, 0s, state => state.save("ann", released.upload("ann"))) == in_order
   expect broken_rule(released, 0s, state => state.save("ann", away().upload("ann"))) == in_order
+}
+
+fn cancelled() -> State {
+  var state = active()
+  state.cancel("ann", left_at)
+  state
+}
+
+test "a finished upload can't be cancelled, and a cancel can't be undone" {
+  var whole = finished(), emptied = cancelled()
+  expect whole.cancel("ann", left_at) fails :finished
+  whole.release("ann", left_at)
+  expect broken_rule(whole, 0s, state => state.save("ann", cancelled().upload("ann"))) == in_order
+
+  expect emptied.clear_some("ann", left_at)
+  for revived in [active(), away(), finished()] {
+    expect broken_rule(emptied, 0s, state => state.save("ann", revived.upload("ann"))) == in_order
+  }
+
+  expect broken_rule(emptied, 0s, state => state.save("ann", cancelled().upload("ann")))
+    == "only an active upload gains a piece"
+}
+
+test "an active or a held upload keeps its pieces until an earlier change has cancelled it" {
+  for before in [active(), away()] {
+    expect broken_rule(before, 0s, state => state.cancel("ann", left_at)) is none
+    expect broken_rule(before, 0s, state => {
+      state.cancel("ann", left_at)
+      _ = state.clear_some("ann", left_at)
+    }) == never_trimmed
+  }
+
+  expect broken_rule(cancelled(), 0s, state => { _ = state.clear_some("ann", left_at) }) is none
 }
 
 test "a saved piece can't be given other bytes, even of the same length" {

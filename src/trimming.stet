@@ -9,8 +9,8 @@ import ./upload { piece_size }
 data Candidate { id: UploadId, cohort: Cohort, left_at: Moment, pieces: Size }
 
 // Removes at most `max_pieces` toward having `needed` bytes free, beginning with what's left of any
-// released upload. Until that much is free, call it again in a new change. It fails without
-// removing anything if that much can't be freed.
+// released or cancelled upload. Until that much is free, call it again in a new change. It fails
+// without removing anything if that much can't be freed.
 pub fn make_room(
   edit state: State,
   needed: Int,
@@ -42,8 +42,8 @@ pub fn make_room(
   if not can_free(state, needed, none, now) { fail Rejection.full }
 
   var left = min(shortfall(state, needed), max_pieces)
-  if state.next_to_clear() is some(released) {
-    _ = state.clear_some(released, now, left)
+  if state.next_to_clear() is some(unwanted) {
+    _ = state.clear_some(unwanted, now, left)
     return
   }
 

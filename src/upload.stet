@@ -36,6 +36,7 @@ pub type Phase =
   | away(Absence)      // Its sender has left, and may return.
   | finished           // It's whole, and is waiting for the site.
   | released           // The site has collected it. Only its sender may still want to hear that.
+  | cancelled          // The site gave it up before it was finished.
 
 pub type Upload {
   pub readonly size: UploadSize,
@@ -51,6 +52,7 @@ pub type Upload {
     :away(absence) => @pieces <= absence.reached and absence.reached * piece_size < @size
     :finished => (@pieces - 1) * piece_size < @size <= @pieces * piece_size
     :released => (@pieces - 1) * piece_size < @size
+    :cancelled => @pieces * piece_size < @size
   }
 
 pub Upload is Bytes
@@ -86,7 +88,7 @@ pub fn Upload.baseline_room(self) -> Size {
 pub fn Upload.attempt(self) -> read Attempt? {
   match @phase {
     :admitted(attempt) | :active(attempt) => attempt
-    :unopened | :away(_) | :finished | :released => none
+    :unopened | :away(_) | :finished | :released | :cancelled => none
   }
 }
 
@@ -99,6 +101,9 @@ pub fn Upload.is_sent_by(self, attempt: AttemptId) -> Bool {
 
 pub fn Upload.is_done(self) -> Bool { @phase is :finished | :released }
 
+// Whether the site has said that its pieces can go.
+pub fn Upload.is_unwanted(self) -> Bool { @phase is :released | :cancelled }
+
 // Whether all of its pieces have to be kept.
 pub fn Upload.is_protected(self, now: Moment) -> Bool {
   // The rules and the code both call this, so only these claims would notice a mistake in it.
@@ -108,7 +113,7 @@ pub fn Upload.is_protected(self, now: Moment) -> Bool {
   match @phase {
     :admitted(_) | :active(_) | :finished => true
     :away(absence) => now < absence.held_until
-    :unopened | :released => false
+    :unopened | :released | :cancelled => false
   }
 }
 
@@ -117,7 +122,7 @@ pub fn Upload.promised_until(self, now: Moment) -> Moment? {
   match @phase {
     :admitted(attempt) | :active(attempt) => now + attempt.promised
     :away(absence) => absence.held_until
-    :unopened | :finished | :released => none
+    :unopened | :finished | :released | :cancelled => none
   }
 }
 
@@ -138,14 +143,14 @@ pub fn Upload.chore_due(self) -> Moment? {
   match @phase {
     :admitted(_) | :active(_) | :finished => none
     :unopened | :away(_) => @since + remembered_for
-    :released => if @pieces > 0 { @since } else { @since + remembered_for }
+    :released | :cancelled => if @pieces > 0 { @since } else { @since + remembered_for }
   }
 }
 
 // Begins an attempt. It replaces any that's under way, since a phone that changes networks comes
 // back before the server can tell that its old connection is dead.
 pub fn Upload.open(edit self, take attempt: Attempt, now: Moment) {
-  require not @is_done()
+  require not @is_done() and @phase is not :cancelled
 
   @phase = if @phase is :active(_) { :active(attempt) } else { :admitted(attempt) }
   @attempts += 1
@@ -178,10 +183,23 @@ pub fn Upload.leave(edit self, now: Moment) {
 }
 
 pub fn Upload.release(edit self, now: Moment) {
+  if @phase is :cancelled { fail Rejection.cancelled }
   if not @is_done() { fail Rejection.unfinished }
   if @phase is :released { return }
   @phase = :released
   @since = now
+}
+
+pub fn Upload.cancel(edit self, now: Moment) {
+  match @phase {
+    :unopened | :admitted(_) | :active(_) | :away(_) => {
+      @phase = :cancelled
+      @since = now
+    }
+    :finished => fail Rejection.finished
+    :released => fail Rejection.released
+    :cancelled => {}
+  }
 }
 
 // Gives up the last pieces, so that what's left is still the start of the video.
@@ -203,5 +221,6 @@ pub fn Phase.word(self) -> Str {
     :away(_) => "away"
     :finished => "finished"
     :released => "released"
+    :cancelled => "cancelled"
   }
 }
