@@ -1,18 +1,9 @@
 // What happens while room is being made for a sender, in several changes.
 import tasks
-import server/scenarios { kill, move_clock, set_disk_fault, start, wait, write_bytes }
+import server/scenarios { kill, move_clock, set_disk_fault, start, wait }
 import ./client { abandon, create, piece, Video, with_server }
 
 with scenarios
-
-// Sends OPEN on a slow disk, and returns while the first of its changes is being saved.
-fn Video.begin_opening(self) {
-  set_disk_fault(:slow(1s))
-  client.hang_up(@name)
-  expect write_bytes(@name, "OPEN {@ticket}\n", 500ms).bytes().is_empty()
-}
-
-fn Video.await_reply(self) -> Text { client.send_bytes(@name, "") }
 
 test "a latecomer can't take the room that others are being trimmed for" {
   with_server(300, () => {

@@ -1,5 +1,6 @@
-import server/scenarios { day, kill, move_clock, start, wait }
-import ./client { abandon, ask, create, piece, reported, send, with_hold }
+import tasks
+import server/scenarios { day, kill, move_clock, set_disk_fault, start, wait, write_bytes }
+import ./client { abandon, ask, create, piece, reported, send, Video, with_hold, with_server }
 
 with scenarios
 
@@ -77,5 +78,83 @@ test "a cancelled upload's sender is told so even if the area has become too sma
     kill()
     start(client.flags(piece))
     expect ann.open() == "ERR cancelled"
+  })
+}
+
+// ## Senders who are connected
+
+test "an active upload's room is free at once, and its sender hears of it at their next request" {
+  with_hold(15m, () => {
+    (ann, bo) = (create("ann", 10 * piece), create("bo", 1))
+    ann.send_up_to(2)
+    expect bo.open() == "ERR full"
+    expect ann.cancel() == "OK"
+    expect bo.open() == "OK 0 1 65536 900"
+    expect ann.put(2) == "ERR cancelled"
+    expect ann.status() == "OK cancelled 0 655360"
+    expect (reported("cancelled"), reported("discarded")) == ("1", "0 0")
+    expect endings().is_empty()
+  })
+}
+
+test "every connection of the ticket hears of it, whatever it asks, and is closed" {
+  request = each("PUT 0 3\nabc", "PUT 1 2\nbc", "PUT 0 0\n", "PAUSE\n", "HELLO\n")
+  with_hold(15m, () => {
+    ann = create("ann", 3)
+    names = List.filled_by(8, number => "ann-{number}")
+    for name in names { Video { ..ann, name }.send_up_to(0) }
+    expect ann.cancel() == "OK"
+    expect ann.open() == "ERR cancelled"  // It would otherwise be one connection too many.
+    for name in names {
+      reply = write_bytes(name, request, 1s)
+      expect reply.bytes() == "ERR cancelled\n" and reply.is_closed()
+    }
+
+    expect ann.status() == "OK cancelled 0 3"
+  })
+}
+
+test "a request that arrives while the cancel is being saved is refused once it's saved" {
+  request = each("PUT 0 3\nabc", "PAUSE\n")
+  with_hold(15m, () => {
+    ann = create("ann", 3)
+    ann.send_up_to(0)
+    expect send("canceller", "AUTH {client.site_token}") == "OK"
+    set_disk_fault(:slow(1s))
+    _ = write_bytes("canceller", "CANCEL {ann.id}\n", 100ms)
+    expect client.send_bytes("ann", request) == "ERR cancelled"
+    scenarios.power_loss()
+    set_disk_fault(:ok)
+    start([])
+    expect ann.status() == "OK cancelled 0 3"
+  })
+}
+
+test "an OPEN that's waiting for room is refused, and nobody is trimmed for it any more" {
+  with_server(400, () => {
+    ann = abandon("ann", 390, of: 400)
+    large = create("large", 400 * piece)
+    move_clock(1h)
+    large.begin_opening()
+    expect large.cancel() == "OK"
+    expect large.await_reply() == "ERR cancelled"
+    expect ann.open() == "OK {262 * piece} {ann.size} 65536 900"
+  })
+}
+
+test "when a last piece races with a cancel, either the video is whole or nothing is stored" {
+  with_hold(15m, () => {
+    ann = create("ann", piece + 5)
+    ann.send_up_to(1)
+    expect send("canceller", "AUTH {client.site_token}") == "OK"
+    replies = simulate(
+      only: [],
+      () => tasks.all(() => ann.put(1), () => send("canceller", "CANCEL {ann.id}")),
+    )
+    if replies.0 == "DONE" {
+      expect replies.1 == "ERR finished" and ann.arrived_intact()
+    } else {
+      expect (replies.0, replies.1, reported("stored")) == ("ERR cancelled", "OK", "0")
+    }
   })
 }

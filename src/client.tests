@@ -1,5 +1,5 @@
 // The clients that the scenes use. They run the real main on a simulated network, disk and clock.
-import server/scenarios { close, write_bytes }
+import server/scenarios { close, set_disk_fault, write_bytes }
 import ./main
 
 pub const site_token = "0123456789abcdef"
@@ -75,6 +75,15 @@ pub fn Video.open(self) -> Text {
   hang_up(@name)
   send(@name, "OPEN {@ticket}")
 }
+
+// Sends OPEN on a slow disk, and returns while the first of its changes is being saved.
+pub fn Video.begin_opening(self) {
+  set_disk_fault(:slow(1s))
+  hang_up(@name)
+  expect write_bytes(@name, "OPEN {@ticket}\n", 500ms).bytes().is_empty()
+}
+
+pub fn Video.await_reply(self) -> Text { send_bytes(@name, "") }
 
 pub fn Video.put(self, index: Int) -> Text {
   contents = @contents(index)

@@ -28,6 +28,14 @@ fn end_attempt(upload_id: UploadId, attempt: AttemptId) {
 }
 
 pub fn serve(edit connection: listener.Connection, id: UploadId, hold: HoldTime) {
+  take_turn(edit connection, id, hold) catch Rejection(reason) {
+    // After a cancel, any other reason would only have the sender try again.
+    is_cancelled = storage.database.state().uploads.get(id)?.phase is some(:cancelled)
+    fail if is_cancelled { Rejection.cancelled } else { reason }
+  }
+}
+
+fn take_turn(edit connection: listener.Connection, id: UploadId, hold: HoldTime) {
   attempt = codec.hex(Random.bytes(16))
   if not Connected.join(id, attempt) { fail Rejection.busy }
 

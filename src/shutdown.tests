@@ -91,9 +91,7 @@ test "so has a sender who is waiting for room" {
     ann = abandon("ann", 1, of: 700)
     _ = abandon("bo", 690, of: 699)
     move_clock(1h)
-    set_disk_fault(:slow(1s))
-    client.hang_up("ann")
-    _ = write_bytes("ann", "OPEN {ann.ticket}\n", 100ms)
+    ann.begin_opening()
     send_sigterm()
     expect minutes_held(ann, 700 * piece) == 15
   })
