@@ -10,7 +10,7 @@ const piece = 65_536
 const capacity = 9 * piece + 100
 const band_ends: [Duration; 9] = [15m, 1h, 3h, 6h, 12h, 24h, 48h, 96h, 168h]
 
-type Stage = unopened | admitted | active | away | finished | released
+type Stage = unopened | admitted | active | away | finished | released | cancelled
 
 type Video {
   size: Int,
@@ -134,6 +134,17 @@ fn Model.make_room(edit self, id: Text, max_pieces: Int) {
   if @has_room_for(id) { @videos[id].stage = :active }
 }
 
+// Call this only for an upload that isn't finished or released.
+fn Model.cancel(edit self, id: Text) {
+  video = copy @videos[id]
+  if video.stage is :cancelled { return }
+  if video.stage is :away {
+    @past.push(PastAbsence { cohort: video.cohort(), returned_after: none })
+  }
+
+  @videos[id] = Video { ..video, stage: :cancelled, stored: 0, since: @now }
+}
+
 fn Model.forget_idle(edit self) {
   for id in @videos.keys() {
     video = copy @videos[id]
@@ -149,10 +160,12 @@ fn Model.forget_idle(edit self) {
 // ## Taking each step in both
 
 fn left_to_clear(state: State) -> Int {
-  state.uploads.all().values().sum(row => if row.phase is :released { row.stored() } else { 0 })
+  rows = state.uploads.all().values()
+  rows.sum(row => if row.phase is :released | :cancelled { row.stored() } else { 0 })
 }
 
-// In the model a release frees its room at once, so a change that clears some of it isn't a step.
+// In the model a release or a cancel frees its room at once, so a change that clears some of it
+// isn't a step.
 fn take_step(edit state: State, edit model: Model, id: Text, max_pieces: Size) {
   loop {
     earlier = left_to_clear(state)
@@ -168,6 +181,11 @@ fn take_step(edit state: State, edit model: Model, id: Text, max_pieces: Size) {
 fn visit(edit state: State, edit model: Model, id: Text, max_pieces: Size) {
   hold = sim.one_of([0s, 15m, 2h])
   attempt = Attempt { id: "only", promised: hold }
+  if model.videos[id].stage is :cancelled {
+    expect admission.admit(edit state, id, attempt, model.now) fails :cancelled
+    return
+  }
+
   if not model.open(id, hold) {
     expect admission.admit(edit state, id, attempt, model.now) fails :full
     return
@@ -213,6 +231,19 @@ fn collect(edit state: State, edit model: Model) {
   }
 }
 
+// So may a cancel.
+fn cancel(edit state: State, edit model: Model, id: Text) {
+  match model.videos[id].stage {
+    :finished => expect state.cancel(id, model.now) fails :finished
+    :released => expect state.cancel(id, model.now) fails :released
+    :unopened | :admitted | :active | :away | :cancelled => {
+      state.cancel(id, model.now)
+      if Sim.below(2) == 0 { expect state.clear_some(id, model.now) }
+      model.cancel(id)
+    }
+  }
+}
+
 // Whoever is still connected leaves first. No two leave at once, so there's always an oldest.
 fn let_time_pass(edit state: State, edit model: Model) {
   for id in model.videos.keys() {
@@ -231,7 +262,7 @@ fn expect_same(state: State, model: Model) {
     row = state.upload(id)
     stage = if row.phase is :admitted(_) { "admitted" } else { row.phase.word() }
     expect stage == video.stage.name
-    if video.stage is not :released { expect row.stored() == video.stored }
+    if video.stage is not :released | :cancelled { expect row.stored() == video.stored }
   }
 
   expect state.stored + state.reserved - left_to_clear(state)
@@ -259,6 +290,9 @@ fn compare_with_model(max_pieces: Size) {
         1 => let_time_pass(edit state, edit model)
         else => visit(edit state, edit model, id, max_pieces)
       }
+
+      // A cancelled upload is out of play for seven days, so these are rare.
+      if Sim.below(25) == 0 { cancel(edit state, edit model, id) }
 
       model.now += 1ms
       if Sim.below(2) == 0 { proceed(edit state, edit model, max_pieces) }
