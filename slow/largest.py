@@ -45,13 +45,19 @@ with server(MAX_SIZE):
     with timed("reading and releasing it"):
         first.check_and_release()
 
+    unwanted = Video(MAX_SIZE)
+    unwanted.send(MAX_SIZE // PIECE - 1)
+    with timed("cancelling all but one piece"), site() as connection:
+        connection.ask(f"CANCEL {unwanted.id}")
+    assert report()["stored"] == 0
+
     with timed("filling the area with one-piece uploads"), ThreadPoolExecutor(20) as pool:
         list(pool.map(lambda _: Video(2 * PIECE).send(1), range(ABANDONED)))
     with timed("trimming all of those"):
         assert second.send(0) == (0, 0)
 
     with timed("creating the most uploads"), ThreadPoolExecutor(100) as pool:
-        left = MAX_UPLOADS - ABANDONED - 2
+        left = MAX_UPLOADS - ABANDONED - 3
         list(pool.map(create_many, [len(range(i, left, 100)) for i in range(100)]))
     try:
         Video(1)
@@ -60,4 +66,4 @@ with server(MAX_SIZE):
         assert str(rejection) == "too_many", rejection
 
 with timed("restarting and reporting"), server(MAX_SIZE):
-    assert report()["unopened"] == MAX_UPLOADS - ABANDONED - 2
+    assert report()["unopened"] == MAX_UPLOADS - ABANDONED - 3

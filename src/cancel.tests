@@ -1,5 +1,7 @@
 import tasks
-import server/scenarios { day, kill, move_clock, set_disk_fault, start, wait, write_bytes }
+import server/scenarios {
+  becomes_true, day, kill, move_clock, power_loss, set_disk_fault, start, wait, write_bytes,
+}
 import ./client { abandon, ask, create, piece, reported, send, Video, with_hold, with_server }
 
 with scenarios
@@ -123,7 +125,7 @@ test "a request that arrives while the cancel is being saved is refused once it'
     set_disk_fault(:slow(1s))
     _ = write_bytes("canceller", "CANCEL {ann.id}\n", 100ms)
     expect client.send_bytes("ann", request) == "ERR cancelled"
-    scenarios.power_loss()
+    power_loss()
     set_disk_fault(:ok)
     start([])
     expect ann.status() == "OK cancelled 0 3"
@@ -156,5 +158,60 @@ test "when a last piece races with a cancel, either the video is whole or nothin
     } else {
       expect (replies.0, replies.1, reported("stored")) == ("ERR cancelled", "OK", "0")
     }
+  })
+}
+
+// ## While a long upload's pieces are being removed
+
+// Ann's two pieces could be trimmed, and a held upload fills the rest of the area. Returns both
+// once the second one's cancel is saved, on a slow disk, but before any of its pieces is removed.
+fn begin_cancelling() -> (Video, Video) {
+  ann = abandon("ann", 2, of: 3)
+  move_clock(1h)
+  unwanted = abandon("unwanted", 299, of: 300)
+  expect send("canceller", "AUTH {client.site_token}") == "OK"
+  set_disk_fault(:slow(1s))
+  _ = write_bytes("canceller", "CANCEL {unwanted.id}\n", 1ms)
+  expect becomes_true(5s, () => unwanted.status() == "OK cancelled {299 * piece} {unwanted.size}")
+  (ann, unwanted)
+}
+
+test "neither a cancel nor a repeat of it is confirmed until the last piece has gone" {
+  is_repeat = each(false, true)
+  with_server(302, () => {
+    (_, unwanted) = begin_cancelling()
+    expect (if is_repeat { unwanted.cancel() } else { client.send_bytes("canceller", "") }) == "OK"
+    power_loss()
+    set_disk_fault(:ok)
+    start([])
+    expect unwanted.pieces_held() == 0
+  })
+}
+
+test "nobody is trimmed or refused for room that a cancel is still freeing" {
+  (wanted, is_crash) = (each(150, 300), each(false, true))
+  with_server(302, () => {
+    bo = create("bo", wanted * piece)
+    (ann, _) = begin_cancelling()
+    if is_crash {
+      kill()
+      set_disk_fault(:ok)
+      start([])
+    }
+
+    expect bo.open() == "OK 0 {bo.size} 65536 900"
+    expect (ann.pieces_held(), reported("discarded")) == (2, "0 0")
+  })
+}
+
+test "a cancel that a crash cut short is finished by upkeep, or by a smaller holding area" {
+  is_smaller = each(false, true)
+  with_server(302, () => {
+    (ann, unwanted) = begin_cancelling()
+    kill()
+    set_disk_fault(:ok)
+    start(client.flags(if is_smaller { 2 * piece } else { 302 * piece }))
+    if not is_smaller { wait(20s) }
+    expect (ann.pieces_held(), unwanted.pieces_held()) == (2, 0)
   })
 }

@@ -50,3 +50,27 @@ test "whatever fails during a release, the upload is either intact or its room i
     if ann.status() != "OK released 0 65541" { expect reply != "OK" and ann.arrived_intact() }
   })
 }
+
+test "whatever fails during a cancel, the upload either can be finished or is gone for good" {
+  set_time_limit(120s)
+  with_server(2, () => {
+    ann = create("ann", piece + 5)
+    ann.send_up_to(1)
+    reply = simulate(() => {
+      _ = client.send("canceller", "AUTH {client.site_token}")
+      client.send("canceller", "CANCEL {ann.id}")
+    })
+
+    power_loss()
+    start([])
+    if reply != "OK" { wait(20s) }  // Upkeep removes what's left of one that wasn't confirmed.
+    if ann.status() == "OK cancelled 0 65541" {
+      expect ann.open() == "ERR cancelled"
+      create("bo", 2 * piece).finish()
+    } else {
+      expect reply != "OK" and ann.status() == "OK away 65536 65541"
+      ann.finish()
+      expect ann.arrived_intact()
+    }
+  })
+}
