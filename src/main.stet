@@ -22,7 +22,7 @@ claim before state.State.add_piece(_, _, _, _, bytes, _) inside sender.receive_p
   any listener.Connection.read_exact(_, _) returned received { received == bytes }
 }
 
-// A video is only read or released, and an upload only created, for a caller with a valid token.
+// An upload is only created, read, released or cancelled for a caller with a valid token.
 claim before staff.run(_) inside talk.handle_connection {
   auth_throttle.verify_token_text returned :valid(_)
 }
@@ -30,6 +30,8 @@ claim before staff.run(_) inside talk.handle_connection {
 claim never uses state.State.read_piece except [staff.run]
 claim never uses upload.Upload.release except [staff.run]
 claim never uses state.State.create except [staff.run]
+claim never uses state.State.cancel except [staff.run]
+claim never uses upload.Upload.cancel except [state.State.cancel]
 
 // The holding area only changes its size as the server starts.
 claim never uses state.State.resize except [set_capacity]

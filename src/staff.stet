@@ -5,6 +5,7 @@ import server/listener
 import ./protocol { StaffCommand }
 import ./rejection { Rejection }
 import ./reports
+import ./state { State }
 import ./storage { database }
 import ./ticket { UploadId }
 import ./upload { UploadSize }
@@ -26,6 +27,8 @@ pub fn serve(edit connection: listener.Connection, token: Str, tokens: config.To
 
 // Returns the reply.
 fn run(command: StaffCommand) -> List<u8> {
+  claim before State.cancel(_, cancelled, _) { command is :cancel(named) and named == cancelled }
+
   match command {
     :create(size) => create_upload(UploadSize.of(size) else fail Rejection.size)
     :status(id) => {
@@ -63,6 +66,11 @@ fn release_upload(id: UploadId) -> List<u8> {
 }
 
 fn cancel_upload(id: UploadId) -> List<u8> {
+  // It's only confirmed once it's saved and the last piece has gone.
+  claim if succeeds {
+    State.cancel(id: id) returned _ and State.clear_some(id: id) returned true
+  }
+
   storage.change((state, tx) => {
     tx.allow_when_full()
     state.cancel(id, tx.now)

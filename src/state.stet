@@ -340,6 +340,10 @@ pub fn State.release(edit self, id: UploadId, now: Moment) {
 // Frees what's reserved for an unfinished upload or owed to it, and ends its protection, so that a
 // later change can remove its pieces.
 pub fn State.cancel(edit self, id: UploadId, now: Moment) {
+  claim succeeds == ((old @uploads).row(id) is some(row) and row.phase is not :finished | :released)
+  claim if succeeds { @uploads.row(id) is some(row) and row.phase is :cancelled }
+  claim @uploads.differs_only_at(old @uploads, id) and @scores == old @scores
+
   found = @upload(id)
   var cancelled = copy found
   cancelled.cancel(now)
@@ -354,6 +358,14 @@ pub fn State.clear_some(
   now: Moment,
   max_pieces: Size = pieces_per_change,
 ) -> Bool {
+  claim if succeeds {
+    @uploads.row(id) is some(row) and result == (row.pieces == 0)
+  }
+
+  claim if succeeds {
+    @uploads.differs_only_at(old @uploads, id) and @scores == old @scores
+  }
+
   found = @upload(id)
   if not found.is_unwanted() and now < found.since + upload.remembered_for {
     panic("only an unwanted or an expired upload is cleared")

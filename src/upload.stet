@@ -151,6 +151,7 @@ pub fn Upload.chore_due(self) -> Moment? {
 // back before the server can tell that its old connection is dead.
 pub fn Upload.open(edit self, take attempt: Attempt, now: Moment) {
   require not @is_done() and @phase is not :cancelled
+  claim @phase is :admitted(_) | :active(_)
 
   @phase = if @phase is :active(_) { :active(attempt) } else { :admitted(attempt) }
   @attempts += 1
@@ -158,11 +159,15 @@ pub fn Upload.open(edit self, take attempt: Attempt, now: Moment) {
 }
 
 pub fn Upload.activate(edit self) {
+  claim @phase is :active(_)
+
   :admitted(attempt) = @phase else panic("only an admitted sender waits for room")
   @phase = :active(attempt)
 }
 
 pub fn Upload.add_piece(edit self, attempt: AttemptId, offset: Int, length: Int, now: Moment) {
+  claim @phase == old @phase or @phase is :finished
+
   if @phase is not :active(_) or not @is_sent_by(attempt) { fail Rejection.ended }
   if offset != @stored() or length != min(piece_size, @size - offset) { fail Rejection.piece }
 
@@ -190,6 +195,7 @@ pub fn Upload.release(edit self, now: Moment) {
   @since = now
 }
 
+// The rules let a cancel break any promise, so the other steps claim that they never lead to one.
 pub fn Upload.cancel(edit self, now: Moment) {
   match @phase {
     :unopened | :admitted(_) | :active(_) | :away(_) => {
