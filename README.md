@@ -58,7 +58,35 @@ that `OPEN` gives, which may be before pieces that were confirmed on an earlier 
 
 An error is `ERR word`. Try again later after `full` (no room just now), `busy` (too many
 connections) or `down` (a disk fault, so the request may or may not have taken effect).
-src/rejection.stet explains the other words.
+src/rejection.stet explains the other words. If `down` persists, see the next section.
+
+## If a file is damaged
+The server can neither read nor remove a piece that's damaged on disk, and doesn't work around it.
+Whatever needs that piece gets `ERR down`, and neither waiting nor a restart helps. Once the piece is
+the next to be trimmed or cleared, that's every `OPEN` that needs room. Once it's due to be cleared,
+other uploads aren't forgotten any more either. So `CANCEL` and `RELEASE` are no cure: they're saved,
+but get `ERR down`, and put the piece first in line.
+
+The log tells this from a passing fault. It has one of these, again after each restart:
+
+    task stopped: Panic at … "the task gave up", with code damaged_row
+    can't read a piece: saved rows can't be read because they're damaged
+    store: 9734790582.table is damaged, so reads of some of its rows fail …
+
+Don't delete that file, or the server exits with 4. Without a backup, start afresh like this:
+
+1. If the disk has room, restart with a `--capacity` so large that no `OPEN` needs a trim, and give
+   senders time to finish. This only buys time, since the store warns that its writes will stop.
+2. Restart on a `--listen` address that only the site knows, so that nobody is told `DONE` after the
+   next step. Don't lower `--capacity` yet, since a start that has to remove the piece fails.
+3. Have the site `READ` and `RELEASE` all that `FINISHED` lists, until it lists nothing. A `RELEASE`
+   may get `ERR down` even for an intact video, and still takes it off the list.
+4. Stop the server, run `mv data data.damaged`, and start it with its usual settings.
+
+The site loses each finished video for which a `READ` got `ERR down`, although its sender was told
+`DONE`, so it has to ask for those again. Senders lose every unfinished upload, held or not. All the
+old ids and tickets get `ERR unknown`, so the site has to `CREATE` new ones, and their senders start
+from the first byte. The figures in `REPORT` and the history behind `ODDS` start from nothing.
 
 ## How it chooses
 A kept byte saves a resend only if its sender returns, so pieces are taken from the end of the

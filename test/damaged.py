@@ -1,5 +1,5 @@
 #!/usr/bin/env python3
-"""One piece is damaged on disk. What needs it gets ERR down, and the other videos can be collected."""
+"""One piece is damaged on disk. What needs it gets ERR down, and README.md's steps for that work."""
 import pathlib
 import sys
 import time
@@ -30,10 +30,18 @@ def rejection_of(command):
         return str(rejection)
 
 
+def rejection_of_sending(video):
+    try:
+        video.send()
+    except client.Rejected as rejection:
+        return str(rejection)
+
+
 with server(CAPACITY) as process:
-    damaged, intact = Video(1900 * PIECE), Video(PIECE)
+    damaged, intact, unfinished = Video(1900 * PIECE), Video(PIECE), Video(2 * PIECE)
     for video in [damaged, intact]:
         video.send()
+    unfinished.send(1)
     deadline = time.monotonic() + 60
     while not any(pathlib.Path("data").rglob("*.table")) and time.monotonic() < deadline:
         time.sleep(0.1)
@@ -49,3 +57,26 @@ with server(CAPACITY) as process:
     assert process.poll() is None, "the server has stopped"
     with site() as connection:
         assert list(connection.pieces(intact.id)) == [intact.read_at(0, PIECE)]
+
+with open("log", "w") as log, server(CAPACITY, log=log):
+    needs_room = Video(CAPACITY - PIECE)
+    assert rejection_of_sending(needs_room) == "down"
+assert "damaged_row" in pathlib.Path("log").read_text()
+
+# A larger area lets senders finish, and then the site collects all that's left.
+with server(2 * CAPACITY), site() as connection:
+    assert needs_room.send() == (0, needs_room.size)
+    assert connection.listing("FINISHED") == [f"{it.id} {it.size}" for it in [intact, needs_room]]
+    intact.check_and_release()
+    needs_room.check()
+
+    # To remove many pieces, the store reads around them. The ids decide if that reaches the damage.
+    assert rejection_of(f"RELEASE {needs_room.id}") in [None, "down"]
+    assert connection.listing("FINISHED") == []
+
+pathlib.Path("data").rename("data.damaged")
+with server(CAPACITY):
+    assert rejection_of_sending(unfinished) == rejection_of_sending(intact) == "unknown"
+    replacement = Video(CAPACITY)
+    assert replacement.send() == (0, CAPACITY)
+    replacement.check_and_release()

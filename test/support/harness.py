@@ -16,11 +16,11 @@ ADDRESS = f"127.0.0.1:{os.environ['PORT']}"
 
 
 @contextlib.contextmanager
-def server(capacity, hold="0s", max_files=None):
+def server(capacity, hold="0s", max_files=None, log=None):
     command = [os.environ["PROGRAM"], "--listen", ADDRESS, "--capacity", str(capacity), "--hold", hold]
     env = {**os.environ, "TOKENS": f"site:{TOKEN}"}
     limit = max_files and (lambda: resource.setrlimit(resource.RLIMIT_NOFILE, (max_files, max_files)))
-    with subprocess.Popen(command, env=env, stdout=subprocess.PIPE, preexec_fn=limit) as process:
+    with subprocess.Popen(command, env=env, stdout=subprocess.PIPE, stderr=log, preexec_fn=limit) as process:
         try:
             assert process.stdout.readline().startswith(b"listening"), "the server didn't start"
             yield process
@@ -53,9 +53,13 @@ class Video:
     def send(self, max_pieces=None):
         return client.send(ADDRESS, self.ticket, self.size, self.read_at, max_pieces)
 
-    def check_and_release(self):
+    def check(self):
         with site() as connection:
             offsets = range(0, self.size, PIECE)
             for offset, piece in zip(offsets, connection.pieces(self.id), strict=True):
                 assert piece == self.read_at(offset, min(PIECE, self.size - offset)), offset
+
+    def check_and_release(self):
+        self.check()
+        with site() as connection:
             connection.ask(f"RELEASE {self.id}")
