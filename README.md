@@ -28,7 +28,7 @@ She returns, and continues from what's left:
 |-|-|
 | `--listen HOST:PORT` | Where clients connect. There's no TLS, so put a proxy that has it in front. |
 | `--capacity BYTES` | The holding area. It counts video bytes, and the files can take three times that, plus 350 MB. |
-| `--hold DURATION` | How long an upload is safe after its sender leaves: 15m by default, and 24h at most. |
+| `--hold DURATION` | How long an upload is safe after its sender leaves: 15m by default, and 24h at most. If a crash or a shutdown cuts the sender off, it starts at the restart. |
 | `--data FOLDER` | Where everything is saved: `data` by default. |
 | `TOKENS` | The site's and the operators' tokens, as `NAME:TOKEN,NAME:TOKEN`. |
 
@@ -43,16 +43,19 @@ it's their first visit or a return, and ends after `DONE`, `PAUSE` or any error.
 | `PAUSE` | `OK offset`. Hanging up has the same effect. |
 
 Pieces go in order, and each is 65,536 bytes, apart from the last. Always continue from the offset
-that `OPEN` gives, which may be before pieces that were confirmed on an earlier visit.
+that `OPEN` gives, which may be before pieces that were confirmed on an earlier visit. `OPEN` gets
+`ERR size` while the upload is larger than the holding area, and any request gets `ERR cancelled`
+once the site has cancelled it.
 
 | The site or an operator sends | The reply |
 |-|-|
 | `AUTH token`, first | `OK` |
 | `CREATE size` | `OK id ticket`. Keep the id, and give the ticket to the sender. |
-| `STATUS id` | `OK phase stored size`. The phase is `unopened`, `active`, `away`, `finished` or `released`. |
+| `STATUS id` | `OK phase stored size`. The phase is `unopened`, `active`, `away`, `finished`, `released` or `cancelled`. |
 | `FINISHED` | `OK n`, and n lines of `id size`: the 1,000 that have waited longest, at most |
 | `READ id offset` | `OK length`, and then the piece of a finished upload that begins there |
 | `RELEASE id` | `OK` once a finished upload's room is free |
+| `CANCEL id` | `OK` once an unfinished upload is cancelled for good, and all of its room is free. It's too late after `DONE`, and gets `ERR finished` or `ERR released`. |
 | `REPORT` | `OK n`, and n lines on the use of the area and on how the policy compares |
 | `ODDS` | `OK n`, and a table of each kind of sender's chance of returning, by idle time |
 
@@ -105,7 +108,9 @@ These hold for every change to the saved data, including any that's added later,
 library's store does what it says:
 - An upload loses no piece while it's active, inside its holding time, or finished and not yet
   released. A holding time goes by the machine's clock, and is never cut short unless its sender
-  returns.
+  returns or the upload is cancelled.
+- A finished upload is never cancelled. A cancelled one stays so until it's forgotten, gains no piece,
+  and has no room reserved for it or owed to it.
 - The pieces that are saved are exactly those that each upload's record counts, each at its full
   length. An upload only gains a piece while it's active, and a saved piece's bytes never change.
 - Stored and reserved bytes together never exceed the holding area, and a sender who may send has
@@ -113,36 +118,44 @@ library's store does what it says:
 - An upload is only forgotten after seven idle days. It keeps its size, it can't be released until
   it's finished, and it never goes back to being unfinished.
 - A change that trims leaves less than one piece free, beyond the room that's owed to senders who
-  have been admitted and are waiting for it. Clearing a released or an expired upload isn't a trim.
-- Nobody is trimmed while a released upload still takes up room.
+  have been admitted and are waiting for it. Clearing a released, a cancelled or an expired upload
+  isn't a trim.
+- Nobody is trimmed while a released or a cancelled upload still takes up room.
 
 They're also checked before each change is saved, apart from the match between pieces and records,
-and that a sender's missing bytes are reserved.
+and which uploads have room reserved or owed.
 
 These are proved of the commands:
 - The bytes that `PUT` saves are ones that it read from a connection, unchanged. They're saved at the
   offset that was asked for, and only for the upload's current attempt. Reading a piece returns
   what's saved there, and opening an upload returns the offset that its record has.
-- While the server runs, an attempt is only ended by a sender's connection, or once it's no longer
-  listed as connected. The holding area's size is only set as the server starts.
+- While the server runs, an attempt is only ended by a cancel, by a sender's connection, or once it's
+  no longer listed as connected. The holding area's size is only set as the server starts.
+- Admitting a sender fails with `size` just when their upload is unfinished, isn't cancelled and is
+  larger than the area. A refusal at that step changes nothing.
+- `CANCEL` cancels only the upload that it names, and succeeds only once the last of its pieces has
+  been removed. Neither step changes another upload or adds to either policy's figures.
 - Adding to the figures in `REPORT` can't overflow.
 - No command of the site's runs until a token has been accepted on that connection. Only those
-  commands call the functions that create an upload, read a piece out or release one.
+  commands call the functions that create, release or cancel an upload, or read a piece out.
 
 The rest is only tested:
 - Parsing requests and wording replies, so also that the offset and the bytes above are the ones that
   a client is sent. That an upload is active for as long as its sender is connected, and that the
   holding time and the area's size are the ones in the settings.
 - That a sender who can fit is let in, and that one who was admitted gets their room however many
-  steps it takes and whoever else arrives. That the least promising go first, and the baseline.
-  These are compared with a plain model.
-- That confirmed pieces and trims survive crashes, power failures and disk faults, that a piece
-  that can't be read gets `ERR down`, and that races between senders end well.
+  steps it takes and whoever else arrives. That the least promising go first, the baseline, and how a
+  cancel counts in the estimates. These are compared with a plain model.
+- That a shutdown leaves the senders whom it cuts off their whole holding time, and that a connected
+  sender is told of a cancel.
+- That confirmed pieces, trims and cancels survive crashes, power failures and disk faults, that a
+  piece that can't be read gets `ERR down`, and that races between senders, or with a cancel, end
+  well.
 - The limits and timeouts, jumps of the clock, that idle uploads do get forgotten, and that no token,
   ticket or video reaches a stranger or the log.
 - That letting a sender in, or refusing one, stays quick among 100,000 other uploads.
 - The estimates. On one simulated crowd with strong habits, senders lose less than half of what they
   would by dropping the oldest. It hasn't met real traffic.
 
-The scripts in test/ run a crowd, a long trim, too many connections and a damaged file against the
-built server, and slow/largest.py the largest sizes.
+The scripts in test/ run a crowd, a long trim, too many connections, shutdowns, racing cancels and a
+damaged file against the built server, and slow/largest.py the largest sizes.

@@ -36,7 +36,8 @@ claim never uses upload.Upload.cancel except [state.State.cancel]
 // The holding area only changes its size as the server starts.
 claim never uses state.State.resize except [set_capacity]
 
-// Once the server is up, an attempt is only ended by its own connection, or after that has closed.
+// Once the server is up, and short of a cancel, an attempt is only ended by its own connection, or
+// after that has closed.
 claim never uses upload.Upload.leave except [
   sender.serve,
   upkeep.end_abandoned_attempts,
