@@ -5,7 +5,7 @@ None.
 
 ## Rules that must always hold
 1. Unless the site cancels my upload, it loses nothing while I'm sending it, or during the holding
-   time that I was promised, even across a shutdown.
+   time that I was promised, even across a shutdown, and whatever policy is chosen or switched to.
 2. When I come back, the server really holds every byte before the place where it tells me to
    continue.
 3. Stored and reserved bytes together never exceed the holding area.
@@ -14,9 +14,12 @@ None.
 5. Trimming never costs me my upload: I can still resume it, unless the site cancels it. Once I've
    been told `DONE`, no cancel takes it, and it's kept whole until the site releases it.
 6. Nobody is trimmed needlessly: no more pieces go than the room that's needed, and the least
-   promising go first.
+   promising go first, as the chosen policy ranks them.
 7. Once a cancel is confirmed, that upload never takes room again, even after a crash. A cancel
    touches only the upload that it names.
+8. A trial never changes what's really stored, or who is let in.
+9. If my server has always had one policy, that policy's trial shows exactly the real figures, unless
+   something changes in the middle of a removal that takes several steps.
 
 ## Other rules
 - Only a caller with a token creates or cancels an upload. The site and the operators use the same
@@ -50,8 +53,8 @@ None.
   trimmed stays so.
 - Room comes first from released and cancelled uploads whose pieces are still being removed, and
   then from any whose seven days are over.
-- Every return counts in the estimates and in `REPORT`, even one that sends nothing, and it counts
-  before anyone is trimmed for it.
+- Every return counts in the estimates, in `REPORT` and in `TRIALS`, even one that sends nothing, and
+  it counts before anyone is trimmed for it, really or in a trial.
 - Restarting with a smaller `--capacity` trims to fit. If what's protected doesn't fit, the server
   exits with 2.
 - While an unfinished upload is larger than the area, its `OPEN` gets `ERR size` and changes nothing.
@@ -65,5 +68,20 @@ None.
   Other cancels leave the estimates alone.
 - The baseline drops whole uploads, the longest idle first, and keeps the same promises to active and
   held uploads.
-- History and scores cover all time, and old returns count as much as new ones. A figure in
-  `REPORT` stops growing at 2^56.
+- History and `REPORT` cover all time, and old returns count as much as new ones. `TRIALS reset`
+  zeroes only the figures in `TRIALS`. A figure in either stops growing at 2^56.
+- A policy only sets the order of trimming. A switch trims nobody, and changes no figure and no
+  trial. Every later trim goes by it, including the rest of a long trim and the trim at a restart.
+- Under `soon`, a band's figure is the highest chance of returning per hour, from its start to its
+  own end or a later band's, but never above an earlier band's figure. After seven days it's 0.
+- The trials share the real area, promises and history. When a sender leaves, each holds all the
+  pieces up to where they left, even those that it had trimmed before.
+- When a sender is admitted or the area is lowered, each trial at once trims the fewest pieces that
+  make it fit, whether or not the server has to. `ERR full` and takeovers score nothing.
+- If the clock is set back so that a trial can't fit, it trims all that it may, and the rest at a
+  later admission.
+- A cancel, a release and forgetting free the upload's room in every trial, and add to no figure.
+  While an expired upload's pieces are being cleared, no trial holds more of it than the server does.
+- Data from before the trials opens with `odds`, with `TRIALS` at 0, and with each trial holding
+  what's really stored. The baseline goes on as it was.
+- A wrong `POLICY` or `TRIALS` line closes the connection, as any `ERR syntax` does.
