@@ -47,8 +47,12 @@ fn smoothed_rate(returns: Int, observed: Int, prior: F64) -> F64 {
   (F64(returns) + prior * prior_weight) / (F64(observed) + prior_weight)
 }
 
-// For each cohort, the chance of a return after reaching each band.
-pub type Forecast { chances: Map<Cohort, [F64; band_count]> }
+type ByBand = [F64; band_count]
+
+// What to expect of a cohort's senders once they've reached each band.
+data Outlook { chances: ByBand, returns_per_hour: ByBand }
+
+pub type Forecast { outlooks: Map<Cohort, Outlook> }
 
 pub fn Forecast.new(evidence_for: fn(Cohort) -> Evidence) -> Forecast {
   evidence = cohorts.map(cohort => evidence_for(cohort))
@@ -61,29 +65,75 @@ pub fn Forecast.new(evidence_for: fn(Cohort) -> Evidence) -> Forecast {
     ),
   )
 
-  var chances = Map<Cohort, [F64; band_count]>()
+  var outlooks = Map<Cohort, Outlook>()
   for i, cohort in cohorts {
-    chances[cohort] = chances_by_band(evidence[i], overall_rates)
+    rates = rates_by_band(evidence[i], overall_rates)
+    outlooks[cohort] = Outlook {
+      chances: chances_by_band(rates),
+      returns_per_hour: returns_per_hour_by_band(rates),
+    }
   }
 
-  Forecast { chances }
+  Forecast { outlooks }
 }
 
-fn chances_by_band(evidence: Evidence, overall_rates: [F64]) -> [F64; band_count] {
+fn rates_by_band(evidence: Evidence, overall_rates: [F64]) -> ByBand {
+  var rates = [0.0; band_count]
+  for band in 0..band_count {
+    rates[band] =
+      smoothed_rate(evidence.endings.returns[band], evidence.observed(band), overall_rates[band])
+  }
+
+  rates
+}
+
+fn chances_by_band(rates: ByBand) -> ByBand {
   var chances = [0.0; band_count], stays_away = 1.0
   for band in reverse 0..band_count {
-    rate =
-      smoothed_rate(evidence.endings.returns[band], evidence.observed(band), overall_rates[band])
-    stays_away *= 1.0 - rate
+    stays_away *= 1.0 - rates[band]
     chances[band] = 1.0 - stays_away
   }
 
   chances
 }
 
+fn returns_per_hour_by_band(rates: ByBand) -> ByBand {
+  var figures = [0.0; band_count], lowest = F64.infinity()
+  for band in 0..band_count {
+    lowest = min(lowest, best_returns_per_hour(rates, band))
+    figures[band] = lowest
+  }
+
+  figures
+}
+
+// For a sender at the start of that band, the highest chance per hour of waiting to any band's end.
+fn best_returns_per_hour(rates: ByBand, first: Size) -> F64 {
+  var best = 0.0, stays_away = 1.0
+  for last in first..band_count {
+    stays_away *= 1.0 - rates[last]
+    hours = (band_ends[last] - band_start(first)).float_seconds() / 3_600.0
+    best = max(best, (1.0 - stays_away) / hours)
+  }
+
+  best
+}
+
 // Within a cohort, this never rises with idle time.
 pub fn Forecast.chance(self, cohort: Cohort, idle: Duration) -> F64 {
+  figure_at(@outlook(cohort).chances, idle)
+}
+
+// Nor does this.
+pub fn Forecast.returns_per_hour(self, cohort: Cohort, idle: Duration) -> F64 {
+  figure_at(@outlook(cohort).returns_per_hour, idle)
+}
+
+fn Forecast.outlook(self, cohort: Cohort) -> read Outlook {
+  @outlooks.get(cohort) else panic("`cohorts` lists every cohort")
+}
+
+fn figure_at(figures: ByBand, idle: Duration) -> F64 {
   if idle >= band_ends[band_count - 1] { return 0.0 }  // The upload is about to be forgotten.
-  chances = @chances.get(cohort) else panic("`cohorts` lists every cohort")
-  chances[band_of(idle)]
+  figures[band_of(idle)]
 }

@@ -66,3 +66,57 @@ test "a chance is between 0 and 1, and never rises with idle time" (
     }
   }
 }
+
+// ## Returns per hour
+
+fn per_hour_in_first_bands(forecast: Forecast, cohort: Cohort) -> List<Text> {
+  [0s, 15m, 1h].map(idle => forecast.returns_per_hour(cohort, idle).to_fixed(3))
+}
+
+test "with no history, the returns per hour are the first guess over the band's length" {
+  forecast = forecast_from(seen(0, 0), seen(0, 0))
+  expect per_hour_in_first_bands(forecast, early) == ["0.400", "0.133", "0.050"]
+  expect forecast.returns_per_hour(early, 14m) == forecast.returns_per_hour(early, 0s)
+  expect forecast.returns_per_hour(early, 168h - 1ms).to_fixed(5) == "0.00139"
+  expect forecast.returns_per_hour(early, 168h) == 0.0
+}
+
+test "a later band's returns count toward an earlier band's figure, and never rise above it" {
+  var prompt = seen(0, 0)
+  for _ in 0..5 { prompt.endings.add_return(30m) }
+  expect per_hour_in_first_bands(forecast_from(prompt, seen(0, 0)), early)
+    == ["0.781", "0.781", "0.050"]
+
+  rates = rates_by_band(prompt, [0.05, 0.55] + List.filled(7, 0.1))
+  expect rates[..2].map(rate => rate.to_fixed(3)) == ["0.025", "0.775"]
+  expect best_returns_per_hour(rates, 1).to_fixed(3) == "1.033"
+}
+
+test "the returns per hour are never negative, and never rise with idle time" (
+  of_early: Evidence,
+  of_late: Evidence,
+) {
+  forecast = forecast_from(of_early, of_late)
+  for cohort in cohorts {
+    var earlier = 4.0  // Everyone is back within the first quarter of an hour.
+    for band in 0..band_count {
+      figure = forecast.returns_per_hour(cohort, band_start(band))
+      expect 0.0 <= figure <= earlier
+      earlier = figure
+    }
+  }
+}
+
+// In the ticket's setup, one sender of each of two cohorts came straight back, and one never did.
+test "the returns per hour can rank cohorts in another order than their chances" {
+  in_quarter = [1, 2, 3].map(quarter => Cohort { quarter, attempts: 1 })
+  forecast = Forecast(cohort => {
+    var evidence = seen(0, if cohort == in_quarter[1] { 1 } else { 0 })
+    if in_quarter[..2].has(cohort) { evidence.endings.add_return(0s) }
+    evidence
+  })
+
+  expect in_quarter.map(it => forecast.chance(it, 0s).to_fixed(2)) == ["0.71", "0.64", "0.66"]
+  expect in_quarter.map(it => forecast.returns_per_hour(it, 0s).to_fixed(2))
+    == ["1.71", "1.46", "1.25"]
+}
