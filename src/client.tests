@@ -114,6 +114,13 @@ pub fn Video.arrived_intact(self) -> Bool {
   true
 }
 
+// Sends all of a new video, which the site then releases.
+pub fn deliver(name: Str, pieces: Int) {
+  video = create(name, pieces * piece)
+  video.finish()
+  expect ask("RELEASE {video.id}") == "OK"
+}
+
 // Sends some of a new video's pieces, and leaves.
 pub fn abandon(name: Str, sent: Int, of: Int) -> Video {
   video = create(name, of * piece)
@@ -121,3 +128,18 @@ pub fn abandon(name: Str, sent: Int, of: Int) -> Video {
   expect video.pause().starts_with("OK")
   video
 }
+
+// Makes a history after which `odds` trims Bo first, `soon` Cy, and `idle` Ann. Returns those
+// three, who have sent one, two and three pieces of four.
+pub fn three_who_rank_differently() -> List<Video> {
+  for sent in [1, 2] {
+    regular = abandon("regular", sent, of: 4)
+    regular.finish()
+    expect ask("RELEASE {regular.id}") == "OK"
+  }
+
+  expect abandon("quitter", 2, of: 4).cancel() == "OK"
+  [abandon("ann", 1, of: 4), abandon("bo", 2, of: 4), abandon("cy", 3, of: 4)]
+}
+
+pub fn pieces_held(videos: [Video]) -> List<Int> { videos.map(video => video.pieces_held()) }

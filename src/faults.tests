@@ -74,3 +74,18 @@ test "whatever fails during a cancel, the upload either can be finished or is go
     }
   })
 }
+
+test "whatever fails during a switch, one that was confirmed is kept" {
+  set_time_limit(120s)
+  with_server(2, () => {
+    reply = simulate(() => {
+      _ = client.send("operator", "AUTH {client.site_token}")
+      client.send("operator", "POLICY soon")
+    })
+
+    power_loss()
+    start([])
+    kept = client.ask("POLICY")
+    expect kept == "OK soon" or (kept == "OK odds" and reply != "OK soon")
+  })
+}

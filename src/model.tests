@@ -3,6 +3,7 @@
 import sim
 import ./admission
 import ./forecast { Cohort, Endings, Evidence, Forecast }
+import ./policy { Policy }
 import ./state { State }
 import ./upload { Attempt }
 
@@ -27,6 +28,7 @@ data PastAbsence { cohort: Cohort, returned_after: Duration? }
 
 type Model {
   now: Moment = Moment.epoch(),
+  policy: Policy = :odds,
   videos: Map<Text, Video> = Map(),
   past: List<PastAbsence> = [],
   discarded: (Int, Int) = (0, 0),  // by the policy, and by the baseline
@@ -56,8 +58,13 @@ fn Video.is_exposed(self, now: Moment) -> Bool { @stage is :away and now - @sinc
 fn Video.has_expired(self, now: Moment) -> Bool { now - @since >= 168h }
 
 // There's no point in keeping the pieces of an upload that's about to be forgotten.
-fn Video.promise(self, odds: Forecast, now: Moment) -> F64 {
-  if @has_expired(now) { 0.0 } else { odds.chance(@cohort(), now - @since) }
+fn Video.promise(self, policy: Policy, odds: Forecast, now: Moment) -> F64 {
+  match policy {
+    :idle => -(now - @since).float_seconds()
+    :odds | :soon if @has_expired(now) => 0.0
+    :odds => odds.chance(@cohort(), now - @since)
+    :soon => odds.returns_per_hour(@cohort(), now - @since)
+  }
 }
 
 fn Video.leave(edit self, now: Moment) {
@@ -125,7 +132,7 @@ fn Model.make_room(edit self, id: Text, max_pieces: Int) {
     if @has_room_for(id) { break }
     victim = @videos.keys()
         .filter(key => @videos[key].is_exposed(@now) and @videos[key].stored > 0)
-        .min_by(key => (@videos[key].promise(odds, @now), @videos[key].since))
+        .min_by(key => (@videos[key].promise(@policy, odds, @now), @videos[key].since))
       else panic("there was enough to trim")
     @videos[victim].stored -= piece
     @discarded.0 += piece
@@ -256,6 +263,11 @@ fn let_time_pass(edit state: State, edit model: Model) {
   model.now += sim.one_of([15m, 15m, 2h, 2h, 9h, 60h])
 }
 
+fn switch_policy(edit state: State, edit model: Model) {
+  model.policy = sim.one_of(Policy.all)
+  state.switch_policy(model.policy)
+}
+
 fn expect_same(state: State, model: Model) {
   expect state.uploads.size() == model.videos.size
   for id, video in model.videos {
@@ -293,6 +305,8 @@ fn compare_with_model(max_pieces: Size) {
 
       // A cancelled upload is out of play for seven days, so these are rare.
       if Sim.below(25) == 0 { cancel(edit state, edit model, id) }
+
+      if Sim.below(20) == 0 { switch_policy(edit state, edit model) }
 
       model.now += 1ms
       if Sim.below(2) == 0 { proceed(edit state, edit model, max_pieces) }

@@ -1,5 +1,6 @@
 // Parses the lines that clients send. README.md describes the commands.
 import server/listener
+import ./policy { Policy }
 import ./rejection { Rejection }
 import ./ticket { Ticket, UploadId }
 
@@ -19,6 +20,8 @@ pub type StaffCommand =
   | cancel(UploadId)
   | report
   | odds
+  | policy
+  | switch_policy(Policy)
 
 // Waits for the next line. A shutdown doesn't wait for a connection that is waiting here.
 pub fn next_line(edit connection: listener.Connection) -> Text {
@@ -52,6 +55,8 @@ pub fn parse_staff_command(line: Str) -> StaffCommand {
     ["CANCEL", id] => :cancel(id)
     ["REPORT"] => :report
     ["ODDS"] => :odds
+    ["POLICY"] => :policy
+    ["POLICY", name] => :switch_policy(Policy.from_name(name) else fail Rejection.syntax)
     else => fail Rejection.syntax
   }
 }

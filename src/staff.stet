@@ -2,6 +2,7 @@
 import server/auth_throttle
 import server/config
 import server/listener
+import ./policy { Policy }
 import ./protocol { StaffCommand }
 import ./rejection { Rejection }
 import ./reports
@@ -45,6 +46,8 @@ fn run(command: StaffCommand) -> List<u8> {
     :cancel(id) => cancel_upload(id)
     :report => listing(reports.summary(database.state()))
     :odds => listing(reports.odds(database.state(), Clock.now()))
+    :policy => line("OK {database.state().policy.name}")
+    :switch_policy(chosen) => switch_policy(chosen)
   }
 }
 
@@ -90,6 +93,15 @@ fn clear(id: UploadId) {
 
     if is_empty { return }
   }
+}
+
+fn switch_policy(chosen: Policy) -> List<u8> {
+  storage.change((state, tx) => {
+    tx.allow_when_full()
+    state.switch_policy(chosen)
+  })
+
+  line("OK {chosen.name}")
 }
 
 fn line(text: Str) -> List<u8> { concat([text, "\n"]) }

@@ -2,6 +2,7 @@
 import server/saved_state
 import server/store
 import ./forecast { band_ends, Cohort, Endings, Evidence, Forecast }
+import ./policy { Policy }
 import ./rejection { Rejection }
 import ./row_rules {
   grows_by_sending, honors_promise, is_trim, moves_in_order, remembers, spares_protected,
@@ -69,6 +70,7 @@ pub type State {
   pub readonly owed: Int = 0,
   baseline_room: Int = 0,
   pub readonly scores: Scores = Scores {},
+  pub readonly policy: Policy = :odds,
 }
 
 pub State is store.Tables
@@ -448,6 +450,8 @@ pub fn State.evidence(self, cohort: Cohort, now: Moment) -> Evidence {
 pub fn State.forecast(self, now: Moment) -> Forecast { Forecast(cohort => @evidence(cohort, now)) }
 
 // ## Trimming
+
+pub fn State.switch_policy(edit self, policy: Policy) { @policy = policy }
 
 // The pieces of all the uploads whose senders are away, and whose holding time is over.
 pub fn State.exposed_pieces(self, now: Moment) -> Int {

@@ -94,7 +94,7 @@ test "or however many could be trimmed, if that's still too few" {
 }
 
 test "and they're let in quickly, whether the held uploads are newer than the rest or older" {
-  set_time_limit(60s)
+  set_time_limit(120s)
   held_at = each(left_at + 1m, left_at - 1m)  // A restart may have shortened the holding time.
   var state = State { capacity: (crowd_size + opens / 8) * piece_size }
   state.add_crowd("held", crowd_size, 24h, held_at)

@@ -1,5 +1,5 @@
-// Chooses what to trim. A byte that's kept saves a resend only if its sender returns, so the bytes
-// to lose are those with the lowest chance of that, however large their upload is.
+// Chooses what to trim: the bytes that the policy finds least promising, however large their upload
+// is.
 import ./forecast { Cohort, cohorts }
 import ./rejection { Rejection }
 import ./state { pieces_per_change, State }
@@ -74,13 +74,13 @@ pub fn can_free(state: State, needed: Int, spared: UploadId?, now: Moment) -> Bo
   needed <= state.free() + state.left_to_clear() + pieces * piece_size
 }
 
-// Within a cohort, the longest idle are the least likely to return. So there's no need to look
-// past those that have enough pieces between them.
+// Within a cohort, the longest idle are the least promising. So there's no need to look past those
+// that have enough pieces between them.
 fn least_promising(state: State, pieces: Int, now: Moment) -> List<Candidate> {
   odds = state.forecast(now)
   candidates = state.holds_in_use()
     .flat_map(hold => cohorts.flat_map(cohort => longest_idle(state, hold, cohort, pieces, now)))
-  candidates.sorted_by(it => (odds.chance(it.cohort, now - it.left_at), it.left_at))
+  candidates.sorted_by(it => (state.policy.promise(odds, it.cohort, now - it.left_at), it.left_at))
 }
 
 // The cohort's uploads with that holding time that may be trimmed, until they have that many pieces

@@ -1,0 +1,93 @@
+import server/scenarios { close, move_clock, power_loss, send_sigterm, start }
+import ./client {
+  abandon, ask, create, deliver, flags, piece, pieces_held, send, site_token,
+  three_who_rank_differently, with_hold, with_server,
+}
+
+with scenarios
+
+test "the policy is odds until it's switched, and a switch survives a power failure" {
+  name = each(Policy.all).name
+  with_server(4, () => {
+    expect ask("POLICY") == "OK odds"
+    expect ask("POLICY {name}") == "OK {name}"
+    power_loss()
+    start([])
+    expect ask("POLICY") == "OK {name}"
+  })
+}
+
+test "each policy trims in its own order, and a switch changes nothing else" {
+  (name, expected) = each(("odds", [1, 1, 3]), ("soon", [1, 2, 2]), ("idle", [0, 2, 3]))
+  with_hold(0s, () => {
+    away = three_who_rank_differently()
+    shown = (ask("REPORT"), ask("ODDS"))
+    expect ask("POLICY {name}") == "OK {name}"
+    expect (ask("REPORT"), ask("ODDS")) == shown
+
+    deliver("di", 5)
+    expect pieces_held(away) == expected
+    expect away[1].open() == "OK {expected[1] * piece} 262144 65536 0"
+  })
+}
+
+test "the trim at a restart goes by the chosen policy" {
+  with_hold(0s, () => {
+    away = three_who_rank_differently()
+    expect ask("POLICY soon") == "OK soon"
+    send_sigterm()
+    start(flags(4 * piece) + ["--hold", "0s"])
+    expect pieces_held(away) == [1, 2, 1]
+  })
+}
+
+test "so does the rest of a long trim" {
+  with_server(300, () => {
+    regular = abandon("regular", 3, of: 4)
+    move_clock(2h)
+    regular.finish()
+    expect ask("RELEASE {regular.id}") == "OK"
+
+    // Ann is in the regular's cohort, so `odds` begins with Bo although she left first.
+    away = [abandon("ann", 30, of: 40), abandon("bo", 150, of: 250)]
+    large = create("large", 260 * piece)
+    move_clock(1h)
+    expect send("operator", "AUTH {site_token}") == "OK"
+    large.begin_opening()
+    expect send("operator", "POLICY idle") == "OK idle"
+    expect large.await_reply() == "OK 0 {large.size} 65536 900"
+    expect pieces_held(away) == [30 - 12, 150 - 128]
+  })
+}
+
+test "no policy and no switch trims an upload that's active or held" {
+  is_active = each(false, true)
+  with_hold(15m, () => {
+    (ann, bo) = (create("ann", 8 * piece), create("bo", 8 * piece))
+    ann.send_up_to(6)
+    if not is_active { expect ann.pause() == "OK 393216" }
+    for name in ["soon", "idle", "odds"] {
+      expect ask("POLICY {name}") == "OK {name}"
+      expect bo.open() == "ERR full"
+      expect ann.pieces_held() == 6
+    }
+  })
+}
+
+test "only a known policy can be chosen, and only with a token" {
+  with_server(4, () => {
+    for line in ["POLICY oldest", "POLICY real", "POLICY IDLE", "POLICY soon idle"] {
+      expect ask(line) == "ERR syntax"
+    }
+
+    ann = create("ann", 5)
+    for line in ["POLICY", "POLICY idle"] {
+      expect send("stranger", line) == "ERR syntax"
+      close("stranger")
+      ann.send_up_to(0)
+      expect send("ann", line) == "ERR syntax"
+    }
+
+    expect ask("POLICY") == "OK odds"
+  })
+}
