@@ -3,6 +3,7 @@
 import ./rejection { Rejection }
 import ./state { pieces_per_change, State }
 import ./ticket { UploadId }
+import ./trials
 import ./trimming
 import ./upload { Attempt, AttemptId, piece_size, Upload }
 
@@ -31,6 +32,7 @@ pub fn admit(edit state: State, id: UploadId, attempt: Attempt, now: Moment) {
   }
 
   state.open(id, attempt, now)
+  if not is_takeover { trials.fit(edit state, now) }
 }
 
 // Trims toward the room that the upload is owed, and reserves it once it's all free. Returns the

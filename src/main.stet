@@ -8,12 +8,12 @@ import server/listener
 import server/saved_state
 import server/saved_state_disk
 import ./connected { Connected, Register }
+import ./resizing
 import ./sender
 import ./staff
 import ./state
 import ./storage { database }
 import ./talk
-import ./trimming
 import ./upkeep
 import ./upload { HoldTime }
 
@@ -73,11 +73,7 @@ fn set_capacity(capacity: Capacity) {
   while database.state().capacity != capacity {
     storage.change((state, tx) => {
       tx.allow_when_full()
-      proof state.owed_is_never_negative()
-      trimming.make_room(edit state, state.capacity - capacity, tx.now)
-
-      // The area gives up what each step frees.
-      state.resize(max(capacity, state.stored + state.reserved), tx.now)
+      resizing.step_toward(edit state, capacity, tx.now)
     }) catch :full {
       fail config.invalid("--capacity", "is too small for the uploads that have to be kept")
     }

@@ -1,14 +1,16 @@
-// Compares the State and the trimming policy with a plain model, which has no indexes or running
-// totals and trims one piece at a time. Only the arithmetic of a Forecast is shared with the code.
+// Compares the State, the policies and their trials with a plain model, which has no indexes or
+// running totals and trims one piece at a time. Only a Forecast's arithmetic is shared with the
+// code.
 import sim
 import ./admission
 import ./forecast { Cohort, Endings, Evidence, Forecast }
 import ./policy { Policy }
+import ./resizing
+import ./score { Score }
 import ./state { State }
 import ./upload { Attempt }
 
 const piece = 65_536
-const capacity = 9 * piece + 100
 const band_ends: [Duration; 9] = [15m, 1h, 3h, 6h, 12h, 24h, 48h, 96h, 168h]
 
 type Stage = unopened | admitted | active | away | finished | released | cancelled
@@ -20,19 +22,23 @@ type Video {
   attempts: Int = 0,
   hold: Duration = 0s,
   stored: Int = 0,
-  sent: Int = 0,         // when its sender last left
-  oldest_kept: Int = 0,  // how much of that the baseline has
+  sent: Int = 0,                         // when its sender last left
+  oldest_kept: Int = 0,                  // how much of that the baseline has
+  trial_kept: Map<Policy, Int> = Map(),  // and each trial
 }
 
 data PastAbsence { cohort: Cohort, returned_after: Duration? }
 
 type Model {
   now: Moment = Moment.epoch(),
+  capacity: Int = 9 * piece + 100,
   policy: Policy = :odds,
   videos: Map<Text, Video> = Map(),
   past: List<PastAbsence> = [],
-  discarded: (Int, Int) = (0, 0),  // by the policy, and by the baseline
-  lost: (Int, Int) = (0, 0),
+  discarded: Map<Text, Int> = Map(),  // These four go by the headings in TRIALS.
+  saved: Map<Text, Int> = Map(),
+  lost: Map<Text, Int> = Map(),
+  setbacks: Map<Text, Int> = Map(),
 }
 
 fn Video.cohort(self) -> Cohort {
@@ -51,6 +57,10 @@ fn Video.promised_room(self) -> Int {
 
 fn Video.oldest_room(self) -> Int {
   if @stage is :away { @oldest_kept } else { @promised_room() }
+}
+
+fn Video.trial_room(self, trial: Policy) -> Int {
+  if @stage is :away { @trial_kept[trial] } else { @promised_room() }
 }
 
 fn Video.is_exposed(self, now: Moment) -> Bool { @stage is :away and now - @since >= @hold }
@@ -72,6 +82,7 @@ fn Video.leave(edit self, now: Moment) {
   @since = now
   @sent = @stored
   @oldest_kept = @stored
+  for trial in Policy.all { @trial_kept[trial] = @stored }
 }
 
 fn Model.evidence(self, cohort: Cohort) -> Evidence {
@@ -92,36 +103,82 @@ fn Model.evidence(self, cohort: Cohort) -> Evidence {
   evidence
 }
 
+// The room that can't be trimmed away.
+fn Model.kept_room(self, videos: Map<Text, Video>) -> Int {
+  videos.values().sum(it => if it.is_exposed(@now) { 0 } else { it.promised_room() })
+}
+
+// Of the uploads that may be trimmed and have any bytes, the one that goes first under that policy.
+fn Model.victim(self, policy: Policy, odds: Forecast, bytes: fn(Video) -> Int) -> Text {
+  @videos.keys()
+      .filter(key => @videos[key].is_exposed(@now) and bytes(@videos[key]) > 0)
+      .min_by(key => (@videos[key].promise(policy, odds, @now), @videos[key].since))
+    else panic("there was enough to trim")
+}
+
+fn Model.add_discarded(edit self, side: Str, bytes: Int) {
+  @discarded.get_or_insert(side, 0) += bytes
+}
+
+fn Model.add_return(edit self, side: Str, sent: Int, kept: Int) {
+  @saved.get_or_insert(side, 0) += kept
+  @lost.get_or_insert(side, 0) += sent - kept
+  @setbacks.get_or_insert(side, 0) += if kept < sent { 1 } else { 0 }
+}
+
+fn Model.fit_on_paper(edit self) {
+  odds = Forecast(cohort => @evidence(cohort))
+  while @videos.values().sum(it => it.oldest_room()) > @capacity {
+    victim = @victim(:idle, odds, it => it.oldest_kept)
+    @add_discarded("oldest", replace(edit @videos[victim].oldest_kept, 0))
+  }
+
+  for trial in Policy.all {
+    while @videos.values().sum(it => it.trial_room(trial)) > @capacity {
+      victim = @victim(trial, odds, it => it.trial_kept[trial])
+      @videos[victim].trial_kept[trial] -= piece
+      @add_discarded(trial.name, piece)
+    }
+  }
+}
+
+fn Model.trim_piece(edit self, odds: Forecast) {
+  victim = @victim(@policy, odds, it => it.stored)
+  @videos[victim].stored -= piece
+  @add_discarded("real", piece)
+}
+
 // Returns whether the sender was let in.
 fn Model.open(edit self, id: Text, hold: Duration) -> Bool {
-  var video = copy @videos[id]
+  video = copy @videos[id]
   if video.stage is :finished | :released { return true }
-  var others = @videos.filter((other, _) => other != id)
-  kept_room = others.values().sum(it => if it.is_exposed(@now) { 0 } else { it.promised_room() })
-  if kept_room + video.size > capacity { return false }
-
-  while others.values().sum(it => it.oldest_room()) + video.size > capacity {
-    victim = others.keys()
-        .filter(key => others[key].is_exposed(@now) and others[key].oldest_kept > 0)
-        .min_by(key => others[key].since)
-      else panic("there was enough to drop")
-    @discarded.1 += replace(edit others[victim].oldest_kept, 0)
-  }
+  if @kept_room(@videos.filter((other, _) => other != id)) + video.size > @capacity { return false }
 
   if video.stage is :away {
     @past.push(PastAbsence { cohort: video.cohort(), returned_after: @now - video.since })
-    @lost.0 += video.sent - video.stored
-    @lost.1 += video.sent - video.oldest_kept
+    @add_return("real", video.sent, video.stored)
+    @add_return("oldest", video.sent, video.oldest_kept)
+    for trial, kept in video.trial_kept { @add_return(trial.name, video.sent, kept) }
   }
 
   stage: Stage = if video.stage is :active { :active } else { :admitted }
-  others[id] = Video { ..video, stage, since: @now, attempts: video.attempts + 1, hold }
-  @videos = others
+  @videos[id] = Video { ..video, stage, since: @now, attempts: video.attempts + 1, hold }
+  @fit_on_paper()
+  true
+}
+
+// Returns false if what has to be kept doesn't fit. Nobody is connected.
+fn Model.resize(edit self, capacity: Int) -> Bool {
+  if @kept_room(@videos) > capacity { return false }
+  @capacity = capacity
+  @fit_on_paper()
+  odds = Forecast(cohort => @evidence(cohort))
+  while @videos.values().sum(it => it.room()) > capacity { @trim_piece(odds) }
   true
 }
 
 fn Model.has_room_for(self, id: Text) -> Bool {
-  @videos.values().sum(it => it.room()) + @videos[id].size - @videos[id].stored <= capacity
+  @videos.values().sum(it => it.room()) + @videos[id].size - @videos[id].stored <= @capacity
 }
 
 // Whoever else has come or gone since a sender was let in, there's always enough left to trim.
@@ -130,12 +187,7 @@ fn Model.make_room(edit self, id: Text, max_pieces: Int) {
   odds = Forecast(cohort => @evidence(cohort))
   for _ in 0..max_pieces {
     if @has_room_for(id) { break }
-    victim = @videos.keys()
-        .filter(key => @videos[key].is_exposed(@now) and @videos[key].stored > 0)
-        .min_by(key => (@videos[key].promise(@policy, odds, @now), @videos[key].since))
-      else panic("there was enough to trim")
-    @videos[victim].stored -= piece
-    @discarded.0 += piece
+    @trim_piece(odds)
   }
 
   if @has_room_for(id) { @videos[id].stage = :active }
@@ -263,6 +315,27 @@ fn let_time_pass(edit state: State, edit model: Model) {
   model.now += sim.one_of([15m, 15m, 2h, 2h, 9h, 60h])
 }
 
+// The server restarts with another area, which the largest video still fits in.
+fn resize(edit state: State, edit model: Model) {
+  let_time_pass(edit state, edit model)
+  capacity = (6 + Sim.below(7)) * piece + Sim.below(2) * 100
+  if not model.resize(capacity) {
+    expect resizing.step_toward(edit state, capacity, model.now) fails :full
+    return
+  }
+
+  while state.capacity != capacity { resizing.step_toward(edit state, capacity, model.now) }
+}
+
+fn Model.score(self, side: Str) -> Score {
+  Score {
+    discarded: @discarded.get(side) else 0,
+    saved: @saved.get(side) else 0,
+    lost: @lost.get(side) else 0,
+    setbacks: @setbacks.get(side) else 0,
+  }
+}
+
 fn switch_policy(edit state: State, edit model: Model) {
   model.policy = sim.one_of(Policy.all)
   state.switch_policy(model.policy)
@@ -275,20 +348,31 @@ fn expect_same(state: State, model: Model) {
     stage = if row.phase is :admitted(_) { "admitted" } else { row.phase.word() }
     expect stage == video.stage.name
     if video.stage is not :released | :cancelled { expect row.stored() == video.stored }
+    if video.stage is :away {
+      for trial, kept in video.trial_kept { expect row.pieces_of(:trial(trial)) * piece == kept }
+    }
   }
 
   expect state.stored + state.reserved - left_to_clear(state)
     == model.videos.values().sum(it => it.room())
   expect state.owed == model.videos.values().sum(it => it.promised_room() - it.room())
-  expect (state.scores.policy.discarded, state.scores.baseline.discarded) == model.discarded
-  expect (state.scores.policy.lost, state.scores.baseline.lost) == model.lost
+  scores = state.scores
+  expect scores.policy == scores.recent.real == model.score("real")
+  expect scores.baseline == scores.recent.baseline == model.score("oldest")
+  for trial in Policy.all {
+    expect scores.recent.trials[Int(trial)] == model.score(trial.name)
+  }
+
+  expect scores.returns
+    == scores.recent.returns
+    == model.past.count(it => it.returned_after is not none)
 }
 
 // `max_pieces` is the most that one change may trim.
 fn compare_with_model(max_pieces: Size) {
   simulate(() => {
     var state = State(), model = Model {}
-    state.resize(capacity, model.now)
+    state.resize(model.capacity, model.now)
     for _ in 0..150 {
       id = "video-{Sim.below(12)}"
       if not model.videos.has(id) {
@@ -307,6 +391,7 @@ fn compare_with_model(max_pieces: Size) {
       if Sim.below(25) == 0 { cancel(edit state, edit model, id) }
 
       if Sim.below(20) == 0 { switch_policy(edit state, edit model) }
+      if Sim.below(20) == 0 { resize(edit state, edit model) }
 
       model.now += 1ms
       if Sim.below(2) == 0 { proceed(edit state, edit model, max_pieces) }

@@ -91,3 +91,5 @@ test "only a known policy can be chosen, and only with a token" {
     expect ask("POLICY") == "OK odds"
   })
 }
+
+expect Policy.all.size == policy_count

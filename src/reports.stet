@@ -5,7 +5,7 @@ import ./state { State }
 
 // How the holding area is used, and how the policy compares with dropping the oldest.
 pub fn summary(state: State) -> List<Text> {
-  Scores { returns, policy, baseline } = copy state.scores
+  Scores { returns, policy, baseline, recent: _ } = copy state.scores
   upload_counts = ["unopened", "active", "away", "finished", "released", "cancelled"].map(
     phase => figures(phase, [state.uploads.all_by(it => it.phase).under(phase).count()])
   )

@@ -1,8 +1,9 @@
 // The saved data. Other modules can read it, but only change it through the methods here.
+import arrays
 import server/saved_state
 import server/store
 import ./forecast { band_ends, Cohort, Endings, Evidence, Forecast }
-import ./policy { Policy }
+import ./policy { holders, Policy, policy_count }
 import ./rejection { Rejection }
 import ./row_rules {
   grows_by_sending, honors_promise, is_trim, moves_in_order, remembers, spares_protected,
@@ -29,7 +30,7 @@ pub data UploadIndexes {
   // A restart can change the holding time. Among uploads that were given the same one, those that
   // are still held come last, so a walk can stop at the first of them.
   hold: store.Index<Duration>,
-  away_with_pieces: store.Index<(Duration, Cohort, Moment)>,
+  away_with_pieces: store.Index<(Int, Duration, Cohort, Moment)>,  // first by Holder.key
   away_in_baseline: store.Index<(Duration, Moment)>,
 
   // An index can count a range without walking it, but can't add one up. So an upload is listed by
@@ -46,7 +47,12 @@ pub UploadIndexes is store.Indexes<UploadId, Upload> {
     if row.cohort() is some(cohort) and row.hold() is some(hold) {
       @away.add((cohort, row.since))
       @hold.add(hold)
-      if row.pieces > 0 { @away_with_pieces.add((hold, cohort, row.since)) }
+      for holder in holders {
+        if row.pieces_of(holder) > 0 {
+          @away_with_pieces.add((holder.key(), hold, cohort, row.since))
+        }
+      }
+
       if row.baseline_room() > 0 { @away_in_baseline.add((hold, row.since)) }
       add_bits(edit @piece_bits, row.pieces, row.since + hold)
     }
@@ -65,10 +71,11 @@ pub type State {
   pieces: store.Table<(UploadId, Int), Piece, store.OnDisk> = store.Table(),  // by position
   endings: store.Table<Cohort, Endings> = store.Table(),
   pub readonly capacity: Size = 0,  // The size of the holding area, in bytes.
-  pub readonly stored: Int = 0,     // This and the next three are totals over the uploads.
+  pub readonly stored: Int = 0,     // This and the next four are totals over the uploads.
   pub readonly reserved: Int = 0,
   pub readonly owed: Int = 0,
   baseline_room: Int = 0,
+  trial_surplus: [Int; policy_count] = [0; policy_count],
   pub readonly scores: Scores = Scores {},
   pub readonly policy: Policy = :odds,
 }
@@ -235,6 +242,10 @@ fn State.save(edit self, id: UploadId, take row: Upload) {
   @reserved += row.reserved() - earlier.reserved()
   @owed += row.owed() - earlier.owed()
   @baseline_room += row.baseline_room() - earlier.baseline_room()
+  for trial in Policy.all {
+    @trial_surplus[Int(trial)] += row.trial_surplus(trial) - earlier.trial_surplus(trial)
+  }
+
   @uploads.put(id, row)
 }
 
@@ -374,6 +385,11 @@ pub fn State.clear_some(
   }
 
   @remove_pieces(id, min(found.pieces, max_pieces), now)
+
+  // Otherwise a trial would trim for room that the server has got by clearing.
+  var cleared = @upload(id)
+  cleared.drop_trial_surplus()
+  @save(id, cleared)
   found.pieces <= max_pieces
 }
 
@@ -413,6 +429,7 @@ fn State.forget(edit self, id: UploadId, row: Upload, now: Moment) {
 
   @record_no_return(row)
   @baseline_room -= row.baseline_room()
+  for trial in Policy.all { @trial_surplus[Int(trial)] -= row.trial_surplus(trial) }
   @uploads.remove(id)
 }
 
@@ -426,7 +443,9 @@ fn State.record_return(edit self, row: Upload, now: Moment) {
   endings.add_return(now - row.since)
   @endings.put(cohort, endings)
   if row.phase is :away(absence) {
-    @scores.add_return(absence.bytes_sent(), row.stored(), row.baseline_room())
+    trials_kept =
+      arrays.map(absence.trial_surplus, surplus => Size(row.stored() + surplus * piece_size))
+    @scores.add_return(absence.bytes_sent(), row.stored(), row.baseline_room(), trials_kept)
   }
 }
 
@@ -474,7 +493,7 @@ pub fn State.holds_in_use(self) -> List<Duration> {
 
 pub fn State.trim(edit self, id: UploadId, count: Size, now: Moment) {
   @remove_pieces(id, count, now)
-  @scores.policy.add_discarded(count * piece_size)
+  @scores.add_trim(count * piece_size)
 }
 
 // This is the only place where pieces are removed.
@@ -521,7 +540,7 @@ fn State.fit_baseline(edit self, now: Moment) {
     invariant if (old self).has_its_pieces() { @has_its_pieces() }
 
     var dropped = @uploads.get(id) else panic("a victim was just found in the table")
-    @scores.baseline.add_discarded(dropped.baseline_room())
+    @scores.add_baseline_drop(dropped.baseline_room())
     dropped.drop_from_baseline()
     @save(id, dropped)
   }
@@ -555,4 +574,19 @@ fn State.oldest_in_baseline(
   }
 
   oldest
+}
+
+// ## Trials
+
+// The bytes by which a trial overfills the holding area. On paper, a sender's room is taken as soon
+// as they're admitted, and an unwanted upload's is free at once.
+pub fn State.trial_excess(self, trial: Policy) -> Int {
+  @owed - @free() - @left_to_clear() + @trial_surplus[Int(trial)] * piece_size
+}
+
+pub fn State.trim_trial(edit self, trial: Policy, id: UploadId, count: Size, now: Moment) {
+  var trimmed = @uploads.get(id) else panic("a candidate was just found in the table")
+  trimmed.trim_trial(trial, count, now)
+  @save(id, trimmed)
+  @scores.add_trial_trim(trial, count * piece_size)
 }

@@ -1,12 +1,13 @@
 // Chooses what to trim: the bytes that the policy finds least promising, however large their upload
 // is.
-import ./forecast { Cohort, cohorts }
+import ./forecast { Cohort, cohorts, Forecast }
+import ./policy { Holder }
 import ./rejection { Rejection }
 import ./state { pieces_per_change, State }
 import ./ticket { UploadId }
 import ./upload { piece_size }
 
-data Candidate { id: UploadId, cohort: Cohort, left_at: Moment, pieces: Size }
+pub data Candidate { id: UploadId, cohort: Cohort, left_at: Moment, pieces: Size }
 
 // Removes at most `max_pieces` toward having `needed` bytes free, beginning with what's left of any
 // released or cancelled upload. Until that much is free, call it again in a new change. It fails
@@ -47,7 +48,7 @@ pub fn make_room(
     return
   }
 
-  for candidate in least_promising(state, left, now) {
+  for candidate in least_promising(state, :server, state.forecast(now), left, now) {
     invariant 0 <= left and state.free() + left * piece_size < needed + piece_size
     invariant state.capacity == old state.capacity and state.owed == old state.owed
     invariant state.spares(old state, now) and state.has_no_new_bytes(old state)
@@ -76,28 +77,36 @@ pub fn can_free(state: State, needed: Int, spared: UploadId?, now: Moment) -> Bo
 
 // Within a cohort, the longest idle are the least promising. So there's no need to look past those
 // that have enough pieces between them.
-fn least_promising(state: State, pieces: Int, now: Moment) -> List<Candidate> {
-  odds = state.forecast(now)
-  candidates = state.holds_in_use()
-    .flat_map(hold => cohorts.flat_map(cohort => longest_idle(state, hold, cohort, pieces, now)))
-  candidates.sorted_by(it => (state.policy.promise(odds, it.cohort, now - it.left_at), it.left_at))
+pub fn least_promising(
+  state: State,
+  holder: Holder,
+  odds: Forecast,
+  pieces: Int,
+  now: Moment,
+) -> List<Candidate> {
+  order = if holder is :trial(trial) { trial } else { state.policy }
+  candidates = state.holds_in_use().flat_map(
+    hold => cohorts.flat_map(cohort => longest_idle(state, holder, hold, cohort, pieces, now))
+  )
+  candidates.sorted_by(it => (order.promise(odds, it.cohort, now - it.left_at), it.left_at))
 }
 
 // The cohort's uploads with that holding time that may be trimmed, until they have that many pieces
 // between them.
 fn longest_idle(
   state: State,
+  holder: Holder,
   hold: Duration,
   cohort: Cohort,
   pieces: Int,
   now: Moment,
 ) -> List<Candidate> {
   var candidates = List<Candidate>(), found = 0
-  for entry in state.uploads.all_by(it => it.away_with_pieces).under((hold, cohort)) {
+  for entry in state.uploads.all_by(it => it.away_with_pieces).under((holder.key(), hold, cohort)) {
     (id, row) = (entry.key(), entry.value())
     if found >= pieces or row.is_protected(now) { break }
-    candidates.push(Candidate { id, cohort, left_at: row.since, pieces: row.pieces })
-    found += row.pieces
+    candidates.push(Candidate { id, cohort, left_at: row.since, pieces: row.pieces_of(holder) })
+    found += row.pieces_of(holder)
   }
 
   candidates

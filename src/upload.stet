@@ -1,6 +1,7 @@
 // One upload, and the steps that it can take. Other modules can't write its fields.
 import bytes { Bytes }
 import ./forecast { Cohort }
+import ./policy { Holder, Policy, policy_count }
 import ./rejection { Rejection }
 
 pub const piece_size = 64 << 10
@@ -25,6 +26,10 @@ pub data Absence {
   held_until: Moment,
   reached: PieceCount,  // How far the sender had got, whatever has been trimmed since.
   is_dropped_by_baseline: Bool = false,  // See score.stet.
+
+  // How many more pieces each policy's trial holds than the server does, or fewer if it's negative.
+  // So in a row from before there were trials, they all hold what's really stored.
+  trial_surplus: [Int; policy_count] = [0; policy_count],
 }
 
 pub fn Absence.bytes_sent(self) -> Size { @reached * piece_size }
@@ -82,6 +87,18 @@ pub fn Upload.owed(self) -> Size {
 pub fn Upload.baseline_room(self) -> Size {
   :away(absence) = @phase else return @stored() + @reserved() + @owed()
   if absence.is_dropped_by_baseline { 0 } else { absence.bytes_sent() }
+}
+
+// The pieces that a trial holds beyond the server's. They only differ while the sender is away.
+pub fn Upload.trial_surplus(self, trial: Policy) -> Int {
+  if @phase is :away(absence) { absence.trial_surplus[Int(trial)] } else { 0 }
+}
+
+pub fn Upload.pieces_of(self, holder: Holder) -> Int {
+  match holder {
+    :server => @pieces
+    :trial(trial) => @pieces + @trial_surplus(trial)
+  }
 }
 
 // This is none unless the sender is connected.
@@ -213,6 +230,23 @@ pub fn Upload.trim(edit self, count: Size, now: Moment) {
   require not @is_protected(now) and count <= @pieces
 
   @pieces -= count
+  if edit @phase is :away(absence) {
+    for edit surplus in absence.trial_surplus { surplus += count }  // The trials keep theirs.
+  }
+}
+
+pub fn Upload.trim_trial(edit self, trial: Policy, count: Size, now: Moment) {
+  require not @is_protected(now) and count <= @pieces_of(:trial(trial))
+
+  :away(absence) = edit @phase else panic("a trial only trims an upload whose sender is away")
+  absence.trial_surplus[Int(trial)] -= count
+}
+
+// Leaves no trial with more pieces than the server has.
+pub fn Upload.drop_trial_surplus(edit self) {
+  if edit @phase is :away(absence) {
+    for edit surplus in absence.trial_surplus { surplus = min(surplus, 0) }
+  }
 }
 
 pub fn Upload.drop_from_baseline(edit self) {
