@@ -36,8 +36,17 @@ pub fn ask(command: Str) -> Text {
 }
 
 // The figures on that line of REPORT.
-pub fn reported(name: Str) -> Text {
-  report = ask("REPORT")
+pub fn reported(name: Str) -> Text { figures_in(ask("REPORT"), name) }
+
+// The same for TRIALS, where they're in the order real, odds, soon, idle, oldest.
+pub fn tried(name: Str) -> Text { figures_in(ask("TRIALS"), name) }
+
+pub fn trials_are_zero() -> Bool {
+  tried("returns") == "0"
+    and ["discarded", "saved", "lost", "setbacks"].all(name => tried(name) == "0 0 0 0 0")
+}
+
+fn figures_in(report: Str, name: Str) -> Text {
   line = report.lines().first_where(it => it.starts_with("{name} ")) else panic("no {name} line")
   line.words().list()[1..].join(" ")
 }
@@ -129,8 +138,8 @@ pub fn abandon(name: Str, sent: Int, of: Int) -> Video {
   video
 }
 
-// Makes a history after which `odds` trims Bo first, `soon` Cy, and `idle` Ann. Returns those
-// three, who have sent one, two and three pieces of four.
+// Makes a history after which `odds` trims Bo first, `soon` Cy, and `idle` Ann, and resets the
+// trials' figures. Returns those three, who have sent one, two and three pieces of four.
 pub fn three_who_rank_differently() -> List<Video> {
   for sent in [1, 2] {
     regular = abandon("regular", sent, of: 4)
@@ -139,6 +148,7 @@ pub fn three_who_rank_differently() -> List<Video> {
   }
 
   expect abandon("quitter", 2, of: 4).cancel() == "OK"
+  expect ask("TRIALS reset") == "OK"
   [abandon("ann", 1, of: 4), abandon("bo", 2, of: 4), abandon("cy", 3, of: 4)]
 }
 

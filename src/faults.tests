@@ -75,6 +75,22 @@ test "whatever fails during a cancel, the upload either can be finished or is go
   })
 }
 
+test "whatever fails during a trim, the trials' figures are saved with it or not at all" {
+  set_time_limit(120s)
+  with_server(3, () => {
+    ann = abandon("ann", 2, of: 3)
+    bo = create("bo", 2 * piece)
+    move_clock(1h)
+    reply = simulate(() => bo.open())
+
+    power_loss()
+    start([])
+    outcome = (ann.pieces_held(), client.tried("discarded"))
+    expect outcome == (1, "65536 65536 65536 65536 131072")
+      or (outcome == (2, "0 0 0 0 0") and not reply.starts_with("OK"))
+  })
+}
+
 test "whatever fails during a switch, one that was confirmed is kept" {
   set_time_limit(120s)
   with_server(2, () => {

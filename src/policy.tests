@@ -1,7 +1,7 @@
 import server/scenarios { close, move_clock, power_loss, send_sigterm, start }
 import ./client {
   abandon, ask, create, deliver, flags, piece, pieces_held, send, site_token,
-  three_who_rank_differently, with_hold, with_server,
+  three_who_rank_differently, trials_are_zero, tried, with_hold, with_server,
 }
 
 with scenarios
@@ -21,13 +21,15 @@ test "each policy trims in its own order, and a switch changes nothing else" {
   (name, expected) = each(("odds", [1, 1, 3]), ("soon", [1, 2, 2]), ("idle", [0, 2, 3]))
   with_hold(0s, () => {
     away = three_who_rank_differently()
-    shown = (ask("REPORT"), ask("ODDS"))
+    shown = (ask("REPORT"), ask("ODDS"), ask("TRIALS"))
     expect ask("POLICY {name}") == "OK {name}"
-    expect (ask("REPORT"), ask("ODDS")) == shown
+    expect (ask("REPORT"), ask("ODDS"), ask("TRIALS")) == shown
 
     deliver("di", 5)
     expect pieces_held(away) == expected
     expect away[1].open() == "OK {expected[1] * piece} 262144 65536 0"
+    expect tried("lost") == "{(2 - expected[1]) * piece} 65536 0 0 0"
+    expect tried("setbacks") == "{2 - expected[1]} 1 0 0 0"
   })
 }
 
@@ -38,6 +40,7 @@ test "the trim at a restart goes by the chosen policy" {
     send_sigterm()
     start(flags(4 * piece) + ["--hold", "0s"])
     expect pieces_held(away) == [1, 2, 1]
+    expect tried("discarded") == "131072 131072 131072 131072 196608"
   })
 }
 
@@ -69,26 +72,30 @@ test "no policy and no switch trims an upload that's active or held" {
     for name in ["soon", "idle", "odds"] {
       expect ask("POLICY {name}") == "OK {name}"
       expect bo.open() == "ERR full"
-      expect ann.pieces_held() == 6
+      expect ann.pieces_held() == 6 and trials_are_zero()
     }
   })
 }
 
-test "only a known policy can be chosen, and only with a token" {
-  with_server(4, () => {
-    for line in ["POLICY oldest", "POLICY real", "POLICY IDLE", "POLICY soon idle"] {
+test "a wrong line changes neither the policy nor any figure, and nor does one without a token" {
+  with_hold(0s, () => {
+    _ = three_who_rank_differently()
+    deliver("di", 5)
+    lines = ["POLICY", "POLICY idle", "TRIALS", "TRIALS reset"]
+    senders = lines.map(line => create("sender of {line}", 5))
+    for sender in senders { sender.send_up_to(0) }
+    shown = ask("TRIALS")
+    for line in ["POLICY oldest", "POLICY IDLE", "POLICY soon idle", "TRIALS 7", "TRIALS reset 7"] {
       expect ask(line) == "ERR syntax"
     }
 
-    ann = create("ann", 5)
-    for line in ["POLICY", "POLICY idle"] {
+    for i, line in lines {
       expect send("stranger", line) == "ERR syntax"
       close("stranger")
-      ann.send_up_to(0)
-      expect send("ann", line) == "ERR syntax"
+      expect send(senders[i].name, line) == "ERR syntax"
     }
 
-    expect ask("POLICY") == "OK odds"
+    expect (ask("POLICY"), ask("TRIALS")) == ("OK odds", shown)
   })
 }
 

@@ -22,6 +22,8 @@ pub type StaffCommand =
   | odds
   | policy
   | switch_policy(Policy)
+  | trials
+  | reset_trials
 
 // Waits for the next line. A shutdown doesn't wait for a connection that is waiting here.
 pub fn next_line(edit connection: listener.Connection) -> Text {
@@ -57,6 +59,8 @@ pub fn parse_staff_command(line: Str) -> StaffCommand {
     ["ODDS"] => :odds
     ["POLICY"] => :policy
     ["POLICY", name] => :switch_policy(Policy.from_name(name) else fail Rejection.syntax)
+    ["TRIALS"] => :trials
+    ["TRIALS", "reset"] => :reset_trials
     else => fail Rejection.syntax
   }
 }

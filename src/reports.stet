@@ -1,6 +1,7 @@
 // What an operator is shown.
 import ./forecast { band_count, band_start, Cohort, cohorts }
-import ./score { Scores }
+import ./policy { Policy }
+import ./score { Recent, Score, Scores }
 import ./state { State }
 
 // How the holding area is used, and how the policy compares with dropping the oldest.
@@ -10,16 +11,30 @@ pub fn summary(state: State) -> List<Text> {
     phase => figures(phase, [state.uploads.all_by(it => it.phase).under(phase).count()])
   )
 
-  upload_counts + [
-    figures("capacity", [state.capacity]),
-    figures("stored", [state.stored]),
-    figures("reserved", [state.reserved]),
+  upload_counts
+    + [
+      figures("capacity", [state.capacity]),
+      figures("stored", [state.stored]),
+      figures("reserved", [state.reserved]),
+    ]
+    + comparison(returns, ["policy", "oldest"], [policy, baseline])
+}
+
+// What each policy would have cost since the last reset, beside what really happened.
+pub fn trials(state: State) -> List<Text> {
+  Recent { returns, real, trials: on_paper, baseline } = copy state.scores.recent
+  names = Policy.all.map(policy => Text(policy.name))
+  comparison(returns, ["real"] + names + ["oldest"], [real] + on_paper + [baseline])
+}
+
+fn comparison(returns: Size, headings: [Text], scores: [Score]) -> List<Text> {
+  [
     figures("returns", [returns]),
-    summary_row("compared", ["policy", "oldest"]),
-    figures("discarded", [policy.discarded, baseline.discarded]),
-    figures("saved", [policy.saved, baseline.saved]),
-    figures("lost", [policy.lost, baseline.lost]),
-    figures("setbacks", [policy.setbacks, baseline.setbacks]),
+    summary_row("compared", headings),
+    figures("discarded", scores.map(it => it.discarded)),
+    figures("saved", scores.map(it => it.saved)),
+    figures("lost", scores.map(it => it.lost)),
+    figures("setbacks", scores.map(it => it.setbacks)),
   ]
 }
 

@@ -48,6 +48,8 @@ fn run(command: StaffCommand) -> List<u8> {
     :odds => listing(reports.odds(database.state(), Clock.now()))
     :policy => line("OK {database.state().policy.name}")
     :switch_policy(chosen) => switch_policy(chosen)
+    :trials => listing(reports.trials(database.state()))
+    :reset_trials => reset_trials()
   }
 }
 
@@ -102,6 +104,15 @@ fn switch_policy(chosen: Policy) -> List<u8> {
   })
 
   line("OK {chosen.name}")
+}
+
+fn reset_trials() -> List<u8> {
+  storage.change((state, tx) => {
+    tx.allow_when_full()
+    state.reset_trial_figures()
+  })
+
+  line("OK")
 }
 
 fn line(text: Str) -> List<u8> { concat([text, "\n"]) }

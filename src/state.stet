@@ -8,7 +8,7 @@ import ./rejection { Rejection }
 import ./row_rules {
   grows_by_sending, honors_promise, is_trim, moves_in_order, remembers, spares_protected,
 }
-import ./score { Scores }
+import ./score { Recent, Scores }
 import ./ticket { UploadId }
 import ./upload { piece_size, Attempt, AttemptId, Upload, UploadSize }
 
@@ -590,3 +590,5 @@ pub fn State.trim_trial(edit self, trial: Policy, id: UploadId, count: Size, now
   @save(id, trimmed)
   @scores.add_trial_trim(trial, count * piece_size)
 }
+
+pub fn State.reset_trial_figures(edit self) { @scores.recent = Recent {} }

@@ -1,4 +1,5 @@
 import ./admission
+import ./score
 import ./upload { HoldTime }
 
 const left_at = Moment.epoch()
@@ -24,6 +25,17 @@ test "a sender can still return after others have run up the report's figures" {
   state.open("ann", first, left_at)
   expect state.reserve_if_free("ann").stored() == piece_size
   expect (state.scores.policy.saved, state.scores.baseline.saved) == (1 << 56, piece_size)
+}
+
+test "the trials' figures stop growing there too" {
+  full = score.Score { discarded: 1 << 56, saved: 1 << 56, lost: 1 << 56, setbacks: 1 << 56 }
+  recent = Recent { returns: 1 << 56, real: full, trials: [full; policy_count], baseline: full }
+  var scores = Scores { recent }
+  scores.add_return(2, 1, 1, [1; policy_count])
+  scores.add_trim(1)
+  scores.add_baseline_drop(1)
+  for trial in Policy.all { scores.add_trial_trim(trial, 1) }
+  expect scores.recent == recent
 }
 
 type Unfinished = Int where 0 <= it < upload.max_size / piece_size

@@ -1,7 +1,129 @@
 import sim
+import tasks
+import server/scenarios { day, kill, move_clock, power_loss, start, wait }
 import ./admission
+import ./client {
+  abandon, ask, create, deliver, piece, pieces_held, reported, three_who_rank_differently,
+  trials_are_zero, tried, Video, with_hold,
+}
 import ./resizing
 import ./upload { Attempt }
+
+with scenarios
+
+test "TRIALS shows what each policy would have cost" {
+  with_hold(0s, () => {
+    away = three_who_rank_differently()
+    expect trials_are_zero()
+    expect (reported("returns"), reported("saved")) == ("2", "196608 196608")
+
+    deliver("di", 5)
+    expect pieces_held(away) == [1, 1, 3]
+    expect tried("discarded") == "65536 65536 65536 65536 65536"
+    expect away[1].open() == "OK 65536 262144 65536 0"
+    expect ask("TRIALS") == """
+      OK 6
+      returns               1
+      compared           real          odds          soon          idle        oldest
+      discarded         65536         65536         65536         65536         65536
+      saved             65536         65536        131072        131072        131072
+      lost              65536         65536             0             0             0
+      setbacks              1             1             0             0             0
+      """
+  })
+}
+
+test "a trial trims when it has to, even if the server doesn't" {
+  with_hold(0s, () => {
+    away = three_who_rank_differently()
+    deliver("di", 5)
+    expect away[2].cancel() == "OK"
+    expect create("ed", 8 * piece).open() == "OK 0 524288 65536 0"
+    expect pieces_held(away[..2]) == [1, 1]
+    expect tried("discarded") == "65536 65536 131072 65536 65536"
+  })
+}
+
+test "a reset zeroes the figures for good, and leaves what the trials hold, REPORT and ODDS" {
+  with_hold(0s, () => {
+    away = three_who_rank_differently()
+    deliver("di", 5)
+    shown = (ask("REPORT"), ask("ODDS"))
+    expect (ask("POLICY idle"), ask("TRIALS reset")) == ("OK idle", "OK")
+    kill()
+    start([])
+    expect ask("POLICY") == "OK idle" and (ask("REPORT"), ask("ODDS")) == shown
+
+    expect away[0].open() == "OK 65536 262144 65536 0"
+    power_loss()
+    start([])
+    expect (tried("returns"), tried("discarded")) == ("1", "0 0 0 0 0")
+    expect (tried("saved"), tried("lost")) == ("65536 65536 65536 0 0", "0 0 0 65536 65536")
+    expect (reported("returns"), reported("discarded")) == ("3", "65536 65536")
+  })
+}
+
+test "a sender who leaves again has all of their pieces in every trial" {
+  with_hold(0s, () => {
+    ann = three_who_rank_differently()[0]
+    deliver("di", 5)
+    ann.send_up_to(1)
+    expect ann.pause() == "OK 65536" and ask("TRIALS reset") == "OK"
+    ann.send_up_to(1)
+    expect tried("saved") == "65536 65536 65536 65536 65536"
+  })
+}
+
+test "forgetting frees an upload's room in every trial, and adds to no figure" {
+  with_hold(0s, () => {
+    _ = three_who_rank_differently()
+    deliver("di", 5)
+    expect ask("TRIALS reset") == "OK"
+    move_clock(day * 7)
+    wait(20s)
+    deliver("ed", 10)
+    expect trials_are_zero()
+  })
+}
+
+test "a takeover scores nothing, even in a trial that the clock kept from fitting" {
+  with_hold(15m, () => {
+    away = three_who_rank_differently()
+    move_clock(1h)
+    deliver("di", 5)
+    expect away[2].cancel() == "OK" and ask("TRIALS reset") == "OK"
+    move_clock(-1h)
+
+    // The server has room for Ed. The trial of `soon` hasn't, and Ann and Bo are held again.
+    ed = create("ed", 8 * piece)
+    expect ed.open() == "OK 0 524288 65536 900"
+    move_clock(1h)
+    expect Video { ..ed, name: "mobile" }.open() == "OK 0 524288 65536 900"
+    expect trials_are_zero()
+  })
+}
+
+test "a switch, a reset and two senders at once leave the trials as one order or another would" {
+  with_hold(0s, () => {
+    away = three_who_rank_differently()
+    (di, ed) = (create("di", 3 * piece), create("ed", 2 * piece))
+    for name in ["switcher", "resetter"] { _ = client.send(name, "AUTH {client.site_token}") }
+    replies = simulate(
+      only: [],
+      () => tasks.all(
+        () => client.send("switcher", "POLICY idle"),
+        () => client.send("resetter", "TRIALS reset"),
+        () => di.open(),
+        () => ed.open(),
+      ),
+    )
+    expect replies == ("OK idle", "OK", "OK 0 196608 65536 0", "OK 0 131072 65536 0")
+    expect pieces_held(away) is [1, 1, 3] | [0, 2, 3]
+    expect tried("discarded") is "0 0 0 0 0" | "65536 65536 65536 65536 65536"
+  })
+}
+
+// ## One policy all along
 
 const attempt = Attempt { id: "only", promised: 0s }
 
