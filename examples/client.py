@@ -3,7 +3,7 @@
 
     client.py HOST:PORT send TICKET FILE [PIECES]   send FILE, or pause after that many pieces
     client.py HOST:PORT fetch ID                    write a finished upload to standard output
-    client.py HOST:PORT COMMAND...                  any of the site's commands, such as REPORT
+    client.py HOST:PORT COMMAND...                  any of the site's commands, such as REPORT or TRIALS
 
 The last two sign in with the token in TOKEN.
 """
@@ -100,7 +100,7 @@ def main(address, command, *args):
     with Site(address, os.environ["TOKEN"]) as site:
         if command == "fetch":
             sys.stdout.buffer.writelines(site.pieces(args[0]))
-        elif command in ("FINISHED", "REPORT", "ODDS"):
+        elif command in ("FINISHED", "REPORT", "ODDS") or (command == "TRIALS" and not args):
             sys.stdout.writelines(line + "\n" for line in site.listing(command))
         else:
             print(*site.ask(" ".join([command, *args])))

@@ -4,7 +4,7 @@ import sys
 from concurrent.futures import ThreadPoolExecutor
 
 sys.dont_write_bytecode = True
-from support.harness import PIECE, Video, client, report, server
+from support.harness import PIECE, Video, client, report, server, trials
 
 CAPACITY = 3000 * PIECE
 
@@ -28,4 +28,5 @@ with server(CAPACITY), ThreadPoolExecutor(10) as senders:
     assert not any(senders.map(is_let_in, latecomers))
     assert sending.result() == (0, CAPACITY)
     assert report()["discarded"] == 2900 * PIECE
+    assert all(column["discarded"] == 2900 * PIECE for column in trials().values())
     large.check_and_release()

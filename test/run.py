@@ -5,7 +5,7 @@ import time
 from concurrent.futures import ThreadPoolExecutor
 
 sys.dont_write_bytecode = True
-from support.harness import PIECE, Video, client, report, server
+from support.harness import PIECE, Video, client, report, server, trials
 
 CAPACITY = 400 * PIECE
 
@@ -40,6 +40,9 @@ with ThreadPoolExecutor(50) as senders:
         assert figures["saved"] == saved > 0, figures
         assert figures["lost"] == figures["discarded"] == 1000 * PIECE - saved, figures
         assert figures["stored"] == figures["reserved"] == 0, figures
+        assert trials()["real"] == {name: figures[name] for name in trials()["real"]}
+        for column in trials().values():
+            assert column["lost"] == column["discarded"] == 1000 * PIECE - column["saved"], column
 
         process.terminate()
         assert process.wait(30) == 0

@@ -39,6 +39,13 @@ def report():
     return {row[0]: int(row[1]) for row in rows if row[0] != "compared"}
 
 
+def trials():
+    """Returns TRIALS' compared figures by heading, and then by name."""
+    with site() as connection:
+        _, headings, *rows = [line.split() for line in connection.listing("TRIALS")]
+    return {heading: {row[0]: int(row[i]) for row in rows} for i, heading in enumerate(headings) if i > 0}
+
+
 class Video:
     """An upload in which every piece has different bytes."""
 
