@@ -319,12 +319,15 @@ fn let_time_pass(edit state: State, edit model: Model) {
 fn resize(edit state: State, edit model: Model) {
   let_time_pass(edit state, edit model)
   capacity = (6 + Sim.below(7)) * piece + Sim.below(2) * 100
+  max_on_paper = sim.one_of([piece + 1, 99 * piece])
   if not model.resize(capacity) {
-    expect resizing.step_toward(edit state, capacity, model.now) fails :full
+    expect resizing.step_toward(edit state, capacity, model.now, max_on_paper) fails :full
     return
   }
 
-  while state.capacity != capacity { resizing.step_toward(edit state, capacity, model.now) }
+  while state.capacity != capacity {
+    resizing.step_toward(edit state, capacity, model.now, max_on_paper)
+  }
 }
 
 fn Model.score(self, side: Str) -> Score {
