@@ -74,12 +74,16 @@ fn left_after(pieces: Int, size: UploadSize, hold: HoldTime, now: Moment) -> Upl
 
 const crowd_size = 100_000
 const opens = 20_000
+const newcomers = 1_000
 
 // Adds uploads whose senders left after one piece. To save memory, only their rows are there.
 fn State.add_crowd(edit self, name: Str, count: Int, hold: HoldTime, now: Moment) {
-  row = left_after(1, 2 * piece_size, hold, now)
+  @add_rows(name, count, left_after(1, 2 * piece_size, hold, now))
+}
+
+fn State.add_rows(edit self, name: Str, count: Int, row: Upload) {
   for number in 0..count {
-    @create("{name}-{number}", row.size, now)
+    @create("{name}-{number}", row.size, row.since)
     @save("{name}-{number}", row)
   }
 }
@@ -105,18 +109,46 @@ test "or however many could be trimmed, if that's still too few" {
   }
 }
 
-test "and they're let in quickly, whether the held uploads are newer than the rest or older" {
-  set_time_limit(120s)
-  held_at = each(left_at + 1m, left_at - 1m)  // A restart may have shortened the holding time.
-  var state = State { capacity: (crowd_size + opens / 8) * piece_size }
-  state.add_crowd("held", crowd_size, 24h, held_at)
-  state.add_crowd("exposed", opens / 8, 0s, left_at)
-  for number in 0..opens / 8 {
+// The area is full, so the server and every trial have to trim for each of these senders.
+fn State.let_in_newcomers(edit self) {
+  for number in 0..newcomers {
     (id, now) = ("new-{number}", left_at + 1h)
-    state.create(id, piece_size, now)
-    admission.admit(edit state, id, first, now)
-    expect admission.proceed(edit state, id, first.id, now).phase is :active(_)
+    @create(id, piece_size, now)
+    admission.admit(edit self, id, first, now)
+    expect admission.proceed(edit self, id, first.id, now).phase is :active(_)
   }
+
+  expect @scores.recent.trials.all(score => score.discarded == newcomers * piece_size)
+}
+
+fn let_in_beside_held(held_at: Moment) {
+  var state = State { capacity: (crowd_size + newcomers) * piece_size }
+  state.add_crowd("held", crowd_size, 24h, held_at)
+  state.add_crowd("exposed", newcomers, 0s, left_at)
+  state.let_in_newcomers()
+}
+
+test "and they're let in quickly, if the held uploads are newer than the rest" {
+  set_time_limit(120s)
+  let_in_beside_held(left_at + 1m)
+}
+
+test "or older, as after a restart that shortened the holding time" {
+  set_time_limit(120s)
+  let_in_beside_held(left_at - 1m)
+}
+
+test "or if the server has trimmed half of the uploads, and the trials the other half" {
+  set_time_limit(120s)
+  var state = State { capacity: crowd_size / 2 * piece_size }
+  var stored = left_after(1, 2 * piece_size, 0s, left_at - 1m)
+  var on_paper = left_after(1, 2 * piece_size, 0s, left_at)
+  for trial in Policy.all { stored.trim_trial(trial, 1, left_at) }
+  stored.drop_from_baseline()
+  on_paper.trim(1, left_at)
+  state.add_rows("stored", crowd_size / 2, stored)
+  state.add_rows("on-paper", crowd_size / 2, on_paper)
+  state.let_in_newcomers()
 }
 
 // ## Breaking each rule in `State.rules` on purpose, which the commands never do
