@@ -1,3 +1,5 @@
+import bytes
+import codec
 import ./admission
 import ./score
 import ./upload { HoldTime }
@@ -36,6 +38,14 @@ test "the trials' figures stop growing there too" {
   scores.add_baseline_drop(1)
   for trial in Policy.all { scores.add_trial_trim(trial, 1) }
   expect scores.recent == recent
+}
+
+test "in a row from before there were trials, each holds what's really stored" {
+  // That build saved this for a sender who left after three pieces, and then lost one to a trim.
+  saved = codec.from_hex("85731bab1cdf3078e8fcfa010002c1b1d3835736a07bb48f001b00e9a435031a000004")
+  row = bytes.try_decode<Upload>(saved else []) else panic("the row is unreadable")
+  expect holders.all(holder => row.pieces_of(holder) == 2)
+  expect row.baseline_room() == 3 * piece_size
 }
 
 type Unfinished = Int where 0 <= it < upload.max_size / piece_size
