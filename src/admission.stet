@@ -21,6 +21,9 @@ pub fn admit(edit state: State, id: UploadId, attempt: Attempt, now: Moment) {
   }
 
   claim if fails { identical(state, old state) }
+  claim identical(state, old state) or state.has_only_opened(old state, id, now)
+  claim if (old state).fits_area() { state.fits_area() }
+  claim if (old state).has_its_pieces() { state.has_its_pieces() }
 
   found = state.upload(id)
   if found.is_done() { return }
@@ -48,6 +51,22 @@ pub fn proceed(
   claim if succeeds {
     state.uploads.row(id) is some(row) and result.stored() == min(row.pieces * piece_size, row.size)
   }
+
+  claim if succeeds {
+    state.spares_or_activates(old state, id, now) and state.has_no_new_bytes(old state)
+  }
+
+  claim if succeeds {
+    state.has_only_cleared(old state) or state.has_nothing_to_clear()
+  }
+
+  claim if succeeds and (old state).fits_area() {
+    state.fits_area()
+      and (state.has_only_cleared(old state)
+        or state.capacity - state.stored - state.reserved - state.owed < piece_size)
+  }
+
+  claim if succeeds and (old state).has_its_pieces() { state.has_its_pieces() }
 
   found = state.upload(id)
   if found.is_done() { return found }

@@ -33,6 +33,10 @@ claim never uses state.State.create except [staff.run]
 claim never uses state.State.cancel except [staff.run]
 claim never uses upload.Upload.cancel except [state.State.cancel]
 
+// The same goes for choosing the policy, and for resetting the trials' figures.
+claim never uses state.State.switch_policy except [staff.run]
+claim never uses state.State.reset_trial_figures except [staff.run]
+
 // The holding area only changes its size as the server starts.
 claim never uses state.State.resize except [set_capacity]
 

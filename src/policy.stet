@@ -1,5 +1,4 @@
 // The orders in which uploads can be trimmed. A policy says who is least promising, and no more.
-import ./forecast { Cohort, Forecast }
 
 // What's saved of each one's trial goes by its position, so changing these needs a migration.
 pub type Policy =
@@ -19,15 +18,5 @@ pub fn Holder.key(self) -> Int {
   match self {
     :server => -1
     :trial(policy) => Int(policy)
-  }
-}
-
-// The lowest is trimmed first, and among equals the longest idle. Within a cohort, this never rises
-// with idle time.
-pub fn Policy.promise(self, forecast: Forecast, cohort: Cohort, idle: Duration) -> F64 {
-  match self {
-    :odds => forecast.chance(cohort, idle)
-    :soon => forecast.returns_per_hour(cohort, idle)
-    :idle => 0.0
   }
 }

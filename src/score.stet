@@ -31,6 +31,10 @@ pub data Scores {
   recent: Recent = Recent {},
 }
 
+pub spec fn Scores.differs_only_in_trials(self, other: Scores) -> Bool {
+  Scores { ..self, recent: Recent { ..@recent, trials: other.recent.trials } } == other
+}
+
 // `sent` is what the sender had sent when they left. The others are what each side still had.
 pub fn Scores.add_return(
   edit self,

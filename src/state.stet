@@ -47,15 +47,21 @@ pub UploadIndexes is store.Indexes<UploadId, Upload> {
     if row.cohort() is some(cohort) and row.hold() is some(hold) {
       @away.add((cohort, row.since))
       @hold.add(hold)
-      for holder in holders {
-        if row.pieces_of(holder) > 0 {
-          @away_with_pieces.add((holder.key(), hold, cohort, row.since))
-        }
-      }
-
+      add_holders(edit @away_with_pieces, row, hold, cohort)
       if row.baseline_room() > 0 { @away_in_baseline.add((hold, row.since)) }
       add_bits(edit @piece_bits, row.pieces, row.since + hold)
     }
+  }
+}
+
+fn add_holders(
+  edit index: store.Index<(Int, Duration, Cohort, Moment)>,
+  row: Upload,
+  hold: Duration,
+  cohort: Cohort,
+) {
+  for holder in holders {
+    if row.pieces_of(holder) > 0 { index.add((holder.key(), hold, cohort, row.since)) }
   }
 }
 
@@ -168,19 +174,63 @@ pub spec fn State.has_its_pieces(self) -> Bool {
   }
 }
 
+spec fn is_spared(row: Upload, kept: Upload, now: Moment) -> Bool {
+  (kept.size, kept.since, kept.attempts) == (row.size, row.since, row.attempts)
+    and kept.pieces <= row.pieces
+    and (kept.phase == row.phase or (kept.phase is :away(_) and row.phase is :away(_)))
+    and kept.promised_until(now) == row.promised_until(now)
+    and (if row.is_protected(now) { kept.is_protected(now) and kept.pieces == row.pieces })
+}
+
+spec fn is_opened(row: Upload, opened: Upload, now: Moment) -> Bool {
+  (opened.size, opened.since, opened.attempts) == (row.size, now, row.attempts + 1)
+    and row.phase is not :finished | :released | :cancelled
+    and opened.phase is :admitted(_) | :active(_)
+}
+
+spec fn is_activated(row: Upload, active: Upload) -> Bool {
+  (active.size, active.since, active.attempts, active.pieces)
+      == (row.size, row.since, row.attempts, row.pieces)
+    and row.phase is :admitted(attempt)
+    and active.phase == :active(attempt)
+}
+
 // Every upload is still there to be resumed, for as long as it was, and none that's protected has
 // lost a piece.
 pub spec fn State.spares(self, before: State, now: Moment) -> Bool {
   every id: UploadId {
     if before.uploads.row(id) is some(row) {
-      @uploads.row(id) is some(kept)
-        and (kept.size, kept.since, kept.attempts) == (row.size, row.since, row.attempts)
-        and kept.pieces <= row.pieces
-        and (kept.phase == row.phase or (kept.phase is :away(_) and row.phase is :away(_)))
-        and kept.promised_until(now) == row.promised_until(now)
-        and (if row.is_protected(now) { kept.is_protected(now) and kept.pieces == row.pieces })
+      @uploads.row(id) is some(kept) and is_spared(row, kept, now)
     } else {
       @uploads.row(id) is none
+    }
+  }
+}
+
+// As in `spares`, except that this upload's sender has begun a new attempt. No piece has come or
+// gone.
+pub spec fn State.has_only_opened(self, before: State, opened: UploadId, now: Moment) -> Bool {
+  @counts_same_pieces(before) and identical(@pieces, before.pieces) and every id: UploadId {
+    match (before.uploads.row(id), @uploads.row(id)) {
+      (some(row), some(kept)) => if id == opened {
+        is_opened(row, kept, now)
+      } else {
+        is_spared(row, kept, now)
+      }
+      (none, none) => true
+      else => false
+    }
+  }
+}
+
+// As in `spares`, except that this upload's sender may have been given their room.
+pub spec fn State.spares_or_activates(self, before: State, waiting: UploadId, now: Moment) -> Bool {
+  every id: UploadId {
+    match (before.uploads.row(id), @uploads.row(id)) {
+      (some(row), some(kept)) =>
+        is_spared(row, kept, now) or (id == waiting and is_activated(row, kept))
+      (none, none) => true
+      else => false
     }
   }
 }
@@ -217,6 +267,20 @@ pub spec fn State.has_only_cleared(self, before: State) -> Bool {
 // No upload has gained or lost a piece.
 spec fn State.counts_same_pieces(self, before: State) -> Bool {
   every id: UploadId { @uploads.row(id)?.pieces == before.uploads.row(id)?.pieces }
+}
+
+// Nothing has changed but what the trials hold, and their figures.
+pub spec fn State.differs_only_in_trials(self, before: State) -> Bool {
+  identical(@pieces, before.pieces)
+    and identical(@endings, before.endings)
+    and (@area(), @baseline_room, @policy) == (before.area(), before.baseline_room, before.policy)
+    and @scores.differs_only_in_trials(before.scores)
+    and every id: UploadId {
+      match before.uploads.row(id) {
+        some(row) => @uploads.row(id) is some(kept) and kept.is_really(row)
+        none => @uploads.row(id) is none
+      }
+    }
 }
 
 spec fn State.area(self) -> (Size, Int, Int, Int) { (@capacity, @stored, @reserved, @owed) }
@@ -470,7 +534,11 @@ pub fn State.forecast(self, now: Moment) -> Forecast { Forecast(cohort => @evide
 
 // ## Trimming
 
-pub fn State.switch_policy(edit self, policy: Policy) { @policy = policy }
+pub fn State.switch_policy(edit self, policy: Policy) {
+  claim identical(self, State { ..old self, policy })
+
+  @policy = policy
+}
 
 // The pieces of all the uploads whose senders are away, and whose holding time is over.
 pub fn State.exposed_pieces(self, now: Moment) -> Int {
@@ -585,10 +653,17 @@ pub fn State.trial_excess(self, trial: Policy) -> Int {
 }
 
 pub fn State.trim_trial(edit self, trial: Policy, id: UploadId, count: Size, now: Moment) {
+  claim @differs_only_in_trials(old self)
+  claim if (old self).fits_area() { @fits_area() }
+
   var trimmed = @uploads.get(id) else panic("a candidate was just found in the table")
   trimmed.trim_trial(trial, count, now)
   @save(id, trimmed)
   @scores.add_trial_trim(trial, count * piece_size)
 }
 
-pub fn State.reset_trial_figures(edit self) { @scores.recent = Recent {} }
+pub fn State.reset_trial_figures(edit self) {
+  claim identical(self, State { ..old self, scores: Scores { ..old @scores, recent: Recent {} } })
+
+  @scores.recent = Recent {}
+}

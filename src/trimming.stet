@@ -1,7 +1,7 @@
 // Chooses what to trim: the bytes that the policy finds least promising, however large their upload
 // is.
 import ./forecast { Cohort, cohorts, Forecast }
-import ./policy { Holder }
+import ./policy { Holder, Policy }
 import ./rejection { Rejection }
 import ./state { pieces_per_change, State }
 import ./ticket { UploadId }
@@ -75,6 +75,16 @@ pub fn can_free(state: State, needed: Int, spared: UploadId?, now: Moment) -> Bo
   needed <= state.free() + state.left_to_clear() + pieces * piece_size
 }
 
+// The lowest is trimmed first, and among equals the longest idle. Within a cohort, this never rises
+// with idle time.
+fn promise(policy: Policy, forecast: Forecast, cohort: Cohort, idle: Duration) -> F64 {
+  match policy {
+    :odds => forecast.chance(cohort, idle)
+    :soon => forecast.returns_per_hour(cohort, idle)
+    :idle => 0.0
+  }
+}
+
 // Within a cohort, the longest idle are the least promising. So there's no need to look past those
 // that have enough pieces between them.
 pub fn least_promising(
@@ -88,7 +98,7 @@ pub fn least_promising(
   candidates = state.holds_in_use().flat_map(
     hold => cohorts.flat_map(cohort => longest_idle(state, holder, hold, cohort, pieces, now))
   )
-  candidates.sorted_by(it => (order.promise(odds, it.cohort, now - it.left_at), it.left_at))
+  candidates.sorted_by(it => (promise(order, odds, it.cohort, now - it.left_at), it.left_at))
 }
 
 // The cohort's uploads with that holding time that may be trimmed, until they have that many pieces

@@ -1,4 +1,5 @@
 // One upload, and the steps that it can take. Other modules can't write its fields.
+import arrays
 import bytes { Bytes }
 import ./forecast { Cohort }
 import ./policy { Holder, Policy, policy_count }
@@ -60,6 +61,11 @@ pub type Upload {
     :cancelled => @pieces * piece_size < @size
   }
 
+  // No trial holds more than was sent, or less than nothing.
+  claim if @phase is :away(absence) {
+    every surplus in absence.trial_surplus { 0 <= @pieces + surplus <= absence.reached }
+  }
+
 pub Upload is Bytes
 
 pub fn Upload.new(size: UploadSize, now: Moment) -> Upload { Upload { size, since: now } }
@@ -99,6 +105,15 @@ pub fn Upload.pieces_of(self, holder: Holder) -> Int {
     :server => @pieces
     :trial(trial) => @pieces + @trial_surplus(trial)
   }
+}
+
+// The two are the same, apart from what the trials hold.
+pub spec fn Upload.is_really(self, other: Upload) -> Bool {
+  (@size, @since, @pieces, @attempts) == (other.size, other.since, other.pieces, other.attempts)
+    and match (@phase, other.phase) {
+      (:away(a), :away(b)) => Absence { ..a, trial_surplus: b.trial_surplus } == b
+      else => @phase == other.phase
+    }
 }
 
 // This is none unless the sender is connected.
@@ -199,6 +214,8 @@ pub fn Upload.leave(edit self, now: Moment) {
     and @phase is :away(absence)
     and absence.held_until == now + ended.promised
 
+  claim every trial: Policy { @pieces_of(:trial(trial)) == old @pieces }
+
   attempt = @attempt() else panic("only a connected sender can leave")
   @phase = :away(Absence { held_until: now + attempt.promised, reached: @pieces })
   @since = now
@@ -228,10 +245,16 @@ pub fn Upload.cancel(edit self, now: Moment) {
 // Gives up the last pieces, so that what's left is still the start of the video.
 pub fn Upload.trim(edit self, count: Size, now: Moment) {
   require not @is_protected(now) and count <= @pieces
+  claim if old @phase is :away(_) {
+    every trial: Policy {
+      @pieces_of(:trial(trial)) == (old self).pieces_of(:trial(trial))
+    }
+  }
 
   @pieces -= count
   if edit @phase is :away(absence) {
-    for edit surplus in absence.trial_surplus { surplus += count }  // The trials keep theirs.
+    // The trials keep theirs.
+    absence.trial_surplus = arrays.map(absence.trial_surplus, surplus => surplus + count)
   }
 }
 
@@ -245,7 +268,7 @@ pub fn Upload.trim_trial(edit self, trial: Policy, count: Size, now: Moment) {
 // Leaves no trial with more pieces than the server has.
 pub fn Upload.drop_trial_surplus(edit self) {
   if edit @phase is :away(absence) {
-    for edit surplus in absence.trial_surplus { surplus = min(surplus, 0) }
+    absence.trial_surplus = arrays.map(absence.trial_surplus, surplus => min(surplus, 0))
   }
 }
 
