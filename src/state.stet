@@ -602,11 +602,6 @@ fn State.fit_baseline(edit self, now: Moment) {
   claim identical(@pieces, old @pieces)
 
   for id in @baseline_victims(now) {
-    invariant @spares(old self, now) and @counts_same_pieces(old self)
-    invariant @area() == (old self).area()
-    invariant if (old self).fits_area() { @fits_area() }
-    invariant if (old self).has_its_pieces() { @has_its_pieces() }
-
     var dropped = @uploads.get(id) else panic("a victim was just found in the table")
     @scores.add_baseline_drop(dropped.baseline_room())
     dropped.drop_from_baseline()

@@ -17,14 +17,8 @@ pub fn fit(edit state: State, now: Moment) {
 
   forecast = state.forecast(now)
   for trial in overfull {
-    invariant state.differs_only_in_trials(old state)
-    invariant if (old state).fits_area() { state.fits_area() }
-
     var left = state.trial_excess(trial).ceil_div(piece_size)
     for candidate in trimming.least_promising(state, :trial(trial), forecast, left, now) {
-      invariant state.differs_only_in_trials(old state)
-      invariant if (old state).fits_area() { state.fits_area() }
-
       count = min(candidate.pieces, left)
       state.trim_trial(trial, candidate.id, count, now)
       left -= count

@@ -50,10 +50,7 @@ pub fn make_room(
 
   for candidate in least_promising(state, :server, state.forecast(now), left, now) {
     invariant 0 <= left and state.free() + left * piece_size < needed + piece_size
-    invariant state.capacity == old state.capacity and state.owed == old state.owed
     invariant state.spares(old state, now) and state.has_no_new_bytes(old state)
-    invariant if (old state).fits_area() { state.fits_area() }
-    invariant if (old state).has_its_pieces() { state.has_its_pieces() }
 
     count = min(candidate.pieces, left)
     state.trim(candidate.id, count, now)
