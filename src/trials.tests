@@ -76,30 +76,35 @@ test "a sender who leaves again has all of their pieces in every trial" {
 
 test "forgetting frees an upload's room in every trial, and adds to no figure" {
   with_hold(0s, () => {
-    _ = three_who_rank_differently()
-    deliver("di", 5)
+    away = three_who_rank_differently()
+    deliver("di", 7)
+    expect pieces_held(away) == [1, 0, 2]  // So Bo's pieces are only in some trials.
     expect ask("TRIALS reset") == "OK"
     move_clock(day * 7)
     wait(20s)
-    deliver("ed", 10)
+    _ = abandon("ed", 2, of: 3)
+    deliver("flo", 8)
     expect trials_are_zero()
   })
 }
 
 test "a takeover scores nothing, even in a trial that the clock kept from fitting" {
-  with_hold(15m, () => {
+  with_hold(5m, () => {
     away = three_who_rank_differently()
-    move_clock(1h)
+    move_clock(10m)
     deliver("di", 5)
     expect away[2].cancel() == "OK" and ask("TRIALS reset") == "OK"
-    move_clock(-1h)
+    move_clock(-10m)
 
     // The server has room for Ed. The trial of `soon` hasn't, and Ann and Bo are held again.
     ed = create("ed", 8 * piece)
-    expect ed.open() == "OK 0 524288 65536 900"
-    move_clock(1h)
-    expect Video { ..ed, name: "mobile" }.open() == "OK 0 524288 65536 900"
+    expect ed.open() == "OK 0 524288 65536 300"
+    move_clock(10m)
+    expect Video { ..ed, name: "mobile" }.open() == "OK 0 524288 65536 300"
     expect trials_are_zero()
+
+    expect ed.cancel() == "OK" and create("flo", 8 * piece).open() == "OK 0 524288 65536 300"
+    expect tried("discarded") == "0 0 65536 0 0"
   })
 }
 
@@ -178,4 +183,26 @@ test "with only ever one policy, its trial holds what's really stored and has th
       expect state.uploads.all().values().all(row => row.pieces_of(:trial(chosen)) == row.pieces)
     }
   })
+}
+
+test "a sender who arrives while an upload is being forgotten has the trials trim as the server does" {
+  var state = State(), now = Moment.epoch()
+  state.resize(4 * piece_size, now)
+  state.create("ann", 4 * piece_size, now)
+  admission.admit(edit state, "ann", attempt, now)
+  _ = admission.proceed(edit state, "ann", attempt.id, now)
+  for index in 0..3 {
+    _ = state.add_piece("ann", attempt.id, index * piece_size, "x".repeat(piece_size), now)
+  }
+
+  _ = state.end_attempt("ann", attempt.id, now)
+  now += 168h
+  cleared = each(0..=3)
+  _ = state.clear_some("ann", now, max_pieces: cleared)
+
+  state.create("bo", 4 * piece_size, now)
+  admission.admit(edit state, "bo", attempt, now)
+  _ = admission.proceed(edit state, "bo", attempt.id, now)
+  expect state.scores.policy.discarded == (3 - cleared) * piece_size
+  expect state.scores.recent.trials.all(score => score == state.scores.policy)
 }
