@@ -11,7 +11,7 @@ from concurrent.futures import ThreadPoolExecutor
 
 sys.dont_write_bytecode = True
 sys.path.insert(0, str(pathlib.Path(__file__).resolve().parents[1] / "test"))
-from support.harness import PIECE, Video, client, report, server, site
+from support.harness import PIECE, Video, client, report, server, site, trials
 
 MAX_SIZE = 2 << 30
 MAX_UPLOADS = 1_000_000
@@ -53,8 +53,12 @@ with server(MAX_SIZE):
 
     with timed("filling the area with one-piece uploads"), ThreadPoolExecutor(20) as pool:
         list(pool.map(lambda _: Video(2 * PIECE).send(1), range(ABANDONED)))
+    with site() as connection:
+        connection.ask("POLICY soon")
+        connection.ask("TRIALS reset")
     with timed("trimming all of those"):
         assert second.send(0) == (0, 0)
+    assert all(column["discarded"] == ABANDONED * PIECE for column in trials().values())
 
     with timed("creating the most uploads"), ThreadPoolExecutor(100) as pool:
         left = MAX_UPLOADS - ABANDONED - 3
@@ -67,3 +71,4 @@ with server(MAX_SIZE):
 
 with timed("restarting and reporting"), server(MAX_SIZE):
     assert report()["unopened"] == MAX_UPLOADS - ABANDONED - 3
+    assert trials()["soon"]["discarded"] == ABANDONED * PIECE
