@@ -2,7 +2,8 @@
 
 A TCP server that holds the unfinished video uploads of a classifieds site. When its holding area
 fills, it trims pieces off the uploads whose senders are least likely to come back, going by what
-earlier senders did. A trimmed upload can still be resumed, and its sender is told exactly where.
+earlier senders did. A trimmed upload can still be resumed, and its sender is told exactly where. An
+operator can choose among three policies for that, and see first what each would have cost.
 
 ## Running it
 Build it with `stet build`, and start it with a holding area of 1 MiB and no holding time:
@@ -23,6 +24,7 @@ She returns, and continues from what's left:
     $client send $ann_ticket tmp/video       # sent from 196608 to 800000
     $client fetch $ann | cmp - tmp/video
     $client REPORT
+    $client TRIALS
 
 | Setting | Meaning |
 |-|-|
@@ -58,6 +60,10 @@ once the site has cancelled it.
 | `CANCEL id` | `OK` once an unfinished upload is cancelled for good, and all of its room is free. It's too late after `DONE`, and gets `ERR finished` or `ERR released`. |
 | `REPORT` | `OK n`, and n lines on the use of the area and on how the policy compares |
 | `ODDS` | `OK n`, and a table of each kind of sender's chance of returning, by idle time |
+| `POLICY` | `OK name`, which is `odds`, `soon` or `idle` |
+| `POLICY name` | `OK name` once the switch is saved. Every later trim goes by it, even after a restart. |
+| `TRIALS` | `OK 6`, and six lines on what each policy would have cost |
+| `TRIALS reset` | `OK` once the figures in `TRIALS` are all 0, and that's saved |
 
 An error is `ERR word`. Try again later after `full` (no room just now), `busy` (too many
 connections) or `down` (a disk fault, so the request may or may not have taken effect).
@@ -89,23 +95,58 @@ Don't delete that file, or the server exits with 4. Without a backup, start afre
 The site loses each finished video for which a `READ` got `ERR down`, although its sender was told
 `DONE`, so it has to ask for those again. Senders lose every unfinished upload, held or not. All the
 old ids and tickets get `ERR unknown`, so the site has to `CREATE` new ones, and their senders start
-from the first byte. The figures in `REPORT` and the history behind `ODDS` start from nothing.
+from the first byte. The figures in `REPORT` and `TRIALS` and the history behind `ODDS` start from
+nothing, and the policy is `odds` again.
 
 ## How it chooses
-A kept byte saves a resend only if its sender returns, so pieces are taken from the end of the
-upload with the lowest chance of that. Senders are grouped by the quarter of the video that they
-reached and by whether they've made one, two or more attempts. For each group, the server counts who
-came back within each of nine bands of idle time, and who stayed away through it. A group with
-little history leans on the figures for all senders. Among equal chances, the longest idle goes
-first.
+Senders are grouped by the quarter of the video that they reached and by whether they've made one,
+two or more attempts. For each group, the server counts who came back within each of nine bands of
+idle time, and who stayed away through it. A group with little history leans on the figures for all
+senders. Pieces are taken from the end of the least promising upload, and the policy says which that
+is:
+
+| Policy | It trims first |
+|-|-|
+| `odds`, the default | Where the sender has the lowest chance of ever returning, as `ODDS` shows it. |
+| `soon` | Where the fewest returns are expected per hour. It prefers a sender who may be back within the hour to one who's likelier to return, but would take up the room for days. |
+| `idle` | The longest idle, whatever the history says. |
+
+Among equals, the longest idle goes first. A policy only sets the order, and not who's protected,
+who's let in or how many pieces go.
 
 `REPORT` sets this beside a server that drops whole uploads, oldest first, which is run on paper on
 the same visits. For each, it shows the bytes `discarded` for room, the bytes that returning senders
 found `saved` or `lost`, and the returns that found any loss (`setbacks`).
 
+## Choosing a policy
+All three policies always run on paper, on the real visits and in an area of the real size. Each of
+these trials keeps its own count of what every away upload would still have. `TRIALS` shows them
+between what really happened and dropping the oldest:
+
+    returns               1
+    compared           real          odds          soon          idle        oldest
+    discarded         65536         65536         65536         65536         65536
+    saved             65536         65536        131072        131072        131072
+    lost              65536         65536             0             0             0
+    setbacks              1             1             0             0             0
+
+1. Let the figures cover a stretch of ordinary traffic. A trim only counts as `lost` once its sender
+   returns, which can take seven days, so a week or more is best. The one return above says nothing.
+2. Choose the policy with the least `lost` to have the fewest bytes sent again, or with the fewest
+   `setbacks` to trouble the fewest senders. Don't go by `discarded`, since bytes that nobody comes
+   back for cost nothing. If they're close, or nothing is being discarded, stay as you are.
+3. Send `POLICY soon`, or whichever it is. That trims nobody, and the trials go on as they were. So
+   `real` will differ from that policy's column, and still has what the earlier policy cost.
+4. After a switch, or when habits change, send `TRIALS reset` to compare afresh. What the trials hold
+   stays, so the next week's returns still find earlier trims. `REPORT` and `ODDS` aren't reset.
+
+`oldest` is only there to compare with. A trial takes it that senders would have come and gone at the
+same times and places under any policy. On data from before there were trials, each starts with what
+was really stored, and the earlier build can't open that data again afterward.
+
 ## What's proved
-These hold for every change to the saved data, including any that's added later, given that the
-library's store does what it says:
+These hold for every change to the saved data, under every policy and including any change that's
+added later, given that the library's store does what it says:
 - An upload loses no piece while it's active, inside its holding time, or finished and not yet
   released. A holding time goes by the machine's clock, and is never cut short unless its sender
   returns or the upload is cancelled.
@@ -135,27 +176,35 @@ These are proved of the commands:
   larger than the area. A refusal at that step changes nothing.
 - `CANCEL` cancels only the upload that it names, and succeeds only once the last of its pieces has
   been removed. Neither step changes another upload or adds to either policy's figures.
-- Adding to the figures in `REPORT` can't overflow.
+- Making the trials fit changes nothing but what they hold and their own figures. No trial holds more
+  of an away upload than its sender had sent. Each holds all of that as the sender leaves, and loses
+  none of it to a real trim.
+- A switch changes nothing but the policy, and a reset nothing but the figures in `TRIALS`.
+- Adding to the figures in `REPORT` and `TRIALS` can't overflow.
 - No command of the site's runs until a token has been accepted on that connection. Only those
-  commands call the functions that create, release or cancel an upload, or read a piece out.
+  commands call the functions that create, release or cancel an upload, read a piece out, switch the
+  policy or reset the trials' figures.
 
 The rest is only tested:
 - Parsing requests and wording replies, so also that the offset and the bytes above are the ones that
   a client is sent. That an upload is active for as long as its sender is connected, and that the
   holding time and the area's size are the ones in the settings.
 - That a sender who can fit is let in, and that one who was admitted gets their room however many
-  steps it takes and whoever else arrives. That the least promising go first, the baseline, and how a
-  cancel counts in the estimates. These are compared with a plain model.
+  steps it takes and whoever else arrives. That the least promising go first under each policy, the
+  baseline, what the trials trim and score, that they have no say in who is let in, and how a cancel
+  counts in the estimates. These are compared with a plain model.
+- That a server which has always had one policy shows the real figures in that policy's trial.
 - That a shutdown leaves the senders whom it cuts off their whole holding time, and that a connected
   sender is told of a cancel.
-- That confirmed pieces, trims and cancels survive crashes, power failures and disk faults, that a
-  piece that can't be read gets `ERR down`, and that races between senders, or with a cancel, end
-  well.
+- That confirmed pieces, trims, cancels, switches and the trials' figures survive crashes, power
+  failures and disk faults, that a piece that can't be read gets `ERR down`, and that races between
+  senders, or with a cancel, a switch or a reset, end well.
 - The limits and timeouts, jumps of the clock, that idle uploads do get forgotten, and that no token,
   ticket or video reaches a stranger or the log.
 - That letting a sender in, or refusing one, stays quick among 100,000 other uploads.
-- The estimates. On one simulated crowd with strong habits, senders lose less than half of what they
-  would by dropping the oldest. It hasn't met real traffic.
+- The estimates. On one simulated crowd with strong habits, senders lose less than half as much
+  under `odds` as they would by dropping the oldest. On other crowds it loses more, which is what the
+  trials are for. No policy has met real traffic.
 
 The scripts in test/ run a crowd, a long trim, too many connections, shutdowns, racing cancels and a
 damaged file against the built server, and slow/largest.py the largest sizes.
