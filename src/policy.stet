@@ -8,6 +8,11 @@ pub type Policy =
 
 pub const policy_count = 3
 
+// A value for each policy, by its position.
+pub fn per_policy<T: Plain>(value: fn(Policy) -> T) -> [T; policy_count] {
+  [value(:odds), value(:soon), value(:idle)]
+}
+
 // Whose count of an upload's pieces is meant: the server's, or that of a policy's trial on paper.
 pub type Holder = server | trial(Policy)
 

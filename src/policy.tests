@@ -99,4 +99,4 @@ test "a wrong line changes neither the policy nor any figure, and nor does one w
   })
 }
 
-expect Policy.all.size == policy_count
+expect per_policy(policy => policy)[..] == Policy.all[..]

@@ -1,9 +1,8 @@
 // The saved data. Other modules can read it, but only change it through the methods here.
-import arrays
 import server/saved_state
 import server/store
 import ./forecast { band_ends, Cohort, Endings, Evidence, Forecast }
-import ./policy { holders, Policy, policy_count }
+import ./policy { holders, per_policy, Policy, policy_count }
 import ./rejection { Rejection }
 import ./row_rules {
   grows_by_sending, honors_promise, is_trim, moves_in_order, remembers, spares_protected,
@@ -507,8 +506,7 @@ fn State.record_return(edit self, row: Upload, now: Moment) {
   endings.add_return(now - row.since)
   @endings.put(cohort, endings)
   if row.phase is :away(absence) {
-    trials_kept =
-      arrays.map(absence.trial_surplus, surplus => Size(row.stored() + surplus * piece_size))
+    trials_kept = per_policy(trial => Size(row.pieces_of(:trial(trial)) * piece_size))
     @scores.add_return(absence.bytes_sent(), row.stored(), row.baseline_room(), trials_kept)
   }
 }

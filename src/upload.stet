@@ -1,8 +1,7 @@
 // One upload, and the steps that it can take. Other modules can't write its fields.
-import arrays
 import bytes { Bytes }
 import ./forecast { Cohort }
-import ./policy { Holder, Policy, policy_count }
+import ./policy { Holder, per_policy, Policy, policy_count }
 import ./rejection { Rejection }
 
 pub const piece_size = 64 << 10
@@ -254,7 +253,7 @@ pub fn Upload.trim(edit self, count: Size, now: Moment) {
   @pieces -= count
   if edit @phase is :away(absence) {
     // The trials keep theirs.
-    absence.trial_surplus = arrays.map(absence.trial_surplus, surplus => surplus + count)
+    absence.trial_surplus = per_policy(trial => absence.trial_surplus[Int(trial)] + count)
   }
 }
 
@@ -268,7 +267,7 @@ pub fn Upload.trim_trial(edit self, trial: Policy, count: Size, now: Moment) {
 // Leaves no trial with more pieces than the server has.
 pub fn Upload.drop_trial_surplus(edit self) {
   if edit @phase is :away(absence) {
-    absence.trial_surplus = arrays.map(absence.trial_surplus, surplus => min(surplus, 0))
+    absence.trial_surplus = per_policy(trial => min(absence.trial_surplus[Int(trial)], 0))
   }
 }
 
