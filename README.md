@@ -177,8 +177,7 @@ These are proved of the commands:
 - `CANCEL` cancels only the upload that it names, and succeeds only once the last of its pieces has
   been removed. Neither step changes another upload or adds to either policy's figures.
 - Making the trials fit changes nothing but what they hold and their own figures. No trial holds more
-  of an away upload than its sender had sent. Each holds all of that as the sender leaves, and loses
-  none of it to a real trim.
+  of an away upload than its sender had sent. Each holds all of that as the sender leaves.
 - A switch changes nothing but the policy, and a reset nothing but the figures in `TRIALS`.
 - Adding to the figures in `REPORT` and `TRIALS` can't overflow.
 - No command of the site's runs until a token has been accepted on that connection. Only those
