@@ -1,11 +1,15 @@
 # Notes
 
 ## Open questions
-None.
+- Should a shorter `HOLD` take back what `OPEN` has promised? The ticket holds every sender who leaves
+  for the new time, even one who was connected as it changed. But SPEC.md and rule 1 never trim an
+  upload inside its promised holding time. The promise is kept: a sender who was told 900 s, and leaves
+  after `HOLD 60`, is held for 900 s. So a shorter time only frees room from the next `OPEN`s on.
 
 ## Rules that must always hold
 1. Unless the site cancels my upload, it loses nothing while I'm sending it, or during the holding
-   time that I was promised, even across a shutdown, and whatever policy is chosen or switched to.
+   time that I was promised, even across a shutdown, whatever policy is chosen or switched to, and
+   however the holding time is changed.
 2. When I come back, the server really holds every byte before the place where it tells me to
    continue.
 3. Stored and reserved bytes together never exceed the holding area.
@@ -20,6 +24,9 @@ None.
 8. A trial never changes what's really stored, or who is let in.
 9. If my server has always had one policy, that policy's trial shows exactly the real figures, unless
    something changes in the middle of a removal that takes several steps.
+10. Only a caller with a token can see or change the holding time by `HOLD`.
+11. Changing the holding time trims nobody, cuts nobody off, and changes no figure.
+12. The trials and the baseline go by the same holding times as the real server.
 
 ## Other rules
 - Only a caller with a token creates or cancels an upload. The site and the operators use the same
@@ -40,10 +47,14 @@ None.
 - A connection is closed after 60 s of silence, or if one request takes over two minutes to arrive.
 - If a disk fault hides that a sender has left, their upload stays `active` until some 10 s after the
   disk recovers.
-- The holding time starts when the server sees the sender leave. It's the one that was promised at
-  `OPEN`, and once it has started it goes by the machine's clock, even while the server is down.
+- The holding time starts when the server sees the sender leave. It's the one that was in force as
+  they left, or the one that their latest `OPEN` gave if that's longer. Once it has started it goes by
+  the machine's clock, even while the server is down.
 - For a sender whom a crash or a shutdown cuts off, it starts at the next restart, even one that then
   exits with 2. Once a shutdown has begun, only `PAUSE` and hanging up count as leaving.
+- `HOLD` doesn't affect a sender whose connection has closed, even if their upload is still `active`.
+- An `OPEN` that waits for room gives the holding time that's in force once it has the room. Until
+  then its sender has been promised nothing.
 - A sender who couldn't fit even after all allowed trimming gets `ERR full`, and nobody is trimmed.
   That renews neither the holding time nor the seven days, and isn't counted as a return, or senders
   who kept trying could hold each other out forever.
@@ -84,4 +95,4 @@ None.
   While an expired upload's pieces are being cleared, no trial holds more of it than the server does.
 - Data from before the trials opens with `odds`, with `TRIALS` at 0, and with each trial holding
   what's really stored. The baseline goes on as it was.
-- A wrong `POLICY` or `TRIALS` line closes the connection, as any `ERR syntax` does.
+- A wrong `POLICY`, `TRIALS` or `HOLD` line closes the connection, as any `ERR syntax` does.
