@@ -2,6 +2,7 @@ import bytes
 import codec
 import ./admission
 import ./score
+import ./trimming
 import ./upload { HoldTime }
 
 const left_at = Moment.epoch()
@@ -119,15 +120,18 @@ test "or however many could be trimmed, if that's still too few" {
   }
 }
 
-// The area is full, so the server and every trial have to trim for each of these senders.
-fn State.let_in_newcomers(edit self) {
-  for number in 0..newcomers {
+fn State.let_in(edit self, count: Int) {
+  for number in 0..count {
     (id, now) = ("new-{number}", left_at + 1h)
     @create(id, piece_size, now)
     admission.admit(edit self, id, first, now)
     expect admission.proceed(edit self, id, first.id, now).phase is :active(_)
   }
+}
 
+// The area is full, so the server and every trial have to trim for each of these senders.
+fn State.let_in_newcomers(edit self) {
+  @let_in(newcomers)
   expect @scores.recent.trials.all(score => score.discarded == newcomers * piece_size)
 }
 
@@ -159,6 +163,34 @@ test "or if the server has trimmed half of the uploads, and the trials the other
   state.add_rows("stored", crowd_size / 2, stored)
   state.add_rows("on-paper", crowd_size / 2, on_paper)
   state.let_in_newcomers()
+}
+
+// Above, the estimates take most of the time, and leave too few senders to show up one walk over
+// the crowd for each. The next two leave the estimates out. A walk takes some 25 ms, so with one
+// for each of `opens` they'd need eight times their limit.
+test "the baseline makes room for a sender without looking through the held uploads" {
+  set_time_limit(60s)
+  var state = State { capacity: (crowd_size + opens) * piece_size }
+  var only_in_baseline = left_after(1, 2 * piece_size, 0s, left_at)
+  only_in_baseline.trim(1, left_at)
+  only_in_baseline.drop_trial_surplus()
+  state.add_crowd("held", crowd_size, 24h, each(left_at + 1m, left_at - 1m))
+  state.add_rows("trimmed", opens, only_in_baseline)
+  state.let_in(opens)
+  expect state.scores.baseline.discarded == opens * piece_size
+}
+
+test "and so do the server and the trials" {
+  set_time_limit(60s)
+  var state = State { capacity: (crowd_size + 1) * piece_size }
+  state.add_crowd("held", crowd_size, 24h, each(left_at + 1m, left_at - 1m))
+  state.add_crowd("exposed", 1, 0s, left_at)
+  now = left_at + 1h
+  odds = state.forecast(now)
+  for number in 0..opens {
+    candidates = trimming.least_promising(state, holders[number % holders.size], odds, 1, now)
+    expect candidates.map(it => it.id) == ["exposed-0"]
+  }
 }
 
 // ## Breaking each rule in `State.rules` on purpose, which the commands never do
