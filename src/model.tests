@@ -7,8 +7,8 @@ import ./forecast { Cohort, Endings, Evidence, Forecast }
 import ./policy { Policy }
 import ./resizing
 import ./score { Score }
-import ./state { State }
-import ./upload { Attempt }
+import ./state { Startup, State }
+import ./upload { Attempt, HoldTime }
 
 const piece = 65_536
 const band_ends: [Duration; 9] = [15m, 1h, 3h, 6h, 12h, 24h, 48h, 96h, 168h]
@@ -20,7 +20,8 @@ type Video {
   since: Moment,
   stage: Stage = :unopened,
   attempts: Int = 0,
-  hold: Duration = 0s,
+  told: Duration = 0s,  // the holding time that its latest OPEN gave
+  hold: Duration = 0s,  // the one that its sender last left with
   stored: Int = 0,
   sent: Int = 0,                         // when its sender last left
   oldest_kept: Int = 0,                  // how much of that the baseline has
@@ -33,6 +34,8 @@ type Model {
   now: Moment = Moment.epoch(),
   capacity: Int = 9 * piece + 100,
   policy: Policy = :odds,
+  startup: Startup = Startup { id: "first", hold: 15m },
+  hold: Duration = 15m,
   videos: Map<Text, Video> = Map(),
   past: List<PastAbsence> = [],
   discarded: Map<Text, Int> = Map(),  // These four go by the headings in TRIALS.
@@ -77,7 +80,8 @@ fn Video.promise(self, policy: Policy, odds: Forecast, now: Moment) -> F64 {
   }
 }
 
-fn Video.leave(edit self, now: Moment) {
+fn Video.leave(edit self, hold: Duration, now: Moment) {
+  @hold = if @stage is :active and @told > hold { @told } else { hold }
   @stage = :away
   @since = now
   @sent = @stored
@@ -149,7 +153,7 @@ fn Model.trim_piece(edit self, odds: Forecast) {
 }
 
 // Returns whether the sender was let in.
-fn Model.open(edit self, id: Text, hold: Duration) -> Bool {
+fn Model.open(edit self, id: Text) -> Bool {
   video = copy @videos[id]
   if video.stage is :finished | :released { return true }
   if @kept_room(@videos.filter((other, _) => other != id)) + video.size > @capacity { return false }
@@ -162,7 +166,7 @@ fn Model.open(edit self, id: Text, hold: Duration) -> Bool {
   }
 
   stage: Stage = if video.stage is :active { :active } else { :admitted }
-  @videos[id] = Video { ..video, stage, since: @now, attempts: video.attempts + 1, hold }
+  @videos[id] = Video { ..video, stage, since: @now, attempts: video.attempts + 1, told: @hold }
   @fit_on_paper()
   true
 }
@@ -190,7 +194,9 @@ fn Model.make_room(edit self, id: Text, max_pieces: Int) {
     @trim_piece(odds)
   }
 
-  if @has_room_for(id) { @videos[id].stage = :active }
+  if @has_room_for(id) {
+    @videos[id] = Video { ..@videos[id], stage: :active, told: @hold }
+  }
 }
 
 // Call this only for an upload that isn't finished or released.
@@ -238,14 +244,13 @@ fn take_step(edit state: State, edit model: Model, id: Text, max_pieces: Size) {
 
 // The sender opens the upload, and sends some pieces if one change makes enough room.
 fn visit(edit state: State, edit model: Model, id: Text, max_pieces: Size) {
-  hold = sim.one_of([0s, 15m, 2h])
-  attempt = Attempt { id: "only", promised: hold }
+  attempt = Attempt("only", state.hold_in_force(model.startup))
   if model.videos[id].stage is :cancelled {
     expect admission.admit(edit state, id, attempt, model.now) fails :cancelled
     return
   }
 
-  if not model.open(id, hold) {
+  if not model.open(id) {
     expect admission.admit(edit state, id, attempt, model.now) fails :full
     return
   }
@@ -277,7 +282,7 @@ fn send_some(edit state: State, edit model: Model, id: Text) {
 
   if Sim.below(4) > 0 {
     _ = state.end_attempt(id, "only", model.now)
-    video.leave(model.now)
+    video.leave(model.hold, model.now)
   }
 }
 
@@ -309,15 +314,25 @@ fn let_time_pass(edit state: State, edit model: Model) {
     if not model.videos[id].is_connected() { continue }
     model.now += 1ms
     _ = state.end_attempt(id, "only", model.now)
-    model.videos[id].leave(model.now)
+    model.videos[id].leave(model.hold, model.now)
   }
 
   model.now += sim.one_of([15m, 15m, 2h, 2h, 9h, 60h])
 }
 
+fn any_hold() -> HoldTime { sim.one_of([0s, 15m, 2h]) }
+
+fn change_hold(edit state: State, edit model: Model) {
+  hold = any_hold()
+  state.change_hold(model.startup, hold, Set())
+  model.hold = hold
+}
+
 // The server restarts with another area, which the largest video still fits in.
 fn resize(edit state: State, edit model: Model) {
   let_time_pass(edit state, edit model)
+  model.startup = Startup { id: "{model.now}", hold: any_hold() }
+  model.hold = model.startup.hold
   capacity = (6 + Sim.below(7)) * piece + Sim.below(2) * 100
   max_on_paper = sim.one_of([piece + 1, 99 * piece])
   if not model.resize(capacity) {
@@ -351,7 +366,9 @@ fn expect_same(state: State, model: Model) {
     stage = if row.phase is :admitted(_) { "admitted" } else { row.phase.word() }
     expect stage == video.stage.name
     if video.stage is not :released | :cancelled { expect row.stored() == video.stored }
+    if video.stage is :active { expect row.attempt()?.promised == video.told }
     if video.stage is :away {
+      expect row.hold() == video.hold
       for trial, kept in video.trial_kept { expect row.pieces_of(:trial(trial)) * piece == kept }
     }
   }
@@ -384,6 +401,7 @@ fn compare_with_model(max_pieces: Size) {
         model.videos[id] = Video { size, since: model.now }
       }
 
+      if Sim.below(2) == 0 { change_hold(edit state, edit model) }
       match Sim.below(6) {
         0 => collect(edit state, edit model)
         1 => let_time_pass(edit state, edit model)

@@ -9,7 +9,7 @@ import ./row_rules {
 }
 import ./score { Recent, Scores }
 import ./ticket { UploadId }
-import ./upload { piece_size, Attempt, AttemptId, Upload, UploadSize }
+import ./upload { piece_size, Attempt, AttemptId, HoldTime, Upload, UploadSize }
 
 const max_uploads = 1_000_000
 
@@ -21,13 +21,20 @@ const piece_count_bits = 16  // enough for any PieceCount
 
 data Piece { bytes: List<u8> }
 
+// One start of the server, and its `--hold`. Each has another id.
+pub data Startup { id: Text, hold: HoldTime }
+
+// This is saved together with the attempts that it changes, so that none can begin in between. It
+// names its startup, so that the next one doesn't need a working disk to be rid of it.
+data ChangedHold { startup_id: Text, hold: HoldTime }
+
 pub data UploadIndexes {
   phase: store.Index<(Text, Moment)>,
   chore_due: store.Index<Moment>,
   away: store.Index<(Cohort, Moment)>,
 
-  // A restart can change the holding time. Among uploads that were given the same one, those that
-  // are still held come last, so a walk can stop at the first of them.
+  // The holding time can change. Among uploads that were given the same one, those that are still
+  // held come last, so a walk can stop at the first of them.
   hold: store.Index<Duration>,
   away_with_pieces: store.Index<(Int, Duration, Cohort, Moment)>,  // first by Holder.key
   away_in_baseline: store.Index<(Duration, Moment)>,
@@ -83,6 +90,7 @@ pub type State {
   trial_surplus: [Int; policy_count] = [0; policy_count],
   pub readonly scores: Scores = Scores {},
   pub readonly policy: Policy = :odds,
+  changed_hold: ChangedHold? = none,
 }
 
 pub State is store.Tables
@@ -191,7 +199,7 @@ spec fn is_activated(row: Upload, active: Upload) -> Bool {
   (active.size, active.since, active.attempts, active.pieces)
       == (row.size, row.since, row.attempts, row.pieces)
     and row.phase is :admitted(attempt)
-    and active.phase == :active(attempt)
+    and active.phase == :active(attempt.with_promise())
 }
 
 // Every upload is still there to be resumed, for as long as it was, and none that's protected has
@@ -385,6 +393,27 @@ pub fn State.end_attempt(edit self, id: UploadId, attempt: AttemptId, now: Momen
   paused.leave(now)
   @save(id, paused)
   paused
+}
+
+// ## The holding time
+
+pub fn State.hold_in_force(self, startup: Startup) -> HoldTime {
+  if @changed_hold is some(changed) and changed.startup_id == startup.id {
+    changed.hold
+  } else {
+    startup.hold
+  }
+}
+
+// Puts it in force for new attempts, and for those under way whose senders aren't `gone`.
+pub fn State.change_hold(edit self, startup: Startup, hold: HoldTime, gone: Set<AttemptId>) {
+  @changed_hold = ChangedHold { startup_id: startup.id, hold }
+  for (id, attempt) in @attempts() {
+    if gone.has(attempt) { continue }
+    var connected = @uploads.get(id) else panic("an attempt was just found in the table")
+    connected.change_hold(hold)
+    @save(id, connected)
+  }
 }
 
 // ## Collecting and cancelling

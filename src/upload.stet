@@ -20,7 +20,20 @@ pub type AttemptId = Text
 // How long an upload is safe from trimming after its sender leaves.
 pub type HoldTime = Duration where 0s <= it <= 24h
 
-pub data Attempt { id: AttemptId, promised: HoldTime }
+pub data Attempt {
+  id: AttemptId,
+  promised: HoldTime,       // What its sender is told, once they may send.
+  in_force: HoldTime = 0s,  // The server's holding time, which the operator may since have changed.
+}
+
+pub fn Attempt.new(id: AttemptId, in_force: HoldTime) -> Attempt {
+  Attempt { id, promised: 0s, in_force }
+}
+
+// How long its sender would be held if they left now. A shorter time doesn't take back a promise.
+fn Attempt.hold(self) -> HoldTime { max(@promised, @in_force) }
+
+pub fn Attempt.with_promise(self) -> Attempt { Attempt { ..self, promised: @hold() } }
 
 pub data Absence {
   held_until: Moment,
@@ -184,7 +197,7 @@ pub fn Upload.open(edit self, take attempt: Attempt, now: Moment) {
   require not @is_done() and @phase is not :cancelled
   claim @phase is :admitted(_) | :active(_)
 
-  @phase = if @phase is :active(_) { :active(attempt) } else { :admitted(attempt) }
+  @phase = if @phase is :active(_) { :active(attempt.with_promise()) } else { :admitted(attempt) }
   @attempts += 1
   @since = now
 }
@@ -193,7 +206,15 @@ pub fn Upload.activate(edit self) {
   claim @phase is :active(_)
 
   :admitted(attempt) = @phase else panic("only an admitted sender waits for room")
-  @phase = :active(attempt)
+  @phase = :active(attempt.with_promise())
+}
+
+pub fn Upload.change_hold(edit self, hold: HoldTime) {
+  match edit @phase {
+    :admitted(attempt) | :active(attempt) => attempt.in_force = hold
+    :unopened | :away(_) | :finished | :released | :cancelled =>
+      panic("only a connected sender's holding time changes")
+  }
 }
 
 pub fn Upload.add_piece(edit self, attempt: AttemptId, offset: Int, length: Int, now: Moment) {
@@ -208,15 +229,15 @@ pub fn Upload.add_piece(edit self, attempt: AttemptId, offset: Int, length: Int,
 }
 
 pub fn Upload.leave(edit self, now: Moment) {
-  // The holding time that was promised starts now.
+  // The holding time starts now. It's the one in force, and never less than was promised.
   claim old @phase is :admitted(ended) | :active(ended)
     and @phase is :away(absence)
-    and absence.held_until == now + ended.promised
+    and absence.held_until == now + max(ended.promised, ended.in_force)
 
   claim every trial: Policy { @pieces_of(:trial(trial)) == old @pieces }
 
   attempt = @attempt() else panic("only a connected sender can leave")
-  @phase = :away(Absence { held_until: now + attempt.promised, reached: @pieces })
+  @phase = :away(Absence { held_until: now + attempt.hold(), reached: @pieces })
   @since = now
 }
 
