@@ -1,4 +1,5 @@
 import cli
+import codec
 import net
 import system
 import tasks
@@ -11,7 +12,7 @@ import ./connected { Connected, Register }
 import ./resizing
 import ./sender
 import ./staff
-import ./state
+import ./state { Startup }
 import ./storage { database }
 import ./talk
 import ./upkeep
@@ -23,7 +24,7 @@ claim before state.State.add_piece(_, _, _, _, bytes, _) inside sender.receive_p
 }
 
 // An upload is only created, read, released or cancelled for a caller with a valid token.
-claim before staff.run(_) inside talk.handle_connection {
+claim before staff.run(_, _) inside talk.handle_connection {
   auth_throttle.verify_token_text returned :valid(_)
 }
 
@@ -68,7 +69,7 @@ pub fn main() {
     database.upkeep().run(() => {
       upkeep.end_interrupted_attempts()
       set_capacity(options.capacity)
-      serve(options.listen, tokens, options.hold)
+      serve(options.listen, tokens, Startup { id: codec.hex(Random.bytes(16)), hold: options.hold })
     })
   }
 }
@@ -84,13 +85,13 @@ fn set_capacity(capacity: Capacity) {
   }
 }
 
-fn serve(address: net.Address, tokens: config.Tokens, hold: HoldTime) {
+fn serve(address: net.Address, tokens: config.Tokens, startup: Startup) {
   has_listened = listener.serve(
     address.host,
     address.port,
     talk.options,
     port => Console.line("listening on {address.line_with_port(port)}"),
-    connection => talk.handle_connection(edit connection, tokens, hold),
+    connection => talk.handle_connection(edit connection, tokens, startup),
     talk.send_goodbye,
     background: upkeep.run,
   )

@@ -3,6 +3,7 @@ import server/listener
 import ./policy { Policy }
 import ./rejection { Rejection }
 import ./ticket { Ticket, UploadId }
+import ./upload { HoldTime }
 
 const max_line_size = 1_024
 
@@ -24,6 +25,8 @@ pub type StaffCommand =
   | switch_policy(Policy)
   | trials
   | reset_trials
+  | hold
+  | change_hold(HoldTime)
 
 // Waits for the next line. A shutdown doesn't wait for a connection that is waiting here.
 pub fn next_line(edit connection: listener.Connection) -> Text {
@@ -61,8 +64,14 @@ pub fn parse_staff_command(line: Str) -> StaffCommand {
     ["POLICY", name] => :switch_policy(Policy.from_name(name) else fail Rejection.syntax)
     ["TRIALS"] => :trials
     ["TRIALS", "reset"] => :reset_trials
+    ["HOLD"] => :hold
+    ["HOLD", seconds] => :change_hold(parse_hold(seconds))
     else => fail Rejection.syntax
   }
+}
+
+fn parse_hold(seconds: Str) -> HoldTime {
+  HoldTime.of(Duration.from_seconds(parse_number(seconds))) else fail Rejection.syntax
 }
 
 fn parse_number(word: Str) -> Int { word.parse_digits(10) else fail Rejection.syntax }

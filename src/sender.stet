@@ -5,9 +5,10 @@ import ./admission
 import ./connected { Connected }
 import ./protocol
 import ./rejection { Rejection }
+import ./state { Startup }
 import ./storage
 import ./ticket { UploadId }
-import ./upload { Attempt, AttemptId, HoldTime, Upload }
+import ./upload { Attempt, AttemptId, Upload }
 
 // However the connection ends, dropping this ends its turn.
 unique type Turn { upload_id: UploadId, id: AttemptId } cleanup end_turn(upload_id, id)
@@ -27,22 +28,23 @@ fn end_attempt(upload_id: UploadId, attempt: AttemptId) {
   }) catch _ {}
 }
 
-pub fn serve(edit connection: listener.Connection, id: UploadId, hold: HoldTime) {
-  take_turn(edit connection, id, hold) catch Rejection(reason) {
+pub fn serve(edit connection: listener.Connection, id: UploadId, startup: Startup) {
+  take_turn(edit connection, id, startup) catch Rejection(reason) {
     // After a cancel, any other reason would only have the sender try again.
     is_cancelled = storage.database.state().uploads.get(id)?.phase is some(:cancelled)
     fail if is_cancelled { Rejection.cancelled } else { reason }
   }
 }
 
-fn take_turn(edit connection: listener.Connection, id: UploadId, hold: HoldTime) {
+fn take_turn(edit connection: listener.Connection, id: UploadId, startup: Startup) {
   attempt = codec.hex(Random.bytes(16))
   if not Connected.join(id, attempt) { fail Rejection.busy }
 
   // This comes before any change, since one that seems to fail may still be saved.
   turn = Turn { upload_id: id, id: attempt }
-  opened = open_upload(id, Attempt { id: turn.id, promised: hold })
+  opened = open_upload(id, turn.id, startup)
   if opened.is_done() { return connection.send("DONE\n") }
+  hold = opened.attempt()?.promised else panic("a sender who was let in has an attempt")
   connection.send("OK {opened.stored()} {opened.size} {upload.piece_size} {hold.seconds()}\n")
   receive_pieces(edit connection, turn) catch listener.EndReason.closed {
     // Hanging up is the sender's own doing, even during a shutdown.
@@ -74,14 +76,14 @@ fn receive_pieces(edit connection: listener.Connection, turn: Turn) {
 }
 
 // The reply describes the upload as the last change left it. It's protected from the first one on.
-fn open_upload(id: UploadId, attempt: Attempt) -> Upload {
+fn open_upload(id: UploadId, attempt: AttemptId, startup: Startup) -> Upload {
   var opened = storage.change((state, tx) => {
-    admission.admit(edit state, id, attempt, tx.now)
-    admission.proceed(edit state, id, attempt.id, tx.now)
+    admission.admit(edit state, id, Attempt(attempt, state.hold_in_force(startup)), tx.now)
+    admission.proceed(edit state, id, attempt, tx.now)
   })
 
   while opened.phase is :admitted(_) {
-    opened = storage.change((state, tx) => admission.proceed(edit state, id, attempt.id, tx.now))
+    opened = storage.change((state, tx) => admission.proceed(edit state, id, attempt, tx.now))
   }
 
   opened

@@ -2,18 +2,24 @@
 import server/auth_throttle
 import server/config
 import server/listener
+import ./connected { Connected }
 import ./policy { Policy }
 import ./protocol { StaffCommand }
 import ./rejection { Rejection }
 import ./reports
-import ./state { State }
+import ./state { Startup, State }
 import ./storage { database }
 import ./ticket { UploadId }
-import ./upload { UploadSize }
+import ./upload { AttemptId, HoldTime, UploadSize }
 
 const max_listed = 1_000
 
-pub fn serve(edit connection: listener.Connection, token: Str, tokens: config.Tokens) {
+pub fn serve(
+  edit connection: listener.Connection,
+  token: Str,
+  tokens: config.Tokens,
+  startup: Startup,
+) {
   if auth_throttle.verify_token_text(connection.socket, token, tokens) is not :valid(_) {
     fail Rejection.denied
   }
@@ -21,13 +27,13 @@ pub fn serve(edit connection: listener.Connection, token: Str, tokens: config.To
   connection.send("OK\n")
   loop {
     command = protocol.parse_staff_command(protocol.next_line(edit connection))
-    reply = run(command) catch reason { line("ERR {reason.name}") }
+    reply = run(command, startup) catch reason { line("ERR {reason.name}") }
     connection.send(reply)
   }
 }
 
 // Returns the reply.
-fn run(command: StaffCommand) -> List<u8> {
+fn run(command: StaffCommand, startup: Startup) -> List<u8> {
   claim before State.cancel(_, cancelled, _) { command is :cancel(named) and named == cancelled }
 
   match command {
@@ -50,6 +56,8 @@ fn run(command: StaffCommand) -> List<u8> {
     :switch_policy(chosen) => switch_policy(chosen)
     :trials => listing(reports.trials(database.state()))
     :reset_trials => reset_trials()
+    :hold => line("OK {database.state().hold_in_force(startup).seconds()}")
+    :change_hold(hold) => change_hold(hold, startup)
   }
 }
 
@@ -113,6 +121,21 @@ fn reset_trials() -> List<u8> {
   })
 
   line("OK")
+}
+
+fn change_hold(hold: HoldTime, startup: Startup) -> List<u8> {
+  // After a disk fault or during a shutdown, an attempt can outlast its connection.
+  var gone = Set<AttemptId>()
+  for (id, attempt) in database.state().attempts() {
+    if not Connected.has(id, attempt) { gone.add(attempt) }
+  }
+
+  storage.change((state, tx) => {
+    tx.allow_when_full()
+    state.change_hold(startup, hold, gone)
+  })
+
+  line("OK {hold.seconds()}")
 }
 
 fn line(text: Str) -> List<u8> { concat([text, "\n"]) }

@@ -7,6 +7,7 @@ import ./protocol
 import ./rejection { Rejection }
 import ./sender
 import ./staff
+import ./state { Startup }
 import ./upload
 
 pub const options: listener.Options = listener.Options {
@@ -21,12 +22,12 @@ pub const options: listener.Options = listener.Options {
 pub fn handle_connection(
   edit connection: listener.Connection,
   tokens: config.Tokens,
-  hold: upload.HoldTime,
+  startup: Startup,
 ) {
   {
     match protocol.parse_greeting(protocol.next_line(edit connection)) {
-      :open(ticket) => sender.serve(edit connection, ticket.upload_id(), hold)
-      :auth(token) => staff.serve(edit connection, token, tokens)
+      :open(ticket) => sender.serve(edit connection, ticket.upload_id(), startup)
+      :auth(token) => staff.serve(edit connection, token, tokens, startup)
     }
   } catch Rejection(reason) {
     connection.send("ERR {reason.name}\n")
