@@ -1,7 +1,10 @@
 // Changing the holding time by HOLD.
-import server/scenarios { close, kill, move_clock, send_sigterm, start, wait }
+import tasks
+import server/scenarios {
+  close, kill, move_clock, power_loss, send_sigterm, set_disk_fault, start, wait,
+}
 import ./client {
-  abandon, ask, create, piece, send, site_token, trials_are_zero, tried, Video, with_hold,
+  abandon, ask, create, flags, piece, send, site_token, trials_are_zero, tried, Video, with_hold,
   with_server,
 }
 
@@ -134,5 +137,146 @@ test "a change trims nobody, cuts nobody off, and changes no figure" {
     }
 
     expect (ann.put(1), ann.put(2)) == ("OK 131072", "DONE")
+  })
+}
+
+// ## Promises, races and faults
+
+// How many whole minutes it is until the rival is let in.
+fn minutes_kept_out(rival: Video) -> Int {
+  var minutes = 0
+  while rival.open() == "ERR full" and minutes < 20 {
+    expect trials_are_zero()
+    move_clock(1m)
+    minutes += 1
+  }
+
+  minutes
+}
+
+type Ending = pause | hang_up | silence | wrong_line | crash | shutdown
+
+test "however a visit ends, its sender gets a longer time, and keeps a promise over a shorter one" {
+  (ending, (told, changed)) = (each(Ending.all), each((1m, 4m), (4m, 0s)))
+  with_hold(told, () => {
+    (ann, bo) = ann_and_bo()
+    expect ask("HOLD {changed.seconds()}") == "OK {changed.seconds()}"
+    match ending {
+      :pause => expect ann.pause() == "OK 393216"
+      :hang_up => close("ann")
+      :silence => wait(62s)
+      :wrong_line => expect send("ann", "HOLD 0") == "ERR syntax"
+      :crash | :shutdown => {
+        if ending is :crash { power_loss() } else { send_sigterm() }
+        move_clock(1h)
+        start(flags(10 * piece) + ["--hold", "10m"])
+      }
+    }
+
+    expect minutes_kept_out(bo) == 4
+  })
+}
+
+test "a time that OPEN gave is a promise even if HOLD had set it, until another OPEN replaces it" {
+  reopens = each(false, true)
+  with_hold(0s, () => {
+    expect ask("HOLD 240") == "OK 240"
+    (ann, bo) = ann_and_bo()
+    expect ask("HOLD 60") == "OK 60"
+    if reopens {
+      expect send("ann-again", "OPEN {ann.ticket}") == "OK 393216 524288 65536 60"
+      expect ask("HOLD 0") == "OK 0"
+      close("ann-again")
+    }
+
+    close("ann")
+    expect minutes_kept_out(bo) == if reopens { 1 } else { 4 }
+  })
+}
+
+test "a sender who has left keeps their time, even if a disk fault hid that they had" {
+  (is_hidden, seconds) = (each(false, true), each(0, 600))
+  with_hold(0s, () => {
+    (ann, bo) = ann_and_bo()
+    expect ask("HOLD 240") == "OK 240"
+    if is_hidden { set_disk_fault(:error) }
+    close("ann")
+    wait(1s)
+    set_disk_fault(:ok)
+    expect scenarios.becomes_true(5s, () => ask("HOLD {seconds}") == "OK {seconds}")
+    expect ann.status() == "OK {if is_hidden { "active" } else { "away" }} 393216 524288"
+    wait(15s)
+    expect minutes_kept_out(bo) == 4
+  })
+}
+
+test "a restart on a full disk brings back the setting, and whoever was cut off keeps their time" {
+  with_hold(0s, () => {
+    (_, bo) = ann_and_bo()
+    expect ask("HOLD 240") == "OK 240"
+    kill()
+    set_disk_fault(:full)
+    start([])
+    expect ask("HOLD") == "OK 0"
+    set_disk_fault(:ok)
+    wait(15s)
+    expect minutes_kept_out(bo) == 4
+  })
+}
+
+test "a sender who is waiting for room is told the new time, and is held for just that" {
+  (earlier, changed) = each((0, 240), (240, 60))
+  with_server(300, () => {
+    _ = abandon("ann", 290, of: 300)
+    (large, rival) = (create("large", 300 * piece), create("rival", 300 * piece))
+    move_clock(1h)
+    expect ask("HOLD {earlier}") == "OK {earlier}"
+    expect send("operator", "AUTH {site_token}") == "OK"
+    large.begin_opening()
+    expect send("operator", "HOLD {changed}") == "OK {changed}"
+    expect large.await_reply() == "OK 0 {large.size} 65536 {changed}"
+    set_disk_fault(:ok)
+    expect large.put(0) == "OK 65536"
+    expect (ask("HOLD 0"), large.pause(), ask("TRIALS reset")) == ("OK 0", "OK 65536", "OK")
+    expect minutes_kept_out(rival) == changed / 60
+  })
+}
+
+test "a sender who opens as two operators change it gets what they were told, or the last change" {
+  with_hold(0s, () => {
+    (ann, bo) = (create("ann", 8 * piece), create("bo", 10 * piece))
+    for name in ["one", "other"] { expect send(name, "AUTH {site_token}") == "OK" }
+    replies = simulate(
+      only: [],
+      () => tasks.all(
+        () => ann.open(),
+        () => send("one", "HOLD 60"),
+        () => send("other", "HOLD 120"),
+      ),
+    )
+    expect (replies.1, replies.2) == ("OK 60", "OK 120")
+    told = replies.0.strip_prefix("OK 0 524288 65536 ")?.to_int() else panic("OPEN failed")
+    last = ask("HOLD").strip_prefix("OK ")?.to_int() else panic("HOLD failed")
+    expect told is 0 | 60 | 120 and last is 60 | 120
+    expect (ann.put(0), ann.pause()) == ("OK 65536", "OK 65536")
+    expect minutes_kept_out(bo) == max(told, last) / 60
+  })
+}
+
+test "whatever fails during a change, one that was confirmed holds whoever is cut off" {
+  set_time_limit(120s)
+  with_hold(0s, () => {
+    (ann, bo) = (create("ann", 2 * piece), create("bo", 10 * piece))
+    ann.send_up_to(1)
+    reply = simulate(() => {
+      _ = send("operator", "AUTH {site_token}")
+      send("operator", "HOLD 240")
+    })
+
+    power_loss()
+    start([])
+    expect ask("HOLD") == "OK 0"
+    minutes = minutes_kept_out(bo)
+    expect minutes == 4 or (minutes == 0 and reply != "OK 240")
   })
 }

@@ -49,6 +49,15 @@ test "in a row from before there were trials, each holds what's really stored" {
   expect row.baseline_room() == 3 * piece_size
 }
 
+test "a sender who was connected to a build from before HOLD gets what that promised" {
+  // That build saved this for a sender who had been told 15 minutes.
+  saved =
+    codec.from_hex("85731bab1cdf3078e8fcfa010001c15a4082d85d76d74566697273741b00e9a4351a000002")
+  var row = bytes.try_decode<Upload>(saved else []) else panic("the row is unreadable")
+  row.leave(left_at)
+  expect row.hold() == 15m
+}
+
 type Unfinished = Int where 0 <= it < upload.max_size / piece_size
 type Absences = List<(Unfinished, HoldTime)> where it.size <= 6
 
