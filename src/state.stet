@@ -577,7 +577,8 @@ pub fn State.exposed_pieces(self, now: Moment) -> Int {
   pieces
 }
 
-// The holding times that the senders who are away were given. There's seldom more than one.
+// The holding times that the senders who are away were given. There are seldom more than a few, and
+// making room takes longer with each.
 pub fn State.holds_in_use(self) -> List<Duration> {
   var holds = List<Duration>()
   loop {
@@ -638,6 +639,7 @@ fn State.fit_baseline(edit self, now: Moment) {
 
 fn State.baseline_victims(self, now: Moment) -> List<UploadId> {
   var victims = List<UploadId>(), excess = @baseline_room - @left_to_clear() - @capacity
+  if excess <= 0 { return victims }
   candidates = @holds_in_use().flat_map(hold => @oldest_in_baseline(hold, excess, now))
   for (id, row) in candidates.sorted_by(((_, row)) => row.since) {
     if excess <= 0 { break }

@@ -202,6 +202,13 @@ test "and so do the server and the trials" {
   }
 }
 
+test "a sender who needs no room is let in quickly, however many holding times are in use" {
+  set_time_limit(60s)
+  var state = State { capacity: (crowd_size + opens) * piece_size }
+  for seconds in 0..=86_400 { state.add_crowd("{seconds}", 1, 1s * seconds, left_at) }
+  state.let_in(newcomers)
+}
+
 // ## Breaking each rule in `State.rules` on purpose, which the commands never do
 
 const first = Attempt { id: "first", promised: 15m }
