@@ -52,6 +52,10 @@ pub fn proceed(
     state.uploads.row(id) is some(row) and result.stored() == min(row.pieces * piece_size, row.size)
   }
 
+  claim if succeeds and result.phase is :active(told) {
+    state.uploads.row(id) is some(row) and row.phase == :active(told)
+  }
+
   claim if succeeds {
     state.spares_or_activates(old state, id, now) and state.has_no_new_bytes(old state)
   }

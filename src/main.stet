@@ -34,9 +34,12 @@ claim never uses state.State.create except [staff.run]
 claim never uses state.State.cancel except [staff.run]
 claim never uses upload.Upload.cancel except [state.State.cancel]
 
-// The same goes for choosing the policy, and for resetting the trials' figures.
+// The same goes for choosing the policy, resetting the trials' figures and changing the holding
+// time.
 claim never uses state.State.switch_policy except [staff.run]
 claim never uses state.State.reset_trial_figures except [staff.run]
+claim never uses state.State.change_hold except [staff.run]
+claim never uses upload.Upload.change_hold except [state.State.change_hold]
 
 // The holding area only changes its size as the server starts.
 claim never uses state.State.resize except [set_capacity]

@@ -290,6 +290,15 @@ pub spec fn State.differs_only_in_trials(self, before: State) -> Bool {
     }
 }
 
+spec fn State.differs_only_in_holds(self, before: State) -> Bool {
+  every id: UploadId {
+    match before.uploads.row(id) {
+      some(row) => @uploads.row(id) is some(kept) and kept.differs_only_in_hold(row)
+      none => @uploads.row(id) is none
+    }
+  }
+}
+
 spec fn State.area(self) -> (Size, Int, Int, Int) { (@capacity, @stored, @reserved, @owed) }
 
 pub proof fn new_state_is_sound() { claim State {}.fits_area() and State {}.has_its_pieces() }
@@ -407,6 +416,12 @@ pub fn State.hold_in_force(self, startup: Startup) -> HoldTime {
 
 // Puts it in force for new attempts, and for those under way whose senders aren't `gone`.
 pub fn State.change_hold(edit self, startup: Startup, hold: HoldTime, gone: Set<AttemptId>) {
+  claim @hold_in_force(startup) == hold
+
+  // Nobody is trimmed or cut off, no figure changes, and nor does a promise or an away upload.
+  claim identical(self, State { ..old self, uploads: @uploads, changed_hold: @changed_hold })
+  claim @differs_only_in_holds(old self)
+
   @changed_hold = ChangedHold { startup_id: startup.id, hold }
   for (id, attempt) in @attempts() {
     if gone.has(attempt) { continue }

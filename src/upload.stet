@@ -128,6 +128,16 @@ pub spec fn Upload.is_really(self, other: Upload) -> Bool {
     }
 }
 
+// The two are the same, apart from the holding time that's in force for a connected sender.
+pub spec fn Upload.differs_only_in_hold(self, other: Upload) -> Bool {
+  (@size, @since, @pieces, @attempts) == (other.size, other.since, other.pieces, other.attempts)
+    and match (@phase, other.phase) {
+      (:admitted(a), :admitted(b)) | (:active(a), :active(b)) =>
+        (a.id, a.promised) == (b.id, b.promised)
+      else => @phase == other.phase
+    }
+}
+
 // This is none unless the sender is connected.
 pub fn Upload.attempt(self) -> read Attempt? {
   match @phase {
@@ -203,13 +213,17 @@ pub fn Upload.open(edit self, take attempt: Attempt, now: Moment) {
 }
 
 pub fn Upload.activate(edit self) {
-  claim @phase is :active(_)
+  claim old @phase is :admitted(waiting)
+    and @phase is :active(told)
+    and told.promised == max(waiting.promised, waiting.in_force)
 
   :admitted(attempt) = @phase else panic("only an admitted sender waits for room")
   @phase = :active(attempt.with_promise())
 }
 
 pub fn Upload.change_hold(edit self, hold: HoldTime) {
+  claim @phase is :admitted(attempt) | :active(attempt) and attempt.in_force == hold
+
   match edit @phase {
     :admitted(attempt) | :active(attempt) => attempt.in_force = hold
     :unopened | :away(_) | :finished | :released | :cancelled =>
