@@ -1,0 +1,34 @@
+#!/usr/bin/env python3
+"""The longest HOLD reaches every one of many connected senders, who keep it through a kill."""
+import contextlib
+import sys
+import time
+
+sys.dont_write_bytecode = True
+from support.harness import ADDRESS, PIECE, Video, client, report, server, site
+
+SENDERS = int(sys.argv[1]) if len(sys.argv) > 1 else 500
+CAPACITY = 2 * SENDERS * PIECE
+
+with contextlib.ExitStack() as connected, server(CAPACITY):
+    for _ in range(SENDERS):
+        video = Video(2 * PIECE)
+        sender = connected.enter_context(client.Connection(ADDRESS))
+        assert sender.ask(f"OPEN {video.ticket}")[4] == "0"
+        sender.ask(f"PUT 0 {PIECE}", video.read_at(0, PIECE))
+
+    before = report()
+    with site() as connection:
+        start = time.monotonic()
+        assert connection.ask("HOLD 86400") == ["OK", "86400"]
+        print(f"HOLD with {SENDERS} senders: {time.monotonic() - start:.3f} s")
+    assert report() == before and before["active"] == SENDERS
+
+with server(CAPACITY), site() as connection:
+    assert connection.ask("HOLD") == ["OK", "0"]
+    assert Video(SENDERS * PIECE).send(0) == (0, 0)
+    try:
+        Video(SENDERS * PIECE + 1).send(0)
+        sys.exit("a sender who was cut off was trimmed")
+    except client.Rejected as rejection:
+        assert str(rejection) == "full", rejection
