@@ -30,7 +30,7 @@ She returns, and continues from what's left:
 |-|-|
 | `--listen HOST:PORT` | Where clients connect. There's no TLS, so put a proxy that has it in front. |
 | `--capacity BYTES` | The holding area. It counts video bytes, and the files can take three times that, plus 350 MB. |
-| `--hold DURATION` | How long an upload is safe after its sender leaves: 15m by default, and 24h at most. If a crash or a shutdown cuts the sender off, it starts at the restart. |
+| `--hold DURATION` | How long an upload is safe after its sender leaves: 15m by default, and 24h at most. If a crash or a shutdown cuts the sender off, it starts at the restart. `HOLD` changes it until the server stops. |
 | `--data FOLDER` | Where everything is saved: `data` by default. |
 | `TOKENS` | The site's and the operators' tokens, as `NAME:TOKEN,NAME:TOKEN`. |
 
@@ -64,10 +64,30 @@ once the site has cancelled it.
 | `POLICY name` | `OK name` once the switch is saved. Every later trim goes by it, even after a restart. |
 | `TRIALS` | `OK 6`, and six lines on what each policy would have cost |
 | `TRIALS reset` | `OK` once the figures in `TRIALS` are all 0, and that's saved |
+| `HOLD` | `OK seconds`, the holding time in force |
+| `HOLD seconds` | `OK seconds` once that's in force, from 0 to 86400. After a restart it's `--hold` again. |
 
 An error is `ERR word`. Try again later after `full` (no room just now), `busy` (too many
 connections) or `down` (a disk fault, so the request may or may not have taken effect).
 src/rejection.stet explains the other words. If `down` persists, see the next section.
+
+## Changing the holding time
+Send `HOLD 3600` while a mobile network is down, or `HOLD 60` when held uploads fill the area. That
+trims nobody and cuts nobody off. From then on `OPEN` gives the new time, and whoever leaves is held
+for it, however their visit ends. There are two exceptions:
+
+- A sender who is already connected keeps the time that `OPEN` gave them, if that's longer, since
+  it's a promise.
+- An upload whose sender has already left keeps the time that it had.
+
+So a longer time helps at once, and a shorter one only as new visits replace the old.
+
+**The change lasts until the server stops.** After a restart the holding time is `--hold` again, though
+those whom the stop cut off get the time that was then in force, counted from the restart.
+
+Keep to a few values if a script sets it. An `OPEN` that needs room takes some 2 ms longer for every
+100 different holding times among the uploads that are away, and other changes wait for it. Back up
+before upgrading to a build with `HOLD`, since an earlier one may refuse the data afterward.
 
 ## If a file is damaged
 The server can neither read nor remove a piece that's damaged on disk, and doesn't work around it.
@@ -148,8 +168,8 @@ was really stored, and the earlier build can't open that data again afterward.
 These hold for every change to the saved data, under every policy and including any change that's
 added later, given that the library's store does what it says:
 - An upload loses no piece while it's active, inside its holding time, or finished and not yet
-  released. A holding time goes by the machine's clock, and is never cut short unless its sender
-  returns or the upload is cancelled.
+  released. A holding time goes by the machine's clock. One that has been promised or has started is
+  never cut short, even by `HOLD`, unless its sender returns or the upload is cancelled.
 - A finished upload is never cancelled. A cancelled one stays so until it's forgotten, gains no piece,
   and has no room reserved for it or owed to it.
 - The pieces that are saved are exactly those that each upload's record counts, each at its full
@@ -179,15 +199,22 @@ These are proved of the commands:
 - Making the trials fit changes nothing but what they hold and their own figures. No trial holds more
   of an away upload than its sender had sent. Each holds all of that as the sender leaves.
 - A switch changes nothing but the policy, and a reset nothing but the figures in `TRIALS`.
+- A sender who leaves is held for the longer of the two times in their record: the one that was
+  promised, and the one in force.
+- Changing the holding time changes nothing but the time in force, for the server and in connected
+  senders' records. So it trims nobody, ends no attempt, and changes no figure and no away upload.
 - Adding to the figures in `REPORT` and `TRIALS` can't overflow.
 - No command of the site's runs until a token has been accepted on that connection. Only those
   commands call the functions that create, release or cancel an upload, read a piece out, switch the
-  policy or reset the trials' figures.
+  policy, reset the trials' figures or change the holding time.
 
 The rest is only tested:
 - Parsing requests and wording replies, so also that the offset and the bytes above are the ones that
   a client is sent. That an upload is active for as long as its sender is connected, and that the
   holding time and the area's size are the ones in the settings.
+- That `HOLD` reaches just the senders who are connected and those who come later, that `OPEN` gives
+  the time that's saved as promised, and that a restart brings back `--hold`. That the trials and the
+  baseline go by the same holding times.
 - That a sender who can fit is let in, and that one who was admitted gets their room however many
   steps it takes and whoever else arrives. That the least promising go first under each policy, the
   baseline, what the trials trim and score, that they have no say in who is let in, and how a cancel
@@ -197,13 +224,15 @@ The rest is only tested:
   sender is told of a cancel.
 - That confirmed pieces, trims, cancels, switches and the trials' figures survive crashes, power
   failures and disk faults, that a piece that can't be read gets `ERR down`, and that races between
-  senders, or with a cancel, a switch or a reset, end well.
+  senders, or with a cancel, a switch, a reset or `HOLD`, end well.
 - The limits and timeouts, jumps of the clock, that idle uploads do get forgotten, and that no token,
   ticket or video reaches a stranger or the log.
-- That letting a sender in, or refusing one, stays quick among 100,000 other uploads.
+- That letting a sender in, or refusing one, stays quick among 100,000 other uploads, if they have
+  few different holding times.
 - The estimates. On one simulated crowd with strong habits, senders lose less than half as much
   under `odds` as they would by dropping the oldest. On other crowds it loses more, which is what the
   trials are for. No policy has met real traffic.
 
-The scripts in test/ run a crowd, a long trim, too many connections, shutdowns, racing cancels and a
-damaged file against the built server, and slow/largest.py the largest sizes.
+The scripts in test/ run a crowd, a long trim, too many connections, shutdowns, racing cancels, a
+change of the holding time and a damaged file against the built server, and slow/largest.py the
+largest sizes.
