@@ -166,60 +166,65 @@ was really stored, and the earlier build can't open that data again afterward.
 
 ## What's proved
 These hold for every change to the saved data, under every policy and including any change that's
-added later, given that the library's store does what it says:
-- An upload loses no piece while it's active, inside its holding time, or finished and not yet
-  released. A holding time goes by the machine's clock. One that has been promised or has started is
-  never cut short, even by `HOLD`, unless its sender returns or the upload is cancelled.
+added later, given that the library's store does what it says. Times go by the machine's clock.
+- Unless it's cancelled, an upload loses no piece while it's active, inside its holding time, or
+  finished and not yet released.
+- A promised holding time is never cut short, even by `HOLD`, until the upload is cancelled or opened
+  again. That proof ends as soon as the server accepts a new `OPEN`, even one that's then cut off or
+  gets `ERR down`, and the earlier promise can be lost there (see REVIEWS.md).
 - A finished upload is never cancelled. A cancelled one stays so until it's forgotten, gains no piece,
-  and has no room reserved for it or owed to it.
-- The pieces that are saved are exactly those that each upload's record counts, each at its full
-  length. An upload only gains a piece while it's active, and a saved piece's bytes never change.
+  and has no room set aside for it.
+- Every piece that an upload is recorded as having is saved at its full length, and no other piece is.
+  An upload only gains a piece while it's active, and a saved piece's bytes never change.
 - Stored and reserved bytes together never exceed the holding area, and a sender who may send has
   all of their missing bytes reserved.
-- An upload is only forgotten after seven idle days. It keeps its size, it can't be released until
-  it's finished, and it never goes back to being unfinished.
-- A change that trims leaves less than one piece free, beyond the room that's owed to senders who
-  have been admitted and are waiting for it. Clearing a released, a cancelled or an expired upload
-  isn't a trim.
+- An upload is only forgotten after seven idle days, and an `OPEN` that gets `ERR full` doesn't restart
+  them. It keeps its size, it can't be released until it's finished, and it never goes back to being
+  unfinished.
+- A trim leaves less than one piece free, beyond what the senders who are being let in need. Clearing
+  a released, a cancelled or an expired upload isn't a trim.
 - Nobody is trimmed while a released or a cancelled upload still takes up room.
 
 They're also checked before each change is saved, apart from the match between pieces and records,
-and which uploads have room reserved or owed.
+and which uploads have room set aside.
 
-These are proved of the commands:
-- The bytes that `PUT` saves are ones that it read from a connection, unchanged. They're saved at the
-  offset that was asked for, and only for the upload's current attempt. Reading a piece returns
-  what's saved there, and opening an upload returns the offset that its record has.
-- While the server runs, an attempt is only ended by a cancel, by a sender's connection, or once it's
-  no longer listed as connected. The holding area's size is only set as the server starts.
+The next ones are proved of single steps inside the server. That each command takes just the right
+steps, with the upload and the numbers that were asked for, is only tested. So is that the startup
+steps, which end every attempt and set the area's size, never run later.
+- The bytes that `PUT` saves are ones that it read from a connection, unchanged. Saving a piece puts
+  it at the given offset, and only works for the upload's current attempt. Reading a piece returns
+  what's saved there, and opening an upload returns the offset up to which it's saved.
+- An attempt is only ended by a cancel, by a sender's connection, once it's no longer listed as
+  connected, or by a startup step. Only a startup step sets the holding area's size.
 - Admitting a sender fails with `size` just when their upload is unfinished, isn't cancelled and is
   larger than the area. A refusal at that step changes nothing.
 - `CANCEL` cancels only the upload that it names, and succeeds only once the last of its pieces has
-  been removed. Neither step changes another upload or adds to either policy's figures.
-- Making the trials fit changes nothing but what they hold and their own figures. No trial holds more
-  of an away upload than its sender had sent. Each holds all of that as the sender leaves.
-- A switch changes nothing but the policy, and a reset nothing but the figures in `TRIALS`.
-- A sender who leaves is held for the longer of the two times in their record: the one that was
-  promised, and the one in force.
-- Changing the holding time changes nothing but the time in force, for the server and in connected
-  senders' records. So it trims nobody, ends no attempt, and changes no figure and no away upload.
-- Adding to the figures in `REPORT` and `TRIALS` can't overflow.
+  been removed. Neither step changes another upload or the figures that compare the policies.
+- A trial's trimming changes no real upload or figure, no history, and not the policy. No trial holds
+  more of an away upload than its sender had sent, and each holds all of that as the sender leaves.
+- Switching the policy changes nothing else, and nor does resetting the figures in `TRIALS`.
+- A sender who leaves is held for the longer of the two times that are saved for them: the one that
+  was promised, and the one in force.
+- Changing the holding time changes only the time in force, for the server and for connected senders.
+  So it trims nobody, ends no attempt, and changes no figure and no away upload.
+- Adding to the figures in `REPORT` and `TRIALS` can't overflow. It takes `stet release` to prove this one.
 - No command of the site's runs until a token has been accepted on that connection. Only those
-  commands call the functions that create, release or cancel an upload, read a piece out, switch the
-  policy, reset the trials' figures or change the holding time.
+  commands can create, release or cancel an upload, read a piece out, switch the policy, reset the
+  trials' figures or take the step that changes the holding time.
 
 The rest is only tested:
 - Parsing requests and wording replies, so also that the offset and the bytes above are the ones that
   a client is sent. That an upload is active for as long as its sender is connected, and that the
   holding time and the area's size are the ones in the settings.
 - That `HOLD` reaches just the senders who are connected and those who come later, that `OPEN` gives
-  the time that's saved as promised, and that a restart brings back `--hold`. That the trials and the
-  baseline go by the same holding times.
+  the time that's saved as promised, and that the time stays in force until the next `HOLD` or restart.
+  That the trials and the baseline, which drops the oldest, go by the same holding times.
 - That a sender who can fit is let in, and that one who was admitted gets their room however many
   steps it takes and whoever else arrives. That the least promising go first under each policy, the
   baseline, what the trials trim and score, that they have no say in who is let in, and how a cancel
   counts in the estimates. These are compared with a plain model.
-- That a server which has always had one policy shows the real figures in that policy's trial.
+- That a server which has always had one policy shows the real figures in that policy's trial. They
+  can drift a little apart when others come or go in the middle of a trim, a release or a cancel.
 - That a shutdown leaves the senders whom it cuts off their whole holding time, and that a connected
   sender is told of a cancel.
 - That confirmed pieces, trims, cancels, switches and the trials' figures survive crashes, power
