@@ -76,3 +76,79 @@ I saw each of these. All but the last two are in README.md or NOTES.md, and look
   emptied an away upload and then exited with 1.
 - **Nothing checks that a returning sender has the same video.** Another file of the same size is joined
   to the first one's pieces, and gets `DONE`.
+
+## 2027-01-09, a second review, of de53b3a
+The code is the same as above, so those bugs and gaps are still open. I looked elsewhere.
+
+### What I tried
+On the built server, unless it says "scene". All of this went well, apart from what's listed below:
+- `ODDS` through a new server's first two weeks, for a crowd whose habits are known (scene).
+- Data from three earlier builds (before `CANCEL`, the trials and `HOLD`), after a kill and a shutdown.
+- A million uploads whose senders are all away, and memory that runs out.
+- A 2 GiB `OPEN` among 99,000 one-piece uploads that the policies rank differently, which took 4 s and
+  held up other changes for 1.5 s. Restarts that trim 6 to 8 GiB.
+- 100 flipped bits in the data files, each of which did no harm or made it exit with 4. Writes that
+  really fail, the data folder moved or deleted while in use, and the process frozen for 65 s.
+- 39,000 `READ`s racing with two `RELEASE`s of their video, a reader who stalls, a flood of wrong
+  tickets, numbers near 2^63, and README.md's example.
+- The ticket's slip in the baseline, in a scratch copy. Its check runs out of time again, as was asked.
+
+### Bugs, worst first
+**1. In a server's first week, `ODDS` is far too high, and `odds` can trim the likelier sender first.**
+- Input (scene): a new server with `--capacity 6553600 --hold 0s`, and the same traffic throughout.
+  Those who return do so after 2, 8, 18, 30, 60 and 100 hours in turn, finish, and are released.
+  - Group X: ten senders an hour send one piece of five and pause. One in ten returns.
+  - Group Y: one sender every two hours sends one piece of two and pauses. One in two returns.
+  - After 144 hours, empty the area by opening and cancelling an upload of 100 pieces. Then a new X and
+    a new Y each send their piece and pause, in that order, and an upload of 99 pieces is opened.
+- Right: `ODDS` gives X well under Y, near 10% and 50%, and X's piece goes. By then 108 of 1,440 X and
+  26 of 72 Y have returned. SPEC.md and rule 6 trim the least promising first, going by past returns.
+- Seen: Y's piece went, and X kept theirs. The same happened after 165 hours, and the right piece went
+  after 192 and 336. Nothing in `ODDS` or README.md warns of this. The `0m` column read:
+
+  | Hours since the first start | 24 | 42 | 60 | 90 | 102 | 144 | 156 | 192 | 336 |
+  |-|-|-|-|-|-|-|-|-|-|
+  | X, truly 10% | 37% | 65% | 26% | 83% | 25% | 87% | 91% | 15% | 11% |
+  | Y, truly 50% | 46% | 61% | 48% | 79% | 58% | 84% | 89% | 56% | 51% |
+
+  At 144 hours, an X who had been idle for 96 hours was given 86%, where the truth is 2%.
+- It shows within a minute on the built server too. 1,000 X and 20 Y leave, and 100 X and 10 Y return at
+  once. `ODDS` then gives X 100% and Y 99%.
+
+**2. A restart that lowers `--capacity` uses up the holding time of those whom the shutdown cut off,
+while they can't connect.** It matters with a short holding time or a large area, since that start took
+1 to 3 s for each GiB that it trimmed.
+- Input, with `--capacity 9663676416 --hold 2s`. A and B are uploads of 524288 bytes.
+  1. Four 2 GiB uploads each send all but one piece and pause. Wait 3 s.
+  2. A opens, is told 2, sends six pieces and stays connected. Send SIGTERM.
+  3. Restart with `--capacity 655360 --hold 2s`. As soon as it says `listening`, send B's `OPEN`.
+- Right: `ERR full`, and A keeps 393216 bytes for 2 s in which they can return. README.md says that "a
+  shutdown leaves the senders whom it cuts off their whole holding time", and rule 1 holds "even across a
+  shutdown". Without step 1, that's what happens. README.md and NOTES.md only say that the time starts
+  "at the restart", so the owner could instead settle that this means before the server listens.
+- Seen: the start took 10 s. B was let in at once, and A had 131072 bytes. In another run, with a 5 s
+  holding time and a 14 s start among 99,000 uploads, A already had 0 bytes when it began to listen.
+
+**3. The files outgrow README.md's figure with many uploads, even if no video is stored.** This is another
+way to the earlier bug 2, and passes the figure by more.
+- Input: `--capacity 1048576`. Create 1,000,000 uploads of 1,000 bytes. Forty clients open and pause each
+  of them once, and once more after a restart. Add up the data folder's blocks five times a second.
+- Right: at most three times the area plus 350 MB, which is 353 MiB.
+- Seen: a peak of 372 MiB in the first round, and 409 in the second. At rest it took 277.
+
+### Gaps for the owner to decide
+I saw each of these. Only the second and the third are in NOTES.md.
+- **Too little memory gives `ERR down`,** which README.md explains only as a disk fault, and it doesn't say
+  how much memory to allow. A million away uploads with no pieces took some 260 MB.
+  - With `STET_MEMORY=128M` and 99,000 one-piece uploads filling the area, every `OPEN` of 512 MiB or more
+    got it, even after a restart, and some smaller ones did, down to 16 MiB. With 256M, 2 GiB got in.
+  - With 64M, `CREATE` got it after 415,000 uploads. Cancelling them made things worse: most `CANCEL`s got
+    it, and then so did a sender's `PUT`, until a restart.
+- **The site can do nothing about `ERR too_many` but wait,** for up to seven days. Released and cancelled
+  uploads count toward the million, and a `CANCEL` made no room for another.
+- **Early cancels teach it that nobody returns later.** After 900 uploads were cancelled within a minute
+  of their senders leaving, `ODDS` gave all twelve groups 0% from 15 minutes on. History is never reset.
+- **A cancelled video's bytes stay in the data folder** after `CANCEL` says `OK`. They were there 12 s
+  later. The store's guide says that it erases them within a day.
+- **A token with a space in it, or one of 1,100 bytes, is accepted at startup and can never sign in.**
+  Its `AUTH` gets `ERR syntax`.
