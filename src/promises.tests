@@ -1,0 +1,129 @@
+// What becomes of a holding time when its sender opens the upload again.
+import server/scenarios {
+  close, kill, move_clock, power_loss, send_sigterm, set_disk_fault, start, wait,
+}
+import ./client { abandon, ask, create, piece, send, Video, with_hold, with_server }
+
+with scenarios
+
+// The area only has room for Bo once Ann, who has six pieces, is trimmed. Requests take time too,
+// so `end` may be a little later than the server's.
+fn expect_held_until(end: Moment, ann: Video, bo: Video, hold_seconds: Int = 0) {
+  expect bo.open() == "ERR full"
+  move_clock(end - 1s - Clock.now())
+  expect bo.open() == "ERR full"
+  expect ann.status() == "OK away 393216 {ann.size}"
+  move_clock(end - Clock.now())
+  expect bo.open() == "OK 0 {bo.size} 65536 {hold_seconds}"
+}
+
+type Stop = crash | power_failure | shutdown
+
+fn restart_after(stop: Stop) {
+  match stop {
+    :crash => kill()
+    :power_failure => power_loss()
+    :shutdown => send_sigterm()
+  }
+
+  set_disk_fault(:ok)
+  move_clock(1m)
+  start([])
+}
+
+test "an OPEN that's cut off while room is being made leaves the earlier holding time" {
+  stop: Stop? = each(some(Stop.crash), some(Stop.power_failure), some(Stop.shutdown), none)
+  with_server(700, () => {
+    (ann, bo) = (abandon("ann", 6, of: 700), create("bo", 700 * piece))
+    paused_at = Clock.now()
+    expect ask("HOLD 0") == "OK 0"
+    _ = abandon("cy", 689, of: 690)
+    ann.begin_opening()
+    wait(1s)
+    if stop is some(how) {
+      restart_after(how)
+    } else {
+      set_disk_fault(:error)
+      expect ann.await_reply() == "ERR down"
+      set_disk_fault(:ok)
+      wait(1m)
+    }
+
+    expect_held_until(paused_at + 900s, ann, bo, if stop is none { 0 } else { 900 })
+  })
+}
+
+// Ann was told 900 s and paused. 100 s later, that's changed and she opens her upload again.
+// Returns her, Bo, and when the 900 s end.
+fn back_after_pausing(hold_seconds: Int) -> (Video, Video, Moment) {
+  (bo, ann) = (create("bo", 8 * piece), abandon("ann", 6, of: 8))
+  end = Clock.now() + 900s
+  move_clock(100s)
+  expect ask("HOLD {hold_seconds}") == "OK {hold_seconds}"
+  expect ann.open() == "OK 393216 524288 65536 {hold_seconds}"
+  (ann, bo, end)
+}
+
+type Ending = hang_up | hang_up_twice | silence | wrong_line | wrong_piece | half_a_piece
+
+test "so does a visit that ends with no PUT or PAUSE that succeeded" {
+  ending = each(Ending.all)
+  with_hold(15m, () => {
+    (ann, bo, end) = back_after_pausing(0)
+    match ending {
+      :hang_up => {}
+      :hang_up_twice => expect ann.open() == "OK 393216 524288 65536 0"
+      :silence => wait(62s)
+      :wrong_line => expect send("ann", "HOLD 0") == "ERR syntax"
+      :wrong_piece => expect ann.put(7) == "ERR piece"
+      :half_a_piece => expect send("ann", "PUT 393216 65536\nsome of it") == ""
+    }
+
+    close("ann")
+    expect_held_until(end, ann, bo)
+  })
+}
+
+test "or that a stop ends, and the earlier time runs on while the server is down" {
+  stop = each(Stop.all)
+  with_hold(15m, () => {
+    (ann, bo, end) = back_after_pausing(0)
+    restart_after(stop)
+    expect_held_until(end, ann, bo, 900)
+  })
+}
+
+test "the visit's own time counts if it ends later, even though it's shorter" {
+  with_hold(15m, () => {
+    (ann, bo, _) = back_after_pausing(850)
+    close("ann")
+    wait(100ms)
+    expect_held_until(Clock.now() + 850s, ann, bo, 850)
+  })
+}
+
+test "a PUT or a PAUSE that succeeds replaces the earlier time" {
+  pauses = each(true, false)
+  with_hold(15m, () => {
+    (ann, bo, _) = back_after_pausing(0)
+    if pauses { expect ann.pause() == "OK 393216" } else { expect ann.put(6) == "OK 458752" }
+    close("ann")
+    expect bo.open() == "OK 0 524288 65536 0"
+    expect ann.status() == "OK away 131072 524288"
+  })
+}
+
+test "after a takeover the earlier time counts from then, whatever the old connection does" {
+  with_hold(15m, () => {
+    (ann, bo) = (create("ann", 8 * piece), create("bo", 8 * piece))
+    ann.send_up_to(6)
+    expect ask("HOLD 0") == "OK 0"
+    wait(30s)
+    expect send("ann-again", "OPEN {ann.ticket}") == "OK 393216 524288 65536 0"
+    end = Clock.now() + 900s
+    wait(20s)
+    if each(false, true) { expect ann.pause() == "ERR ended" }
+    close("ann-again")
+    expect_held_until(end, ann, bo)
+  })
+}
