@@ -20,8 +20,8 @@ type Video {
   since: Moment,
   stage: Stage = :unopened,
   attempts: Int = 0,
-  told: Duration = 0s,  // the holding time that its latest OPEN gave
-  hold: Duration = 0s,  // the one that its sender last left with
+  told: Duration = 0s,                  // the holding time that its latest OPEN gave
+  held_until: Moment = Moment.epoch(),  // by the visits that have ended, unless it's been replaced
   stored: Int = 0,
   sent: Int = 0,                         // when its sender last left
   oldest_kept: Int = 0,                  // how much of that the baseline has
@@ -66,7 +66,7 @@ fn Video.trial_room(self, trial: Policy) -> Int {
   if @stage is :away { @trial_kept[trial] } else { @promised_room() }
 }
 
-fn Video.is_exposed(self, now: Moment) -> Bool { @stage is :away and now - @since >= @hold }
+fn Video.is_exposed(self, now: Moment) -> Bool { @stage is :away and now >= @held_until }
 
 fn Video.has_expired(self, now: Moment) -> Bool { now - @since >= 168h }
 
@@ -80,8 +80,17 @@ fn Video.promise(self, policy: Policy, odds: Forecast, now: Moment) -> F64 {
   }
 }
 
+// `hold` is the time in force.
+fn Video.end_visit(edit self, hold: Duration, now: Moment) {
+  own = if @stage is :active and @told > hold { @told } else { hold }
+  if now + own > @held_until { @held_until = now + own }
+}
+
+// Its sender has sent a PUT or a PAUSE.
+fn Video.go_on(edit self) { @held_until = Moment.epoch() }
+
 fn Video.leave(edit self, hold: Duration, now: Moment) {
-  @hold = if @stage is :active and @told > hold { @told } else { hold }
+  @end_visit(hold, now)
   @stage = :away
   @since = now
   @sent = @stored
@@ -154,7 +163,7 @@ fn Model.trim_piece(edit self, odds: Forecast) {
 
 // Returns whether the sender was let in.
 fn Model.open(edit self, id: Text) -> Bool {
-  video = copy @videos[id]
+  var video = copy @videos[id]
   if video.stage is :finished | :released { return true }
   if @kept_room(@videos.filter((other, _) => other != id)) + video.size > @capacity { return false }
 
@@ -165,6 +174,7 @@ fn Model.open(edit self, id: Text) -> Bool {
     for trial, kept in video.trial_kept { @add_return(trial.name, video.sent, kept) }
   }
 
+  if video.is_connected() { video.end_visit(@hold, @now) }
   stage: Stage = if video.stage is :active { :active } else { :admitted }
   @videos[id] = Video { ..video, stage, since: @now, attempts: video.attempts + 1, told: @hold }
   @fit_on_paper()
@@ -273,6 +283,7 @@ fn send_some(edit state: State, edit model: Model, id: Text) {
   for _ in 0..Sim.below(4) {
     length = min(piece, video.size - video.stored)
     _ = state.add_piece(id, "only", video.stored, List.filled(length, u8(0)), model.now)
+    video.go_on()
     video.stored += length
     if video.stored == video.size {
       video.stage = :finished
@@ -368,7 +379,7 @@ fn expect_same(state: State, model: Model) {
     if video.stage is not :released | :cancelled { expect row.stored() == video.stored }
     if video.stage is :active { expect row.attempt()?.promised == video.told }
     if video.stage is :away {
-      expect row.hold() == video.hold
+      expect row.promised_until(model.now) == video.held_until
       for trial, kept in video.trial_kept { expect row.pieces_of(:trial(trial)) * piece == kept }
     }
   }

@@ -8,13 +8,16 @@ pub fn spares_protected(earlier: Upload?, later: Upload?, now: Moment) -> Bool {
 }
 
 pub fn honors_promise(earlier: Upload?, later: Upload?, now: Moment) -> Bool {
-  promised = earlier?.promised_until(now) else return true
-  row = later else return promised <= now
-  has_returned =
-    row.phase is :admitted(_) | :active(_) and row.attempts > (earlier?.attempts else 0)
-  has_returned
-    or row.phase is :finished | :cancelled
-    or (row.promised_until(now) is some(end) and end >= promised)
+  row = earlier else return true
+  promised = row.promised_until(now) else return true
+  kept = later else return promised <= now
+  if kept.phase is :finished | :cancelled { return true }
+  end = kept.promised_until(now) else return false
+
+  // A sender who goes on from OPEN's reply has accepted the time in it. A row doesn't show whether
+  // they left by PAUSE.
+  goes_on = kept.attempts == row.attempts and (kept.pieces > row.pieces or kept.phase is :away(_))
+  end >= promised or (goes_on and row.phase is :active(told) and end >= now + told.promised)
 }
 
 // `since` is when the seven days begin, so a change can't set it to any time but now.

@@ -324,6 +324,17 @@ test "a holding time can't be cut short" {
   }) == "only a cancel cuts a holding time short"
 }
 
+test "nor can a return or a takeover cut it short, before its sender has gone on" {
+  var reopened = Upload(2 * piece_size, left_at)
+  for _ in 0..2 { reopened.open(Attempt("second", 0s), left_at) }
+  var left = after_sending(0)
+  _ = left.end_attempt("ann", first.id, left_at)
+  for before in [after_sending(0), left] {
+    expect broken_rule(before, 0s, state => state.save("ann", reopened))
+      == "only a cancel cuts a holding time short"
+  }
+}
+
 test "nor can a promise be lowered while the sender who was given it is still connected" {
   var lowered = Upload(2 * piece_size, left_at)
   lowered.open(Attempt { ..first, promised: 15m - 1ms }, left_at)
