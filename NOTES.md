@@ -1,10 +1,7 @@
 # Notes
 
 ## Open questions
-- Should a shorter `HOLD` take back what `OPEN` has promised? The ticket holds every sender who leaves
-  for the new time, even one who was connected as it changed. But SPEC.md and rule 1 never trim an
-  upload inside its promised holding time. The promise is kept: a sender who was told 900 s, and leaves
-  after `HOLD 60`, is held for 900 s. So a shorter time only frees room from the next `OPEN`s on.
+None.
 
 ## Rules that must always hold
 1. Unless the site cancels my upload, it loses nothing while I'm sending it, or during the holding
@@ -27,6 +24,7 @@
 10. Only a caller with a token can see or change the holding time by `HOLD`.
 11. Changing the holding time trims nobody, cuts nobody off, and changes no figure.
 12. The trials and the baseline go by the same holding times as the real server.
+13. I keep the holding time that I was promised, even if my return fails or is cut off.
 
 ## Other rules
 - Only a caller with a token creates or cancels an upload. The site and the operators use the same
@@ -49,12 +47,17 @@
   disk recovers.
 - The holding time starts when the server sees the sender leave. It's the one that was in force as
   they left, or the one that their latest `OPEN` gave if that's longer. Once it has started it goes by
-  the machine's clock, even while the server is down.
+  the machine's clock, even while the server is down. A shorter `HOLD` never takes back a promise.
+- An `OPEN` replaces an earlier holding time only once a `PUT` or a `PAUSE` on that connection is saved,
+  even if the reply is then lost or is `ERR down`. If the visit ends before that, its sender is held
+  until the earlier time or the visit's own runs out, whichever is later. After a takeover, the earlier
+  time is what they'd have had by hanging up just then.
+- An upload isn't forgotten while it's held, as it can be after seven days if the clock was set back.
 - For a sender whom a crash or a shutdown cuts off, it starts at the next restart, even one that then
   exits with 2. Once a shutdown has begun, only `PAUSE` and hanging up count as leaving.
 - `HOLD` doesn't affect a sender whose connection has closed, even if their upload is still `active`.
 - An `OPEN` that waits for room gives the holding time that's in force once it has the room. Until
-  then its sender has been promised nothing.
+  then its sender has been promised nothing new.
 - A sender who couldn't fit even after all allowed trimming gets `ERR full`, and nobody is trimmed.
   That renews neither the holding time nor the seven days, and isn't counted as a return, or senders
   who kept trying could hold each other out forever.

@@ -74,11 +74,14 @@ src/rejection.stet explains the other words. If `down` persists, see the next se
 ## Changing the holding time
 Send `HOLD 3600` while a mobile network is down, or `HOLD 60` when held uploads fill the area. That
 trims nobody and cuts nobody off. From then on `OPEN` gives the new time, and whoever leaves is held
-for it, however their visit ends. There are two exceptions:
+for it, however their visit ends. There are three exceptions:
 
 - A sender who is already connected keeps the time that `OPEN` gave them, if that's longer, since
   it's a promise.
 - An upload whose sender has already left keeps the time that it had.
+- A sender who opens it again keeps that earlier time until a `PUT` or a `PAUSE` succeeds, although
+  `OPEN` gives the new one. If the visit ends first, they're held until both have run out. After a
+  takeover, the earlier time counts from the takeover.
 
 So a longer time helps at once, and a shorter one only as new visits replace the old.
 

@@ -119,7 +119,7 @@ test "a sender who is waiting for room can't send yet, and isn't given up on how
     _ = state.add_piece("ann", attempt.id, index * piece, "x".repeat(piece), now)
   }
 
-  _ = state.end_attempt("ann", attempt.id, now)
+  state.end_attempt("ann", attempt.id, now)
   admit(edit state, "bo", attempt, now)
   now += 4m
   expect proceed(edit state, "bo", attempt.id, now, max_pieces: 1).phase is :admitted(_)

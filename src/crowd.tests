@@ -15,7 +15,7 @@ fn send(edit state: State, id: Text, pieces: Int, now: Moment) {
     _ = state.add_piece(id, attempt.id, position * piece_size, bytes, now)
   }
 
-  _ = state.end_attempt(id, attempt.id, now)
+  state.end_attempt(id, attempt.id, now)
 }
 
 test "when those who got furthest tend to return, far less is resent than by dropping the oldest" {

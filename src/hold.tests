@@ -177,7 +177,7 @@ test "however a visit ends, its sender gets a longer time, and keeps a promise o
   })
 }
 
-test "a time that OPEN gave is a promise even if HOLD had set it, until another OPEN replaces it" {
+test "a time that OPEN gave is a promise even if HOLD had set it, until another visit replaces it" {
   reopens = each(false, true)
   with_hold(0s, () => {
     expect ask("HOLD 240") == "OK 240"
@@ -186,6 +186,7 @@ test "a time that OPEN gave is a promise even if HOLD had set it, until another 
     if reopens {
       expect send("ann-again", "OPEN {ann.ticket}") == "OK 393216 524288 65536 60"
       expect ask("HOLD 0") == "OK 0"
+      expect Video { ..ann, name: "ann-again" }.put(6) == "OK 458752"
       close("ann-again")
     }
 

@@ -52,6 +52,10 @@ claim never uses upload.Upload.leave except [
   upkeep.end_interrupted_attempts,
 ]
 
+// Only a PUT or a PAUSE gives up an earlier holding time.
+claim never uses upload.Upload.drop_earlier_hold except [upload.Upload.add_piece, state.State.pause]
+claim never uses state.State.pause except [sender.receive_pieces]
+
 type Capacity = Int where 1 <= it <= 1 << 50
 
 // Holds unfinished uploads, and frees space by trimming those least likely to be resumed. TOKENS

@@ -291,10 +291,15 @@ fn send_some(edit state: State, edit model: Model, id: Text) {
     }
   }
 
-  if Sim.below(4) > 0 {
-    _ = state.end_attempt(id, "only", model.now)
-    video.leave(model.hold, model.now)
+  if Sim.below(4) == 0 { return }
+  if Sim.below(2) == 0 {
+    state.end_attempt(id, "only", model.now)
+  } else {
+    _ = state.pause(id, "only", model.now)
+    video.go_on()
   }
+
+  video.leave(model.hold, model.now)
 }
 
 // A release may be cut short before its pieces are removed.
@@ -324,7 +329,7 @@ fn let_time_pass(edit state: State, edit model: Model) {
   for id in model.videos.keys() {
     if not model.videos[id].is_connected() { continue }
     model.now += 1ms
-    _ = state.end_attempt(id, "only", model.now)
+    state.end_attempt(id, "only", model.now)
     model.videos[id].leave(model.hold, model.now)
   }
 

@@ -1,6 +1,6 @@
 // What becomes of a holding time when its sender opens the upload again.
 import server/scenarios {
-  close, kill, move_clock, power_loss, send_sigterm, set_disk_fault, start, wait,
+  close, day, kill, move_clock, power_loss, send_sigterm, set_disk_fault, start, wait,
 }
 import ./client { abandon, ask, create, piece, send, Video, with_hold, with_server }
 
@@ -125,5 +125,45 @@ test "after a takeover the earlier time counts from then, whatever the old conne
     if each(false, true) { expect ann.pause() == "ERR ended" }
     close("ann-again")
     expect_held_until(end, ann, bo)
+  })
+}
+
+test "whatever fails during a return, the earlier time stands" {
+  set_time_limit(120s)
+  with_hold(15m, () => {
+    (bo, ann) = (create("bo", 10 * piece), abandon("ann", 1, of: 2))
+    end = Clock.now() + 900s
+    expect ask("HOLD 0") == "OK 0"
+    _ = simulate(() => ann.open())
+
+    restart_after(:power_failure)
+    move_clock(end - 1s - Clock.now())
+    expect (bo.open(), ann.pieces_held()) == ("ERR full", 1)
+  })
+}
+
+test "a PUT or a PAUSE that the disk refuses doesn't replace it" {
+  with_hold(15m, () => {
+    (ann, bo, end) = back_after_pausing(0)
+    set_disk_fault(each(:full, :error))
+    expect (if each(true, false) { ann.pause() } else { ann.put(6) }) == "ERR down"
+    set_disk_fault(:ok)
+    wait(1m)
+    expect_held_until(end, ann, bo)
+  })
+}
+
+test "an earlier time that the clock has put far ahead doesn't stop others from being forgotten" {
+  with_hold(15m, () => {
+    move_clock(day * 30)
+    ann = abandon("ann", 6, of: 8)
+    move_clock(day * -30)
+    ann.send_up_to(6)
+    close("ann")
+    wait(1s)
+    unopened = create("bo", 1)
+    move_clock(day * 7)
+    wait(20s)
+    expect (ann.status(), unopened.status()) == ("OK away 393216 524288", "ERR unknown")
   })
 }

@@ -15,7 +15,7 @@ fn after_leaving() -> State {
     admission.admit(edit state, id, attempt, left_at)
     _ = admission.proceed(edit state, id, attempt.id, left_at)
     _ = state.add_piece(id, attempt.id, 0, "x".repeat(piece_size), left_at)
-    _ = state.end_attempt(id, attempt.id, left_at)
+    state.end_attempt(id, attempt.id, left_at)
   }
 
   state

@@ -15,7 +15,7 @@ pub fn honors_promise(earlier: Upload?, later: Upload?, now: Moment) -> Bool {
   end = kept.promised_until(now) else return false
 
   // A sender who goes on from OPEN's reply has accepted the time in it. A row doesn't show whether
-  // they left by PAUSE.
+  // they left by PAUSE, so main.stet claims that.
   goes_on = kept.attempts == row.attempts and (kept.pieces > row.pieces or kept.phase is :away(_))
   end >= promised or (goes_on and row.phase is :active(told) and end >= now + told.promised)
 }

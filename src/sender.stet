@@ -22,7 +22,7 @@ pub fn end_turn(upload_id: UploadId, attempt: AttemptId) {
 
 fn end_attempt(upload_id: UploadId, attempt: AttemptId) {
   // `change` has logged any failure, and upkeep tries again.
-  _ = storage.change((state, tx) => {
+  storage.change((state, tx) => {
     tx.allow_when_full()
     state.end_attempt(upload_id, attempt, tx.now)
   }) catch _ {}
@@ -66,7 +66,7 @@ fn receive_pieces(edit connection: listener.Connection, turn: Turn) {
       :pause => {
         paused = storage.change((state, tx) => {
           tx.allow_when_full()
-          state.end_attempt(turn.upload_id, turn.id, tx.now) else fail Rejection.ended
+          state.pause(turn.upload_id, turn.id, tx.now)
         })
 
         return connection.send("OK {paused.stored()}\n")

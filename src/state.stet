@@ -193,6 +193,8 @@ spec fn is_opened(row: Upload, opened: Upload, now: Moment) -> Bool {
   (opened.size, opened.since, opened.attempts) == (row.size, now, row.attempts + 1)
     and row.phase is not :finished | :released | :cancelled
     and opened.phase is :admitted(_) | :active(_)
+    and opened.promised_until(now) is some(end)
+    and end >= (row.promised_until(now) else end)
 }
 
 spec fn is_activated(row: Upload, active: Upload) -> Bool {
@@ -395,13 +397,21 @@ pub fn State.add_piece(
   grown
 }
 
-// Returns none, and changes nothing, if that attempt isn't under way.
-pub fn State.end_attempt(edit self, id: UploadId, attempt: AttemptId, now: Moment) -> Upload? {
-  var paused = try @uploads.get(id)
-  if not paused.is_sent_by(attempt) { return none }
+pub fn State.pause(edit self, id: UploadId, attempt: AttemptId, now: Moment) -> Upload {
+  var paused = @uploads.get(id) else fail Rejection.ended
+  if not paused.is_sent_by(attempt) { fail Rejection.ended }
+  paused.drop_earlier_hold()
   paused.leave(now)
   @save(id, paused)
   paused
+}
+
+// Ends it in any other way. Changes nothing if that attempt isn't under way.
+pub fn State.end_attempt(edit self, id: UploadId, attempt: AttemptId, now: Moment) {
+  var ended = @uploads.get(id) else return
+  if not ended.is_sent_by(attempt) { return }
+  ended.leave(now)
+  @save(id, ended)
 }
 
 // ## The holding time
@@ -514,7 +524,7 @@ pub fn State.end_all_attempts(edit self, now: Moment) {
   for (id, attempt) in @attempts() {
     invariant @counts_same_pieces(old self)
 
-    _ = @end_attempt(id, attempt, now)
+    @end_attempt(id, attempt, now)
   }
 }
 

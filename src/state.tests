@@ -233,7 +233,7 @@ fn finished() -> State { after_sending(2) }
 
 fn away() -> State {
   var state = active()
-  _ = state.end_attempt("ann", first.id, left_at)
+  state.end_attempt("ann", first.id, left_at)
   state
 }
 
@@ -320,7 +320,8 @@ test "a finished upload can't be trimmed until an earlier change has released it
 test "a holding time can't be cut short" {
   expect broken_rule(away(), 1m, state => {
     state.open("ann", Attempt { id: "second", promised: 0s }, left_at)
-    _ = state.end_attempt("ann", "second", left_at)
+    _ = state.reserve_if_free("ann")
+    _ = state.pause("ann", "second", left_at)
   }) == "only a cancel cuts a holding time short"
 }
 
@@ -328,7 +329,7 @@ test "nor can a return or a takeover cut it short, before its sender has gone on
   var reopened = Upload(2 * piece_size, left_at)
   for _ in 0..2 { reopened.open(Attempt("second", 0s), left_at) }
   var left = after_sending(0)
-  _ = left.end_attempt("ann", first.id, left_at)
+  left.end_attempt("ann", first.id, left_at)
   for before in [after_sending(0), left] {
     expect broken_rule(before, 0s, state => state.save("ann", reopened))
       == "only a cancel cuts a holding time short"

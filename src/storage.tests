@@ -25,7 +25,7 @@ fn fill_area() {
     change((state, tx) => begin(edit state, id, tx.now))
     change((state, tx) => send(edit state, id, tx.now))
     if id == "bad-away" {
-      _ = change((state, tx) => state.end_attempt(id, attempt.id, tx.now))
+      change((state, tx) => state.end_attempt(id, attempt.id, tx.now))
     }
   }
 

@@ -144,7 +144,7 @@ fn visit(edit state: State, id: Text, now: Moment) {
     _ = state.add_piece(id, attempt.id, row.stored(), bytes, now)
   }
 
-  if Sim.below(3) > 0 { _ = state.end_attempt(id, attempt.id, now) }
+  if Sim.below(3) > 0 { state.end_attempt(id, attempt.id, now) }
 }
 
 // Unlike in the model, senders leave at the same moment, the clock goes back, and upkeep stops
@@ -195,7 +195,7 @@ test "a sender who arrives while an upload is being forgotten has the trials tri
     _ = state.add_piece("ann", attempt.id, index * piece_size, "x".repeat(piece_size), now)
   }
 
-  _ = state.end_attempt("ann", attempt.id, now)
+  state.end_attempt("ann", attempt.id, now)
   now += 168h
   cleared = each(0..=3)
   _ = state.clear_some("ann", now, max_pieces: cleared)

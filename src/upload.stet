@@ -24,14 +24,20 @@ pub data Attempt {
   id: AttemptId,
   promised: HoldTime,       // What its sender is told, once they may send.
   in_force: HoldTime = 0s,  // The server's holding time, which the operator may since have changed.
+
+  // When the holding time from earlier visits ends. It stands until a PUT or a PAUSE succeeds.
+  earlier_until: Moment? = none,
 }
 
 pub fn Attempt.new(id: AttemptId, in_force: HoldTime) -> Attempt {
   Attempt { id, promised: 0s, in_force }
 }
 
-// How long its sender would be held if they left now. A shorter time doesn't take back a promise.
+// This visit's own holding time. A shorter one in force doesn't take back a promise.
 fn Attempt.hold(self) -> HoldTime { max(@promised, @in_force) }
+
+// That moment, or the end of the earlier holding time if that's later.
+fn Attempt.held_past(self, end: Moment) -> Moment { max(end, @earlier_until else end) }
 
 pub fn Attempt.with_promise(self) -> Attempt { Attempt { ..self, promised: @hold() } }
 
@@ -133,7 +139,7 @@ pub spec fn Upload.differs_only_in_hold(self, other: Upload) -> Bool {
   (@size, @since, @pieces, @attempts) == (other.size, other.since, other.pieces, other.attempts)
     and match (@phase, other.phase) {
       (:admitted(a), :admitted(b)) | (:active(a), :active(b)) =>
-        (a.id, a.promised) == (b.id, b.promised)
+        Attempt { ..a, in_force: b.in_force } == b
       else => @phase == other.phase
     }
 }
@@ -174,10 +180,16 @@ pub fn Upload.is_protected(self, now: Moment) -> Bool {
 // When the promised holding time ends, or would end if the sender left now.
 pub fn Upload.promised_until(self, now: Moment) -> Moment? {
   match @phase {
-    :admitted(attempt) | :active(attempt) => now + attempt.promised
+    :admitted(attempt) | :active(attempt) => attempt.held_past(now + attempt.promised)
     :away(absence) => absence.held_until
     :unopened | :finished | :released | :cancelled => none
   }
+}
+
+// The same, but with the time in force if that's longer.
+fn Upload.held_until(self, now: Moment) -> Moment? {
+  attempt = @attempt() else return @promised_until(now)
+  attempt.held_past(now + attempt.hold())
 }
 
 // The holding time that its sender was given on leaving. This is none unless they're away.
@@ -196,7 +208,10 @@ pub fn Upload.cohort(self) -> Cohort? {
 pub fn Upload.chore_due(self) -> Moment? {
   match @phase {
     :admitted(_) | :active(_) | :finished => none
-    :unopened | :away(_) => @since + remembered_for
+    :unopened => @since + remembered_for
+
+    // An earlier holding time can outlast the seven days, if the clock has been set back.
+    :away(absence) => max(@since + remembered_for, absence.held_until)
     :released | :cancelled => if @pieces > 0 { @since } else { @since + remembered_for }
   }
 }
@@ -207,6 +222,7 @@ pub fn Upload.open(edit self, take attempt: Attempt, now: Moment) {
   require not @is_done() and @phase is not :cancelled
   claim @phase is :admitted(_) | :active(_)
 
+  attempt.earlier_until = @held_until(now)
   @phase = if @phase is :active(_) { :active(attempt.with_promise()) } else { :admitted(attempt) }
   @attempts += 1
   @since = now
@@ -232,26 +248,37 @@ pub fn Upload.change_hold(edit self, hold: HoldTime) {
 }
 
 pub fn Upload.add_piece(edit self, attempt: AttemptId, offset: Int, length: Int, now: Moment) {
-  claim @phase == old @phase or @phase is :finished
+  claim @phase == old @phase
+    or @phase is :finished
+    or (old @phase is :active(told) and @phase == :active(Attempt { ..told, earlier_until: none }))
 
   if @phase is not :active(_) or not @is_sent_by(attempt) { fail Rejection.ended }
   if offset != @stored() or length != min(piece_size, @size - offset) { fail Rejection.piece }
 
+  @drop_earlier_hold()
   @pieces += 1
   if offset + length == @size { @phase = :finished }
   @since = now
 }
 
+// Its sender has gone on from OPEN's reply, and so has accepted the holding time in it.
+pub fn Upload.drop_earlier_hold(edit self) {
+  :active(attempt) = edit @phase else fail Rejection.ended
+  attempt.earlier_until = none
+}
+
 pub fn Upload.leave(edit self, now: Moment) {
-  // The holding time starts now. It's the one in force, and never less than was promised.
+  // The visit's holding time starts now. It's the one in force, and never less than was promised.
+  // An earlier one that still stands counts if it ends later.
   claim old @phase is :admitted(ended) | :active(ended)
     and @phase is :away(absence)
-    and absence.held_until == now + max(ended.promised, ended.in_force)
+    and absence.held_until
+      == max(now + max(ended.promised, ended.in_force), ended.earlier_until else now)
 
   claim every trial: Policy { @pieces_of(:trial(trial)) == old @pieces }
 
   attempt = @attempt() else panic("only a connected sender can leave")
-  @phase = :away(Absence { held_until: now + attempt.hold(), reached: @pieces })
+  @phase = :away(Absence { held_until: attempt.held_past(now + attempt.hold()), reached: @pieces })
   @since = now
 }
 
