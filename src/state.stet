@@ -33,8 +33,8 @@ pub data UploadIndexes {
   chore_due: store.Index<Moment>,
   away: store.Index<(Cohort, Moment)>,
 
-  // The holding time can change. Among uploads that were given the same one, those that are still
-  // held come last, so a walk can stop at the first of them.
+  // Holding times differ. Among uploads with the same `least_hold`, those that are still inside it
+  // come last, so a walk can stop at the first of them.
   hold: store.Index<Duration>,
   away_with_pieces: store.Index<(Int, Duration, Cohort, Moment)>,  // first by Holder.key
   away_in_baseline: store.Index<(Duration, Moment)>,
@@ -50,12 +50,13 @@ pub UploadIndexes is store.Indexes<UploadId, Upload> {
     @phase.add((row.phase.word(), row.since))
     if row.chore_due() is some(due) { @chore_due.add(due) }
     if row.is_unwanted() and row.pieces > 0 { @to_clear.add_amount(true, row.stored()) }
-    if row.cohort() is some(cohort) and row.hold() is some(hold) {
+    :away(absence) = row.phase else return
+    if row.cohort() is some(cohort) and row.least_hold() is some(hold) {
       @away.add((cohort, row.since))
       @hold.add(hold)
       add_holders(edit @away_with_pieces, row, hold, cohort)
       if row.baseline_room() > 0 { @away_in_baseline.add((hold, row.since)) }
-      add_bits(edit @piece_bits, row.pieces, row.since + hold)
+      add_bits(edit @piece_bits, row.pieces, absence.held_until)
     }
   }
 }
@@ -602,13 +603,13 @@ pub fn State.exposed_pieces(self, now: Moment) -> Int {
   pieces
 }
 
-// The holding times that the senders who are away were given. There are seldom more than a few, and
-// making room takes longer with each.
+// Each `least_hold` among the senders who are away. There are seldom more than a few, and making
+// room takes longer with each.
 pub fn State.holds_in_use(self) -> List<Duration> {
   var holds = List<Duration>()
   loop {
     next = @uploads.all_by(it => it.hold).after(holds.last()).limit(1).values()
-    holds.push(next.first()?.hold() else return holds)
+    holds.push(next.first()?.least_hold() else return holds)
   }
 }
 
@@ -685,7 +686,8 @@ fn State.oldest_in_baseline(
   var oldest = List<(UploadId, Upload)>(), found = 0
   for entry in @uploads.all_by(it => it.away_in_baseline).under(hold) {
     row = entry.value()
-    if found >= room or row.is_protected(now) { break }
+    if found >= room or now < row.since + hold { break }
+    if row.is_protected(now) { continue }
     found += row.baseline_room()
     oldest.push((entry.key(), row))
   }

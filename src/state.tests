@@ -55,7 +55,7 @@ test "a sender who was connected to a build from before HOLD gets what that prom
     codec.from_hex("85731bab1cdf3078e8fcfa010001c15a4082d85d76d74566697273741b00e9a4351a000002")
   var row = bytes.try_decode<Upload>(saved else []) else panic("the row is unreadable")
   row.leave(left_at)
-  expect row.hold() == 15m
+  expect row.promised_until(left_at) == left_at + 15m
 }
 
 type Unfinished = Int where 0 <= it < upload.max_size / piece_size
@@ -207,6 +207,42 @@ test "a sender who needs no room is let in quickly, however many holding times a
   var state = State { capacity: (crowd_size + opens) * piece_size }
   for seconds in 0..=86_400 { state.add_crowd("{seconds}", 1, 1s * seconds, left_at) }
   state.let_in(newcomers)
+}
+
+// Its sender left with that holding time, and later opened it with none and hung up.
+fn held_over(hold: HoldTime, back_at: Moment) -> Upload {
+  var row = left_after(1, 2 * piece_size, hold, left_at)
+  row.open(Attempt("second", 0s), back_at)
+  row.leave(back_at)
+  row
+}
+
+test "one who needs room is too, though each of many senders is held for what's left of a promise" {
+  set_time_limit(120s)
+  var state = State { capacity: (crowd_size + newcomers) * piece_size }
+  for number in 0..crowd_size {
+    state.add_rows("{number}", 1, held_over(24h, left_at + 10ms * number))
+  }
+
+  state.add_crowd("exposed", newcomers, 0s, left_at + 30m)
+  state.let_in_newcomers()
+}
+
+test "one who's still held over doesn't hide a later one who isn't, really or on paper" {
+  var state = State { capacity: 3 * piece_size }
+  state.add_rows("held", 1, held_over(899s, left_at + 1ms))
+  state.add_rows("exposed", 1, held_over(897s, left_at + 2ms))
+  expect state.holds_in_use() == [896s]
+
+  now = left_at + 898s
+  state.create("bo", 2 * piece_size, now)
+  admission.admit(edit state, "bo", first, now)
+  expect admission.proceed(edit state, "bo", first.id, now).phase is :active(_)
+  for (id, pieces) in [("held-0", 1), ("exposed-0", 0)] {
+    row = state.upload(id)
+    expect holders.all(holder => row.pieces_of(holder) == pieces)
+    expect row.baseline_room() == pieces * piece_size
+  }
 }
 
 // ## Breaking each rule in `State.rules` on purpose, which the commands never do

@@ -111,7 +111,8 @@ fn longest_idle(
   var candidates = List<Candidate>(), found = 0
   for entry in state.uploads.all_by(it => it.away_with_pieces).under((holder.key(), hold, cohort)) {
     (id, row) = (entry.key(), entry.value())
-    if found >= pieces or row.is_protected(now) { break }
+    if found >= pieces or now < row.since + hold { break }
+    if row.is_protected(now) { continue }
     candidates.push(Candidate { id, cohort, left_at: row.since, pieces: row.pieces_of(holder) })
     found += row.pieces_of(holder)
   }

@@ -45,6 +45,7 @@ pub data Absence {
   held_until: Moment,
   reached: PieceCount,  // How far the sender had got, whatever has been trimmed since.
   is_dropped_by_baseline: Bool = false,  // See score.stet.
+  is_held_over: Bool = false,  // Whether it's an earlier visit's holding time that ends last.
 
   // How many more pieces each policy's trial holds than the server does, or fewer if it's negative.
   // So in a row from before there were trials, they all hold what's really stored.
@@ -192,11 +193,25 @@ fn Upload.held_until(self, now: Moment) -> Moment? {
   attempt.held_past(now + attempt.hold())
 }
 
-// The holding time that its sender was given on leaving. This is none unless they're away.
-pub fn Upload.hold(self) -> Duration? {
+// It's held for at least this long after its sender left. This is none unless they're away.
+//
+// Making room takes longer with each value that's in use. What's left of an earlier holding time is
+// different for every sender, so that's rounded down.
+pub fn Upload.least_hold(self) -> Duration? {
   :away(absence) = @phase else return none
-  absence.held_until - @since
+  hold = absence.held_until - @since
+  if absence.is_held_over { rounded_down(hold) } else { hold }
 }
+
+// This has some 120 results up to 24h, and takes off less than a second or a ninth.
+fn rounded_down(hold: Duration) -> Duration {
+  var step = 1s
+  while hold / step >= 16 { step = step * 2 }
+  step * (hold / step)
+}
+
+expect [999ms, 15_999ms, 17s, 899s, 24h].map(it => rounded_down(it))
+  == [0s, 15s, 16s, 896s, 81_920s]
 
 // This is none unless the sender is away.
 pub fn Upload.cohort(self) -> Cohort? {
@@ -278,7 +293,9 @@ pub fn Upload.leave(edit self, now: Moment) {
   claim every trial: Policy { @pieces_of(:trial(trial)) == old @pieces }
 
   attempt = @attempt() else panic("only a connected sender can leave")
-  @phase = :away(Absence { held_until: attempt.held_past(now + attempt.hold()), reached: @pieces })
+  own_end = now + attempt.hold()
+  held_until = attempt.held_past(own_end)
+  @phase = :away(Absence { held_until, reached: @pieces, is_held_over: held_until > own_end })
   @since = now
 }
 
