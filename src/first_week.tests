@@ -1,0 +1,83 @@
+// The estimates of a young server, most of whose senders left too recently to be given up on.
+import ./admission
+import ./reports
+import ./state { State }
+import ./upload { Attempt, piece_size }
+
+const started_at = Moment.epoch()
+
+// Each sends one piece and pauses. `line` is theirs in ODDS.
+table Group | pieces: Int | line: Int {
+  x         | 5           | 1
+  y         | 2           | 7
+}
+
+fn let_in(edit state: State, id: Text, now: Moment) {
+  admission.admit(edit state, id, Attempt("only", 0s), now)
+  while admission.proceed(edit state, id, "only", now).phase is :admitted(_) {}
+}
+
+fn send_piece(edit state: State, id: Text, now: Moment) {
+  _ = state.add_piece(id, "only", state.upload(id).stored(), List.filled(piece_size, u8(0)), now)
+}
+
+fn arrive(edit state: State, id: Text, group: Group, now: Moment) {
+  state.create(id, group.pieces * piece_size, now)
+  let_in(edit state, id, now)
+  send_piece(edit state, id, now)
+  _ = state.pause(id, "only", now)
+}
+
+fn finish(edit state: State, id: Text, now: Moment) {
+  let_in(edit state, id, now)
+  while not state.upload(id).is_done() { send_piece(edit state, id, now) }
+}
+
+fn percent_shown(state: State, group: Group, heading: Str, now: Moment) -> Int {
+  lines = reports.odds(state, now).map(line => line.words().map(word => Text(word)))
+  column = lines[0].find(heading) else panic("ODDS has no such column")
+  lines[group.line][column].trim_suffix("%").to_int() else panic("that isn't a chance")
+}
+
+test "on the sixth day, those who seldom return are rated so, and are trimmed first" {
+  var state = State(), now = started_at, returning = List<(Moment, Text)>()
+  state.resize(100 * piece_size, now)
+  delays = [2h, 8h, 18h, 30h, 60h, 100h]
+  for tick in 0..1_440 {
+    arrive(edit state, "x-{tick}", :x, now)
+    if tick % 10 == 0 { returning.push((now + delays[tick / 10 % 6], "x-{tick}")) }
+    if tick % 20 == 0 { arrive(edit state, "y-{tick}", :y, now) }
+    if tick % 40 == 0 { returning.push((now + delays[tick / 40 % 6], "y-{tick}")) }
+
+    now += 6m
+    for (_, id) in returning.filter(it => it.0 == now) {
+      finish(edit state, id, now)
+      state.release(id, now)
+      expect state.clear_some(id, now)
+    }
+  }
+
+  expect (percent_shown(state, :x, "0m", now) - 12).abs() <= 2
+  expect (percent_shown(state, :y, "0m", now) - 45).abs() <= 2
+  expect (percent_shown(state, :x, "96h", now) - 3).abs() <= 2
+
+  state.create("everything", 100 * piece_size, now)
+  let_in(edit state, "everything", now)
+  state.cancel("everything", now)
+  arrive(edit state, "x", :x, now + 1s)
+  arrive(edit state, "y", :y, now + 2s)
+  state.create("large", 99 * piece_size, now + 3s)
+  let_in(edit state, "large", now + 3s)
+  expect (state.upload("x").stored(), state.upload("y").stored()) == (0, 65_536)
+}
+
+test "in the first minutes, a few returns don't make it certain that the rest will follow" {
+  var state = State(), now = started_at + 10m
+  state.resize(2_000 * piece_size, started_at)
+  for (group, left, returned) in [(Group.x, 1_000, 100), (Group.y, 20, 10)] {
+    for number in 0..left { arrive(edit state, "{group}-{number}", group, started_at) }
+    for number in 0..returned { finish(edit state, "{group}-{number}", now) }
+  }
+
+  expect (percent_shown(state, :x, "0m", now), percent_shown(state, :y, "0m", now)) == (65, 81)
+}
