@@ -1,5 +1,6 @@
 // The estimates of a young server, most of whose senders left too recently to be given up on.
 import ./admission
+import ./forecast
 import ./reports
 import ./state { State }
 import ./upload { Attempt, piece_size }
@@ -80,4 +81,29 @@ test "in the first minutes, a few returns don't make it certain that the rest wi
   }
 
   expect (percent_shown(state, :x, "0m", now), percent_shown(state, :y, "0m", now)) == (65, 81)
+}
+
+// It's negative if the clock has been set back.
+type Idle = Duration where -1h <= it < 168h
+type Earlier = List<(Group, Idle, Bool)> where it.size <= 6
+
+test "one more sender who's away lowers everyone's estimates, however recently they left" (
+  earlier: Earlier,
+  group: Group,
+  idle: Idle,
+) {
+  var state = State(), now = started_at + 1_000h
+  state.resize(100 * piece_size, now)
+  for number, (their_group, their_idle, returns) in earlier {
+    arrive(edit state, "{number}", their_group, now - their_idle)
+    if returns { finish(edit state, "{number}", now) }
+  }
+
+  without = state.forecast(now)
+  arrive(edit state, "away", group, now - idle)
+  counted = state.forecast(now)
+  for cohort in forecast.cohorts {
+    expect counted.chance(cohort, idle) < without.chance(cohort, idle)
+    expect counted.returns_per_hour(cohort, idle) <= without.returns_per_hour(cohort, idle)
+  }
 }
