@@ -25,6 +25,7 @@ None.
 11. Changing the holding time trims nobody, cuts nobody off, and changes no figure.
 12. The trials and the baseline go by the same holding times as the real server.
 13. I keep the holding time that I was promised, even if my return fails or is cut off.
+14. Every sender who's away counts in the estimates, however recently they left.
 
 ## Other rules
 - Only a caller with a token creates or cancels an upload. The site and the operators use the same
@@ -69,6 +70,7 @@ None.
   then from any whose seven days are over.
 - Every return counts in the estimates, in `REPORT` and in `TRIALS`, even one that sends nothing, and
   it counts before anyone is trimmed for it, really or in a trial.
+- If the clock is set back to before a sender left, they count in the first band of idle time.
 - Restarting with a smaller `--capacity` trims to fit. If what's protected doesn't fit, the server
   exits with 2.
 - While an unfinished upload is larger than the area, its `OPEN` gets `ERR size` and changes nothing.

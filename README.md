@@ -124,9 +124,12 @@ nothing, and the policy is `odds` again.
 ## How it chooses
 Senders are grouped by the quarter of the video that they reached and by whether they've made one,
 two or more attempts. For each group, the server counts who came back within each of nine bands of
-idle time, and who stayed away through it. A group with little history leans on the figures for all
-senders. Pieces are taken from the end of the least promising upload, and the policy says which that
-is:
+idle time, and who stayed away through it. A sender who's still away also counts in the band that
+they're now in, as half of one who stayed away through it. A group with little history leans on the
+figures for all senders. **The first week's figures are rough,** since nobody has yet been away
+through every band.
+
+Pieces are taken from the end of the least promising upload, and the policy says which that is:
 
 | Policy | It trims first |
 |-|-|

@@ -47,8 +47,8 @@ test "on the sixth day, those who seldom return are rated so, and are trimmed fi
   for tick in 0..1_440 {
     arrive(edit state, "x-{tick}", :x, now)
     if tick % 10 == 0 { returning.push((now + delays[tick / 10 % 6], "x-{tick}")) }
-    if tick % 20 == 0 { arrive(edit state, "y-{tick}", :y, now) }
-    if tick % 40 == 0 { returning.push((now + delays[tick / 40 % 6], "y-{tick}")) }
+    if tick % 20 == 10 { arrive(edit state, "y-{tick}", :y, now) }
+    if tick % 40 == 10 { returning.push((now + delays[tick / 40 % 6], "y-{tick}")) }
 
     now += 6m
     for (_, id) in returning.filter(it => it.0 == now) {

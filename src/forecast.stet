@@ -2,7 +2,8 @@
 //
 // It's a life table. Idle time is cut into bands, and each band has a return rate: of the senders
 // who were still away as it began, the share who came back during it. A sender returns unless they
-// stay away through every band that's left.
+// stay away through every band that's left. One who is partway through a band counts in it as half
+// of one who stayed away through it.
 
 // Senders are compared with those who left at a similar point.
 pub type Quarter = Int where 0 <= it <= 3   // How many whole quarters of the video they had sent.
@@ -35,16 +36,22 @@ pub data Endings { returns: [Size; band_count] = [0; band_count], never_returned
 pub fn Endings.add_return(edit self, idle: Duration) { @returns[band_of(idle)] += 1 }
 
 // All that's known of a cohort. `still_away` counts the senders who are away now and have outlasted
-// each band. Without them a young server would know only of those who came back.
-pub data Evidence { endings: Endings, still_away: [Size; band_count] }
-
-// The absences that are known to have ended in a return during a band, or to have outlasted it.
-fn Evidence.observed(self, band: Size) -> Int {
-  @endings.returns[band..].sum() + @endings.never_returned + @still_away[band]
+// each band, and `partway` those who are in it. Without them a young server would know only of
+// those who came back.
+pub data Evidence {
+  endings: Endings,
+  still_away: [Size; band_count] = [0; band_count],
+  partway: [Size; band_count] = [0; band_count],
 }
 
-fn smoothed_rate(returns: Int, observed: Int, prior: F64) -> F64 {
-  (F64(returns) + prior * prior_weight) / (F64(observed) + prior_weight)
+// The absences that have reached a band, counted in halves.
+fn Evidence.observed_halves(self, band: Size) -> Int {
+  whole = @endings.returns[band..].sum() + @endings.never_returned + @still_away[band]
+  2 * whole + @partway[band]
+}
+
+fn smoothed_rate(returns: Int, observed_halves: Int, prior: F64) -> F64 {
+  (F64(returns) + prior * prior_weight) / (F64(observed_halves) / 2.0 + prior_weight)
 }
 
 type ByBand = [F64; band_count]
@@ -60,7 +67,7 @@ pub fn Forecast.new(evidence_for: fn(Cohort) -> Evidence) -> Forecast {
     band_count,
     band => smoothed_rate(
       evidence.sum(it => it.endings.returns[band]),
-      evidence.sum(it => it.observed(band)),
+      evidence.sum(it => it.observed_halves(band)),
       first_guess,
     ),
   )
@@ -80,8 +87,11 @@ pub fn Forecast.new(evidence_for: fn(Cohort) -> Evidence) -> Forecast {
 fn rates_by_band(evidence: Evidence, overall_rates: [F64]) -> ByBand {
   var rates = [0.0; band_count]
   for band in 0..band_count {
-    rates[band] =
-      smoothed_rate(evidence.endings.returns[band], evidence.observed(band), overall_rates[band])
+    rates[band] = smoothed_rate(
+      evidence.endings.returns[band],
+      evidence.observed_halves(band),
+      overall_rates[band],
+    )
   }
 
   rates

@@ -8,7 +8,7 @@ const unseen = Cohort { quarter: 1, attempts: 2 }
 fn seen(returned: Size, lost: Size) -> Evidence {
   var endings = Endings { never_returned: lost }
   for _ in 0..returned { endings.add_return(2h) }
-  Evidence { endings, still_away: [0; band_count] }
+  Evidence { endings }
 }
 
 fn forecast_from(of_early: Evidence, of_late: Evidence) -> Forecast {
@@ -50,6 +50,16 @@ test "senders who are still away count against a cohort, in the bands that they'
   var waiting = seen(100, 0)
   for band in 0..band_count { waiting.still_away[band] = 900 }
   expect is_near(forecast_from(waiting, seen(0, 0)).chance(early, 20m), 0.1)
+}
+
+test "and in the band that they're in, two count as one who has outlasted it" {
+  var halfway = seen(100, 0), through = seen(100, 0)
+  halfway.partway[2] = 900
+  through.still_away[2] = 450
+  for cohort in [early, unseen] {
+    expect forecast_from(halfway, seen(8, 2)).outlook(cohort)
+      == forecast_from(through, seen(8, 2)).outlook(cohort)
+  }
 }
 
 test "a chance is between 0 and 1, and never rises with idle time" (
@@ -107,16 +117,18 @@ test "the returns per hour are never negative, and never rise with idle time" (
   }
 }
 
-// In the ticket's setup, one sender of each of two cohorts came straight back, and one never did.
+// In `three_who_rank_differently`, one sender of each of two cohorts came straight back, and one
+// never did. One of each of the three has just left.
 test "the returns per hour can rank cohorts in another order than their chances" {
   in_quarter = [1, 2, 3].map(quarter => Cohort { quarter, attempts: 1 })
   forecast = Forecast(cohort => {
     var evidence = seen(0, if cohort == in_quarter[1] { 1 } else { 0 })
     if in_quarter[..2].has(cohort) { evidence.endings.add_return(0s) }
+    if in_quarter.has(cohort) { evidence.partway[0] = 1 }
     evidence
   })
 
-  expect in_quarter.map(it => forecast.chance(it, 0s).to_fixed(2)) == ["0.71", "0.64", "0.66"]
+  expect in_quarter.map(it => forecast.chance(it, 0s).to_fixed(2)) == ["0.68", "0.61", "0.62"]
   expect in_quarter.map(it => forecast.returns_per_hour(it, 0s).to_fixed(2))
-    == ["1.71", "1.46", "1.25"]
+    == ["1.43", "1.24", "0.96"]
 }

@@ -99,7 +99,7 @@ fn Video.leave(edit self, hold: Duration, now: Moment) {
 }
 
 fn Model.evidence(self, cohort: Cohort) -> Evidence {
-  var evidence = Evidence { endings: Endings {}, still_away: [0; 9] }
+  var evidence = Evidence { endings: Endings {} }
   for absence in @past.filter(it => it.cohort == cohort) {
     match absence.returned_after {
       some(idle) => evidence.endings.returns[band_ends[..8].count(end => end <= idle)] += 1
@@ -111,6 +111,11 @@ fn Model.evidence(self, cohort: Cohort) -> Evidence {
     evidence.still_away[band] = @videos.count(
       (_, it) => it.stage is :away and it.cohort() == cohort and @now - it.since >= end
     )
+  }
+
+  for video in @videos.values().filter(it => it.stage is :away and it.cohort() == cohort) {
+    if video.has_expired(@now) { continue }
+    evidence.partway[band_ends.count(end => end <= @now - video.since)] += 1
   }
 
   evidence

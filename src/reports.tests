@@ -1,5 +1,5 @@
 import server/scenarios { day, move_clock, power_loss, start, wait }
-import ./client { abandon, ask, create, piece, with_server }
+import ./client { abandon, ask, create, piece, three_who_rank_differently, with_hold, with_server }
 
 with scenarios
 
@@ -26,6 +26,14 @@ test "ODDS shows what was learned from each absence, even after a power failure"
     // Over an hour: 1 - (1 - (1 + 5 * 1.5 / 7) / 6) * (1 - 0.5 / 6)^6. After three, only the last
     // factor.
     expect lines[11].words().list()[6..8] == ["61%", "41%"]
+  })
+}
+
+test "ODDS counts the senders who have only just left" {
+  with_hold(0s, () => {
+    _ = three_who_rank_differently()
+    lines = ask("ODDS").lines()
+    expect [5, 8, 11].map(at => Text(lines[at].words().list()[4])) == ["68%", "61%", "62%"]
   })
 }
 

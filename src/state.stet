@@ -574,13 +574,16 @@ fn State.record_no_return(edit self, row: Upload) {
 }
 
 pub fn State.evidence(self, cohort: Cohort, now: Moment) -> Evidence {
-  var still_away: [Size; forecast.band_count] = [0; forecast.band_count]
+  var evidence = Evidence { endings: @endings_of(cohort) }
+  var reached = @uploads.all_by(it => it.away).under(cohort).count()
   for band, end in band_ends {
-    still_away[band] =
-      @uploads.all_by(it => it.away).under(cohort).through((cohort, now - end)).count()
+    outlasted = @uploads.all_by(it => it.away).under(cohort).through((cohort, now - end)).count()
+    evidence.still_away[band] = outlasted
+    evidence.partway[band] = reached - outlasted
+    reached = outlasted
   }
 
-  Evidence { endings: @endings_of(cohort), still_away }
+  evidence
 }
 
 pub fn State.forecast(self, now: Moment) -> Forecast { Forecast(cohort => @evidence(cohort, now)) }
