@@ -16,16 +16,23 @@ ADDRESS = f"127.0.0.1:{os.environ['PORT']}"
 
 
 @contextlib.contextmanager
-def server(capacity, hold="0s", max_files=None, log=None):
+def launch(capacity, hold="0s", max_files=None, log=None):
     command = [os.environ["PROGRAM"], "--listen", ADDRESS, "--capacity", str(capacity), "--hold", hold]
     env = {**os.environ, "TOKENS": f"site:{TOKEN}"}
     limit = max_files and (lambda: resource.setrlimit(resource.RLIMIT_NOFILE, (max_files, max_files)))
     with subprocess.Popen(command, env=env, stdout=subprocess.PIPE, stderr=log, preexec_fn=limit) as process:
         try:
-            assert process.stdout.readline().startswith(b"listening"), "the server didn't start"
             yield process
         finally:
             process.kill()
+
+
+@contextlib.contextmanager
+def server(*settings, **named_settings):
+    """As `launch`, but waits until it listens."""
+    with launch(*settings, **named_settings) as process:
+        assert process.stdout.readline().startswith(b"listening"), "the server didn't start"
+        yield process
 
 
 def site():

@@ -1,0 +1,99 @@
+// Starting up doesn't spend the holding time of a sender whom a stop cut off.
+import server/scenarios {
+  checkpoint, close, kill, listen_at, move_clock, send_sigterm, set_disk_fault, start, wait,
+}
+import ./client { abandon, create, flags, piece, Video, with_hold }
+import ./main
+
+with scenarios
+
+fn settings(room: Int) -> List<Text> { flags(room * piece) + ["--hold", "2s"] }
+
+// Ann has sent six pieces and is connected. Ten pieces of room only fit Bo once she's trimmed.
+fn ann_and_bo() -> (Video, Video) {
+  (ann, bo) = (create("ann", 8 * piece), create("bo", 8 * piece))
+  ann.send_up_to(6)
+  (ann, bo)
+}
+
+// Call this as soon as the server listens.
+fn expect_held_for_two_seconds(ann: Video, bo: Video) {
+  end = Clock.now() + 2s
+  expect bo.open() == "ERR full"
+  set_disk_fault(:ok)
+  move_clock(end - 200ms - Clock.now())
+  expect bo.open() == "ERR full"
+  expect ann.status() == "OK away 393216 524288"
+  expect bo.open() == "OK 0 524288 65536 2"
+}
+
+fn start_too_small() {
+  since = checkpoint()
+  start(settings(1))
+  expect since.exit_codes() == [2]
+}
+
+fn start_with_port_in_use() {
+  since = checkpoint()
+  listen_at("squatter", 8090)
+  start(settings(10))
+  expect since.exit_codes() == [1]
+  close("squatter")
+}
+
+test "a start that takes long to lower the area leaves them their whole time" {
+  scenarios.run(main.main, settings: settings(400), () => {
+    _ = abandon("large", 390, of: 391)
+    wait(3s)
+    (ann, bo) = ann_and_bo()
+    send_sigterm()
+    set_disk_fault(:slow(400ms))
+    start(settings(10))
+    expect_held_for_two_seconds(ann, bo)
+  })
+}
+
+test "so do starts that exit, because the area is too small for them or the port is in use" {
+  with_hold(2s, () => {
+    (ann, bo) = ann_and_bo()
+    send_sigterm()
+    start_too_small()
+    wait(3s)
+    start_too_small()
+    start_with_port_in_use()
+    wait(3s)
+    start(settings(10))
+    expect_held_for_two_seconds(ann, bo)
+  })
+}
+
+test "a start only needs room for the pieces that they've sent" {
+  with_hold(2s, () => {
+    (ann, _) = ann_and_bo()
+    kill()
+    start(settings(6))
+    expect ann.status() == "OK away 393216 524288"
+  })
+}
+
+test "a time of 0 protects nobody from a start" {
+  with_hold(0s, () => {
+    (ann, _) = ann_and_bo()
+    kill()
+    start(settings(1))
+    expect ann.status() == "OK away 65536 524288"
+  })
+}
+
+test "once the server has listened, the time runs on while it's down" {
+  with_hold(2s, () => {
+    (ann, bo) = ann_and_bo()
+    kill()
+    start([])
+    expect bo.open() == "ERR full"
+    kill()
+    wait(2s)
+    start([])
+    expect (bo.open(), ann.pieces_held()) == ("OK 0 524288 65536 2", 2)
+  })
+}
