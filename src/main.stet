@@ -46,11 +46,10 @@ claim never uses state.State.resize except [set_capacity]
 
 // Once the server is up, and short of a cancel, an attempt is only ended by its own connection, or
 // after that has closed.
-claim never uses upload.Upload.leave except [
-  sender.serve,
-  upkeep.end_abandoned_attempts,
-  upkeep.end_interrupted_attempts,
-]
+claim never uses upload.Upload.leave except [sender.serve, upkeep.end_abandoned_attempts]
+
+// Leaving starts a holding time, so that's only for what the listener runs.
+claim never uses upload.Upload.leave except [serve]
 
 // Only a PUT or a PAUSE gives up an earlier holding time.
 claim never uses upload.Upload.drop_earlier_hold except [upload.Upload.add_piece, state.State.pause]

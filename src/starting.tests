@@ -97,3 +97,44 @@ test "once the server has listened, the time runs on while it's down" {
     expect (bo.open(), ann.pieces_held()) == ("OK 0 524288 65536 2", 2)
   })
 }
+
+// On this disk a start takes some 12 s. The port is in use, in case it's quicker.
+fn start_and_kill(after: Duration) {
+  listen_at("squatter", 8090)
+  set_disk_fault(:slow(1s), optional: true)
+  process = scenarios.start_command("--listen 127.0.0.1:8090 --capacity {9 * piece} --hold 2s")
+  wait(after)
+  process.signal(:kill)
+  expect process.wait_for_exit(10s) is not none
+  set_disk_fault(:ok)
+  close("squatter")
+}
+
+type Downtime = Duration where 0s <= it <= 400h
+type Lifetime = Int where 0 <= it <= 12
+type Mishap = too_small | port_in_use | killed(seconds: Lifetime)
+
+test "whatever comes between a stop and the next time that it listens, they lose nothing" (
+  is_crash: Bool,
+  mishaps: [(Mishap, Downtime); 3],
+) {
+  set_time_limit(120s)
+  with_hold(2s, () => {
+    (ann, bo) = ann_and_bo()
+    if is_crash { kill() } else { send_sigterm() }
+    for (mishap, downtime) in mishaps {
+      match mishap {
+        :too_small => start_too_small()
+        :port_in_use => start_with_port_in_use()
+        :killed(seconds) => start_and_kill(1s * seconds)
+      }
+
+      move_clock(downtime)
+    }
+
+    start(settings(10))
+    expect_held_for_two_seconds(ann, bo)
+    wait(20s)
+    expect ann.status() == "OK away 131072 524288"  // Nor have her seven days been spent.
+  })
+}
