@@ -26,6 +26,7 @@ None.
 12. The trials and the baseline go by the same holding times as the real server.
 13. I keep the holding time that I was promised, even if my return fails or is cut off.
 14. Every sender who's away counts in the estimates, however recently they left.
+15. If a stop cuts me off, my holding time starts only once I can connect again.
 
 ## Other rules
 - Only a caller with a token creates or cancels an upload. The site and the operators use the same
@@ -54,8 +55,11 @@ None.
   until the earlier time or the visit's own runs out, whichever is later. After a takeover, the earlier
   time is what they'd have had by hanging up just then.
 - An upload isn't forgotten while it's held, as it can be after seven days if the clock was set back.
-- For a sender whom a crash or a shutdown cuts off, it starts at the next restart, even one that then
-  exits with 2. Once a shutdown has begun, only `PAUSE` and hanging up count as leaving.
+- For a sender whom a crash or a shutdown cuts off, it starts when the server next listens, and so do
+  their seven days. Until then no start trims them, unless their time is 0 and no earlier one is still
+  running. Once a shutdown has begun, only `PAUSE` and hanging up count as leaving.
+- That the server has listened is saved just after it says so. If a disk fault or a kill prevents that,
+  those senders stay held, and their time starts within some 10 s of a working disk or at the next start.
 - `HOLD` doesn't affect a sender whose connection has closed, even if their upload is still `active`.
 - An `OPEN` that waits for room gives the holding time that's in force once it has the room. Until
   then its sender has been promised nothing new.

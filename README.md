@@ -30,7 +30,7 @@ She returns, and continues from what's left:
 |-|-|
 | `--listen HOST:PORT` | Where clients connect. There's no TLS, so put a proxy that has it in front. |
 | `--capacity BYTES` | The holding area. It counts video bytes, and the files can take three times that, plus 350 MB. |
-| `--hold DURATION` | How long an upload is safe after its sender leaves: 15m by default, and 24h at most. If a crash or a shutdown cuts the sender off, it starts at the restart. `HOLD` changes it until the server stops. |
+| `--hold DURATION` | How long an upload is safe after its sender leaves: 15m by default, and 24h at most. If a crash or a shutdown cuts the sender off, it starts when the server next listens. `HOLD` changes it until the server stops. |
 | `--data FOLDER` | Where everything is saved: `data` by default. |
 | `TOKENS` | The site's and the operators' tokens, as `NAME:TOKEN,NAME:TOKEN`. |
 
@@ -86,7 +86,7 @@ for it, however their visit ends. There are three exceptions:
 So a longer time helps at once, and a shorter one only as new visits replace the old.
 
 **The change lasts until the server stops.** After a restart the holding time is `--hold` again, though
-those whom the stop cut off get the time that was then in force, counted from the restart.
+those whom the stop cut off get the time that was then in force, counted from when the server next listens.
 
 Keep to a few values if a script sets it. An `OPEN` that needs room takes some 2 ms longer for every
 100 different holding times among the uploads that are away, and other changes wait for it. Back up

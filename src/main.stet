@@ -47,9 +47,11 @@ claim never uses state.State.resize except [set_capacity]
 // Once the server is up, and short of a cancel, an attempt is only ended by its own connection, or
 // after that has closed.
 claim never uses upload.Upload.leave except [sender.serve, upkeep.end_abandoned_attempts]
+claim never uses upload.Upload.cut_off except [upkeep.end_interrupted_attempts]
 
-// Leaving starts a holding time, so that's only for what the listener runs.
+// These start a holding time, so they're only for what the listener runs.
 claim never uses upload.Upload.leave except [serve]
+claim never uses upload.Upload.start_hold except [serve]
 
 // Only a PUT or a PAUSE gives up an earlier holding time.
 claim never uses upload.Upload.drop_earlier_hold except [upload.Upload.add_piece, state.State.pause]
@@ -96,7 +98,10 @@ fn serve(address: net.Address, tokens: config.Tokens, startup: Startup) {
     address.host,
     address.port,
     talk.options,
-    port => Console.line("listening on {address.line_with_port(port)}"),
+    port => {
+      Console.line("listening on {address.line_with_port(port)}")
+      upkeep.start_holding_times()
+    },
     connection => talk.handle_connection(edit connection, tokens, startup),
     talk.send_goodbye,
     background: upkeep.run,

@@ -20,8 +20,9 @@ type Video {
   since: Moment,
   stage: Stage = :unopened,
   attempts: Int = 0,
-  told: Duration = 0s,                  // the holding time that its latest OPEN gave
+  told: Duration = 0s,  // the holding time that its latest OPEN gave
   held_until: Moment = Moment.epoch(),  // by the visits that have ended, unless it's been replaced
+  hold_once_listening: Duration? = none,  // if a stop has cut its sender off
   stored: Int = 0,
   sent: Int = 0,                         // when its sender last left
   oldest_kept: Int = 0,                  // how much of that the baseline has
@@ -66,7 +67,9 @@ fn Video.trial_room(self, trial: Policy) -> Int {
   if @stage is :away { @trial_kept[trial] } else { @promised_room() }
 }
 
-fn Video.is_exposed(self, now: Moment) -> Bool { @stage is :away and now >= @held_until }
+fn Video.is_exposed(self, now: Moment) -> Bool {
+  @stage is :away and now >= @held_until and (@hold_once_listening else 0s) == 0s
+}
 
 fn Video.has_expired(self, now: Moment) -> Bool { now - @since >= 168h }
 
@@ -80,17 +83,23 @@ fn Video.promise(self, policy: Policy, odds: Forecast, now: Moment) -> F64 {
   }
 }
 
-// `hold` is the time in force.
-fn Video.end_visit(edit self, hold: Duration, now: Moment) {
-  own = if @stage is :active and @told > hold { @told } else { hold }
-  if now + own > @held_until { @held_until = now + own }
+fn Video.own_hold(self, in_force: Duration) -> Duration {
+  if @stage is :active and @told > in_force { @told } else { in_force }
+}
+
+fn Video.hold_for(edit self, hold: Duration, now: Moment) {
+  if now + hold > @held_until { @held_until = now + hold }
 }
 
 // Its sender has sent a PUT or a PAUSE.
 fn Video.go_on(edit self) { @held_until = Moment.epoch() }
 
-fn Video.leave(edit self, hold: Duration, now: Moment) {
-  @end_visit(hold, now)
+fn Video.leave(edit self, in_force: Duration, now: Moment) {
+  @hold_for(@own_hold(in_force), now)
+  @go_away(now)
+}
+
+fn Video.go_away(edit self, now: Moment) {
   @stage = :away
   @since = now
   @sent = @stored
@@ -179,7 +188,7 @@ fn Model.open(edit self, id: Text) -> Bool {
     for trial, kept in video.trial_kept { @add_return(trial.name, video.sent, kept) }
   }
 
-  if video.is_connected() { video.end_visit(@hold, @now) }
+  if video.is_connected() { video.hold_for(video.own_hold(@hold), @now) }
   stage: Stage = if video.stage is :active { :active } else { :admitted }
   @videos[id] = Video { ..video, stage, since: @now, attempts: video.attempts + 1, told: @hold }
   @fit_on_paper()
@@ -330,9 +339,9 @@ fn cancel(edit state: State, edit model: Model, id: Text) {
 }
 
 // Whoever is still connected leaves first. No two leave at once, so there's always an oldest.
-fn let_time_pass(edit state: State, edit model: Model) {
+fn let_time_pass(edit state: State, edit model: Model, stays: Text? = none) {
   for id in model.videos.keys() {
-    if not model.videos[id].is_connected() { continue }
+    if not model.videos[id].is_connected() or stays == id { continue }
     model.now += 1ms
     state.end_attempt(id, "only", model.now)
     model.videos[id].leave(model.hold, model.now)
@@ -349,11 +358,33 @@ fn change_hold(edit state: State, edit model: Model) {
   model.hold = hold
 }
 
-// The server restarts with another area, which the largest video still fits in.
-fn resize(edit state: State, edit model: Model) {
-  let_time_pass(edit state, edit model)
+// The stop cuts one sender off, if any is connected, and it takes a while to listen again.
+fn restart(edit state: State, edit model: Model) {
+  cut_off = model.videos.keys().first_where(id => model.videos[id].is_connected())
+  let_time_pass(edit state, edit model, stays: cut_off)
+  state.cut_off_all_attempts(model.now)
+  if cut_off is some(id) {
+    edit video = model.videos[id]
+    video.hold_once_listening = video.own_hold(model.hold)
+    video.go_away(model.now)
+  }
+
   model.startup = Startup { id: "{model.now}", hold: any_hold() }
   model.hold = model.startup.hold
+  model.now += sim.one_of([1ms, 20m, 3h])
+  resize(edit state, edit model)
+
+  model.now += sim.one_of([1ms, 20m])
+  state.start_holds(model.now)
+  for _, edit video in model.videos {
+    hold = video.hold_once_listening.take() else continue
+    video.hold_for(hold, model.now)
+    video.since = model.now
+  }
+}
+
+// The largest video still fits in the new area.
+fn resize(edit state: State, edit model: Model) {
   capacity = (6 + Sim.below(7)) * piece + Sim.below(2) * 100
   max_on_paper = sim.one_of([piece + 1, 99 * piece])
   if not model.resize(capacity) {
@@ -433,7 +464,7 @@ fn compare_with_model(max_pieces: Size) {
       if Sim.below(25) == 0 { cancel(edit state, edit model, id) }
 
       if Sim.below(20) == 0 { switch_policy(edit state, edit model) }
-      if Sim.below(20) == 0 { resize(edit state, edit model) }
+      if Sim.below(20) == 0 { restart(edit state, edit model) }
 
       model.now += 1ms
       if Sim.below(2) == 0 { proceed(edit state, edit model, max_pieces) }

@@ -7,7 +7,7 @@ import ./client { abandon, create, piece, Video, with_hold, with_server }
 
 with scenarios
 
-test "the holding time of a sender whom a shutdown cuts off starts at the restart" {
+test "the holding time of a sender whom a shutdown cuts off starts once the server is back" {
   with_hold(3s, () => {
     (ann, bo) = (create("ann", 8 * piece), create("bo", 8 * piece))
     ann.send_up_to(6)

@@ -138,3 +138,33 @@ test "whatever comes between a stop and the next time that it listens, they lose
     expect ann.status() == "OK away 131072 524288"  // Nor have her seven days been spent.
   })
 }
+
+test "whatever fails as it starts, they keep their pieces, and their time does run out" {
+  set_time_limit(120s)
+  with_hold(1h, () => {
+    (ann, bo) = (create("ann", 2 * piece), create("bo", 10 * piece))
+    ann.send_up_to(1)
+    kill()
+    simulate(() => start([]))
+
+    wait(1m)
+    expect (bo.open(), ann.status()) == ("ERR full", "OK away 65536 131072")
+    move_clock(1h)
+    expect bo.open() == "OK 0 655360 65536 3600"
+  })
+}
+
+test "if the disk fails just as it listens, they stay held until that can be saved" {
+  with_hold(2s, () => {
+    (ann, bo) = ann_and_bo()
+    kill()
+    start_too_small()
+    set_disk_fault(:full)
+    start(settings(10))
+    wait(5s)
+    set_disk_fault(:ok)
+    expect (bo.open(), ann.status()) == ("ERR full", "OK away 393216 524288")
+    wait(15s)
+    expect bo.open() == "OK 0 524288 65536 2"
+  })
+}

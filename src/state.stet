@@ -43,6 +43,7 @@ pub data UploadIndexes {
   // the end of its holding time once for each bit that's set in its number of pieces.
   piece_bits: store.Index<(Int, Moment)>,
   to_clear: store.Index<Bool>,  // Unwanted uploads that still have pieces, all under `true`.
+  cut_off: store.Index<Bool>,   // Likewise, those whose holding time is yet to start.
 }
 
 pub UploadIndexes is store.Indexes<UploadId, Upload> {
@@ -51,8 +52,10 @@ pub UploadIndexes is store.Indexes<UploadId, Upload> {
     if row.chore_due() is some(due) { @chore_due.add(due) }
     if row.is_unwanted() and row.pieces > 0 { @to_clear.add_amount(true, row.stored()) }
     :away(absence) = row.phase else return
-    if row.cohort() is some(cohort) and row.least_hold() is some(hold) {
-      @away.add((cohort, row.since))
+    cohort = row.cohort() else return
+    @away.add((cohort, row.since))
+    if absence.unstarted_hold is not none { @cut_off.add(true) }
+    if row.least_hold() is some(hold) {
       @hold.add(hold)
       add_holders(edit @away_with_pieces, row, hold, cohort)
       if row.baseline_room() > 0 { @away_in_baseline.add((hold, row.since)) }
@@ -521,11 +524,27 @@ pub fn State.attempts(self) -> List<(UploadId, AttemptId)> {
   })
 }
 
-pub fn State.end_all_attempts(edit self, now: Moment) {
-  for (id, attempt) in @attempts() {
+pub fn State.cut_off_all_attempts(edit self, now: Moment) {
+  for (id, _) in @attempts() {
     invariant @counts_same_pieces(old self)
 
-    @end_attempt(id, attempt, now)
+    var ended = @uploads.get(id) else panic("an attempt was just found in the table")
+    ended.cut_off(now)
+    @save(id, ended)
+  }
+}
+
+pub fn State.unstarted_holds(self) -> List<UploadId> {
+  @uploads.all_with_key(it => it.cut_off, true).keys()
+}
+
+pub fn State.start_holds(edit self, now: Moment) {
+  for id in @unstarted_holds() {
+    invariant @counts_same_pieces(old self)
+
+    var waiting = @uploads.get(id) else panic("it was just found in the table")
+    waiting.start_hold(now)
+    @save(id, waiting)
   }
 }
 

@@ -161,11 +161,13 @@ fn take_any_step(edit state: State, edit now: Moment) {
     6..=7 => _ = state.do_chore(now)
     8 => state.cancel(id, now) catch _ {}
     9 => {
-      state.end_all_attempts(now)
+      state.cut_off_all_attempts(now)
       capacity = (6 + Sim.below(9)) * piece_size + Sim.below(2)
       while state.capacity != capacity {
         resizing.step_toward(edit state, capacity, now) catch :full { break }
       }
+
+      state.start_holds(now)
     }
     else => visit(edit state, id, now)
   }

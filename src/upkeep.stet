@@ -1,5 +1,6 @@
 // The work that no client asks for.
 import tasks
+import server/listener
 import ./connected { Connected }
 import ./sender
 import ./storage { database }
@@ -7,17 +8,29 @@ import ./storage { database }
 const pause_between_rounds = 10s
 
 // Call this before listening. The attempts that a crash or a shutdown cut off still have their
-// reservations, and their holding times start now.
+// reservations.
 pub fn end_interrupted_attempts() {
   // `change` has logged any failure, and `run` then finds that these attempts have no connection.
   storage.change((state, tx) => {
     tx.allow_when_full()
-    state.end_all_attempts(tx.now)
+    state.cut_off_all_attempts(tx.now)
+  }) catch _ {}
+}
+
+// Call this once the server listens, so that those senders can return.
+pub fn start_holding_times() {
+  if listener.is_stopping() or database.state().unstarted_holds().is_empty() { return }
+
+  // `change` has logged any failure, and they stay held until `run` has tried again.
+  storage.change((state, tx) => {
+    tx.allow_when_full()
+    state.start_holds(tx.now)
   }) catch _ {}
 }
 
 pub fn run() {
   while tasks.sleep(pause_between_rounds) is :woke {
+    start_holding_times()
     end_abandoned_attempts()
     do_chores() catch _ {}  // `change` has logged any failure, and the next round tries again.
   }

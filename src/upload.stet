@@ -47,12 +47,18 @@ pub data Absence {
   is_dropped_by_baseline: Bool = false,  // See score.stet.
   is_held_over: Bool = false,  // Whether it's an earlier visit's holding time that ends last.
 
+  // After a stop, the holding time that's yet to start, until the server listens again.
+  unstarted_hold: HoldTime? = none,
+
   // How many more pieces each policy's trial holds than the server does, or fewer if it's negative.
   // So in a row from before there were trials, they all hold what's really stored.
   trial_surplus: [Int; policy_count] = [0; policy_count],
 }
 
 pub fn Absence.bytes_sent(self) -> Size { @reached * piece_size }
+
+// Whether it's held for as long as the server doesn't listen. A time of 0 protects nobody.
+fn Absence.is_held_till_listening(self) -> Bool { @unstarted_hold is some(hold) and hold > 0s }
 
 pub type Phase =
   | unopened           // Its sender hasn't connected yet.
@@ -169,20 +175,25 @@ pub fn Upload.is_unwanted(self) -> Bool { @phase is :released | :cancelled }
 pub fn Upload.is_protected(self, now: Moment) -> Bool {
   // The rules and the code both call this, so only these claims would notice a mistake in it.
   claim if @phase is :admitted(_) | :active(_) | :finished { result }
-  claim if @phase is :away(absence) { result == (now < absence.held_until) }
+  claim if @phase is :away(absence) {
+    result == (now < absence.held_until or (absence.unstarted_hold else 0s) > 0s)
+  }
 
   match @phase {
     :admitted(_) | :active(_) | :finished => true
-    :away(absence) => now < absence.held_until
+    :away(absence) => now < absence.held_until or absence.is_held_till_listening()
     :unopened | :released | :cancelled => false
   }
 }
 
-// When the promised holding time ends, or would end if the sender left now.
+// When the promised holding time ends, or would end if it started now.
 pub fn Upload.promised_until(self, now: Moment) -> Moment? {
   match @phase {
     :admitted(attempt) | :active(attempt) => attempt.held_past(now + attempt.promised)
-    :away(absence) => absence.held_until
+    :away(absence) => match absence.unstarted_hold {
+      some(hold) => max(absence.held_until, now + hold)
+      none => absence.held_until
+    }
     :unopened | :finished | :released | :cancelled => none
   }
 }
@@ -193,12 +204,14 @@ fn Upload.held_until(self, now: Moment) -> Moment? {
   attempt.held_past(now + attempt.hold())
 }
 
-// It's held for at least this long after its sender left. This is none unless they're away.
+// It's held for at least this long after its sender left. This is none unless they're away, and
+// the clock alone decides when it may be trimmed.
 //
 // Making room takes longer with each value that's in use. What's left of an earlier holding time is
 // different for every sender, so that's rounded down.
 pub fn Upload.least_hold(self) -> Duration? {
   :away(absence) = @phase else return none
+  if absence.is_held_till_listening() { return none }
   hold = absence.held_until - @since
   if absence.is_held_over { rounded_down(hold) } else { hold }
 }
@@ -224,6 +237,7 @@ pub fn Upload.chore_due(self) -> Moment? {
   match @phase {
     :admitted(_) | :active(_) | :finished => none
     :unopened => @since + remembered_for
+    :away(absence) if absence.unstarted_hold is not none => none
 
     // An earlier holding time can outlast the seven days, if the clock has been set back.
     :away(absence) => max(@since + remembered_for, absence.held_until)
@@ -296,6 +310,42 @@ pub fn Upload.leave(edit self, now: Moment) {
   own_end = now + attempt.hold()
   held_until = attempt.held_past(own_end)
   @phase = :away(Absence { held_until, reached: @pieces, is_held_over: held_until > own_end })
+  @since = now
+}
+
+// Ends an attempt that a stop has cut off, without starting its holding time.
+pub fn Upload.cut_off(edit self, now: Moment) {
+  claim old @phase is :admitted(ended) | :active(ended)
+    and @phase is :away(absence)
+    and absence.unstarted_hold == some(max(ended.promised, ended.in_force))
+    and absence.held_until == max(now, ended.earlier_until else now)
+
+  claim every trial: Policy { @pieces_of(:trial(trial)) == old @pieces }
+
+  attempt = @attempt() else panic("only a connected sender is cut off")
+  held_until = attempt.held_past(now)
+  @phase = :away(Absence {
+    held_until,
+    reached: @pieces,
+    is_held_over: held_until > now,
+    unstarted_hold: attempt.hold(),
+  })
+
+  @since = now
+}
+
+// A sender who was cut off can connect again, so their holding time and their seven days start.
+pub fn Upload.start_hold(edit self, now: Moment) {
+  claim old @phase is :away(waiting)
+    and waiting.unstarted_hold is some(hold)
+    and @phase is :away(started)
+    and started.unstarted_hold is none
+    and started.held_until == max(now + hold, waiting.held_until)
+
+  :away(absence) = edit @phase else panic("a sender who was cut off is away")
+  own_end = now + (absence.unstarted_hold.take() else panic("a holding time only starts once"))
+  absence.is_held_over = absence.held_until > own_end
+  absence.held_until = max(absence.held_until, own_end)
   @since = now
 }
 
