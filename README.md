@@ -29,10 +29,27 @@ She returns, and continues from what's left:
 | Setting | Meaning |
 |-|-|
 | `--listen HOST:PORT` | Where clients connect. There's no TLS, so put a proxy that has it in front. |
-| `--capacity BYTES` | The holding area. It counts video bytes, and the files can take three times that, plus 350 MB. |
+| `--capacity BYTES` | The holding area. It counts video bytes, and the files take more (see "Disk and memory"). |
 | `--hold DURATION` | How long an upload is safe after its sender leaves: 15m by default, and 24h at most. If a crash or a shutdown cuts the sender off, it starts when the server next listens. `HOLD` changes it until the server stops. |
 | `--data FOLDER` | Where everything is saved: `data` by default. |
 | `TOKENS` | The site's and the operators' tokens, as `NAME:TOKEN,NAME:TOKEN`. |
+
+## Disk and memory
+These figures go by the number of uploads that the server remembers, which is the sum of the first six
+lines of `REPORT`. It includes released and cancelled ones for seven days, and is a million at most.
+
+**For the files, allow ten times the holding area, plus 1 GiB, plus 1 KiB for each upload.** Trimmed
+and released pieces stay in the files until the store merges them, which lags under heavy traffic. The
+figure is measured, with room to spare, and nothing enforces it. These were the peaks on a machine with
+four cores and a local disk, with no holding time, looked at five times a second:
+
+| Area | Load | Peak | Allowed |
+|-|-|-|-|
+| 384 MiB | 12 senders each keep creating a 2 MiB upload, sending all but its last piece and pausing, as fast as they can, for 70 s | 1.7 GiB | 4.8 GiB |
+| 384 MiB | 48 such senders, for 4 minutes | 2.3 GiB | 4.8 GiB |
+| 1 GiB | 100 such senders, for 3.5 minutes | 7.1 GiB | 11 GiB |
+| 2 GiB | 100 such senders, for 10 minutes | 12.9 GiB | 21 GiB |
+| 1 MiB | A million uploads with no video are each opened and paused, and again after a restart | 0.4 GiB | 2 GiB |
 
 ## The protocol
 A request is a line of words, and so is a reply. A sender's connection begins with `OPEN`, whether

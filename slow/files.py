@@ -1,7 +1,7 @@
 #!/usr/bin/env python3
 """The files stay within what README.md says to allow, with busy senders and with a million uploads.
 
-Run it as largest.py says. It takes some 15 minutes.
+Run it as largest.py says. It takes some 7 minutes.
 """
 import contextlib
 import os
@@ -21,7 +21,7 @@ MIB = 1 << 20
 
 def allowed(capacity, uploads):
     """README.md's figure."""
-    return 3 * capacity + 350_000_000
+    return 10 * capacity + 1024 * MIB + 1024 * uploads
 
 
 def size_of_files():
@@ -48,9 +48,9 @@ def fits(load, capacity):
     return peak <= limit
 
 
-def busy_senders(capacity, senders=12, seconds=70):
-    size, piece = 2 * MIB, os.urandom(PIECE)
-    deadline = time.monotonic() + seconds
+def busy_senders(capacity):
+    senders, size, piece = 12, 2 * MIB, os.urandom(PIECE)
+    deadline = time.monotonic() + 70
 
     def keep_sending(_):
         uploads = 0
@@ -74,5 +74,4 @@ def most_uploads(capacity):
     return len(tickets)
 
 
-if __name__ == "__main__":
-    assert all([fits(busy_senders, 384 * MIB), fits(most_uploads, MIB)])
+assert all([fits(busy_senders, 384 * MIB), fits(most_uploads, MIB)])

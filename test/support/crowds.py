@@ -1,4 +1,4 @@
-"""Loads of very many uploads, for the scripts in slow/."""
+"""Loads of very many uploads, for the scripts that measure disk and memory."""
 from concurrent.futures import ThreadPoolExecutor
 
 from .harness import ADDRESS, PIECE, client, site
