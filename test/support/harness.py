@@ -16,9 +16,11 @@ ADDRESS = f"127.0.0.1:{os.environ['PORT']}"
 
 
 @contextlib.contextmanager
-def launch(capacity, hold="0s", max_files=None, log=None):
+def launch(capacity, hold="0s", max_files=None, memory=None, log=None):
     command = [os.environ["PROGRAM"], "--listen", ADDRESS, "--capacity", str(capacity), "--hold", hold]
     env = {**os.environ, "TOKENS": f"site:{TOKEN}"}
+    if memory:
+        env["STET_MEMORY"] = memory
     limit = max_files and (lambda: resource.setrlimit(resource.RLIMIT_NOFILE, (max_files, max_files)))
     with subprocess.Popen(command, env=env, stdout=subprocess.PIPE, stderr=log, preexec_fn=limit) as process:
         try:
