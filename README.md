@@ -32,6 +32,7 @@ She returns, and continues from what's left:
 | `--capacity BYTES` | The holding area. It counts video bytes, and the files take more (see "Disk and memory"). |
 | `--hold DURATION` | How long an upload is safe after its sender leaves: 15m by default, and 24h at most. If a crash or a shutdown cuts the sender off, it starts when the server next listens. `HOLD` changes it until the server stops. |
 | `--data FOLDER` | Where everything is saved: `data` by default. |
+| `STET_MEMORY` | The memory limit, such as `2G`, which is enough for the most uploads (see "Disk and memory"). |
 | `TOKENS` | The site's and the operators' tokens, as `NAME:TOKEN,NAME:TOKEN`. |
 
 ## Disk and memory
@@ -50,6 +51,16 @@ four cores and a local disk, with no holding time, looked at five times a second
 | 1 GiB | 100 such senders, for 3.5 minutes | 7.1 GiB | 11 GiB |
 | 2 GiB | 100 such senders, for 10 minutes | 12.9 GiB | 21 GiB |
 | 1 MiB | A million uploads with no video are each opened and paused, and again after a restart | 0.4 GiB | 2 GiB |
+
+**For memory, allow 512 MiB, plus 1.5 KiB for each upload,** and 256 KiB for each connection beyond a
+few hundred. The server's limit is `STET_MEMORY`, or else the container's or the machine's. It stops
+adding data at three quarters of that, and a large `OPEN` needs more for a moment. This is measured too:
+
+| Uploads | Load | Peak | `STET_MEMORY` |
+|-|-|-|-|
+| 99,000 | One-piece uploads fill the area, and 2 GiB of them is trimmed for one `OPEN` | 121 MiB | `657M` |
+| A million | The same, beside 901,000 whose senders left with no video | 348 MiB | `2G` |
+| A million | All are away with three pieces, in a build with tiny pieces so that they fit on the disk | 654 MiB | `2G` |
 
 ## The protocol
 A request is a line of words, and so is a reply. A sender's connection begins with `OPEN`, whether
@@ -85,8 +96,9 @@ once the site has cancelled it.
 | `HOLD seconds` | `OK seconds` once that's in force, from 0 to 86400. After a restart it's `--hold` again. |
 
 An error is `ERR word`. Try again later after `full` (no room just now), `busy` (too many
-connections) or `down` (a disk fault, so the request may or may not have taken effect).
-src/rejection.stet explains the other words. If `down` persists, see the next section.
+connections) or `down` (a disk fault or too little memory, so the request may or may not have taken
+effect). src/rejection.stet explains the other words. If `down` persists, read the log, and see "If
+memory is short" before "If a file is damaged".
 
 ## Changing the holding time
 Send `HOLD 3600` while a mobile network is down, or `HOLD 60` when held uploads fill the area. That
@@ -109,6 +121,25 @@ Keep to a few values if a script sets it. An `OPEN` that needs room takes some 2
 100 different holding times among the uploads that are away, and other changes wait for it. Back up
 before upgrading to a build with `HOLD`, since an earlier one may refuse the data afterward.
 
+## If memory is short
+Large `OPEN`s get `ERR down` first, and then anything that adds data, such as `CREATE` or `PUT`. With far
+too little, the server exits as it starts. The log has one of these, and no line that says `damaged`:
+
+    can't save a change: "the work ran out of memory"
+    can't save a change: memory is full, so nothing was saved
+    task stopped: Memory: there isn't enough memory left …
+
+Nothing is wrong with the data, so **don't start afresh.** Nor does `CANCEL` help, since a cancelled
+upload is remembered for seven days.
+
+1. Stop the server, and leave its data folder as it is.
+2. Set `STET_MEMORY` as "Disk and memory" says, and see that the container or the machine has that much.
+3. Start it with its usual settings, and send `HOLD` again if you had changed that.
+
+Every upload, ticket and figure is still there, and senders continue from where `OPEN` says. As at any
+restart, holding times that had started run on meanwhile. What was already trimmed for an `OPEN` that
+failed stays trimmed. If the log also says `damaged`, fix the memory first and then go on below.
+
 ## If a file is damaged
 The server can neither read nor remove a piece that's damaged on disk, and doesn't work around it.
 Whatever needs that piece gets `ERR down`, and neither waiting nor a restart helps. Once the piece is
@@ -116,7 +147,7 @@ the next to be trimmed or cleared, that's every `OPEN` that needs room. Once it'
 other uploads aren't forgotten any more either. So `CANCEL` and `RELEASE` are no cure: they're saved,
 but get `ERR down`, and put the piece first in line.
 
-The log tells this from a passing fault. It has one of these, again after each restart:
+The log tells this from a passing fault or a shortage of memory. It has one of these, again after each restart:
 
     task stopped: Panic at … "the task gave up", with code damaged_row
     can't read a piece: saved rows can't be read because they're damaged

@@ -13,4 +13,4 @@ pub type Rejection =
   | finished    // The upload is finished, so it's too late to cancel it.
   | released    // The site has already released the upload.
   | cancelled   // The site has cancelled the upload.
-  | down        // The disk failed, so the request may or may not have taken effect.
+  | down        // The disk failed or memory is short, so it may or may not have taken effect.

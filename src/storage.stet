@@ -1,4 +1,4 @@
-// Reads and changes the saved State. A failure of the disk is logged, and becomes `:down`.
+// Reads and changes the saved State. A disk fault or a lack of memory is logged, and is `:down`.
 import error
 import tasks
 import server/rules
