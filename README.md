@@ -115,11 +115,12 @@ for it, however their visit ends. There are three exceptions:
 So a longer time helps at once, and a shorter one only as new visits replace the old.
 
 **The change lasts until the server stops.** After a restart the holding time is `--hold` again, though
-those whom the stop cut off get the time that was then in force, counted from when the server next listens.
+those whom the stop cut off get the time that was then in force, counted from when the server next
+listens.
 
 Keep to a few values if a script sets it. An `OPEN` that needs room takes some 2 ms longer for every
 100 different holding times among the uploads that are away, and other changes wait for it. Back up
-before upgrading to a build with `HOLD`, since an earlier one may refuse the data afterward.
+before an upgrade, since the earlier build may refuse the data afterward.
 
 ## If memory is short
 Large `OPEN`s get `ERR down` first, and then anything that adds data, such as `CREATE` or `PUT`. With far
@@ -221,11 +222,11 @@ was really stored, and the earlier build can't open that data again afterward.
 ## What's proved
 These hold for every change to the saved data, under every policy and including any change that's
 added later, given that the library's store does what it says. Times go by the machine's clock.
-- Unless it's cancelled, an upload loses no piece while it's active, inside its holding time, or
-  finished and not yet released.
-- A promised holding time is never cut short, even by `HOLD`, until the upload is cancelled or opened
-  again. That proof ends as soon as the server accepts a new `OPEN`, even one that's then cut off or
-  gets `ERR down`, and the earlier promise can be lost there (see REVIEWS.md).
+- Unless it's cancelled, an upload loses no piece while it's active, inside its holding time, waiting
+  for a time above 0 to start after a stop, or finished and not yet released.
+- A promised holding time is never cut short by `HOLD`, a new `OPEN` or a takeover, or while its sender
+  is away or waiting for room. Unless the upload is cancelled or finished, it can only give way to a later
+  visit's promise, as that visit adds a piece or ends. The next list says which endings keep it.
 - A finished upload is never cancelled. A cancelled one stays so until it's forgotten, gains no piece,
   and has no room set aside for it.
 - Every piece that an upload is recorded as having is saved at its full length, and no other piece is.
@@ -258,7 +259,10 @@ steps, which end every attempt and set the area's size, never run later.
   more of an away upload than its sender had sent, and each holds all of that as the sender leaves.
 - Switching the policy changes nothing else, and nor does resetting the figures in `TRIALS`.
 - A sender who leaves is held for the longer of the two times that are saved for them: the one that
-  was promised, and the one in force.
+  was promised, and the one in force. If an earlier time still stands and ends later, they're held until
+  then. The step that drops an earlier time is only taken in adding a piece and in pausing.
+- Startup ends an attempt without starting its holding time, and keeps any earlier one. Only the part of
+  the server that listens starts it, and then it's whole.
 - Changing the holding time changes only the time in force, for the server and for connected senders.
   So it trims nobody, ends no attempt, and changes no figure and no away upload.
 - Adding to the figures in `REPORT` and `TRIALS` can't overflow. It takes `stet release` to prove this one.
@@ -279,8 +283,8 @@ The rest is only tested:
   counts in the estimates. These are compared with a plain model.
 - That a server which has always had one policy shows the real figures in that policy's trial. They
   can drift a little apart when others come or go in the middle of a trim, a release or a cancel.
-- That a shutdown leaves the senders whom it cuts off their whole holding time, and that a connected
-  sender is told of a cancel.
+- That a shutdown leaves the senders whom it cuts off their whole holding time, that it starts only once
+  the server says `listening`, and that a connected sender is told of a cancel.
 - That confirmed pieces, trims, cancels, switches and the trials' figures survive crashes, power
   failures and disk faults, that a piece that can't be read gets `ERR down`, and that races between
   senders, or with a cancel, a switch, a reset or `HOLD`, end well.
@@ -288,10 +292,11 @@ The rest is only tested:
   ticket or video reaches a stranger or the log.
 - That letting a sender in, or refusing one, stays quick among 100,000 other uploads, if they have
   few different holding times.
-- The estimates. On one simulated crowd with strong habits, senders lose less than half as much
-  under `odds` as they would by dropping the oldest. On other crowds it loses more, which is what the
-  trials are for. No policy has met real traffic.
+- The estimates, and that every sender who's away counts in them. On one simulated crowd with strong
+  habits, senders lose less than half as much under `odds` as they would by dropping the oldest. On
+  other crowds it loses more, which is what the trials are for. No policy has met real traffic.
 
 The scripts in test/ run a crowd, a long trim, too many connections, shutdowns, racing cancels, a
-change of the holding time and a damaged file against the built server, and slow/largest.py the
-largest sizes.
+change of the holding time, a return that's cut off, failed starts, a shortage of memory and a damaged
+file against the built server. Those in slow/ run the largest sizes, and check the figures for disk and
+memory under some of the loads above.

@@ -1,4 +1,6 @@
 # Reviews
+Of the bugs below, the first review's 3 and 4 are still open. The others have been fixed, and so have
+the gaps about a restart that fails and about memory. The open question about `HOLD` is settled.
 
 ## 2027-01-09, of 2d7c999
 
