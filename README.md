@@ -41,8 +41,8 @@ lines of `REPORT`. It includes released and cancelled ones for seven days, and i
 
 **For the files, allow ten times the holding area, plus 1 GiB, plus 1 KiB for each upload.** Trimmed
 and released pieces stay in the files until the store merges them, which lags under heavy traffic. The
-figure is measured, with room to spare, and nothing enforces it. These were the peaks on a machine with
-four cores and a local disk, with no holding time, looked at five times a second:
+figure is measured, with room to spare, and nothing enforces it. These are the highest peaks seen, with no
+holding time and the files looked at five times a second. Most are from four cores and a local disk:
 
 | Area | Load | Peak | Allowed |
 |-|-|-|-|
