@@ -116,6 +116,17 @@ test "every connection of the ticket hears of it, whatever it asks, and is close
   })
 }
 
+test "only a line that's too long to be read gets another refusal" {
+  (length, expected) = each((1_024, "ERR cancelled\n"), (1_025, "ERR syntax\n"))
+  with_hold(0s, () => {
+    ann = create("ann", 8 * piece)
+    ann.send_up_to(0)
+    expect ann.cancel() == "OK"
+    reply = write_bytes("ann", "{"x".repeat(length)}\n", 1s)
+    expect reply.bytes() == expected and reply.is_closed()
+  })
+}
+
 test "a request that arrives while the cancel is being saved is refused once it's saved" {
   request = each("PUT 0 3\nabc", "PAUSE\n")
   with_hold(15m, () => {

@@ -5,8 +5,8 @@ import ./main
 pub const site_token = "0123456789abcdef"
 pub const piece = 65_536
 
-pub fn flags(capacity: Int) -> List<Text> {
-  ["--listen", "127.0.0.1:8090", "--capacity", "{capacity}", "TOKENS=site:{site_token}"]
+pub fn flags(capacity: Int, token: Str = site_token) -> List<Text> {
+  ["--listen", "127.0.0.1:8090", "--capacity", "{capacity}", "TOKENS=site:{token}"]
 }
 
 // The holding area has room for that many pieces.

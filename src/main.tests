@@ -62,6 +62,17 @@ test "without the token, nothing runs and the connection is closed" {
   })
 }
 
+test "the server starts with a token that has a space or over 1,019 bytes, but it can't sign in" {
+  (token, reply) = each(
+    ("x".repeat(1_019), "OK"),
+    ("x".repeat(1_020), "ERR syntax"),
+    ("{site_token} {site_token}", "ERR syntax"),
+  )
+  scenarios.run(main, settings: flags(655_360, token) + ["--hold", "0s"], () => {
+    expect send("site", "AUTH {token}") == reply
+  })
+}
+
 test "a sender gets nothing of another's video, and a wrong guess is answered like any other" {
   with_server(4, () => {
     (ann, bo) = (create("ann", 5), create("bo", 5))
@@ -112,6 +123,21 @@ test "the holding area can be resized at a restart, but not to less than it has 
     start(flags(101))
     expect create("bo", 2).open() == "ERR full"
     expect create("cy", 1).open() == "OK 0 1 65536 900"
+  })
+}
+
+test "a start that can't listen still trims to its capacity" {
+  with_hold(0s, () => {
+    ann = abandon("ann", 6, of: 8)
+    send_sigterm()
+    since = checkpoint()
+    scenarios.listen_at("squatter", 8090)
+    start(flags(131_072) + ["--hold", "0s"])
+    expect since.exit_codes() == [1]
+
+    scenarios.close("squatter")
+    start(flags(655_360) + ["--hold", "0s"])
+    expect ann.open() == "OK 131072 524288 65536 0"
   })
 }
 

@@ -3,6 +3,7 @@ import server/scenarios {
   close, day, kill, move_clock, power_loss, send_sigterm, set_disk_fault, start, wait,
 }
 import ./client { abandon, ask, create, piece, send, Video, with_hold, with_server }
+import ./main
 
 with scenarios
 
@@ -125,6 +126,25 @@ test "after a takeover the earlier time counts from then, whatever the old conne
     if each(false, true) { expect ann.pause() == "ERR ended" }
     close("ann-again")
     expect_held_until(end, ann, bo)
+  })
+}
+
+test "for a sender who was still waiting for room, it's the time that was in force at the takeover" {
+  scenarios.run(main.main, settings: client.flags(700 * piece) + ["--hold", "0s"], () => {
+    (ann, bo) = (abandon("ann", 6, of: 700), create("bo", 700 * piece))
+    _ = abandon("cy", 689, of: 690)
+    expect send("operator", "AUTH {client.site_token}") == "OK"
+    expect send("operator", "HOLD 600") == "OK 600"
+    ann.begin_opening()
+    again = Video { ..ann, name: "ann-again" }
+    again.begin_opening()
+    taken_over_at = Clock.now()
+    expect send("operator", "HOLD 0") == "OK 0"
+    expect ann.await_reply() == "ERR ended"
+    expect again.await_reply() == "OK 393216 45875200 65536 0"
+    set_disk_fault(:ok)
+    close("ann-again")
+    expect_held_until(taken_over_at + 600s, ann, bo)
   })
 }
 

@@ -1,6 +1,6 @@
 import tasks
 import server/scenarios { close, wait, write_bytes }
-import ./client { create, piece, send, send_bytes, Video, with_server }
+import ./client { abandon, ask, create, piece, send, send_bytes, Video, with_hold, with_server }
 
 with scenarios
 
@@ -18,6 +18,17 @@ test "a sender who returns is told exactly where to continue" {
     expect video.put(2) == "DONE"
     expect video.status() == "OK finished 131077 131077"
     expect video.open() == "DONE"
+  })
+}
+
+test "nothing checks that a sender who returns has the same video" {
+  with_hold(0s, () => {
+    one = abandon("one", 1, of: 2)
+    other = Video { ..one, name: "other" }
+    expect other.open() == "OK 65536 131072 65536 0"
+    expect other.put(1) == "DONE"
+    expect ask("READ {one.id} 0") == "OK 65536\n{one.contents(0)}"
+    expect ask("READ {one.id} 65536") == "OK 65536\n{other.contents(1)}"
   })
 }
 
@@ -170,7 +181,7 @@ test "the rest of an upload is reserved for just as long as its sender is connec
     expect ann.open() == "ERR full"
     bo.finish()
     expect ann.open() == "ERR full"
-    expect client.ask("RELEASE {bo.id}") == "OK"
+    expect ask("RELEASE {bo.id}") == "OK"
     ann.finish()
   })
 }

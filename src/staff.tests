@@ -1,5 +1,5 @@
 import server/scenarios { close, write_bytes }
-import ./client { ask, create, piece, send, site_token, with_server }
+import ./client { ask, create, piece, send, site_token, with_hold, with_server }
 
 with scenarios
 
@@ -38,6 +38,14 @@ test "a line that isn't a command closes the connection, and what follows it nev
     expect reply.bytes() == "ERR syntax\n" and reply.is_closed()
     close("site")
     expect video.arrived_intact()
+  })
+}
+
+test "a line may have extra spaces and a carriage return, but its words' case matters" {
+  with_hold(0s, () => {
+    expect send("operator", "AUTH {site_token}\r") == "OK"
+    expect send("operator", "  HOLD   60 \r") == "OK 60"
+    expect send("operator", "hold") == "ERR syntax"
   })
 }
 

@@ -21,6 +21,18 @@ test "no upload is created while the server remembers as many as it can" {
   expect state.create("cy", 1, left_at + 168h) succeeds
 }
 
+test "the seven days of a sender who was cut off don't start until the server listens" {
+  var state = active()
+  state.cut_off_all_attempts(left_at)
+  listens_at = left_at + 192h
+  expect state.next_chore(listens_at) is none
+
+  state.start_holds(listens_at)
+  expect state.next_chore(listens_at + 168h - 1ms) is none
+  while state.do_chore(listens_at + 168h) {}
+  expect state.upload("ann") fails :unknown
+}
+
 test "a sender can still return after others have run up the report's figures" {
   // Reopening a 2 GiB upload 2^25 times gets here, and that takes about two hours.
   var state = away()

@@ -1,5 +1,5 @@
 import server/scenarios { close, day, kill, move_clock, set_disk_fault, start, wait }
-import ./client { abandon, ask, create, piece, with_server }
+import ./client { abandon, ask, create, piece, with_hold, with_server }
 import ./main
 
 with scenarios
@@ -117,6 +117,22 @@ test "each visit starts the seven days again, even once every piece has been tri
 
     ann.finish()
     expect ann.arrived_intact()
+  })
+}
+
+test "an OPEN that's refused for lack of room doesn't" {
+  with_hold(0s, () => {
+    ann = abandon("ann", 1, of: 8)
+    paused_at = Clock.now()
+    create("uncollected", 4 * piece).finish()
+    for _ in 0..6 {
+      move_clock(day)
+      expect ann.open() == "ERR full"
+    }
+
+    move_clock(paused_at + day * 7 - Clock.now())
+    wait(20s)
+    expect ann.open() == "ERR unknown"
   })
 }
 
