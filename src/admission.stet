@@ -5,10 +5,11 @@ import ./state { pieces_per_change, State }
 import ./ticket { UploadId }
 import ./trials
 import ./trimming
-import ./upload { Attempt, AttemptId, piece_size, Upload }
+import ./upload { AttemptId, HoldTime, piece_size, Upload }
 
-// Begins an attempt, unless nothing is left to send. Call `proceed` next, in the same change.
-pub fn admit(edit state: State, id: UploadId, attempt: Attempt, now: Moment) {
+// Begins an attempt, unless nothing is left to send. `hold` is the holding time in force. Call
+// `proceed` next, in the same change.
+pub fn admit(edit state: State, id: UploadId, attempt: AttemptId, hold: HoldTime, now: Moment) {
   // A sender is only told to try later if waiting could help, and only told to give up if it can't.
   claim if (old state).uploads.row(id) is some(row) {
     if row.phase is :cancelled {
@@ -34,7 +35,7 @@ pub fn admit(edit state: State, id: UploadId, attempt: Attempt, now: Moment) {
     fail Rejection.full
   }
 
-  state.open(id, attempt, now)
+  state.open(id, attempt, hold, now)
   if not is_takeover { trials.fit(edit state, now) }
 }
 

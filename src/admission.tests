@@ -110,20 +110,19 @@ test "of two large senders who arrive at once, one gets in, and only that one's 
 
 test "a sender who is waiting for room can't send yet, and isn't given up on however long it takes" {
   var state = State(), now = Moment.epoch()
-  attempt = Attempt { id: "only", promised: 0s }
   state.resize(4 * piece, now)
   for id in ["ann", "bo"] { state.create(id, 4 * piece, now) }
-  admit(edit state, "ann", attempt, now)
-  _ = proceed(edit state, "ann", attempt.id, now)
+  admit(edit state, "ann", "only", 0s, now)
+  _ = proceed(edit state, "ann", "only", now)
   for index in 0..3 {
-    _ = state.add_piece("ann", attempt.id, index * piece, "x".repeat(piece), now)
+    _ = state.add_piece("ann", "only", index * piece, "x".repeat(piece), now)
   }
 
-  state.end_attempt("ann", attempt.id, now)
-  admit(edit state, "bo", attempt, now)
+  state.end_attempt("ann", "only", now)
+  admit(edit state, "bo", "only", 0s, now)
   now += 4m
-  expect proceed(edit state, "bo", attempt.id, now, max_pieces: 1).phase is :admitted(_)
-  expect state.add_piece("bo", attempt.id, 0, "x".repeat(piece), now) fails :ended
+  expect proceed(edit state, "bo", "only", now, max_pieces: 1).phase is :admitted(_)
+  expect state.add_piece("bo", "only", 0, "x".repeat(piece), now) fails :ended
   while state.do_chore(now + 1_000h) {}
   expect state.owed == 4 * piece
 }

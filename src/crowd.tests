@@ -2,20 +2,19 @@
 import random
 import ./admission
 import ./state { State }
-import ./upload { Attempt, piece_size }
+import ./upload { piece_size }
 
 const video_pieces = 8
 
 // The sender goes on until the server holds that many pieces, and then leaves.
 fn send(edit state: State, id: Text, pieces: Int, now: Moment) {
-  attempt = Attempt { id: "only", promised: 15m }
   bytes = List.filled(piece_size, u8(0))
-  admission.admit(edit state, id, attempt, now)
-  for position in admission.proceed(edit state, id, attempt.id, now).pieces..pieces {
-    _ = state.add_piece(id, attempt.id, position * piece_size, bytes, now)
+  admission.admit(edit state, id, "only", 15m, now)
+  for position in admission.proceed(edit state, id, "only", now).pieces..pieces {
+    _ = state.add_piece(id, "only", position * piece_size, bytes, now)
   }
 
-  state.end_attempt(id, attempt.id, now)
+  state.end_attempt(id, "only", now)
 }
 
 test "when those who got furthest tend to return, far less is resent than by dropping the oldest" {

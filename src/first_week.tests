@@ -3,7 +3,7 @@ import ./admission
 import ./forecast
 import ./reports
 import ./state { State }
-import ./upload { Attempt, piece_size }
+import ./upload { piece_size }
 
 const started_at = Moment.epoch()
 
@@ -14,7 +14,7 @@ table Group | pieces: Int | line: Int {
 }
 
 fn let_in(edit state: State, id: Text, now: Moment) {
-  admission.admit(edit state, id, Attempt("only", 0s), now)
+  admission.admit(edit state, id, "only", 0s, now)
   while admission.proceed(edit state, id, "only", now).phase is :admitted(_) {}
 }
 

@@ -6,9 +6,10 @@ import ./admission
 import ./forecast { Cohort, Endings, Evidence, Forecast }
 import ./policy { Policy }
 import ./resizing
+import ./row_rules { promised_until }
 import ./score { Score }
 import ./state { Startup, State }
-import ./upload { Attempt, HoldTime }
+import ./upload { HoldTime }
 
 const piece = 65_536
 const band_ends: [Duration; 9] = [15m, 1h, 3h, 6h, 12h, 24h, 48h, 96h, 168h]
@@ -268,18 +269,18 @@ fn take_step(edit state: State, edit model: Model, id: Text, max_pieces: Size) {
 
 // The sender opens the upload, and sends some pieces if one change makes enough room.
 fn visit(edit state: State, edit model: Model, id: Text, max_pieces: Size) {
-  attempt = Attempt("only", state.hold_in_force(model.startup))
+  hold = state.hold_in_force(model.startup)
   if model.videos[id].stage is :cancelled {
-    expect admission.admit(edit state, id, attempt, model.now) fails :cancelled
+    expect admission.admit(edit state, id, "only", hold, model.now) fails :cancelled
     return
   }
 
   if not model.open(id) {
-    expect admission.admit(edit state, id, attempt, model.now) fails :full
+    expect admission.admit(edit state, id, "only", hold, model.now) fails :full
     return
   }
 
-  admission.admit(edit state, id, attempt, model.now)
+  admission.admit(edit state, id, "only", hold, model.now)
   take_step(edit state, edit model, id, max_pieces)
 }
 
@@ -420,7 +421,7 @@ fn expect_same(state: State, model: Model) {
     if video.stage is not :released | :cancelled { expect row.stored() == video.stored }
     if video.stage is :active { expect row.attempt()?.promised == video.told }
     if video.stage is :away {
-      expect row.promised_until(model.now) == video.held_until
+      expect promised_until(row, model.now) == video.held_until
       for trial, kept in video.trial_kept { expect row.pieces_of(:trial(trial)) * piece == kept }
     }
   }

@@ -1,5 +1,5 @@
 import ./admission
-import ./upload { Attempt, piece_size }
+import ./upload { piece_size }
 
 const left_at = Moment.epoch()
 
@@ -9,13 +9,12 @@ fn after_leaving() -> State {
   var state = State()
   state.resize(1_000_000 * piece_size, left_at)
   for number in 0..=10 {
-    (id, attempt) =
-      ("{number}", Attempt { id: "only", promised: if number == 10 { 1h } else { 0s } })
+    (id, hold) = ("{number}", if number == 10 { 1h } else { 0s })
     state.create(id, 2 * piece_size, left_at)
-    admission.admit(edit state, id, attempt, left_at)
-    _ = admission.proceed(edit state, id, attempt.id, left_at)
-    _ = state.add_piece(id, attempt.id, 0, "x".repeat(piece_size), left_at)
-    state.end_attempt(id, attempt.id, left_at)
+    admission.admit(edit state, id, "only", hold, left_at)
+    _ = admission.proceed(edit state, id, "only", left_at)
+    _ = state.add_piece(id, "only", 0, "x".repeat(piece_size), left_at)
+    state.end_attempt(id, "only", left_at)
   }
 
   state

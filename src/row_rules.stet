@@ -7,12 +7,28 @@ pub fn spares_protected(earlier: Upload?, later: Upload?, now: Moment) -> Bool {
   not row.is_protected(now) or (later is some(kept) and kept.pieces >= row.pieces)
 }
 
+// When the promised holding time ends, or would end if it started now. This is the rules' own
+// reckoning, so don't have the steps in upload.stet call it.
+pub fn promised_until(row: Upload, now: Moment) -> Moment? {
+  match row.phase {
+    :admitted(attempt) | :active(attempt) => {
+      own_end = now + attempt.promised
+      max(own_end, attempt.earlier_until else own_end)
+    }
+    :away(absence) => match absence.unstarted_hold {
+      some(hold) => max(absence.held_until, now + hold)
+      none => absence.held_until
+    }
+    :unopened | :finished | :released | :cancelled => none
+  }
+}
+
 pub fn honors_promise(earlier: Upload?, later: Upload?, now: Moment) -> Bool {
   row = earlier else return true
-  promised = row.promised_until(now) else return true
+  promised = promised_until(row, now) else return true
   kept = later else return promised <= now
   if kept.phase is :finished | :cancelled { return true }
-  end = kept.promised_until(now) else return false
+  end = promised_until(kept, now) else return false
 
   // A sender who goes on from OPEN's reply has accepted the time in it. A row doesn't show whether
   // they left by PAUSE, so main.stet claims that.

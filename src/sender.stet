@@ -8,7 +8,7 @@ import ./rejection { Rejection }
 import ./state { Startup }
 import ./storage
 import ./ticket { UploadId }
-import ./upload { Attempt, AttemptId, Upload }
+import ./upload { AttemptId, Upload }
 
 // However the connection ends, dropping this ends its turn.
 unique type Turn { upload_id: UploadId, id: AttemptId } cleanup end_turn(upload_id, id)
@@ -78,7 +78,7 @@ fn receive_pieces(edit connection: listener.Connection, turn: Turn) {
 // The reply describes the upload as the last change left it. It's protected from the first one on.
 fn open_upload(id: UploadId, attempt: AttemptId, startup: Startup) -> Upload {
   var opened = storage.change((state, tx) => {
-    admission.admit(edit state, id, Attempt(attempt, state.hold_in_force(startup)), tx.now)
+    admission.admit(edit state, id, attempt, state.hold_in_force(startup), tx.now)
     admission.proceed(edit state, id, attempt, tx.now)
   })
 

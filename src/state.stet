@@ -5,7 +5,8 @@ import ./forecast { band_ends, Cohort, Endings, Evidence, Forecast }
 import ./policy { holders, per_policy, Policy, policy_count }
 import ./rejection { Rejection }
 import ./row_rules {
-  grows_by_sending, honors_promise, is_trim, moves_in_order, remembers, spares_protected,
+  grows_by_sending, honors_promise, is_trim, moves_in_order, promised_until, remembers,
+  spares_protected,
 }
 import ./score { Recent, Scores }
 import ./ticket { UploadId }
@@ -189,7 +190,7 @@ spec fn is_spared(row: Upload, kept: Upload, now: Moment) -> Bool {
   (kept.size, kept.since, kept.attempts) == (row.size, row.since, row.attempts)
     and kept.pieces <= row.pieces
     and (kept.phase == row.phase or (kept.phase is :away(_) and row.phase is :away(_)))
-    and kept.promised_until(now) == row.promised_until(now)
+    and promised_until(kept, now) == promised_until(row, now)
     and (if row.is_protected(now) { kept.is_protected(now) and kept.pieces == row.pieces })
 }
 
@@ -197,15 +198,16 @@ spec fn is_opened(row: Upload, opened: Upload, now: Moment) -> Bool {
   (opened.size, opened.since, opened.attempts) == (row.size, now, row.attempts + 1)
     and row.phase is not :finished | :released | :cancelled
     and opened.phase is :admitted(_) | :active(_)
-    and opened.promised_until(now) is some(end)
-    and end >= (row.promised_until(now) else end)
+    and promised_until(opened, now) is some(end)
+    and end >= (promised_until(row, now) else end)
 }
 
 spec fn is_activated(row: Upload, active: Upload) -> Bool {
   (active.size, active.since, active.attempts, active.pieces)
       == (row.size, row.since, row.attempts, row.pieces)
     and row.phase is :admitted(attempt)
-    and active.phase == :active(attempt.with_promise())
+    and active.phase
+      == :active(Attempt { ..attempt, promised: max(attempt.promised, attempt.in_force) })
 }
 
 // Every upload is still there to be resumed, for as long as it was, and none that's protected has
@@ -360,10 +362,10 @@ pub fn State.resize(edit self, capacity: Size, now: Moment) {
 // ## Sending
 
 // Begins an attempt, which is owed its room until `reserve_if_free` finds it.
-pub fn State.open(edit self, id: UploadId, attempt: Attempt, now: Moment) {
+pub fn State.open(edit self, id: UploadId, attempt: AttemptId, hold: HoldTime, now: Moment) {
   var opened = @upload(id)
   @record_return(opened, now)
-  opened.open(attempt, now)
+  opened.open(attempt, hold, now)
   @save(id, opened)
   @fit_baseline(now)
 }

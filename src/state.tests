@@ -37,7 +37,7 @@ test "a sender can still return after others have run up the report's figures" {
   // Reopening a 2 GiB upload 2^25 times gets here, and that takes about two hours.
   var state = away()
   state.scores.policy.saved = 1 << 56
-  state.open("ann", first, left_at)
+  state.open("ann", "first", 15m, left_at)
   expect state.reserve_if_free("ann").stored() == piece_size
   expect (state.scores.policy.saved, state.scores.baseline.saved) == (1 << 56, piece_size)
 }
@@ -67,7 +67,7 @@ test "a sender who was connected to a build from before HOLD gets what that prom
     codec.from_hex("85731bab1cdf3078e8fcfa010001c15a4082d85d76d74566697273741b00e9a4351a000002")
   var row = bytes.try_decode<Upload>(saved else []) else panic("the row is unreadable")
   row.leave(left_at)
-  expect row.promised_until(left_at) == left_at + 15m
+  expect promised_until(row, left_at) == left_at + 15m
 }
 
 type Unfinished = Int where 0 <= it < upload.max_size / piece_size
@@ -89,7 +89,7 @@ test "the pieces that may be trimmed add up as they do one upload at a time" (
 
 fn left_after(pieces: Int, size: UploadSize, hold: HoldTime, now: Moment) -> Upload {
   var row = Upload(size, now)
-  row.open(Attempt { id: "only", promised: hold }, now)
+  row.open("only", hold, now)
   row.activate()
   for position in 0..pieces {
     row.add_piece("only", position * piece_size, piece_size, now)
@@ -126,7 +126,7 @@ test "senders are refused quickly, however many uploads are being held" {
   state.add_crowd("held", crowd_size, 24h, left_at)
   state.create("ann", piece_size, left_at)
   for _ in 0..opens {
-    expect admission.admit(edit state, "ann", first, left_at) fails :full
+    expect admission.admit(edit state, "ann", "first", 15m, left_at) fails :full
   }
 }
 
@@ -137,7 +137,7 @@ test "or however many could be trimmed, if that's still too few" {
   state.add_crowd("held", 1, 24h, left_at)
   state.create("ann", upload.max_size, left_at)
   for _ in 0..opens {
-    expect admission.admit(edit state, "ann", first, left_at) fails :full
+    expect admission.admit(edit state, "ann", "first", 15m, left_at) fails :full
   }
 }
 
@@ -145,8 +145,8 @@ fn State.let_in(edit self, count: Int) {
   for number in 0..count {
     (id, now) = ("new-{number}", left_at + 1h)
     @create(id, piece_size, now)
-    admission.admit(edit self, id, first, now)
-    expect admission.proceed(edit self, id, first.id, now).phase is :active(_)
+    admission.admit(edit self, id, "first", 15m, now)
+    expect admission.proceed(edit self, id, "first", now).phase is :active(_)
   }
 }
 
@@ -224,7 +224,7 @@ test "a sender who needs no room is let in quickly, however many holding times a
 // Its sender left with that holding time, and later opened it with none and hung up.
 fn held_over(hold: HoldTime, back_at: Moment) -> Upload {
   var row = left_after(1, 2 * piece_size, hold, left_at)
-  row.open(Attempt("second", 0s), back_at)
+  row.open("second", 0s, back_at)
   row.leave(back_at)
   row
 }
@@ -248,8 +248,8 @@ test "one who's still held over doesn't hide a later one who isn't, really or on
 
   now = left_at + 898s
   state.create("bo", 2 * piece_size, now)
-  admission.admit(edit state, "bo", first, now)
-  expect admission.proceed(edit state, "bo", first.id, now).phase is :active(_)
+  admission.admit(edit state, "bo", "first", 15m, now)
+  expect admission.proceed(edit state, "bo", "first", now).phase is :active(_)
   for (id, pieces) in [("held-0", 1), ("exposed-0", 0)] {
     row = state.upload(id)
     expect holders.all(holder => row.pieces_of(holder) == pieces)
@@ -259,17 +259,15 @@ test "one who's still held over doesn't hide a later one who isn't, really or on
 
 // ## Breaking each rule in `State.rules` on purpose, which the commands never do
 
-const first = Attempt { id: "first", promised: 15m }
-
 // Ann's upload has two pieces, and fills the area. She's connected unless she has sent both.
 fn after_sending(pieces: Int) -> State {
   var state = State {}
   state.resize(2 * piece_size, left_at)
   state.create("ann", 2 * piece_size, left_at)
-  state.open("ann", first, left_at)
+  state.open("ann", "first", 15m, left_at)
   _ = state.reserve_if_free("ann")
   for position in 0..pieces {
-    _ = state.add_piece("ann", first.id, position * piece_size, "x".repeat(piece_size), left_at)
+    _ = state.add_piece("ann", "first", position * piece_size, "x".repeat(piece_size), left_at)
   }
 
   state
@@ -281,7 +279,7 @@ fn finished() -> State { after_sending(2) }
 
 fn away() -> State {
   var state = active()
-  state.end_attempt("ann", first.id, left_at)
+  state.end_attempt("ann", "first", left_at)
   state
 }
 
@@ -299,7 +297,7 @@ const never_trimmed = "an active, held or uncollected upload is never trimmed"
 fn trim_for_bo(later: Duration, size: UploadSize) -> Text? {
   broken_rule(away(), later, state => {
     state.create("bo", size, left_at + later)
-    state.open("bo", first, left_at + later)
+    state.open("bo", "first", 15m, left_at + later)
     state.trim("ann", 1, left_at + 1h)
   })
 }
@@ -320,12 +318,12 @@ test "an upload can't be trimmed until the released ones have been cleared" {
   var before = away(), now = left_at + 1h
   before.resize(2 * piece_size + 1, left_at)
   before.create("cy", 1, left_at)
-  before.open("cy", first, left_at)
+  before.open("cy", "first", 15m, left_at)
   _ = before.reserve_if_free("cy")
-  _ = before.add_piece("cy", first.id, 0, "x", left_at)
+  _ = before.add_piece("cy", "first", 0, "x", left_at)
   before.release("cy", left_at)
   before.create("bo", 2 * piece_size, left_at)
-  before.open("bo", first, left_at)
+  before.open("bo", "first", 15m, left_at)
   expect broken_rule(before, 1h, state => state.trim("ann", 1, now))
     == "nobody is trimmed while an unwanted upload still takes up room"
 
@@ -343,8 +341,8 @@ test "an active upload can't be trimmed, however long it has been active" {
 test "nor can one whose sender is waiting for room" {
   var waiting = away(), emptied = away()
   emptied.trim("ann", 1, left_at + 1h)
-  waiting.open("ann", first, left_at + 1h)
-  emptied.open("ann", first, left_at + 1h)
+  waiting.open("ann", "first", 15m, left_at + 1h)
+  emptied.open("ann", "first", 15m, left_at + 1h)
   expect broken_rule(waiting, 2h, state => state.save("ann", emptied.upload("ann")))
     == never_trimmed
 }
@@ -367,7 +365,7 @@ test "a finished upload can't be trimmed until an earlier change has released it
 
 test "a holding time can't be cut short" {
   expect broken_rule(away(), 1m, state => {
-    state.open("ann", Attempt { id: "second", promised: 0s }, left_at)
+    state.open("ann", "second", 0s, left_at)
     _ = state.reserve_if_free("ann")
     _ = state.pause("ann", "second", left_at)
   }) == "only a cancel cuts a holding time short"
@@ -375,9 +373,9 @@ test "a holding time can't be cut short" {
 
 test "nor can a return or a takeover cut it short, before its sender has gone on" {
   var reopened = Upload(2 * piece_size, left_at)
-  for _ in 0..2 { reopened.open(Attempt("second", 0s), left_at) }
+  for _ in 0..2 { reopened.open("second", 0s, left_at) }
   var left = after_sending(0)
-  left.end_attempt("ann", first.id, left_at)
+  left.end_attempt("ann", "first", left_at)
   for before in [after_sending(0), left] {
     expect broken_rule(before, 0s, state => state.save("ann", reopened))
       == "only a cancel cuts a holding time short"
@@ -386,7 +384,7 @@ test "nor can a return or a takeover cut it short, before its sender has gone on
 
 test "nor can a promise be lowered while the sender who was given it is still connected" {
   var lowered = Upload(2 * piece_size, left_at)
-  lowered.open(Attempt { ..first, promised: 15m - 1ms }, left_at)
+  lowered.open("first", 15m - 1ms, left_at)
   lowered.activate()
   expect broken_rule(after_sending(0), 0s, state => state.save("ann", lowered))
     == "only a cancel cuts a holding time short"
@@ -472,7 +470,7 @@ test "a saved piece can't be given other bytes, even of the same length" {
   }
 
   expect broken_rule(active(), 0s, state => {
-    _ = state.add_piece("ann", first.id, piece_size, "y".repeat(piece_size), left_at)
+    _ = state.add_piece("ann", "first", piece_size, "y".repeat(piece_size), left_at)
   }) is none
 }
 

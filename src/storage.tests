@@ -1,22 +1,20 @@
 import system { FakeDisk }
 import server/saved_state_disk
 import ./admission
-import ./upload { Attempt, piece_size }
+import ./upload { piece_size }
 
 with Fs, Disk, FileInfo, FileControl = FakeDisk.new()
-
-const attempt = Attempt { id: "only", promised: 0s }
 
 // Creates an upload of two pieces, and lets its sender in.
 fn begin(edit state: State, id: UploadId, now: Moment) {
   state.create(id, 2 * piece_size, now)
-  admission.admit(edit state, id, attempt, now)
-  _ = admission.proceed(edit state, id, attempt.id, now)
+  admission.admit(edit state, id, "only", 0s, now)
+  _ = admission.proceed(edit state, id, "only", now)
 }
 
 fn send(edit state: State, id: UploadId, now: Moment) {
   offset = state.upload(id).stored()
-  _ = state.add_piece(id, attempt.id, offset, "x".repeat(piece_size), now)
+  _ = state.add_piece(id, "only", offset, "x".repeat(piece_size), now)
 }
 
 fn fill_area() {
@@ -24,9 +22,7 @@ fn fill_area() {
   for id in ["bad-away", "bad-active", "bad-finished", "good"] {
     change((state, tx) => begin(edit state, id, tx.now))
     change((state, tx) => send(edit state, id, tx.now))
-    if id == "bad-away" {
-      change((state, tx) => state.end_attempt(id, attempt.id, tx.now))
-    }
+    if id == "bad-away" { change((state, tx) => state.end_attempt(id, "only", tx.now)) }
   }
 
   change((state, tx) => send(edit state, "bad-finished", tx.now))

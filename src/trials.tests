@@ -7,7 +7,6 @@ import ./client {
   trials_are_zero, tried, Video, with_hold,
 }
 import ./resizing
-import ./upload { Attempt }
 
 with scenarios
 
@@ -130,21 +129,19 @@ test "a switch, a reset and two senders at once leave the trials as one order or
 
 // ## One policy all along
 
-const attempt = Attempt { id: "only", promised: 0s }
-
 // Lets the sender in if there's room, a piece to each change, and has them send some.
 fn visit(edit state: State, id: Text, now: Moment) {
-  promised = sim.one_of([0s, 15m, 2h])
-  admission.admit(edit state, id, Attempt { ..attempt, promised }, now) catch _ { return }
-  while admission.proceed(edit state, id, attempt.id, now, max_pieces: 1).phase is :admitted(_) {}
+  hold = sim.one_of([0s, 15m, 2h])
+  admission.admit(edit state, id, "only", hold, now) catch _ { return }
+  while admission.proceed(edit state, id, "only", now, max_pieces: 1).phase is :admitted(_) {}
   for _ in 0..Sim.below(4) {
     row = state.upload(id)
     if row.is_done() { return }
     bytes = List.filled(min(piece_size, row.missing()), u8(0))
-    _ = state.add_piece(id, attempt.id, row.stored(), bytes, now)
+    _ = state.add_piece(id, "only", row.stored(), bytes, now)
   }
 
-  if Sim.below(3) > 0 { state.end_attempt(id, attempt.id, now) }
+  if Sim.below(3) > 0 { state.end_attempt(id, "only", now) }
 }
 
 // Unlike in the model, senders leave at the same moment, the clock goes back, and upkeep stops
@@ -191,20 +188,20 @@ test "a sender who arrives while an upload is being forgotten has the trials tri
   var state = State(), now = Moment.epoch()
   state.resize(4 * piece_size, now)
   state.create("ann", 4 * piece_size, now)
-  admission.admit(edit state, "ann", attempt, now)
-  _ = admission.proceed(edit state, "ann", attempt.id, now)
+  admission.admit(edit state, "ann", "only", 0s, now)
+  _ = admission.proceed(edit state, "ann", "only", now)
   for index in 0..3 {
-    _ = state.add_piece("ann", attempt.id, index * piece_size, "x".repeat(piece_size), now)
+    _ = state.add_piece("ann", "only", index * piece_size, "x".repeat(piece_size), now)
   }
 
-  state.end_attempt("ann", attempt.id, now)
+  state.end_attempt("ann", "only", now)
   now += 168h
   cleared = each(0..=3)
   _ = state.clear_some("ann", now, max_pieces: cleared)
 
   state.create("bo", 4 * piece_size, now)
-  admission.admit(edit state, "bo", attempt, now)
-  _ = admission.proceed(edit state, "bo", attempt.id, now)
+  admission.admit(edit state, "bo", "only", 0s, now)
+  _ = admission.proceed(edit state, "bo", "only", now)
   expect state.scores.policy.discarded == (3 - cleared) * piece_size
   expect state.scores.recent.trials.all(score => score == state.scores.policy)
 }

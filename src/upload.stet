@@ -1,4 +1,9 @@
 // One upload, and the steps that it can take. Other modules can't write its fields.
+//
+// An unfinished upload is safe from trimming during each `Attempt`, and then until the `held_until`
+// of the `Absence` that follows. Every attempt becomes an absence by `Attempt.end`, and its holding
+// time starts by `Absence.start_hold`: at once if the sender left, and when the server next listens
+// if a stop cut them off.
 import bytes { Bytes }
 import ./forecast { Cohort }
 import ./policy { Holder, per_policy, Policy, policy_count }
@@ -22,32 +27,26 @@ pub type HoldTime = Duration where 0s <= it <= 24h
 
 pub data Attempt {
   id: AttemptId,
-  promised: HoldTime,       // What its sender is told, once they may send.
-  in_force: HoldTime = 0s,  // The server's holding time, which the operator may since have changed.
+  promised: HoldTime,  // What OPEN tells its sender. It's 0 while they're waiting for room.
 
-  // When the holding time from earlier visits ends. It stands until a PUT or a PAUSE succeeds.
+  // The server's holding time, which HOLD may have changed since. The default is only for rows from
+  // before there was HOLD, whose senders get just what they were promised.
+  in_force: HoldTime = 0s,
+
+  // When the holding time from earlier attempts ends. It stands until a PUT or a PAUSE succeeds.
   earlier_until: Moment? = none,
 }
-
-pub fn Attempt.new(id: AttemptId, in_force: HoldTime) -> Attempt {
-  Attempt { id, promised: 0s, in_force }
-}
-
-// This visit's own holding time. A shorter one in force doesn't take back a promise.
-fn Attempt.hold(self) -> HoldTime { max(@promised, @in_force) }
-
-// That moment, or the end of the earlier holding time if that's later.
-fn Attempt.held_past(self, end: Moment) -> Moment { max(end, @earlier_until else end) }
-
-pub fn Attempt.with_promise(self) -> Attempt { Attempt { ..self, promised: @hold() } }
 
 pub data Absence {
   held_until: Moment,
   reached: PieceCount,  // How far the sender had got, whatever has been trimmed since.
   is_dropped_by_baseline: Bool = false,  // See score.stet.
-  is_held_over: Bool = false,  // Whether it's an earlier visit's holding time that ends last.
 
-  // After a stop, the holding time that's yet to start, until the server listens again.
+  // Whether `held_until` is from an earlier attempt. This only serves the indexes, which round such
+  // times in `least_hold`, and has no say in who is safe.
+  is_held_over: Bool = false,
+
+  // The last attempt's holding time, until it starts. One that's above 0 protects meanwhile.
   unstarted_hold: HoldTime? = none,
 
   // How many more pieces each policy's trial holds than the server does, or fewer if it's negative.
@@ -57,7 +56,28 @@ pub data Absence {
 
 pub fn Absence.bytes_sent(self) -> Size { @reached * piece_size }
 
-// Whether it's held for as long as the server doesn't listen. A time of 0 protects nobody.
+// This attempt's own holding time. A shorter one in force doesn't take back a promise.
+fn Attempt.hold(self) -> HoldTime { max(@promised, @in_force) }
+
+// The absence that follows this attempt. Its holding time is yet to start.
+fn Attempt.end(self, reached: PieceCount, now: Moment) -> Absence {
+  var absence = Absence { held_until: @earlier_until else now, reached, unstarted_hold: @hold() }
+  absence.hold_until(now)
+  absence
+}
+
+// Changes nothing if it has already started.
+fn Absence.start_hold(edit self, now: Moment) {
+  if @unstarted_hold.take() is some(hold) { @hold_until(now + hold) }
+}
+
+// An earlier attempt's time stands if it ends later.
+fn Absence.hold_until(edit self, end: Moment) {
+  @is_held_over = @held_until > end
+  @held_until = max(@held_until, end)
+}
+
+// Whether it's held for as long as the server doesn't listen.
 fn Absence.is_held_till_listening(self) -> Bool { @unstarted_hold is some(hold) and hold > 0s }
 
 pub type Phase =
@@ -186,22 +206,16 @@ pub fn Upload.is_protected(self, now: Moment) -> Bool {
   }
 }
 
-// When the promised holding time ends, or would end if it started now.
-pub fn Upload.promised_until(self, now: Moment) -> Moment? {
-  match @phase {
-    :admitted(attempt) | :active(attempt) => attempt.held_past(now + attempt.promised)
-    :away(absence) => match absence.unstarted_hold {
-      some(hold) => max(absence.held_until, now + hold)
-      none => absence.held_until
-    }
-    :unopened | :finished | :released | :cancelled => none
+// When it would stop being safe, if its sender had left by now and their holding time had started.
+fn Upload.end_of_hold(self, now: Moment) -> Moment? {
+  var absence = match @phase {
+    :admitted(attempt) | :active(attempt) => attempt.end(@pieces, now)
+    :away(current) => current
+    :unopened | :finished | :released | :cancelled => return none
   }
-}
 
-// The same, but with the time in force if that's longer.
-fn Upload.held_until(self, now: Moment) -> Moment? {
-  attempt = @attempt() else return @promised_until(now)
-  attempt.held_past(now + attempt.hold())
+  absence.start_hold(now)
+  absence.held_until
 }
 
 // It's held for at least this long after its sender left. This is none unless they're away, and
@@ -247,23 +261,25 @@ pub fn Upload.chore_due(self) -> Moment? {
 
 // Begins an attempt. It replaces any that's under way, since a phone that changes networks comes
 // back before the server can tell that its old connection is dead.
-pub fn Upload.open(edit self, take attempt: Attempt, now: Moment) {
+pub fn Upload.open(edit self, id: AttemptId, in_force: HoldTime, now: Moment) {
   require not @is_done() and @phase is not :cancelled
   claim @phase is :admitted(_) | :active(_)
 
-  attempt.earlier_until = @held_until(now)
-  @phase = if @phase is :active(_) { :active(attempt.with_promise()) } else { :admitted(attempt) }
+  has_room = @phase is :active(_)
+  @phase = :admitted(Attempt { id, promised: 0s, in_force, earlier_until: @end_of_hold(now) })
   @attempts += 1
   @since = now
+  if has_room { @activate() }
 }
 
+// Its sender has their room, and is promised the holding time in force.
 pub fn Upload.activate(edit self) {
   claim old @phase is :admitted(waiting)
     and @phase is :active(told)
     and told.promised == max(waiting.promised, waiting.in_force)
 
   :admitted(attempt) = @phase else panic("only an admitted sender waits for room")
-  @phase = :active(attempt.with_promise())
+  @phase = :active(Attempt { ..attempt, promised: attempt.hold() })
 }
 
 pub fn Upload.change_hold(edit self, hold: HoldTime) {
@@ -297,7 +313,7 @@ pub fn Upload.drop_earlier_hold(edit self) {
 }
 
 pub fn Upload.leave(edit self, now: Moment) {
-  // The visit's holding time starts now. It's the one in force, and never less than was promised.
+  // The attempt's holding time starts now. It's the one in force, and never less than was promised.
   // An earlier one that still stands counts if it ends later.
   claim old @phase is :admitted(ended) | :active(ended)
     and @phase is :away(absence)
@@ -307,9 +323,9 @@ pub fn Upload.leave(edit self, now: Moment) {
   claim every trial: Policy { @pieces_of(:trial(trial)) == old @pieces }
 
   attempt = @attempt() else panic("only a connected sender can leave")
-  own_end = now + attempt.hold()
-  held_until = attempt.held_past(own_end)
-  @phase = :away(Absence { held_until, reached: @pieces, is_held_over: held_until > own_end })
+  var absence = attempt.end(@pieces, now)
+  absence.start_hold(now)
+  @phase = :away(absence)
   @since = now
 }
 
@@ -323,14 +339,7 @@ pub fn Upload.cut_off(edit self, now: Moment) {
   claim every trial: Policy { @pieces_of(:trial(trial)) == old @pieces }
 
   attempt = @attempt() else panic("only a connected sender is cut off")
-  held_until = attempt.held_past(now)
-  @phase = :away(Absence {
-    held_until,
-    reached: @pieces,
-    is_held_over: held_until > now,
-    unstarted_hold: attempt.hold(),
-  })
-
+  @phase = :away(attempt.end(@pieces, now))
   @since = now
 }
 
@@ -343,9 +352,8 @@ pub fn Upload.start_hold(edit self, now: Moment) {
     and started.held_until == max(now + hold, waiting.held_until)
 
   :away(absence) = edit @phase else panic("a sender who was cut off is away")
-  own_end = now + (absence.unstarted_hold.take() else panic("a holding time only starts once"))
-  absence.is_held_over = absence.held_until > own_end
-  absence.held_until = max(absence.held_until, own_end)
+  if absence.unstarted_hold is none { panic("a holding time only starts once") }
+  absence.start_hold(now)
   @since = now
 }
 
