@@ -1,5 +1,6 @@
 // Lets a sender in. Making room can take several changes, and other senders arrive between them. So
 // the first change decides, and from then on the room is owed to the sender whom it admitted.
+import ./baseline
 import ./rejection { Rejection }
 import ./state { pieces_per_change, State }
 import ./ticket { UploadId }
@@ -36,6 +37,7 @@ pub fn admit(edit state: State, id: UploadId, attempt: AttemptId, hold: HoldTime
   }
 
   state.open(id, attempt, hold, now)
+  baseline.fit(edit state, now)
   if not is_takeover { trials.fit(edit state, now) }
 }
 

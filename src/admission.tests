@@ -110,7 +110,7 @@ test "of two large senders who arrive at once, one gets in, and only that one's 
 
 test "a sender who is waiting for room can't send yet, and isn't given up on however long it takes" {
   var state = State(), now = Moment.epoch()
-  state.resize(4 * piece, now)
+  state.resize(4 * piece)
   for id in ["ann", "bo"] { state.create(id, 4 * piece, now) }
   admit(edit state, "ann", "only", 0s, now)
   _ = proceed(edit state, "ann", "only", now)

@@ -20,7 +20,7 @@ fn send(edit state: State, id: Text, pieces: Int, now: Moment) {
 test "when those who got furthest tend to return, far less is resent than by dropping the oldest" {
   var state = State(), rng = random.new(1), now = Moment.epoch()
   var returning = List<(Moment, Text)>()
-  state.resize(64 * piece_size, now)
+  state.resize(64 * piece_size)
   for number in 0..1_000 {
     now += 20m
     id = "video-{number}"

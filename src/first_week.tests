@@ -42,7 +42,7 @@ fn percent_shown(state: State, group: Group, heading: Str, now: Moment) -> Int {
 
 test "on the sixth day, those who seldom return are rated so, and are trimmed first" {
   var state = State(), now = started_at, returning = List<(Moment, Text)>()
-  state.resize(100 * piece_size, now)
+  state.resize(100 * piece_size)
   delays = [2h, 8h, 18h, 30h, 60h, 100h]
   for tick in 0..1_440 {
     arrive(edit state, "x-{tick}", :x, now)
@@ -74,7 +74,7 @@ test "on the sixth day, those who seldom return are rated so, and are trimmed fi
 
 test "in the first minutes, a few returns don't make it certain that the rest will follow" {
   var state = State(), now = started_at + 10m
-  state.resize(2_000 * piece_size, started_at)
+  state.resize(2_000 * piece_size)
   for (group, left, returned) in [(Group.x, 1_000, 100), (Group.y, 20, 10)] {
     for number in 0..left { arrive(edit state, "{group}-{number}", group, started_at) }
     for number in 0..returned { finish(edit state, "{group}-{number}", now) }
@@ -93,7 +93,7 @@ test "one more sender who's away lowers everyone's estimates, however recently t
   idle: Idle,
 ) {
   var state = State(), now = started_at + 1_000h
-  state.resize(100 * piece_size, now)
+  state.resize(100 * piece_size)
   for number, (their_group, their_idle, returns) in earlier {
     arrive(edit state, "{number}", their_group, now - their_idle)
     if returns { finish(edit state, "{number}", now) }

@@ -445,7 +445,7 @@ fn expect_same(state: State, model: Model) {
 fn compare_with_model(max_pieces: Size) {
   simulate(() => {
     var state = State(), model = Model {}
-    state.resize(model.capacity, model.now)
+    state.resize(model.capacity)
     for _ in 0..150 {
       id = "video-{Sim.below(12)}"
       if not model.videos.has(id) {

@@ -1,4 +1,5 @@
 // Gives the holding area another size, which can take several changes.
+import ./baseline
 import ./policy { Policy }
 import ./rejection { Rejection }
 import ./state { State }
@@ -18,13 +19,18 @@ pub fn step_toward(
   max_on_paper: upload.UploadSize = upload.max_size,
 ) {
   proof state.owed_is_never_negative()
-  if capacity >= state.capacity { return state.resize(capacity, now) }
+  if capacity >= state.capacity {
+    state.resize(capacity)
+    return baseline.fit(edit state, now)
+  }
+
   if not trimming.can_free(state, state.capacity - capacity, none, now) { fail Rejection.full }
 
   var spare = state.capacity
   for trial in Policy.all { spare = min(spare, max(-state.trial_excess(trial), 0)) }
   goal = max(capacity, state.capacity - spare - max_on_paper)
   trimming.make_room(edit state, state.capacity - goal, now)
-  state.resize(max(goal, state.stored + state.reserved), now)
+  state.resize(max(goal, state.stored + state.reserved))
+  baseline.fit(edit state, now)
   trials.fit(edit state, now)
 }

@@ -7,7 +7,7 @@ const left_at = Moment.epoch()
 // and one with an hour's.
 fn after_leaving() -> State {
   var state = State()
-  state.resize(1_000_000 * piece_size, left_at)
+  state.resize(1_000_000 * piece_size)
   for number in 0..=10 {
     (id, hold) = ("{number}", if number == 10 { 1h } else { 0s })
     state.create(id, 2 * piece_size, left_at)

@@ -1,8 +1,5 @@
-// How well a way of freeing space has served the senders.
-//
-// The server's own policy is compared with a baseline, which drops whole uploads, the longest idle
-// first. The baseline exists only on paper. It has the same holding area, keeps the same promises,
-// and sees every sender leave and return at the same point as the real server does.
+// How well a way of freeing space has served the senders: really, in each trial, and under the
+// baseline.
 
 // Senders can run these figures up at will, and keeping score must never fail a request.
 must not panic

@@ -225,7 +225,7 @@ pub spec fn State.spares(self, before: State, now: Moment) -> Bool {
 // As in `spares`, except that this upload's sender has begun a new attempt. No piece has come or
 // gone.
 pub spec fn State.has_only_opened(self, before: State, opened: UploadId, now: Moment) -> Bool {
-  @counts_same_pieces(before) and identical(@pieces, before.pieces) and every id: UploadId {
+  @has_same_pieces(before) and every id: UploadId {
     match (before.uploads.row(id), @uploads.row(id)) {
       (some(row), some(kept)) => if id == opened {
         is_opened(row, kept, now)
@@ -284,6 +284,11 @@ spec fn State.counts_same_pieces(self, before: State) -> Bool {
   every id: UploadId { @uploads.row(id)?.pieces == before.uploads.row(id)?.pieces }
 }
 
+// Nor has any piece on disk changed.
+pub spec fn State.has_same_pieces(self, before: State) -> Bool {
+  @counts_same_pieces(before) and identical(@pieces, before.pieces)
+}
+
 // Nothing has changed but what the trials hold, and their figures.
 pub spec fn State.differs_only_in_trials(self, before: State) -> Bool {
   identical(@pieces, before.pieces)
@@ -307,7 +312,7 @@ spec fn State.differs_only_in_holds(self, before: State) -> Bool {
   }
 }
 
-spec fn State.area(self) -> (Size, Int, Int, Int) { (@capacity, @stored, @reserved, @owed) }
+pub spec fn State.area(self) -> (Size, Int, Int, Int) { (@capacity, @stored, @reserved, @owed) }
 
 pub proof fn new_state_is_sound() { claim State {}.fits_area() and State {}.has_its_pieces() }
 
@@ -353,10 +358,9 @@ pub fn State.next_to_clear(self) -> UploadId? {
   @uploads.all_with_key(it => it.to_clear, true).limit(1).keys().first()
 }
 
-pub fn State.resize(edit self, capacity: Size, now: Moment) {
+pub fn State.resize(edit self, capacity: Size) {
   if @stored + @reserved > capacity { fail Rejection.full }
   @capacity = capacity
-  @fit_baseline(now)
 }
 
 // ## Sending
@@ -367,7 +371,6 @@ pub fn State.open(edit self, id: UploadId, attempt: AttemptId, hold: HoldTime, n
   @record_return(opened, now)
   opened.open(attempt, hold, now)
   @save(id, opened)
-  @fit_baseline(now)
 }
 
 // Makes an admitted upload active, if all that it's owed is free. Returns the upload as it now is.
@@ -672,54 +675,17 @@ fn State.remove_pieces(edit self, id: UploadId, count: Size, now: Moment) {
   @save(id, trimmed)
 }
 
-// Drops the longest idle uploads, on paper only, until the baseline fits in the holding area.
-fn State.fit_baseline(edit self, now: Moment) {
-  claim @spares(old self, now) and @counts_same_pieces(old self) and @area() == (old self).area()
-  claim if (old self).fits_area() { @fits_area() }
-  claim if (old self).has_its_pieces() { @has_its_pieces() }
-  claim identical(@pieces, old @pieces)
+// ## The baseline and the trials, which are only on paper
 
-  for id in @baseline_victims(now) {
-    var dropped = @uploads.get(id) else panic("a victim was just found in the table")
-    @scores.add_baseline_drop(dropped.baseline_room())
-    dropped.drop_from_baseline()
-    @save(id, dropped)
-  }
+// The bytes by which the baseline overfills the holding area.
+pub fn State.baseline_excess(self) -> Int { @baseline_room - @left_to_clear() - @capacity }
+
+pub fn State.drop_from_baseline(edit self, id: UploadId) {
+  var dropped = @uploads.get(id) else panic("a candidate was just found in the table")
+  @scores.add_baseline_drop(dropped.baseline_room())
+  dropped.drop_from_baseline()
+  @save(id, dropped)
 }
-
-fn State.baseline_victims(self, now: Moment) -> List<UploadId> {
-  var victims = List<UploadId>(), excess = @baseline_room - @left_to_clear() - @capacity
-  if excess <= 0 { return victims }
-  candidates = @holds_in_use().flat_map(hold => @oldest_in_baseline(hold, excess, now))
-  for (id, row) in candidates.sorted_by(((_, row)) => row.since) {
-    if excess <= 0 { break }
-    victims.push(id)
-    excess -= row.baseline_room()
-  }
-
-  victims
-}
-
-// The uploads with that holding time that may be dropped, until they have that much room in all.
-fn State.oldest_in_baseline(
-  self,
-  hold: Duration,
-  room: Int,
-  now: Moment,
-) -> List<(UploadId, Upload)> {
-  var oldest = List<(UploadId, Upload)>(), found = 0
-  for entry in @uploads.all_by(it => it.away_in_baseline).under(hold) {
-    row = entry.value()
-    if found >= room or now < row.since + hold { break }
-    if row.is_protected(now) { continue }
-    found += row.baseline_room()
-    oldest.push((entry.key(), row))
-  }
-
-  oldest
-}
-
-// ## Trials
 
 // The bytes by which a trial overfills the holding area. On paper, a sender's room is taken as soon
 // as they're admitted, and an unwanted upload's is free at once.

@@ -262,7 +262,7 @@ test "one who's still held over doesn't hide a later one who isn't, really or on
 // Ann's upload has two pieces, and fills the area. She's connected unless she has sent both.
 fn after_sending(pieces: Int) -> State {
   var state = State {}
-  state.resize(2 * piece_size, left_at)
+  state.resize(2 * piece_size)
   state.create("ann", 2 * piece_size, left_at)
   state.open("ann", "first", 15m, left_at)
   _ = state.reserve_if_free("ann")
@@ -316,7 +316,7 @@ test "an upload can't be trimmed for nobody, or for a sender who would fit anywa
 
 test "an upload can't be trimmed until the released ones have been cleared" {
   var before = away(), now = left_at + 1h
-  before.resize(2 * piece_size + 1, left_at)
+  before.resize(2 * piece_size + 1)
   before.create("cy", 1, left_at)
   before.open("cy", "first", 15m, left_at)
   _ = before.reserve_if_free("cy")

@@ -18,7 +18,7 @@ fn send(edit state: State, id: UploadId, now: Moment) {
 }
 
 fn fill_area() {
-  change((state, tx) => state.resize(7 * piece_size, tx.now))
+  change((state, _) => state.resize(7 * piece_size))
   for id in ["bad-away", "bad-active", "bad-finished", "good"] {
     change((state, tx) => begin(edit state, id, tx.now))
     change((state, tx) => send(edit state, id, tx.now))
@@ -40,7 +40,7 @@ test "whatever needs a piece that can't be read is rejected, and the task goes o
       :reading => expect read_piece("bad-finished", 0) fails :down
       :adding => expect change((state, tx) => send(edit state, "bad-active", tx.now)) fails :down
       :trimming => {
-        change((state, tx) => state.resize(8 * piece_size, tx.now))
+        change((state, _) => state.resize(8 * piece_size))
         expect change((state, tx) => begin(edit state, "new", tx.now)) fails :down
       }
       :clearing => {

@@ -175,7 +175,7 @@ test "with only ever one policy, its trial holds what's really stored and has th
     var state = State(), now = Moment.epoch()
     chosen = sim.one_of(Policy.all)
     state.switch_policy(chosen)
-    state.resize(10 * piece_size, now)
+    state.resize(10 * piece_size)
     for _ in 0..200 {
       take_any_step(edit state, edit now)
       expect state.scores.recent.trials[Int(chosen)] == state.scores.policy
@@ -186,7 +186,7 @@ test "with only ever one policy, its trial holds what's really stored and has th
 
 test "a sender who arrives while an upload is being forgotten has the trials trim as the server does" {
   var state = State(), now = Moment.epoch()
-  state.resize(4 * piece_size, now)
+  state.resize(4 * piece_size)
   state.create("ann", 4 * piece_size, now)
   admission.admit(edit state, "ann", "only", 0s, now)
   _ = admission.proceed(edit state, "ann", "only", now)

@@ -1,11 +1,12 @@
 // Chooses what to trim: the bytes that the policy finds least promising, however large their upload
 // is.
+import server/store
 import ./forecast { Cohort, cohorts, Forecast }
 import ./policy { Holder, Policy }
 import ./rejection { Rejection }
 import ./state { pieces_per_change, State }
 import ./ticket { UploadId }
-import ./upload { piece_size }
+import ./upload { piece_size, Upload }
 
 pub data Candidate { id: UploadId, cohort: Cohort, left_at: Moment, pieces: Size }
 
@@ -92,29 +93,43 @@ pub fn least_promising(
   now: Moment,
 ) -> List<Candidate> {
   order = if holder is :trial(trial) { trial } else { state.policy }
-  candidates = state.holds_in_use().flat_map(
-    hold => cohorts.flat_map(cohort => longest_idle(state, holder, hold, cohort, pieces, now))
-  )
+  candidates = state.holds_in_use().flat_map(hold => cohorts.flat_map(cohort => {
+    group = state.uploads.all_by(it => it.away_with_pieces).under((holder.key(), hold, cohort))
+    longest_idle(group, hold, pieces, now, row => row.pieces_of(holder))
+  }))
+
   candidates.sorted_by(it => (promise(order, odds, it.cohort, now - it.left_at), it.left_at))
 }
 
-// The cohort's uploads with that holding time that may be trimmed, until they have that many pieces
-// between them.
-fn longest_idle(
-  state: State,
-  holder: Holder,
-  hold: Duration,
-  cohort: Cohort,
+// Walks a group of away uploads that all have that `least_hold`, the longest idle first. Returns
+// those that may be trimmed, until they have that many pieces between them.
+pub fn longest_idle<Key: store.SavedKey>(
+  take group: store.Iter<UploadId, Upload, store.InMemory, store.ByIndex<Key>>,
+  least_hold: Duration,
   pieces: Int,
   now: Moment,
+  pieces_of: fn(Upload) -> Size,
 ) -> List<Candidate> {
   var candidates = List<Candidate>(), found = 0
-  for entry in state.uploads.all_by(it => it.away_with_pieces).under((holder.key(), hold, cohort)) {
-    (id, row) = (entry.key(), entry.value())
-    if found >= pieces or now < row.since + hold { break }
+  for entry in take group {
+    if found >= pieces { break }
+    row = entry.value()
+
+    // This one is still held, and so are all the rest, since they left later.
+    if now < row.since + least_hold { break }
+
+    // Where `least_hold` was rounded down, this one may still be held although a later one isn't.
     if row.is_protected(now) { continue }
-    candidates.push(Candidate { id, cohort, left_at: row.since, pieces: row.pieces_of(holder) })
-    found += row.pieces_of(holder)
+
+    cohort = row.cohort() else panic("only uploads whose senders are away are in these groups")
+    candidates.push(Candidate {
+      id: entry.key(),
+      cohort,
+      left_at: row.since,
+      pieces: pieces_of(row),
+    })
+
+    found += pieces_of(row)
   }
 
   candidates

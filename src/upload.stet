@@ -40,7 +40,7 @@ pub data Attempt {
 pub data Absence {
   held_until: Moment,
   reached: PieceCount,  // How far the sender had got, whatever has been trimmed since.
-  is_dropped_by_baseline: Bool = false,  // See score.stet.
+  is_dropped_by_baseline: Bool = false,  // See baseline.stet.
 
   // Whether `held_until` is from an earlier attempt. This only serves the indexes, which round such
   // times in `least_hold`, and has no say in who is safe.
