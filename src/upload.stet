@@ -78,7 +78,7 @@ fn Absence.hold_until(edit self, end: Moment) {
 }
 
 // Whether it's held for as long as the server doesn't listen.
-fn Absence.is_held_till_listening(self) -> Bool { @unstarted_hold is some(hold) and hold > 0s }
+pub fn Absence.is_held_till_listening(self) -> Bool { @unstarted_hold is some(hold) and hold > 0s }
 
 pub type Phase =
   | unopened           // Its sender hasn't connected yet.
@@ -217,28 +217,6 @@ fn Upload.end_of_hold(self, now: Moment) -> Moment? {
   absence.start_hold(now)
   absence.held_until
 }
-
-// It's held for at least this long after its sender left. This is none unless they're away, and
-// the clock alone decides when it may be trimmed.
-//
-// Making room takes longer with each value that's in use. What's left of an earlier holding time is
-// different for every sender, so that's rounded down.
-pub fn Upload.least_hold(self) -> Duration? {
-  :away(absence) = @phase else return none
-  if absence.is_held_till_listening() { return none }
-  hold = absence.held_until - @since
-  if absence.is_held_over { rounded_down(hold) } else { hold }
-}
-
-// This has some 120 results up to 24h, and takes off less than a second or a ninth.
-fn rounded_down(hold: Duration) -> Duration {
-  var step = 1s
-  while hold / step >= 16 { step = step * 2 }
-  step * (hold / step)
-}
-
-expect [999ms, 15_999ms, 17s, 899s, 24h].map(it => rounded_down(it))
-  == [0s, 15s, 16s, 896s, 81_920s]
 
 // This is none unless the sender is away.
 pub fn Upload.cohort(self) -> Cohort? {
