@@ -1,6 +1,7 @@
 // What happens while room is being made for a sender, in several changes.
 import tasks
 import server/scenarios { kill, move_clock, set_disk_fault, start, wait }
+import ./bare
 import ./client { abandon, create, piece, Video, with_server }
 
 with scenarios
@@ -111,18 +112,12 @@ test "of two large senders who arrive at once, one gets in, and only that one's 
 test "a sender who is waiting for room can't send yet, and isn't given up on however long it takes" {
   var state = State(), now = Moment.epoch()
   state.resize(4 * piece)
-  for id in ["ann", "bo"] { state.create(id, 4 * piece, now) }
-  admit(edit state, "ann", "only", 0s, now)
-  _ = proceed(edit state, "ann", "only", now)
-  for index in 0..3 {
-    _ = state.add_piece("ann", "only", index * piece, "x".repeat(piece), now)
-  }
-
-  state.end_attempt("ann", "only", now)
-  admit(edit state, "bo", "only", 0s, now)
+  bare.abandon(edit state, "ann", 3, of: 4, now)
+  state.create("bo", 4 * piece, now)
+  admit(edit state, "bo", bare.attempt, 0s, now)
   now += 4m
-  expect proceed(edit state, "bo", "only", now, max_pieces: 1).phase is :admitted(_)
-  expect state.add_piece("bo", "only", 0, "x".repeat(piece), now) fails :ended
+  expect proceed(edit state, "bo", bare.attempt, now, max_pieces: 1).phase is :admitted(_)
+  expect bare.add_pieces(edit state, "bo", 1, now) fails :ended
   while state.do_chore(now + 1_000h) {}
   expect state.owed == 4 * piece
 }

@@ -1,5 +1,5 @@
 // The estimates of a young server, most of whose senders left too recently to be given up on.
-import ./admission
+import ./bare
 import ./forecast
 import ./reports
 import ./state { State }
@@ -13,25 +13,9 @@ table Group | pieces: Int | line: Int {
   y         | 2           | 7
 }
 
-fn let_in(edit state: State, id: Text, now: Moment) {
-  admission.admit(edit state, id, "only", 0s, now)
-  while admission.proceed(edit state, id, "only", now).phase is :admitted(_) {}
-}
-
-fn send_piece(edit state: State, id: Text, now: Moment) {
-  _ = state.add_piece(id, "only", state.upload(id).stored(), List.filled(piece_size, u8(0)), now)
-}
-
-fn arrive(edit state: State, id: Text, group: Group, now: Moment) {
-  state.create(id, group.pieces * piece_size, now)
-  let_in(edit state, id, now)
-  send_piece(edit state, id, now)
-  _ = state.pause(id, "only", now)
-}
-
-fn finish(edit state: State, id: Text, now: Moment) {
-  let_in(edit state, id, now)
-  while not state.upload(id).is_done() { send_piece(edit state, id, now) }
+fn send_and_pause(edit state: State, id: Text, group: Group, now: Moment) {
+  bare.arrive(edit state, id, 1, of: group.pieces, now)
+  _ = state.pause(id, bare.attempt, now)
 }
 
 fn percent_shown(state: State, group: Group, heading: Str, now: Moment) -> Int {
@@ -45,16 +29,15 @@ test "on the sixth day, those who seldom return are rated so, and are trimmed fi
   state.resize(100 * piece_size)
   delays = [2h, 8h, 18h, 30h, 60h, 100h]
   for tick in 0..1_440 {
-    arrive(edit state, "x-{tick}", :x, now)
+    send_and_pause(edit state, "x-{tick}", :x, now)
     if tick % 10 == 0 { returning.push((now + delays[tick / 10 % 6], "x-{tick}")) }
-    if tick % 20 == 10 { arrive(edit state, "y-{tick}", :y, now) }
+    if tick % 20 == 10 { send_and_pause(edit state, "y-{tick}", :y, now) }
     if tick % 40 == 10 { returning.push((now + delays[tick / 40 % 6], "y-{tick}")) }
 
     now += 6m
     for (_, id) in returning.filter(it => it.0 == now) {
-      finish(edit state, id, now)
-      state.release(id, now)
-      expect state.clear_some(id, now)
+      bare.finish(edit state, id, now)
+      bare.collect(edit state, id, now)
     }
   }
 
@@ -62,13 +45,11 @@ test "on the sixth day, those who seldom return are rated so, and are trimmed fi
   expect (percent_shown(state, :y, "0m", now) - 45).abs() <= 2
   expect (percent_shown(state, :x, "96h", now) - 3).abs() <= 2
 
-  state.create("everything", 100 * piece_size, now)
-  let_in(edit state, "everything", now)
+  bare.arrive(edit state, "everything", 0, of: 100, now)
   state.cancel("everything", now)
-  arrive(edit state, "x", :x, now + 1s)
-  arrive(edit state, "y", :y, now + 2s)
-  state.create("large", 99 * piece_size, now + 3s)
-  let_in(edit state, "large", now + 3s)
+  send_and_pause(edit state, "x", :x, now + 1s)
+  send_and_pause(edit state, "y", :y, now + 2s)
+  bare.arrive(edit state, "large", 0, of: 99, now + 3s)
   expect (state.upload("x").stored(), state.upload("y").stored()) == (0, 65_536)
 }
 
@@ -76,8 +57,11 @@ test "in the first minutes, a few returns don't make it certain that the rest wi
   var state = State(), now = started_at + 10m
   state.resize(2_000 * piece_size)
   for (group, left, returned) in [(Group.x, 1_000, 100), (Group.y, 20, 10)] {
-    for number in 0..left { arrive(edit state, "{group}-{number}", group, started_at) }
-    for number in 0..returned { finish(edit state, "{group}-{number}", now) }
+    for number in 0..left {
+      send_and_pause(edit state, "{group}-{number}", group, started_at)
+    }
+
+    for number in 0..returned { bare.finish(edit state, "{group}-{number}", now) }
   }
 
   expect (percent_shown(state, :x, "0m", now), percent_shown(state, :y, "0m", now)) == (65, 81)
@@ -95,12 +79,12 @@ test "one more sender who's away lowers everyone's estimates, however recently t
   var state = State(), now = started_at + 1_000h
   state.resize(100 * piece_size)
   for number, (their_group, their_idle, returns) in earlier {
-    arrive(edit state, "{number}", their_group, now - their_idle)
-    if returns { finish(edit state, "{number}", now) }
+    send_and_pause(edit state, "{number}", their_group, now - their_idle)
+    if returns { bare.finish(edit state, "{number}", now) }
   }
 
   without = state.forecast(now)
-  arrive(edit state, "away", group, now - idle)
+  send_and_pause(edit state, "away", group, now - idle)
   counted = state.forecast(now)
   for cohort in forecast.cohorts {
     expect counted.chance(cohort, idle) < without.chance(cohort, idle)

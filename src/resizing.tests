@@ -1,4 +1,4 @@
-import ./admission
+import ./bare
 import ./upload { piece_size }
 
 const left_at = Moment.epoch()
@@ -9,12 +9,7 @@ fn after_leaving() -> State {
   var state = State()
   state.resize(1_000_000 * piece_size)
   for number in 0..=10 {
-    (id, hold) = ("{number}", if number == 10 { 1h } else { 0s })
-    state.create(id, 2 * piece_size, left_at)
-    admission.admit(edit state, id, "only", hold, left_at)
-    _ = admission.proceed(edit state, id, "only", left_at)
-    _ = state.add_piece(id, "only", 0, "x".repeat(piece_size), left_at)
-    state.end_attempt(id, "only", left_at)
+    bare.abandon(edit state, "{number}", 1, of: 2, left_at, if number == 10 { 1h } else { 0s })
   }
 
   state

@@ -1,6 +1,7 @@
 import bytes
 import codec
 import ./admission
+import ./bare
 import ./score
 import ./trimming
 import ./upload { HoldTime }
@@ -37,7 +38,7 @@ test "a sender can still return after others have run up the report's figures" {
   // Reopening a 2 GiB upload 2^25 times gets here, and that takes about two hours.
   var state = away()
   state.scores.policy.saved = 1 << 56
-  state.open("ann", "first", 15m, left_at)
+  state.open("ann", bare.attempt, 15m, left_at)
   expect state.reserve_if_free("ann").stored() == piece_size
   expect (state.scores.policy.saved, state.scores.baseline.saved) == (1 << 56, piece_size)
 }
@@ -89,10 +90,10 @@ test "the pieces that may be trimmed add up as they do one upload at a time" (
 
 fn left_after(pieces: Int, size: UploadSize, hold: HoldTime, now: Moment) -> Upload {
   var row = Upload(size, now)
-  row.open("only", hold, now)
+  row.open(bare.attempt, hold, now)
   row.activate()
   for position in 0..pieces {
-    row.add_piece("only", position * piece_size, piece_size, now)
+    row.add_piece(bare.attempt, position * piece_size, piece_size, now)
   }
 
   row.leave(now)
@@ -126,7 +127,7 @@ test "senders are refused quickly, however many uploads are being held" {
   state.add_crowd("held", crowd_size, 24h, left_at)
   state.create("ann", piece_size, left_at)
   for _ in 0..opens {
-    expect admission.admit(edit state, "ann", "first", 15m, left_at) fails :full
+    expect admission.admit(edit state, "ann", bare.attempt, 15m, left_at) fails :full
   }
 }
 
@@ -137,16 +138,13 @@ test "or however many could be trimmed, if that's still too few" {
   state.add_crowd("held", 1, 24h, left_at)
   state.create("ann", upload.max_size, left_at)
   for _ in 0..opens {
-    expect admission.admit(edit state, "ann", "first", 15m, left_at) fails :full
+    expect admission.admit(edit state, "ann", bare.attempt, 15m, left_at) fails :full
   }
 }
 
 fn State.let_in(edit self, count: Int) {
   for number in 0..count {
-    (id, now) = ("new-{number}", left_at + 1h)
-    @create(id, piece_size, now)
-    admission.admit(edit self, id, "first", 15m, now)
-    expect admission.proceed(edit self, id, "first", now).phase is :active(_)
+    bare.arrive(edit self, "new-{number}", 0, of: 1, left_at + 1h, hold: 15m)
   }
 }
 
@@ -247,9 +245,7 @@ test "one who's still held over doesn't hide a later one who isn't, really or on
   expect state.holds_in_use() == [896s]
 
   now = left_at + 898s
-  state.create("bo", 2 * piece_size, now)
-  admission.admit(edit state, "bo", "first", 15m, now)
-  expect admission.proceed(edit state, "bo", "first", now).phase is :active(_)
+  bare.arrive(edit state, "bo", 0, of: 2, now, hold: 15m)
   for (id, pieces) in [("held-0", 1), ("exposed-0", 0)] {
     row = state.upload(id)
     expect holders.all(holder => row.pieces_of(holder) == pieces)
@@ -263,13 +259,7 @@ test "one who's still held over doesn't hide a later one who isn't, really or on
 fn after_sending(pieces: Int) -> State {
   var state = State {}
   state.resize(2 * piece_size)
-  state.create("ann", 2 * piece_size, left_at)
-  state.open("ann", "first", 15m, left_at)
-  _ = state.reserve_if_free("ann")
-  for position in 0..pieces {
-    _ = state.add_piece("ann", "first", position * piece_size, "x".repeat(piece_size), left_at)
-  }
-
+  bare.arrive(edit state, "ann", pieces, of: 2, left_at, hold: 15m)
   state
 }
 
@@ -279,7 +269,7 @@ fn finished() -> State { after_sending(2) }
 
 fn away() -> State {
   var state = active()
-  state.end_attempt("ann", "first", left_at)
+  bare.hang_up(edit state, "ann", left_at)
   state
 }
 
@@ -297,7 +287,7 @@ const never_trimmed = "an active, held or uncollected upload is never trimmed"
 fn trim_for_bo(later: Duration, size: UploadSize) -> Text? {
   broken_rule(away(), later, state => {
     state.create("bo", size, left_at + later)
-    state.open("bo", "first", 15m, left_at + later)
+    state.open("bo", bare.attempt, 15m, left_at + later)
     state.trim("ann", 1, left_at + 1h)
   })
 }
@@ -318,12 +308,10 @@ test "an upload can't be trimmed until the released ones have been cleared" {
   var before = away(), now = left_at + 1h
   before.resize(2 * piece_size + 1)
   before.create("cy", 1, left_at)
-  before.open("cy", "first", 15m, left_at)
-  _ = before.reserve_if_free("cy")
-  _ = before.add_piece("cy", "first", 0, "x", left_at)
+  bare.finish(edit before, "cy", left_at)
   before.release("cy", left_at)
   before.create("bo", 2 * piece_size, left_at)
-  before.open("bo", "first", 15m, left_at)
+  before.open("bo", bare.attempt, 15m, left_at)
   expect broken_rule(before, 1h, state => state.trim("ann", 1, now))
     == "nobody is trimmed while an unwanted upload still takes up room"
 
@@ -341,8 +329,8 @@ test "an active upload can't be trimmed, however long it has been active" {
 test "nor can one whose sender is waiting for room" {
   var waiting = away(), emptied = away()
   emptied.trim("ann", 1, left_at + 1h)
-  waiting.open("ann", "first", 15m, left_at + 1h)
-  emptied.open("ann", "first", 15m, left_at + 1h)
+  waiting.open("ann", bare.attempt, 15m, left_at + 1h)
+  emptied.open("ann", bare.attempt, 15m, left_at + 1h)
   expect broken_rule(waiting, 2h, state => state.save("ann", emptied.upload("ann")))
     == never_trimmed
 }
@@ -375,7 +363,7 @@ test "nor can a return or a takeover cut it short, before its sender has gone on
   var reopened = Upload(2 * piece_size, left_at)
   for _ in 0..2 { reopened.open("second", 0s, left_at) }
   var left = after_sending(0)
-  left.end_attempt("ann", "first", left_at)
+  bare.hang_up(edit left, "ann", left_at)
   for before in [after_sending(0), left] {
     expect broken_rule(before, 0s, state => state.save("ann", reopened))
       == "only a cancel cuts a holding time short"
@@ -384,7 +372,7 @@ test "nor can a return or a takeover cut it short, before its sender has gone on
 
 test "nor can a promise be lowered while the sender who was given it is still connected" {
   var lowered = Upload(2 * piece_size, left_at)
-  lowered.open("first", 15m - 1ms, left_at)
+  lowered.open(bare.attempt, 15m - 1ms, left_at)
   lowered.activate()
   expect broken_rule(after_sending(0), 0s, state => state.save("ann", lowered))
     == "only a cancel cuts a holding time short"
@@ -470,7 +458,7 @@ test "a saved piece can't be given other bytes, even of the same length" {
   }
 
   expect broken_rule(active(), 0s, state => {
-    _ = state.add_piece("ann", "first", piece_size, "y".repeat(piece_size), left_at)
+    _ = state.add_piece("ann", bare.attempt, piece_size, "y".repeat(piece_size), left_at)
   }) is none
 }
 

@@ -1,31 +1,23 @@
 import system { FakeDisk }
 import server/saved_state_disk
-import ./admission
+import ./bare
 import ./upload { piece_size }
 
 with Fs, Disk, FileInfo, FileControl = FakeDisk.new()
 
-// Creates an upload of two pieces, and lets its sender in.
-fn begin(edit state: State, id: UploadId, now: Moment) {
-  state.create(id, 2 * piece_size, now)
-  admission.admit(edit state, id, "only", 0s, now)
-  _ = admission.proceed(edit state, id, "only", now)
-}
-
-fn send(edit state: State, id: UploadId, now: Moment) {
-  offset = state.upload(id).stored()
-  _ = state.add_piece(id, "only", offset, "x".repeat(piece_size), now)
+fn send_piece(id: Str) {
+  change((state, tx) => bare.add_pieces(edit state, id, 1, tx.now))
 }
 
 fn fill_area() {
   change((state, _) => state.resize(7 * piece_size))
   for id in ["bad-away", "bad-active", "bad-finished", "good"] {
-    change((state, tx) => begin(edit state, id, tx.now))
-    change((state, tx) => send(edit state, id, tx.now))
-    if id == "bad-away" { change((state, tx) => state.end_attempt(id, "only", tx.now)) }
+    change((state, tx) => bare.arrive(edit state, id, 0, of: 2, tx.now))
+    send_piece(id)
+    if id == "bad-away" { change((state, tx) => bare.hang_up(edit state, id, tx.now)) }
   }
 
-  change((state, tx) => send(edit state, "bad-finished", tx.now))
+  send_piece("bad-finished")
 }
 
 type Use = reading | adding | trimming | clearing
@@ -38,10 +30,10 @@ test "whatever needs a piece that can't be read is rejected, and the task goes o
   with saved_state.Store = edit opened {
     match each(Use.all) {
       :reading => expect read_piece("bad-finished", 0) fails :down
-      :adding => expect change((state, tx) => send(edit state, "bad-active", tx.now)) fails :down
+      :adding => expect send_piece("bad-active") fails :down
       :trimming => {
         change((state, _) => state.resize(8 * piece_size))
-        expect change((state, tx) => begin(edit state, "new", tx.now)) fails :down
+        expect change((state, tx) => bare.arrive(edit state, "new", 0, of: 2, tx.now)) fails :down
       }
       :clearing => {
         change((state, tx) => state.release("bad-finished", tx.now))
@@ -49,7 +41,7 @@ test "whatever needs a piece that can't be read is rejected, and the task goes o
       }
     }
 
-    change((state, tx) => send(edit state, "good", tx.now))
+    send_piece("good")
     expect read_piece("good", piece_size).size == piece_size
   }
 }

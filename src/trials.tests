@@ -2,6 +2,7 @@ import sim
 import tasks
 import server/scenarios { day, kill, move_clock, power_loss, start, wait }
 import ./admission
+import ./bare
 import ./client {
   abandon, ask, create, deliver, piece, pieces_held, reported, three_who_rank_differently,
   trials_are_zero, tried, Video, with_hold,
@@ -132,16 +133,10 @@ test "a switch, a reset and two senders at once leave the trials as one order or
 // Lets the sender in if there's room, a piece to each change, and has them send some.
 fn visit(edit state: State, id: Text, now: Moment) {
   hold = sim.one_of([0s, 15m, 2h])
-  admission.admit(edit state, id, "only", hold, now) catch _ { return }
-  while admission.proceed(edit state, id, "only", now, max_pieces: 1).phase is :admitted(_) {}
-  for _ in 0..Sim.below(4) {
-    row = state.upload(id)
-    if row.is_done() { return }
-    bytes = List.filled(min(piece_size, row.missing()), u8(0))
-    _ = state.add_piece(id, "only", row.stored(), bytes, now)
-  }
-
-  if Sim.below(3) > 0 { state.end_attempt(id, "only", now) }
+  admission.admit(edit state, id, bare.attempt, hold, now) catch _ { return }
+  while admission.proceed(edit state, id, bare.attempt, now, max_pieces: 1).phase is :admitted(_) {}
+  bare.add_pieces(edit state, id, Sim.below(4), now)
+  if Sim.below(3) > 0 { bare.hang_up(edit state, id, now) }
 }
 
 // Unlike in the model, senders leave at the same moment, the clock goes back, and upkeep stops
@@ -187,21 +182,12 @@ test "with only ever one policy, its trial holds what's really stored and has th
 test "a sender who arrives while an upload is being forgotten has the trials trim as the server does" {
   var state = State(), now = Moment.epoch()
   state.resize(4 * piece_size)
-  state.create("ann", 4 * piece_size, now)
-  admission.admit(edit state, "ann", "only", 0s, now)
-  _ = admission.proceed(edit state, "ann", "only", now)
-  for index in 0..3 {
-    _ = state.add_piece("ann", "only", index * piece_size, "x".repeat(piece_size), now)
-  }
-
-  state.end_attempt("ann", "only", now)
+  bare.abandon(edit state, "ann", 3, of: 4, now)
   now += 168h
   cleared = each(0..=3)
   _ = state.clear_some("ann", now, max_pieces: cleared)
 
-  state.create("bo", 4 * piece_size, now)
-  admission.admit(edit state, "bo", "only", 0s, now)
-  _ = admission.proceed(edit state, "bo", "only", now)
+  bare.arrive(edit state, "bo", 0, of: 4, now)
   expect state.scores.policy.discarded == (3 - cleared) * piece_size
   expect state.scores.recent.trials.all(score => score == state.scores.policy)
 }
