@@ -1,21 +1,13 @@
 // Changing the holding time by HOLD.
 import tasks
-import server/scenarios {
-  close, kill, move_clock, power_loss, send_sigterm, set_disk_fault, start, wait,
-}
+import server/scenarios { close, kill, move_clock, power_loss, set_disk_fault, start, wait }
 import ./client {
   abandon, ask, create, flags, piece, send, site_token, trials_are_zero, tried, Video, with_hold,
   with_server,
 }
+import ./holding/helpers { ann_and_bo, expect_held_until, restart_after, Stop }
 
 with scenarios
-
-// The area only has room for Bo once Ann, who has sent six pieces and is connected, is trimmed.
-fn ann_and_bo() -> (Video, Video) {
-  (ann, bo) = (create("ann", 8 * piece), create("bo", 8 * piece))
-  ann.send_up_to(6)
-  (ann, bo)
-}
 
 test "the holding time is the setting until it's changed, and then OPEN gives the new one" {
   with_server(10, () => {
@@ -52,15 +44,9 @@ test "a longer time holds a sender who is connected as it changes, on paper too"
     expect ask("HOLD 600") == "OK 600"
     expect ann.put(6) == "OK 458752"
     expect ann.pause() == "OK 458752"
-    left_at = Clock.now()
-    for later in [0s, 599s] {
-      move_clock(left_at + later - Clock.now())  // Requests take time too.
-      expect bo.open() == "ERR full"
-      expect ann.status() == "OK away 458752 524288" and trials_are_zero()
-    }
-
-    move_clock(left_at + 600s - Clock.now())
-    expect bo.open() == "OK 0 524288 65536 600"
+    end = Clock.now() + 600s
+    expect trials_are_zero()
+    expect_held_until(end, ann, bo, told: 600, pieces: 7)
     expect tried("discarded") == "327680 327680 327680 327680 458752"
   })
 }
@@ -88,18 +74,14 @@ test "a sender gets the time in force as they leave, and not the longest that th
 }
 
 test "a restart brings back the setting, but whoever was cut off gets the time then in force" {
-  is_crash = each(true, false)
+  stop = each(Stop.crash, Stop.shutdown)
   with_hold(0s, () => {
-    (_, bo) = ann_and_bo()
+    (ann, bo) = ann_and_bo()
     expect ask("HOLD 600") == "OK 600"
-    if is_crash { kill() } else { send_sigterm() }
-    move_clock(1h)
-    start([])
+    restart_after(stop, 1h)
+    end = Clock.now() + 600s
     expect ask("HOLD") == "OK 0"
-    move_clock(599s)
-    expect bo.open() == "ERR full"
-    move_clock(1s)
-    expect bo.open() == "OK 0 524288 65536 0"
+    expect_held_until(end, ann, bo, told: 0)
   })
 }
 
@@ -142,18 +124,6 @@ test "a change trims nobody, cuts nobody off, and changes no figure" {
 
 // ## Promises, races and faults
 
-// How many whole minutes it is until the rival is let in.
-fn minutes_kept_out(rival: Video) -> Int {
-  var minutes = 0
-  while rival.open() == "ERR full" and minutes < 20 {
-    expect trials_are_zero()
-    move_clock(1m)
-    minutes += 1
-  }
-
-  minutes
-}
-
 type Ending = pause | hang_up | silence | wrong_line | crash | shutdown
 
 test "however a visit ends, its sender gets a longer time, and keeps a promise over a shorter one" {
@@ -166,14 +136,15 @@ test "however a visit ends, its sender gets a longer time, and keeps a promise o
       :hang_up => close("ann")
       :silence => wait(62s)
       :wrong_line => expect send("ann", "HOLD 0") == "ERR syntax"
-      :crash | :shutdown => {
-        if ending is :crash { power_loss() } else { send_sigterm() }
-        move_clock(1h)
-        start(flags(10 * piece) + ["--hold", "10m"])
-      }
+      :crash => restart_after(:power_failure, 1h, flags(10 * piece) + ["--hold", "10m"])
+      :shutdown => restart_after(:shutdown, 1h, flags(10 * piece) + ["--hold", "10m"])
     }
 
-    expect minutes_kept_out(bo) == 4
+    wait(100ms)
+    end = Clock.now() + 4m
+    in_force = if ending is :crash | :shutdown { 10m } else { changed }
+    expect trials_are_zero()
+    expect_held_until(end, ann, bo, told: in_force.seconds(), margin: 3s)
   })
 }
 
@@ -191,7 +162,14 @@ test "a time that OPEN gave is a promise even if HOLD had set it, until another 
     }
 
     close("ann")
-    expect minutes_kept_out(bo) == if reopens { 1 } else { 4 }
+    wait(100ms)
+    left_at = Clock.now()
+    expect trials_are_zero()
+    if reopens {
+      expect_held_until(left_at + 1m, ann, bo, told: 0, pieces: 7)
+    } else {
+      expect_held_until(left_at + 4m, ann, bo, told: 60)
+    }
   })
 }
 
@@ -207,13 +185,14 @@ test "a sender who has left keeps their time, even if a disk fault hid that they
     expect scenarios.becomes_true(5s, () => ask("HOLD {seconds}") == "OK {seconds}")
     expect ann.status() == "OK {if is_hidden { "active" } else { "away" }} 393216 524288"
     wait(15s)
-    expect minutes_kept_out(bo) == 4
+    expect trials_are_zero()
+    expect_held_until(Clock.now() + 4m, ann, bo, told: seconds, margin: 20s)
   })
 }
 
 test "a restart on a full disk brings back the setting, and whoever was cut off keeps their time" {
   with_hold(0s, () => {
-    (_, bo) = ann_and_bo()
+    (ann, bo) = ann_and_bo()
     expect ask("HOLD 240") == "OK 240"
     kill()
     set_disk_fault(:full)
@@ -221,7 +200,8 @@ test "a restart on a full disk brings back the setting, and whoever was cut off 
     expect ask("HOLD") == "OK 0"
     set_disk_fault(:ok)
     wait(15s)
-    expect minutes_kept_out(bo) == 4
+    expect trials_are_zero()
+    expect_held_until(Clock.now() + 4m, ann, bo, told: 0, margin: 20s)
   })
 }
 
@@ -238,8 +218,10 @@ test "a sender who is waiting for room is told the new time, and is held for jus
     expect large.await_reply() == "OK 0 {large.size} 65536 {changed}"
     set_disk_fault(:ok)
     expect large.put(0) == "OK 65536"
-    expect (ask("HOLD 0"), large.pause(), ask("TRIALS reset")) == ("OK 0", "OK 65536", "OK")
-    expect minutes_kept_out(rival) == changed / 60
+    expect (ask("HOLD 0"), large.pause()) == ("OK 0", "OK 65536")
+    end = Clock.now() + 1s * changed
+    expect ask("TRIALS reset") == "OK" and trials_are_zero()
+    expect_held_until(end, large, rival, told: 0, pieces: 1)
   })
 }
 
@@ -260,7 +242,9 @@ test "a sender who opens as two operators change it gets what they were told, or
     last = ask("HOLD").strip_prefix("OK ")?.to_int() else panic("HOLD failed")
     expect told is 0 | 60 | 120 and last is 60 | 120
     expect (ann.put(0), ann.pause()) == ("OK 65536", "OK 65536")
-    expect minutes_kept_out(bo) == max(told, last) / 60
+    end = Clock.now() + 1s * max(told, last)
+    expect trials_are_zero()
+    expect_held_until(end, ann, bo, told: last, pieces: 1)
   })
 }
 
@@ -274,10 +258,14 @@ test "whatever fails during a change, one that was confirmed holds whoever is cu
       send("operator", "HOLD 240")
     })
 
-    power_loss()
-    start([])
+    restart_after(:power_failure, 0s)
+    end = Clock.now() + 4m
     expect ask("HOLD") == "OK 0"
-    minutes = minutes_kept_out(bo)
-    expect minutes == 4 or (minutes == 0 and reply != "OK 240")
+    if bo.open() == "ERR full" {
+      expect trials_are_zero()
+      expect_held_until(end, ann, bo, told: 0, pieces: 1, margin: 1m)
+    } else {
+      expect reply != "OK 240"
+    }
   })
 }

@@ -1,36 +1,10 @@
 // What becomes of a holding time when its sender opens the upload again.
-import server/scenarios {
-  close, day, kill, move_clock, power_loss, send_sigterm, set_disk_fault, start, wait,
-}
+import server/scenarios { close, day, move_clock, set_disk_fault, wait }
 import ./client { abandon, ask, create, piece, send, Video, with_hold, with_server }
+import ./holding/helpers { ann_and_bo, expect_held_until, restart_after, Stop }
 import ./main
 
 with scenarios
-
-// The area only has room for Bo once Ann, who has six pieces, is trimmed. Requests take time too,
-// so `end` may be a little later than the server's.
-fn expect_held_until(end: Moment, ann: Video, bo: Video, hold_seconds: Int = 0) {
-  expect bo.open() == "ERR full"
-  move_clock(end - 1s - Clock.now())
-  expect bo.open() == "ERR full"
-  expect ann.status() == "OK away 393216 {ann.size}"
-  move_clock(end - Clock.now())
-  expect bo.open() == "OK 0 {bo.size} 65536 {hold_seconds}"
-}
-
-type Stop = crash | power_failure | shutdown
-
-fn restart_after(stop: Stop) {
-  match stop {
-    :crash => kill()
-    :power_failure => power_loss()
-    :shutdown => send_sigterm()
-  }
-
-  set_disk_fault(:ok)
-  move_clock(1m)
-  start([])
-}
 
 test "an OPEN that's cut off while room is being made leaves the earlier holding time" {
   stop: Stop? = each(some(Stop.crash), some(Stop.power_failure), some(Stop.shutdown), none)
@@ -42,7 +16,7 @@ test "an OPEN that's cut off while room is being made leaves the earlier holding
     ann.begin_opening()
     wait(1s)
     if stop is some(how) {
-      restart_after(how)
+      restart_after(how, 1m)
     } else {
       set_disk_fault(:error)
       expect ann.await_reply() == "ERR down"
@@ -50,7 +24,7 @@ test "an OPEN that's cut off while room is being made leaves the earlier holding
       wait(1m)
     }
 
-    expect_held_until(paused_at + 900s, ann, bo, if stop is none { 0 } else { 900 })
+    expect_held_until(paused_at + 900s, ann, bo, told: if stop is none { 0 } else { 900 })
   })
 }
 
@@ -81,7 +55,7 @@ test "so does a visit that ends with no PUT or PAUSE that succeeded" {
     }
 
     close("ann")
-    expect_held_until(end, ann, bo)
+    expect_held_until(end, ann, bo, told: 0)
   })
 }
 
@@ -89,8 +63,8 @@ test "or that a stop ends, and the earlier time runs on while the server is down
   stop = each(Stop.all)
   with_hold(15m, () => {
     (ann, bo, end) = back_after_pausing(0)
-    restart_after(stop)
-    expect_held_until(end, ann, bo, 900)
+    restart_after(stop, 1m)
+    expect_held_until(end, ann, bo, told: 900)
   })
 }
 
@@ -99,7 +73,7 @@ test "the visit's own time counts if it ends later, even though it's shorter" {
     (ann, bo, _) = back_after_pausing(850)
     close("ann")
     wait(100ms)
-    expect_held_until(Clock.now() + 850s, ann, bo, 850)
+    expect_held_until(Clock.now() + 850s, ann, bo, told: 850)
   })
 }
 
@@ -116,8 +90,7 @@ test "a PUT or a PAUSE that succeeds replaces the earlier time" {
 
 test "after a takeover the earlier time counts from then, whatever the old connection does" {
   with_hold(15m, () => {
-    (ann, bo) = (create("ann", 8 * piece), create("bo", 8 * piece))
-    ann.send_up_to(6)
+    (ann, bo) = ann_and_bo()
     expect ask("HOLD 0") == "OK 0"
     wait(30s)
     expect send("ann-again", "OPEN {ann.ticket}") == "OK 393216 524288 65536 0"
@@ -125,7 +98,7 @@ test "after a takeover the earlier time counts from then, whatever the old conne
     wait(20s)
     if each(false, true) { expect ann.pause() == "ERR ended" }
     close("ann-again")
-    expect_held_until(end, ann, bo)
+    expect_held_until(end, ann, bo, told: 0)
   })
 }
 
@@ -144,7 +117,7 @@ test "for a sender who was still waiting for room, it's the time that was in for
     expect again.await_reply() == "OK 393216 45875200 65536 0"
     set_disk_fault(:ok)
     close("ann-again")
-    expect_held_until(taken_over_at + 600s, ann, bo)
+    expect_held_until(taken_over_at + 600s, ann, bo, told: 0)
   })
 }
 
@@ -156,7 +129,7 @@ test "whatever fails during a return, the earlier time stands" {
     expect ask("HOLD 0") == "OK 0"
     _ = simulate(() => ann.open())
 
-    restart_after(:power_failure)
+    restart_after(:power_failure, 1m)
     move_clock(end - 1s - Clock.now())
     expect (bo.open(), ann.pieces_held()) == ("ERR full", 1)
   })
@@ -169,7 +142,7 @@ test "a PUT or a PAUSE that the disk refuses doesn't replace it" {
     expect (if each(true, false) { ann.pause() } else { ann.put(6) }) == "ERR down"
     set_disk_fault(:ok)
     wait(1m)
-    expect_held_until(end, ann, bo)
+    expect_held_until(end, ann, bo, told: 0)
   })
 }
 

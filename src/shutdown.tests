@@ -1,16 +1,16 @@
 // Whose holding time a shutdown uses up, and whose it doesn't.
 import tasks
 import server/scenarios {
-  close, kill, move_clock, send_sigterm, set_disk_fault, start, wait, write_bytes,
+  close, move_clock, send_sigterm, set_disk_fault, start, wait, write_bytes,
 }
 import ./client { abandon, create, piece, Video, with_hold, with_server }
+import ./holding/helpers { ann_and_bo, expect_held_until, restart_after, Stop }
 
 with scenarios
 
 test "the holding time of a sender whom a shutdown cuts off starts once the server is back" {
   with_hold(3s, () => {
-    (ann, bo) = (create("ann", 8 * piece), create("bo", 8 * piece))
-    ann.send_up_to(6)
+    (ann, bo) = ann_and_bo()
     send_sigterm()
     wait(4s)
     start([])
@@ -40,26 +40,10 @@ test "that of a sender who paused just before it goes by the clock" {
 // Stalls in the middle of a piece, which makes a shutdown wait for as long as it may.
 fn Video.stall(self, index: Int) { _ = write_bytes(@name, "PUT {index * piece} 65536\n", 1ms) }
 
-// Starts the server an hour later. Returns how many whole minutes Ann is then safe for.
-fn minutes_held(ann: Video, capacity: Int) -> Int {
-  set_disk_fault(:ok)
-  move_clock(1h)
-  start([])
-  rival = create("rival", capacity)
-  var minutes = 0
-  while rival.open() == "ERR full" and minutes < 20 {
-    expect ann.pieces_held() > 0
-    move_clock(1m)
-    minutes += 1
-  }
-
-  minutes
-}
-
 type Activity = silent | in_a_line | in_a_piece | saving_a_piece | taken_over
 
 test "whoever is connected when the server stops has all of their holding time after the restart" {
-  (activity, is_crash) = (each(Activity.all), each(false, true))
+  (activity, stop) = (each(Activity.all), each(Stop.shutdown, Stop.crash))
   uptime = each(0s, 3s, 6s, 9s)  // With one of these, upkeep has a round during the shutdown.
   with_server(4, () => {
     (ann, slow) = (create("ann", 3 * piece), create("slow", piece))
@@ -81,8 +65,11 @@ test "whoever is connected when the server stops has all of their holding time a
       }
     }
 
-    if is_crash { kill() } else { send_sigterm() }
-    expect minutes_held(ann, 4 * piece) == 15
+    restart_after(stop, 1h)
+    end = Clock.now() + 15m
+    pieces = ann.pieces_held()
+    expect pieces == 1 or (pieces == 2 and activity is :saving_a_piece)
+    expect_held_until(end, ann, create("rival", 4 * piece), told: 900, pieces: pieces)
   })
 }
 
@@ -92,8 +79,9 @@ test "so has a sender who is waiting for room" {
     _ = abandon("bo", 690, of: 699)
     move_clock(1h)
     ann.begin_opening()
-    send_sigterm()
-    expect minutes_held(ann, 700 * piece) == 15
+    restart_after(:shutdown, 1h)
+    end = Clock.now() + 15m
+    expect_held_until(end, ann, create("rival", 700 * piece), told: 900, pieces: 1)
   })
 }
 
@@ -118,6 +106,8 @@ test "whoever pauses or hangs up keeps to the clock, even if the shutdown has be
       },
     )
 
-    expect minutes_held(ann, 4 * piece) == 0
+    move_clock(1h)
+    start([])
+    expect create("rival", 4 * piece).open() == "OK 0 262144 65536 900"
   })
 }

@@ -2,30 +2,13 @@
 import server/scenarios {
   checkpoint, close, kill, listen_at, move_clock, send_sigterm, set_disk_fault, start, wait,
 }
-import ./client { abandon, create, flags, piece, Video, with_hold }
+import ./client { abandon, create, flags, piece, with_hold }
+import ./holding/helpers { ann_and_bo, expect_held_until }
 import ./main
 
 with scenarios
 
 fn settings(room: Int) -> List<Text> { flags(room * piece) + ["--hold", "2s"] }
-
-// Ann has sent six pieces and is connected. Ten pieces of room only fit Bo once she's trimmed.
-fn ann_and_bo() -> (Video, Video) {
-  (ann, bo) = (create("ann", 8 * piece), create("bo", 8 * piece))
-  ann.send_up_to(6)
-  (ann, bo)
-}
-
-// Call this as soon as the server listens.
-fn expect_held_for_two_seconds(ann: Video, bo: Video) {
-  end = Clock.now() + 2s
-  expect bo.open() == "ERR full"
-  set_disk_fault(:ok)
-  move_clock(end - 200ms - Clock.now())
-  expect bo.open() == "ERR full"
-  expect ann.status() == "OK away 393216 524288"
-  expect bo.open() == "OK 0 524288 65536 2"
-}
 
 fn start_too_small() {
   since = checkpoint()
@@ -49,7 +32,10 @@ test "a start that takes long to lower the area leaves them their whole time" {
     send_sigterm()
     set_disk_fault(:slow(400ms))
     start(settings(10))
-    expect_held_for_two_seconds(ann, bo)
+    end = Clock.now() + 2s
+    expect bo.open() == "ERR full"
+    set_disk_fault(:ok)
+    expect_held_until(end, ann, bo, told: 2, margin: 200ms)
   })
 }
 
@@ -63,7 +49,7 @@ test "so do starts that exit, because the area is too small for them or the port
     start_with_port_in_use()
     wait(3s)
     start(settings(10))
-    expect_held_for_two_seconds(ann, bo)
+    expect_held_until(Clock.now() + 2s, ann, bo, told: 2, margin: 200ms)
   })
 }
 
@@ -133,7 +119,7 @@ test "whatever comes between a stop and the next time that it listens, they lose
     }
 
     start(settings(10))
-    expect_held_for_two_seconds(ann, bo)
+    expect_held_until(Clock.now() + 2s, ann, bo, told: 2, margin: 200ms)
     wait(20s)
     expect ann.status() == "OK away 131072 524288"  // Nor have her seven days been spent.
   })
