@@ -83,20 +83,6 @@ test "with no history the longest idle goes first, but a record of returning pro
   })
 }
 
-test "a promise outlasts a crash, and a restart with a shorter holding time" {
-  with_server(2, () => {
-    create("ann", 2 * piece).send_up_to(1)
-    kill()
-    move_clock(1h)
-    start(flags(2 * piece) + ["--hold", "0s"])
-    bo = create("bo", 2 * piece)
-    move_clock(14m)
-    expect bo.open() == "ERR full"
-    move_clock(1m)
-    expect bo.open() == "OK 0 131072 65536 0"
-  })
-}
-
 test "a smaller holding area is trimmed to fit, in as many changes as that takes" {
   with_server(140, () => {
     ann = abandon("ann", 135, of: 140)

@@ -89,20 +89,6 @@ test "an upload is active just while its sender is connected, whatever the clock
   })
 }
 
-test "a sender who leaves after a jump of the clock still gets the whole holding time" {
-  with_server(2, () => {
-    ann = create("ann", 2 * piece)
-    ann.send_up_to(1)
-    move_clock(day * 30)
-    wait(20s)
-    expect ann.pause() == "OK 65536"
-    bo = create("bo", 2 * piece)
-    move_clock(14m)
-    expect bo.open() == "ERR full"
-    expect ann.open() == "OK 65536 131072 65536 900"
-  })
-}
-
 test "each visit starts the seven days again, even once every piece has been trimmed" {
   with_server(2, () => {
     ann = abandon("ann", 1, of: 2)

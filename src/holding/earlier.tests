@@ -1,8 +1,11 @@
-// What becomes of a holding time when its sender opens the upload again.
+// When a sender opens their upload again, their earlier holding time stands until a PUT or a PAUSE
+// succeeds.
 import server/scenarios { close, day, move_clock, set_disk_fault, wait }
-import ./client { abandon, ask, create, piece, send, Video, with_hold, with_server }
-import ./holding/helpers { ann_and_bo, expect_held_until, restart_after, Stop }
-import ./main
+import ../client {
+  abandon, ask, create, flags, piece, send, site_token, Video, with_hold, with_server,
+}
+import ../main
+import ./helpers { ann_and_bo, expect_held_until, restart_after, Stop }
 
 with scenarios
 
@@ -103,10 +106,10 @@ test "after a takeover the earlier time counts from then, whatever the old conne
 }
 
 test "for a sender who was still waiting for room, it's the time that was in force at the takeover" {
-  scenarios.run(main.main, settings: client.flags(700 * piece) + ["--hold", "0s"], () => {
+  scenarios.run(main.main, settings: flags(700 * piece) + ["--hold", "0s"], () => {
     (ann, bo) = (abandon("ann", 6, of: 700), create("bo", 700 * piece))
     _ = abandon("cy", 689, of: 690)
-    expect send("operator", "AUTH {client.site_token}") == "OK"
+    expect send("operator", "AUTH {site_token}") == "OK"
     expect send("operator", "HOLD 600") == "OK 600"
     ann.begin_opening()
     again = Video { ..ann, name: "ann-again" }

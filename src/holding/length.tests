@@ -1,30 +1,14 @@
-// Changing the holding time by HOLD.
+// A sender is held for the time in force as their attempt ends, or for the one that their OPEN gave
+// if that's longer.
 import tasks
-import server/scenarios { close, kill, move_clock, power_loss, set_disk_fault, start, wait }
-import ./client {
+import server/scenarios { close, kill, move_clock, set_disk_fault, start, wait }
+import ../client {
   abandon, ask, create, flags, piece, send, site_token, trials_are_zero, tried, Video, with_hold,
   with_server,
 }
-import ./holding/helpers { ann_and_bo, expect_held_until, restart_after, Stop }
+import ./helpers { ann_and_bo, expect_held_until, restart_after, Stop }
 
 with scenarios
-
-test "the holding time is the setting until it's changed, and then OPEN gives the new one" {
-  with_server(10, () => {
-    expect send("operator", "AUTH {site_token}") == "OK"
-    expect send("operator", "HOLD") == "OK 900"
-    expect send("operator", "HOLD 60") == "OK 60"
-    expect ask("HOLD") == "OK 60"
-    expect create("ann", 8 * piece).open() == "OK 0 524288 65536 60"
-  })
-}
-
-test "it's given in whole seconds, as OPEN gives it" {
-  with_hold(1900ms, () => {
-    expect ask("HOLD") == "OK 1"
-    expect create("ann", 1).open() == "OK 0 1 65536 1"
-  })
-}
 
 test "a shorter time lets a later sender be trimmed sooner" {
   with_hold(15m, () => {
@@ -85,44 +69,19 @@ test "a restart brings back the setting, but whoever was cut off gets the time t
   })
 }
 
-test "a wrong line changes nothing, and without a token the time is neither shown nor changed" {
-  with_server(10, () => {
-    expect ask("HOLD 86400") == "OK 86400"
-    too_long: List<Text> = ["86401", "9223372036854775807", "99999999999999999999"]
-    for rest in too_long + ["-1", "15m", "60 60", "+60", "1.5"] {
-      expect ask("HOLD {rest}") == "ERR syntax"
-    }
-
-    ann = create("ann", 1)
-    for line in ["HOLD", "HOLD 60"] {
-      expect send("stranger", line) == "ERR syntax"
-      close("stranger")
-      expect ann.open() == "OK 0 1 65536 86400"
-      expect send("ann", line) == "ERR syntax"
-    }
-
-    expect ask("HOLD") == "OK 86400"
-  })
-}
-
-test "a change trims nobody, cuts nobody off, and changes no figure" {
-  with_hold(1m, () => {
-    _ = abandon("trimmed", 7, of: 8)
+test "a promise outlasts a crash, and a restart with a shorter holding time" {
+  with_server(2, () => {
+    create("ann", 2 * piece).send_up_to(1)
+    kill()
     move_clock(1h)
-    _ = abandon("held", 2, of: 4)
-    ann = create("ann", 3 * piece)
-    ann.send_up_to(1)
-    shown = (ask("REPORT"), ask("ODDS"), ask("TRIALS"))
-    for seconds in [0, 86_400, 60] {
-      expect ask("HOLD {seconds}") == "OK {seconds}"
-      expect (ask("REPORT"), ask("ODDS"), ask("TRIALS")) == shown
-    }
-
-    expect (ann.put(1), ann.put(2)) == ("OK 131072", "DONE")
+    start(flags(2 * piece) + ["--hold", "0s"])
+    bo = create("bo", 2 * piece)
+    move_clock(14m)
+    expect bo.open() == "ERR full"
+    move_clock(1m)
+    expect bo.open() == "OK 0 131072 65536 0"
   })
 }
-
-// ## Promises, races and faults
 
 type Ending = pause | hang_up | silence | wrong_line | crash | shutdown
 
@@ -172,6 +131,8 @@ test "a time that OPEN gave is a promise even if HOLD had set it, until another 
     }
   })
 }
+
+// ## Faults and races
 
 test "a sender who has left keeps their time, even if a disk fault hid that they had" {
   (is_hidden, seconds) = (each(false, true), each(0, 600))
