@@ -84,10 +84,9 @@ pub fn main() {
 
 fn set_capacity(capacity: Capacity) {
   while database.state().capacity != capacity {
-    storage.change((state, tx) => {
-      tx.allow_when_full()
-      resizing.step_toward(edit state, capacity, tx.now)
-    }) catch :full {
+    storage.change_even_if_full(
+      (state, tx) => resizing.step_toward(edit state, capacity, tx.now)
+    ) catch :full {
       fail config.invalid("--capacity", "is too small for the uploads that have to be kept")
     }
   }

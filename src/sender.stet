@@ -22,10 +22,9 @@ pub fn end_turn(upload_id: UploadId, attempt: AttemptId) {
 
 fn end_attempt(upload_id: UploadId, attempt: AttemptId) {
   // `change` has logged any failure, and upkeep tries again.
-  storage.change((state, tx) => {
-    tx.allow_when_full()
-    state.end_attempt(upload_id, attempt, tx.now)
-  }) catch _ {}
+  storage.change_even_if_full(
+    (state, tx) => state.end_attempt(upload_id, attempt, tx.now)
+  ) catch _ {}
 }
 
 pub fn serve(edit connection: listener.Connection, id: UploadId, startup: Startup) {
@@ -64,11 +63,8 @@ fn receive_pieces(edit connection: listener.Connection, turn: Turn) {
         connection.send("OK {grown.stored()}\n")
       }
       :pause => {
-        paused = storage.change((state, tx) => {
-          tx.allow_when_full()
-          state.pause(turn.upload_id, turn.id, tx.now)
-        })
-
+        paused =
+          storage.change_even_if_full((state, tx) => state.pause(turn.upload_id, turn.id, tx.now))
         return connection.send("OK {paused.stored()}\n")
       }
     }

@@ -69,11 +69,7 @@ fn create_upload(size: UploadSize) -> List<u8> {
 }
 
 fn release_upload(id: UploadId) -> List<u8> {
-  storage.change((state, tx) => {
-    tx.allow_when_full()
-    state.release(id, tx.now)
-  })
-
+  storage.change_even_if_full((state, tx) => state.release(id, tx.now))
   clear(id)
   line("OK")
 }
@@ -84,11 +80,7 @@ fn cancel_upload(id: UploadId) -> List<u8> {
     State.cancel(id: id) returned _ and State.clear_some(id: id) returned true
   }
 
-  storage.change((state, tx) => {
-    tx.allow_when_full()
-    state.cancel(id, tx.now)
-  })
-
+  storage.change_even_if_full((state, tx) => state.cancel(id, tx.now))
   clear(id)
   line("OK")
 }
@@ -96,30 +88,18 @@ fn cancel_upload(id: UploadId) -> List<u8> {
 // Removes every piece of an unwanted upload. If this is interrupted, upkeep removes the rest.
 fn clear(id: UploadId) {
   loop {
-    is_empty = storage.change((state, tx) => {
-      tx.allow_when_full()
-      state.clear_some(id, tx.now)
-    })
-
+    is_empty = storage.change_even_if_full((state, tx) => state.clear_some(id, tx.now))
     if is_empty { return }
   }
 }
 
 fn switch_policy(chosen: Policy) -> List<u8> {
-  storage.change((state, tx) => {
-    tx.allow_when_full()
-    state.switch_policy(chosen)
-  })
-
+  storage.change_even_if_full((state, _) => state.switch_policy(chosen))
   line("OK {chosen.name}")
 }
 
 fn reset_trials() -> List<u8> {
-  storage.change((state, tx) => {
-    tx.allow_when_full()
-    state.reset_trial_figures()
-  })
-
+  storage.change_even_if_full((state, _) => state.reset_trial_figures())
   line("OK")
 }
 
@@ -130,11 +110,7 @@ fn change_hold(hold: HoldTime, startup: Startup) -> List<u8> {
     if not Connected.has(id, attempt) { gone.add(attempt) }
   }
 
-  storage.change((state, tx) => {
-    tx.allow_when_full()
-    state.change_hold(startup, hold, gone)
-  })
-
+  storage.change_even_if_full((state, _) => state.change_hold(startup, hold, gone))
   line("OK {hold.seconds()}")
 }
 

@@ -11,10 +11,7 @@ const pause_between_rounds = 10s
 // reservations.
 pub fn end_interrupted_attempts() {
   // `change` has logged any failure, and `run` then finds that these attempts have no connection.
-  storage.change((state, tx) => {
-    tx.allow_when_full()
-    state.cut_off_all_attempts(tx.now)
-  }) catch _ {}
+  storage.change_even_if_full((state, tx) => state.cut_off_all_attempts(tx.now)) catch _ {}
 }
 
 // Call this once the server listens, so that those senders can return.
@@ -22,10 +19,7 @@ pub fn start_holding_times() {
   if listener.is_stopping() or database.state().unstarted_holds().is_empty() { return }
 
   // `change` has logged any failure, and they stay held until `run` has tried again.
-  storage.change((state, tx) => {
-    tx.allow_when_full()
-    state.start_holds(tx.now)
-  }) catch _ {}
+  storage.change_even_if_full((state, tx) => state.start_holds(tx.now)) catch _ {}
 }
 
 pub fn run() {
@@ -47,11 +41,7 @@ fn end_abandoned_attempts() {
 
 fn do_chores() {
   while database.state().next_chore(Clock.now()) is not none {
-    did_one = storage.change((state, tx) => {
-      tx.allow_when_full()
-      state.do_chore(tx.now)
-    })
-
+    did_one = storage.change_even_if_full((state, tx) => state.do_chore(tx.now))
     if not did_one { return }
   }
 }
