@@ -8,6 +8,7 @@ import server/config
 import server/listener
 import server/saved_state
 import server/saved_state_disk
+import ./attempts
 import ./connected { Connected, Register }
 import ./resizing
 import ./sender
@@ -46,8 +47,8 @@ claim never uses state.State.resize except [set_capacity]
 
 // Once the server is up, and short of a cancel, an attempt is only ended by its own connection, or
 // after that has closed.
-claim never uses upload.Upload.leave except [sender.serve, upkeep.end_abandoned_attempts]
-claim never uses upload.Upload.cut_off except [upkeep.end_interrupted_attempts]
+claim never uses upload.Upload.leave except [sender.serve, attempts.end_abandoned]
+claim never uses upload.Upload.cut_off except [attempts.cut_off_all]
 
 // These start a holding time, so they're only for what the listener runs.
 claim never uses upload.Upload.leave except [serve]
@@ -75,7 +76,7 @@ pub fn main() {
   folder: Path = options.data?.path() else "data"
   with saved_state.Store = saved_state_disk.open_in(database, folder), Connected = Register() {
     database.upkeep().run(() => {
-      upkeep.end_interrupted_attempts()
+      attempts.cut_off_all()
       set_capacity(options.capacity)
       serve(options.listen, tokens, Startup { id: codec.hex(Random.bytes(16)), hold: options.hold })
     })

@@ -2,7 +2,7 @@
 import server/auth_throttle
 import server/config
 import server/listener
-import ./connected { Connected }
+import ./attempts
 import ./policy { Policy }
 import ./protocol { StaffCommand }
 import ./rejection { Rejection }
@@ -104,12 +104,8 @@ fn reset_trials() -> List<u8> {
 }
 
 fn change_hold(hold: HoldTime, startup: Startup) -> List<u8> {
-  // After a disk fault or during a shutdown, an attempt can outlast its connection.
   var gone = Set<AttemptId>()
-  for (id, attempt) in database.state().attempts() {
-    if not Connected.has(id, attempt) { gone.add(attempt) }
-  }
-
+  attempts.each_abandoned((_, attempt) => { gone.add(attempt) })
   storage.change_even_if_full((state, _) => state.change_hold(startup, hold, gone))
   line("OK {hold.seconds()}")
 }
