@@ -26,5 +26,5 @@ test "when those who got furthest tend to return, far less is resent than by dro
     while state.do_chore(now) {}
   }
 
-  expect 2 * state.scores.policy.lost < state.scores.baseline.lost
+  expect 2 * state.scores.real.lost < state.scores.baseline.lost
 }

@@ -19,7 +19,7 @@ fn send_and_pause(edit state: State, id: Text, group: Group, now: Moment) {
 }
 
 fn percent_shown(state: State, group: Group, heading: Str, now: Moment) -> Int {
-  lines = reports.odds(state, now).map(line => line.words().map(word => Text(word)))
+  lines = reports.odds_table(state, now).map(line => line.words().map(word => Text(word)))
   column = lines[0].find(heading) else panic("ODDS has no such column")
   lines[group.line][column].trim_suffix("%").to_int() else panic("that isn't a chance")
 }

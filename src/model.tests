@@ -22,7 +22,8 @@ type Video {
   stage: Stage = :unopened,
   attempts: Int = 0,
   told: Duration = 0s,  // the holding time that its latest OPEN gave
-  held_until: Moment = Moment.epoch(),  // by the visits that have ended, unless it's been replaced
+  // by the attempts that have ended, unless it's been replaced
+  held_until: Moment = Moment.epoch(),
   hold_once_listening: Duration? = none,  // if a stop has cut its sender off
   stored: Int = 0,
   sent: Int = 0,                         // when its sender last left
@@ -56,16 +57,16 @@ fn Video.room(self) -> Int {
 
 fn Video.is_connected(self) -> Bool { @stage is :admitted | :active }
 
-fn Video.promised_room(self) -> Int {
+fn Video.committed_room(self) -> Int {
   if @is_connected() { @size } else { @stored }
 }
 
 fn Video.oldest_room(self) -> Int {
-  if @stage is :away { @oldest_kept } else { @promised_room() }
+  if @stage is :away { @oldest_kept } else { @committed_room() }
 }
 
 fn Video.trial_room(self, trial: Policy) -> Int {
-  if @stage is :away { @trial_kept[trial] } else { @promised_room() }
+  if @stage is :away { @trial_kept[trial] } else { @committed_room() }
 }
 
 fn Video.is_exposed(self, now: Moment) -> Bool {
@@ -75,12 +76,12 @@ fn Video.is_exposed(self, now: Moment) -> Bool {
 fn Video.has_expired(self, now: Moment) -> Bool { now - @since >= 168h }
 
 // There's no point in keeping the pieces of an upload that's about to be forgotten.
-fn Video.promise(self, policy: Policy, odds: Forecast, now: Moment) -> F64 {
+fn Video.rank(self, policy: Policy, forecast: Forecast, now: Moment) -> F64 {
   match policy {
     :idle => -(now - @since).float_seconds()
     :odds | :soon if @has_expired(now) => 0.0
-    :odds => odds.chance(@cohort(), now - @since)
-    :soon => odds.returns_per_hour(@cohort(), now - @since)
+    :odds => forecast.chance(@cohort(), now - @since)
+    :soon => forecast.returns_per_hour(@cohort(), now - @since)
   }
 }
 
@@ -133,14 +134,14 @@ fn Model.evidence(self, cohort: Cohort) -> Evidence {
 
 // The room that can't be trimmed away.
 fn Model.kept_room(self, videos: Map<Text, Video>) -> Int {
-  videos.values().sum(it => if it.is_exposed(@now) { 0 } else { it.promised_room() })
+  videos.values().sum(it => if it.is_exposed(@now) { 0 } else { it.committed_room() })
 }
 
 // Of the uploads that may be trimmed and have any bytes, the one that goes first under that policy.
-fn Model.victim(self, policy: Policy, odds: Forecast, bytes: fn(Video) -> Int) -> Text {
+fn Model.victim(self, policy: Policy, forecast: Forecast, bytes: fn(Video) -> Int) -> Text {
   @videos.keys()
       .filter(key => @videos[key].is_exposed(@now) and bytes(@videos[key]) > 0)
-      .min_by(key => (@videos[key].promise(policy, odds, @now), @videos[key].since))
+      .min_by(key => (@videos[key].rank(policy, forecast, @now), @videos[key].since))
     else panic("there was enough to trim")
 }
 
@@ -155,23 +156,23 @@ fn Model.add_return(edit self, side: Str, sent: Int, kept: Int) {
 }
 
 fn Model.fit_on_paper(edit self) {
-  odds = Forecast(cohort => @evidence(cohort))
+  forecast = Forecast(cohort => @evidence(cohort))
   while @videos.values().sum(it => it.oldest_room()) > @capacity {
-    victim = @victim(:idle, odds, it => it.oldest_kept)
+    victim = @victim(:idle, forecast, it => it.oldest_kept)
     @add_discarded("oldest", replace(edit @videos[victim].oldest_kept, 0))
   }
 
   for trial in Policy.all {
     while @videos.values().sum(it => it.trial_room(trial)) > @capacity {
-      victim = @victim(trial, odds, it => it.trial_kept[trial])
+      victim = @victim(trial, forecast, it => it.trial_kept[trial])
       @videos[victim].trial_kept[trial] -= piece
       @add_discarded(trial.name, piece)
     }
   }
 }
 
-fn Model.trim_piece(edit self, odds: Forecast) {
-  victim = @victim(@policy, odds, it => it.stored)
+fn Model.trim_piece(edit self, forecast: Forecast) {
+  victim = @victim(@policy, forecast, it => it.stored)
   @videos[victim].stored -= piece
   @add_discarded("real", piece)
 }
@@ -201,8 +202,8 @@ fn Model.resize(edit self, capacity: Int) -> Bool {
   if @kept_room(@videos) > capacity { return false }
   @capacity = capacity
   @fit_on_paper()
-  odds = Forecast(cohort => @evidence(cohort))
-  while @videos.values().sum(it => it.room()) > capacity { @trim_piece(odds) }
+  forecast = Forecast(cohort => @evidence(cohort))
+  while @videos.values().sum(it => it.room()) > capacity { @trim_piece(forecast) }
   true
 }
 
@@ -213,10 +214,10 @@ fn Model.has_room_for(self, id: Text) -> Bool {
 // Whoever else has come or gone since a sender was let in, there's always enough left to trim.
 fn Model.make_room(edit self, id: Text, max_pieces: Int) {
   if @videos[id].stage is not :admitted { return }
-  odds = Forecast(cohort => @evidence(cohort))
+  forecast = Forecast(cohort => @evidence(cohort))
   for _ in 0..max_pieces {
     if @has_room_for(id) { break }
-    @trim_piece(odds)
+    @trim_piece(forecast)
   }
 
   if @has_room_for(id) {
@@ -268,7 +269,7 @@ fn take_step(edit state: State, edit model: Model, id: Text, max_pieces: Size) {
 }
 
 // The sender opens the upload, and sends some pieces if one change makes enough room.
-fn visit(edit state: State, edit model: Model, id: Text, max_pieces: Size) {
+fn make_attempt(edit state: State, edit model: Model, id: Text, max_pieces: Size) {
   hold = state.hold_in_force(model.startup)
   if model.videos[id].stage is :cancelled {
     expect admission.admit(edit state, id, "only", hold, model.now) fails :cancelled
@@ -428,9 +429,9 @@ fn expect_same(state: State, model: Model) {
 
   expect state.stored + state.reserved - left_to_clear(state)
     == model.videos.values().sum(it => it.room())
-  expect state.owed == model.videos.values().sum(it => it.promised_room() - it.room())
+  expect state.owed == model.videos.values().sum(it => it.committed_room() - it.room())
   scores = state.scores
-  expect scores.policy == scores.recent.real == model.score("real")
+  expect scores.real == scores.recent.real == model.score("real")
   expect scores.baseline == scores.recent.baseline == model.score("oldest")
   for trial in Policy.all {
     expect scores.recent.trials[Int(trial)] == model.score(trial.name)
@@ -458,7 +459,7 @@ fn compare_with_model(max_pieces: Size) {
       match Sim.below(6) {
         0 => collect(edit state, edit model)
         1 => let_time_pass(edit state, edit model)
-        else => visit(edit state, edit model, id, max_pieces)
+        else => make_attempt(edit state, edit model, id, max_pieces)
       }
 
       // A cancelled upload is out of play for seven days, so these are rare.

@@ -6,7 +6,7 @@ import ./state { State }
 
 // How the holding area is used, and how the policy compares with dropping the oldest.
 pub fn summary(state: State) -> List<Text> {
-  Scores { returns, policy, baseline, recent: _ } = copy state.scores
+  Scores { returns, real, baseline, recent: _ } = copy state.scores
   upload_counts = ["unopened", "active", "away", "finished", "released", "cancelled"].map(
     phase => figures(phase, [state.uploads.all_by(it => it.phase).under(phase).count()])
   )
@@ -17,7 +17,7 @@ pub fn summary(state: State) -> List<Text> {
       figures("stored", [state.stored]),
       figures("reserved", [state.reserved]),
     ]
-    + comparison(returns, ["policy", "oldest"], [policy, baseline])
+    + comparison(returns, ["policy", "oldest"], [real, baseline])
 }
 
 // What each policy would have cost since the last reset, beside what really happened.
@@ -47,8 +47,8 @@ fn summary_row(name: Str, cells: [Text]) -> Text {
 }
 
 // A table of what has been seen of each cohort, and its chance of a return at each idle time.
-pub fn odds(state: State, now: Moment) -> List<Text> {
-  current = state.forecast(now)
+pub fn odds_table(state: State, now: Moment) -> List<Text> {
+  forecast = state.forecast(now)
   idle_times = List.filled_by(band_count, band => band_start(band))
   var lines: List<Text> = [
     odds_row(["sent", "attempts", "returned", "lost"], idle_times.map(idle => label(idle))),
@@ -63,7 +63,7 @@ pub fn odds(state: State, now: Moment) -> List<Text> {
           "{endings.returns.sum()}",
           "{endings.never_returned}",
         ],
-        idle_times.map(idle => "{(100.0 * current.chance(cohort, idle)).to_fixed(0)}%"),
+        idle_times.map(idle => "{(100.0 * forecast.chance(cohort, idle)).to_fixed(0)}%"),
       )
     )
   }

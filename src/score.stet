@@ -4,6 +4,7 @@
 // Senders can run these figures up at will, and keeping score must never fail a request.
 must not panic
 
+import bytes { Bytes }
 import ./policy { Policy, policy_count }
 
 pub data Score {
@@ -21,12 +22,15 @@ pub data Recent {
   baseline: Score = Score {},
 }
 
+// The figures for all time.
 pub data Scores {
   returns: Size = 0,
-  policy: Score = Score {},
+  real: Score = Score {},
   baseline: Score = Score {},
   recent: Recent = Recent {},
 }
+
+pub Scores is Bytes { real as "policy" }  // its name in the saved data
 
 pub spec fn Scores.differs_only_in_trials(self, other: Scores) -> Bool {
   Scores { ..self, recent: Recent { ..@recent, trials: other.recent.trials } } == other
@@ -36,25 +40,25 @@ pub spec fn Scores.differs_only_in_trials(self, other: Scores) -> Bool {
 pub fn Scores.add_return(
   edit self,
   sent: Size,
-  policy_kept: Size,
+  real_kept: Size,
   baseline_kept: Size,
   trials_kept: [Size; policy_count],
 ) {
-  require policy_kept <= sent and baseline_kept <= sent
+  require real_kept <= sent and baseline_kept <= sent
   require every kept in trials_kept { kept <= sent }
 
   @returns.increment_capped()
-  @policy.add_return(sent, policy_kept)
+  @real.add_return(sent, real_kept)
   @baseline.add_return(sent, baseline_kept)
 
   @recent.returns.increment_capped()
-  @recent.real.add_return(sent, policy_kept)
+  @recent.real.add_return(sent, real_kept)
   @recent.baseline.add_return(sent, baseline_kept)
   for position, kept in trials_kept { @recent.trials[position].add_return(sent, kept) }
 }
 
 pub fn Scores.add_trim(edit self, bytes: Size) {
-  @policy.add_discarded(bytes)
+  @real.add_discarded(bytes)
   @recent.real.add_discarded(bytes)
 }
 

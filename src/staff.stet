@@ -51,7 +51,7 @@ fn run(command: StaffCommand, startup: Startup) -> List<u8> {
     :release(id) => release_upload(id)
     :cancel(id) => cancel_upload(id)
     :report => listing(reports.summary(database.state()))
-    :odds => listing(reports.odds(database.state(), Clock.now()))
+    :odds => listing(reports.odds_table(database.state(), Clock.now()))
     :policy => line("OK {database.state().policy.name}")
     :switch_policy(chosen) => switch_policy(chosen)
     :trials => listing(reports.trials(database.state()))
@@ -85,7 +85,7 @@ fn cancel_upload(id: UploadId) -> List<u8> {
   line("OK")
 }
 
-// Removes every piece of an unwanted upload. If this is interrupted, upkeep removes the rest.
+// Removes every piece of an unwanted upload. If this is cut short, upkeep removes the rest.
 fn clear(id: UploadId) {
   loop {
     is_empty = storage.change_even_if_full((state, tx) => state.clear_some(id, tx.now))

@@ -37,10 +37,10 @@ test "the seven days of a sender who was cut off don't start until the server li
 test "a sender can still return after others have run up the report's figures" {
   // Reopening a 2 GiB upload 2^25 times gets here, and that takes about two hours.
   var state = away()
-  state.scores.policy.saved = 1 << 56
+  state.scores.real.saved = 1 << 56
   state.open("ann", bare.attempt, 15m, left_at)
   expect state.reserve_if_free("ann").stored() == piece_size
-  expect (state.scores.policy.saved, state.scores.baseline.saved) == (1 << 56, piece_size)
+  expect (state.scores.real.saved, state.scores.baseline.saved) == (1 << 56, piece_size)
 }
 
 test "the trials' figures stop growing there too" {
@@ -205,9 +205,9 @@ test "and so do the server and the trials" {
   state.add_crowd("held", crowd_size, 24h, each(left_at + 1m, left_at - 1m))
   state.add_crowd("exposed", 1, 0s, left_at)
   now = left_at + 1h
-  odds = state.forecast(now)
+  forecast = state.forecast(now)
   for number in 0..opens {
-    candidates = trimming.least_promising(state, holders[number % holders.size], odds, 1, now)
+    candidates = trimming.least_promising(state, holders[number % holders.size], forecast, 1, now)
     expect candidates.map(it => it.id) == ["exposed-0"]
   }
 }
@@ -356,7 +356,7 @@ test "a holding time can't be cut short" {
     state.open("ann", "second", 0s, left_at)
     _ = state.reserve_if_free("ann")
     _ = state.pause("ann", "second", left_at)
-  }) == "only a cancel cuts a holding time short"
+  }) == "only a cancel, a PUT or a PAUSE cuts a holding time short"
 }
 
 test "nor can a return or a takeover cut it short, before its sender has gone on" {
@@ -366,7 +366,7 @@ test "nor can a return or a takeover cut it short, before its sender has gone on
   bare.hang_up(edit left, "ann", left_at)
   for before in [after_sending(0), left] {
     expect broken_rule(before, 0s, state => state.save("ann", reopened))
-      == "only a cancel cuts a holding time short"
+      == "only a cancel, a PUT or a PAUSE cuts a holding time short"
   }
 }
 
@@ -375,7 +375,7 @@ test "nor can a promise be lowered while the sender who was given it is still co
   lowered.open(bare.attempt, 15m - 1ms, left_at)
   lowered.activate()
   expect broken_rule(after_sending(0), 0s, state => state.save("ann", lowered))
-    == "only a cancel cuts a holding time short"
+    == "only a cancel, a PUT or a PAUSE cuts a holding time short"
 }
 
 const seven_days = "an upload is only forgotten after seven idle days"

@@ -131,7 +131,7 @@ test "a switch, a reset and two senders at once leave the trials as one order or
 // ## One policy all along
 
 // Lets the sender in if there's room, a piece to each change, and has them send some.
-fn visit(edit state: State, id: Text, now: Moment) {
+fn make_attempt(edit state: State, id: Text, now: Moment) {
   hold = sim.one_of([0s, 15m, 2h])
   admission.admit(edit state, id, bare.attempt, hold, now) catch _ { return }
   while admission.proceed(edit state, id, bare.attempt, now, max_pieces: 1).phase is :admitted(_) {}
@@ -161,7 +161,7 @@ fn take_any_step(edit state: State, edit now: Moment) {
 
       state.start_holds(now)
     }
-    else => visit(edit state, id, now)
+    else => make_attempt(edit state, id, now)
   }
 }
 
@@ -173,7 +173,7 @@ test "with only ever one policy, its trial holds what's really stored and has th
     state.resize(10 * piece_size)
     for _ in 0..200 {
       take_any_step(edit state, edit now)
-      expect state.scores.recent.trials[Int(chosen)] == state.scores.policy
+      expect state.scores.recent.trials[Int(chosen)] == state.scores.real
       expect state.uploads.all().values().all(row => row.pieces_of(:trial(chosen)) == row.pieces)
     }
   })
@@ -188,6 +188,6 @@ test "a sender who arrives while an upload is being forgotten has the trials tri
   _ = state.clear_some("ann", now, max_pieces: cleared)
 
   bare.arrive(edit state, "bo", 0, of: 4, now)
-  expect state.scores.policy.discarded == (3 - cleared) * piece_size
-  expect state.scores.recent.trials.all(score => score == state.scores.policy)
+  expect state.scores.real.discarded == (3 - cleared) * piece_size
+  expect state.scores.recent.trials.all(score => score == state.scores.real)
 }

@@ -75,7 +75,7 @@ pub fn can_free(state: State, needed: Int, spared: UploadId?, now: Moment) -> Bo
 
 // The lowest is trimmed first, and among equals the longest idle. Within a cohort, this never rises
 // with idle time.
-fn promise(policy: Policy, forecast: Forecast, cohort: Cohort, idle: Duration) -> F64 {
+fn rank(policy: Policy, forecast: Forecast, cohort: Cohort, idle: Duration) -> F64 {
   match policy {
     :odds => forecast.chance(cohort, idle)
     :soon => forecast.returns_per_hour(cohort, idle)
@@ -88,7 +88,7 @@ fn promise(policy: Policy, forecast: Forecast, cohort: Cohort, idle: Duration) -
 pub fn least_promising(
   state: State,
   holder: Holder,
-  odds: Forecast,
+  forecast: Forecast,
   pieces: Int,
   now: Moment,
 ) -> List<Candidate> {
@@ -98,7 +98,7 @@ pub fn least_promising(
     longest_idle(group, hold, pieces, now, row => row.pieces_of(holder))
   }))
 
-  candidates.sorted_by(it => (promise(order, odds, it.cohort, now - it.left_at), it.left_at))
+  candidates.sorted_by(it => (rank(order, forecast, it.cohort, now - it.left_at), it.left_at))
 }
 
 // Walks a group of away uploads that all have that `least_hold`, the longest idle first. Returns

@@ -89,7 +89,7 @@ test "an upload is active just while its sender is connected, whatever the clock
   })
 }
 
-test "each visit starts the seven days again, even once every piece has been trimmed" {
+test "each attempt starts the seven days again, even once every piece has been trimmed" {
   with_server(2, () => {
     ann = abandon("ann", 1, of: 2)
     move_clock(day * 6)

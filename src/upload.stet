@@ -18,8 +18,7 @@ pub const remembered_for = 168h
 pub type UploadSize = Int where 1 <= it <= max_size
 pub type PieceCount = Int where 0 <= it <= max_size / piece_size
 
-// An attempt is one connection's turn at sending. The id tells it from a connection that it
-// replaced.
+// Each connection makes one attempt at sending. The id tells it from a connection that it replaced.
 pub type AttemptId = Text
 
 // How long an upload is safe from trimming after its sender leaves.

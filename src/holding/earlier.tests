@@ -44,7 +44,7 @@ fn back_after_pausing(hold_seconds: Int) -> (Video, Video, Moment) {
 
 type Ending = hang_up | hang_up_twice | silence | wrong_line | wrong_piece | half_a_piece
 
-test "so does a visit that ends with no PUT or PAUSE that succeeded" {
+test "so does an attempt that ends with no PUT or PAUSE that succeeded" {
   ending = each(Ending.all)
   with_hold(15m, () => {
     (ann, bo, end) = back_after_pausing(0)
@@ -71,7 +71,7 @@ test "or that a stop ends, and the earlier time runs on while the server is down
   })
 }
 
-test "the visit's own time counts if it ends later, even though it's shorter" {
+test "the attempt's own time counts if it ends later, even though it's shorter" {
   with_hold(15m, () => {
     (ann, bo, _) = back_after_pausing(850)
     close("ann")

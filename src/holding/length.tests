@@ -85,7 +85,7 @@ test "a promise outlasts a crash, and a restart with a shorter holding time" {
 
 type Ending = pause | hang_up | silence | wrong_line | crash | shutdown
 
-test "however a visit ends, its sender gets a longer time, and keeps a promise over a shorter one" {
+test "however an attempt ends, its sender gets a longer time, and keeps a promise over a shorter one" {
   (ending, (told, changed)) = (each(Ending.all), each((1m, 4m), (4m, 0s)))
   with_hold(told, () => {
     (ann, bo) = ann_and_bo()
@@ -107,7 +107,7 @@ test "however a visit ends, its sender gets a longer time, and keeps a promise o
   })
 }
 
-test "a time that OPEN gave is a promise even if HOLD had set it, until another visit replaces it" {
+test "a time that OPEN gave is a promise even if HOLD had set it, until another attempt replaces it" {
   reopens = each(false, true)
   with_hold(0s, () => {
     expect ask("HOLD 240") == "OK 240"

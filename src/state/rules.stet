@@ -11,7 +11,7 @@ pub State is saved_state.Stored {
     proved require kept_protected
 
     kept_promises = tx.keeps_rule(
-      "only a cancel cuts a holding time short",
+      "only a cancel, a PUT or a PAUSE cuts a holding time short",
       after.uploads.all_changes(before.uploads, (_, a, b) => honors_promise(a, b, tx.now)),
     )
     proved require kept_promises
