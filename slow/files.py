@@ -13,7 +13,7 @@ from concurrent.futures import ThreadPoolExecutor
 
 sys.dont_write_bytecode = True
 sys.path.insert(0, str(pathlib.Path(__file__).resolve().parents[1] / "test"))
-from support.crowds import create_many, visit_all
+from support.crowds import create_many, send_and_pause_all
 from support.harness import ADDRESS, PIECE, client, server, site
 
 MIB = 1 << 20
@@ -68,9 +68,9 @@ def busy_senders(capacity):
 def most_uploads(capacity):
     with server(capacity):
         tickets = create_many(1_000_000, 1_000)
-        visit_all(tickets)
+        send_and_pause_all(tickets, 1_000, 0)
     with server(capacity):
-        visit_all(tickets)
+        send_and_pause_all(tickets, 1_000, 0)
     return len(tickets)
 
 

@@ -11,7 +11,8 @@ from concurrent.futures import ThreadPoolExecutor
 
 sys.dont_write_bytecode = True
 sys.path.insert(0, str(pathlib.Path(__file__).resolve().parents[1] / "test"))
-from support.harness import PIECE, Video, client, report, server, site, trials
+from support.crowds import create_many
+from support.harness import PIECE, Video, refusal, report, server, site, trials
 
 MAX_SIZE = 2 << 30
 MAX_UPLOADS = 1_000_000
@@ -23,15 +24,6 @@ def timed(name):
     start = time.monotonic()
     yield
     print(f"{name}: {time.monotonic() - start:.2f} s", flush=True)
-
-
-def create_many(count):
-    with site() as connection:
-        for done in range(0, count, 100):
-            batch = min(100, count - done)
-            connection.socket.sendall(b"CREATE 1\n" * batch)
-            for _ in range(batch):
-                connection.read_reply()
 
 
 with server(MAX_SIZE):
@@ -60,14 +52,9 @@ with server(MAX_SIZE):
         assert second.send(0) == (0, 0)
     assert all(column["discarded"] == ABANDONED * PIECE for column in trials().values())
 
-    with timed("creating the most uploads"), ThreadPoolExecutor(100) as pool:
-        left = MAX_UPLOADS - ABANDONED - 3
-        list(pool.map(create_many, [len(range(i, left, 100)) for i in range(100)]))
-    try:
-        Video(1)
-        sys.exit("one upload too many was accepted")
-    except client.Rejected as rejection:
-        assert str(rejection) == "too_many", rejection
+    with timed("creating the most uploads"):
+        create_many(MAX_UPLOADS - ABANDONED - 3, 1)
+    assert refusal(Video, 1) == "too_many"
 
 with timed("restarting and reporting"), server(MAX_SIZE):
     assert report()["unopened"] == MAX_UPLOADS - ABANDONED - 3

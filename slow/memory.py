@@ -3,15 +3,14 @@
 
 Run it as largest.py says. It takes some 3 minutes, and about 10 GB of disk.
 """
-import os
 import pathlib
 import sys
 
 sys.dont_write_bytecode = True
 ROOT = pathlib.Path(__file__).resolve().parents[1]
 sys.path.insert(0, str(ROOT / "test"))
-from support.crowds import create_many, visit_all
-from support.harness import PIECE, Video, client, report, server
+from support.crowds import create_many, send_and_pause_all
+from support.harness import PIECE, Video, refusal, report, server
 
 MIB = 1 << 20
 UPLOADS = 99_000
@@ -20,14 +19,10 @@ ALLOWED = f"{512 + 1536 * UPLOADS // MIB}M"  # README.md's figure
 SIGN = "the work ran out of memory"
 
 with server(CAPACITY + PIECE, memory=ALLOWED):
-    visit_all(create_many(UPLOADS, 2 * PIECE), os.urandom(PIECE))
+    send_and_pause_all(create_many(UPLOADS, 2 * PIECE), 2 * PIECE, 1)
 
 with open("log", "w") as log, server(CAPACITY, memory="96M", log=log):
-    try:
-        Video(2048 * MIB).send(0)
-        sys.exit("memory didn't run short")
-    except client.Rejected as rejection:
-        assert str(rejection) == "down", rejection
+    assert refusal(Video(2048 * MIB).send, 0) == "down"
 
 logged = pathlib.Path("log").read_text()
 assert SIGN in logged and "damaged" not in logged, logged

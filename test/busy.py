@@ -4,7 +4,7 @@ import contextlib
 import sys
 
 sys.dont_write_bytecode = True
-from support.harness import ADDRESS, PIECE, Video, client, server
+from support.harness import PIECE, Sender, Video, refusal, server
 
 MAX_FILES = 400
 
@@ -12,11 +12,9 @@ MAX_FILES = 400
 def open_until_busy(videos, connections):
     """Leaves the connections open, and returns how many there are."""
     for count, video in enumerate(videos):
-        connection = connections.enter_context(client.Connection(ADDRESS))
-        try:
-            connection.ask(f"OPEN {video.ticket}")
-        except client.Rejected as rejection:
-            assert str(rejection) == "busy", rejection
+        reason = refusal(lambda: connections.enter_context(Sender(video, 0)))
+        if reason:
+            assert reason == "busy", reason
             return count
     sys.exit("nobody was told that the server is busy")
 

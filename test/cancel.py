@@ -4,7 +4,7 @@ import sys
 from concurrent.futures import ThreadPoolExecutor
 
 sys.dont_write_bytecode = True
-from support.harness import ADDRESS, PIECE, Video, client, report, server, site
+from support.harness import PIECE, Sender, Video, report, server, site
 
 RACES = 500
 CAPACITY = 2 * RACES * PIECE
@@ -13,9 +13,7 @@ CAPACITY = 2 * RACES * PIECE
 def race(number):
     """Returns the video, and whether it was finished."""
     video = Video(PIECE + 1)
-    with client.Connection(ADDRESS) as sender, site() as canceller:
-        sender.ask(f"OPEN {video.ticket}")
-        sender.ask(f"PUT 0 {PIECE}", video.read_at(0, PIECE))
+    with Sender(video, 1) as sender, site() as canceller:
         requests = [
             (sender, f"PUT {PIECE} 1\n".encode() + video.read_at(PIECE, 1)),
             (canceller, f"CANCEL {video.id}\n".encode()),

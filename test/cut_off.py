@@ -3,7 +3,7 @@
 import sys
 
 sys.dont_write_bytecode = True
-from support.harness import ADDRESS, PIECE, Video, client, report, server, site
+from support.harness import ADDRESS, PIECE, Video, client, refusal, report, server, site
 
 CAPACITY = 8000 * PIECE
 
@@ -19,9 +19,5 @@ with server(CAPACITY, hold="15m") as process, site() as connection:
         process.kill()
 
 with server(CAPACITY, hold="15m"), site() as connection:
-    try:
-        bo.send(0)
-        sys.exit("a sender was trimmed inside their holding time")
-    except client.Rejected as rejection:
-        assert str(rejection) == "full", rejection
+    assert refusal(bo.send, 0) == "full"
     assert connection.ask(f"STATUS {ann.id}")[1:3] == ["away", str(6 * PIECE)]

@@ -5,7 +5,7 @@ import sys
 import time
 
 sys.dont_write_bytecode = True
-from support.harness import PIECE, Video, client, server, site
+from support.harness import PIECE, Video, ask, refusal, server, site
 
 CAPACITY = 2000 * PIECE
 UPKEEP_SECONDS = 10
@@ -22,21 +22,6 @@ def damage(piece):
     return False
 
 
-def rejection_of(command):
-    try:
-        with site() as connection:
-            connection.ask(command)
-    except client.Rejected as rejection:
-        return str(rejection)
-
-
-def rejection_of_sending(video):
-    try:
-        video.send()
-    except client.Rejected as rejection:
-        return str(rejection)
-
-
 with server(CAPACITY) as process:
     damaged, intact, unfinished = Video(1900 * PIECE), Video(PIECE), Video(2 * PIECE)
     for video in [damaged, intact]:
@@ -50,8 +35,8 @@ with server(CAPACITY) as process:
 
 assert damage(damaged.read_at(0, PIECE))
 with server(CAPACITY) as process:
-    assert rejection_of(f"READ {damaged.id} 0") == "down"
-    assert rejection_of(f"RELEASE {damaged.id}") == "down"
+    assert refusal(ask, f"READ {damaged.id} 0") == "down"
+    assert refusal(ask, f"RELEASE {damaged.id}") == "down"
 
     time.sleep(UPKEEP_SECONDS + 3)
     assert process.poll() is None, "the server has stopped"
@@ -60,7 +45,7 @@ with server(CAPACITY) as process:
 
 with open("log", "w") as log, server(CAPACITY, log=log):
     needs_room = Video(CAPACITY - PIECE)
-    assert rejection_of_sending(needs_room) == "down"
+    assert refusal(needs_room.send) == "down"
 assert "damaged_row" in pathlib.Path("log").read_text()
 
 # A larger area lets senders finish, and then the site collects all that's left.
@@ -71,12 +56,12 @@ with server(2 * CAPACITY), site() as connection:
     needs_room.check()
 
     # To remove many pieces, the store reads around them. The ids decide if that reaches the damage.
-    assert rejection_of(f"RELEASE {needs_room.id}") in [None, "down"]
+    assert refusal(ask, f"RELEASE {needs_room.id}") in [None, "down"]
     assert connection.listing("FINISHED") == []
 
 pathlib.Path("data").rename("data.damaged")
 with server(CAPACITY):
-    assert rejection_of_sending(unfinished) == rejection_of_sending(intact) == "unknown"
+    assert refusal(unfinished.send) == refusal(intact.send) == "unknown"
     replacement = Video(CAPACITY)
     assert replacement.send() == (0, CAPACITY)
     replacement.check_and_release()

@@ -5,7 +5,7 @@ import sys
 import time
 
 sys.dont_write_bytecode = True
-from support.harness import ADDRESS, PIECE, Video, client, launch, server, site
+from support.harness import ADDRESS, PIECE, Sender, Video, launch, refusal, server, site
 
 HOLD_SECONDS = 4
 HOLD = f"{HOLD_SECONDS}s"
@@ -17,13 +17,11 @@ def exit_code(capacity):
         return process.wait(30)
 
 
-with server(10 * PIECE, HOLD) as process, client.Connection(ADDRESS) as connection:
+with server(10 * PIECE, HOLD) as process:
     ann, bo = Video(8 * PIECE), Video(8 * PIECE)
-    connection.ask(f"OPEN {ann.ticket}")
-    for offset in range(0, 6 * PIECE, PIECE):
-        connection.ask(f"PUT {offset} {PIECE}", ann.read_at(offset, PIECE))
-    process.terminate()
-    assert process.wait(30) == 0
+    with Sender(ann, 6):
+        process.terminate()
+        assert process.wait(30) == 0
 
 assert exit_code(PIECE) == 2
 time.sleep(HOLD_SECONDS + 1)
@@ -34,11 +32,7 @@ with socket.create_server((host, int(port))):
 time.sleep(HOLD_SECONDS + 1)
 
 with server(10 * PIECE, HOLD), site() as connection:
-    try:
-        bo.send(0)
-        sys.exit("a sender who was cut off was trimmed")
-    except client.Rejected as rejection:
-        assert str(rejection) == "full", rejection
+    assert refusal(bo.send, 0) == "full"
     assert connection.ask(f"STATUS {ann.id}")[2] == str(6 * PIECE)
     time.sleep(HOLD_SECONDS)
     assert bo.send(0) == (0, 0)

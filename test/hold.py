@@ -5,17 +5,15 @@ import sys
 import time
 
 sys.dont_write_bytecode = True
-from support.harness import ADDRESS, PIECE, Video, client, report, server, site
+from support.harness import PIECE, Sender, Video, refusal, report, server, site
 
 SENDERS = int(sys.argv[1]) if len(sys.argv) > 1 else 500
 CAPACITY = 2 * SENDERS * PIECE
 
 with contextlib.ExitStack() as connected, server(CAPACITY):
     for _ in range(SENDERS):
-        video = Video(2 * PIECE)
-        sender = connected.enter_context(client.Connection(ADDRESS))
-        assert sender.ask(f"OPEN {video.ticket}")[4] == "0"
-        sender.ask(f"PUT 0 {PIECE}", video.read_at(0, PIECE))
+        sender = connected.enter_context(Sender(Video(2 * PIECE), 1))
+        assert sender.hold_seconds == 0
 
     before = report()
     with site() as connection:
@@ -27,8 +25,4 @@ with contextlib.ExitStack() as connected, server(CAPACITY):
 with server(CAPACITY), site() as connection:
     assert connection.ask("HOLD") == ["OK", "0"]
     assert Video(SENDERS * PIECE).send(0) == (0, 0)
-    try:
-        Video(SENDERS * PIECE + 1).send(0)
-        sys.exit("a sender who was cut off was trimmed")
-    except client.Rejected as rejection:
-        assert str(rejection) == "full", rejection
+    assert refusal(Video(SENDERS * PIECE + 1).send, 0) == "full"

@@ -4,19 +4,9 @@ import sys
 from concurrent.futures import ThreadPoolExecutor
 
 sys.dont_write_bytecode = True
-from support.harness import PIECE, Video, client, report, server, trials
+from support.harness import PIECE, Video, refusal, report, server, trials
 
 CAPACITY = 3000 * PIECE
-
-
-def is_let_in(video):
-    try:
-        video.send()
-        return True
-    except client.Rejected as rejection:
-        assert str(rejection) == "full", rejection
-        return False
-
 
 with server(CAPACITY), ThreadPoolExecutor(10) as senders:
     list(senders.map(lambda _: Video(101 * PIECE).send(100), range(29)))
@@ -25,7 +15,7 @@ with server(CAPACITY), ThreadPoolExecutor(10) as senders:
     sending = senders.submit(large.send)
     while report()["discarded"] == 0 and not sending.done():
         pass
-    assert not any(senders.map(is_let_in, latecomers))
+    assert set(senders.map(lambda video: refusal(video.send), latecomers)) == {"full"}
     assert sending.result() == (0, CAPACITY)
     assert report()["discarded"] == 2900 * PIECE
     assert all(column["discarded"] == 2900 * PIECE for column in trials().values())

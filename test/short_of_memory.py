@@ -5,7 +5,7 @@ import sys
 
 sys.dont_write_bytecode = True
 from support.crowds import create_many
-from support.harness import PIECE, Video, client, server
+from support.harness import PIECE, Video, refusal, server
 
 CAPACITY = 20 * PIECE
 SIGN = "memory is full, so nothing was saved"
@@ -14,11 +14,7 @@ with open("log", "w") as log, server(CAPACITY, "15m", memory="48M", log=log) as 
     finished, unfinished = Video(2 * PIECE), Video(8 * PIECE)
     finished.send()
     unfinished.send(6)
-    try:
-        create_many(1_000_000, 1)
-        sys.exit("memory didn't run short")
-    except client.Rejected as rejection:
-        assert str(rejection) == "down", rejection
+    assert refusal(create_many, 1_000_000, 1) == "down"
     process.terminate()
     assert process.wait(60) == 0
 

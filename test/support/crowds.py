@@ -1,4 +1,5 @@
 """Loads of very many uploads, for the scripts that measure disk and memory."""
+import os
 from concurrent.futures import ThreadPoolExecutor
 
 from .harness import ADDRESS, PIECE, client, site
@@ -28,15 +29,12 @@ def create_many(count, size):
     return [ticket for tickets in share_out(create, range(count)) for ticket in tickets]
 
 
-def visit_all(tickets, piece=None):
-    """Each sender opens their upload, sends that as its first piece if it's given, and pauses."""
+def send_and_pause_all(tickets, size, pieces):
+    """Each sender opens their upload, which has that size, sends that many pieces, and pauses."""
+    piece = os.urandom(PIECE)
 
-    def visit(share):
+    def send_and_pause(share):
         for ticket in share:
-            with client.Connection(ADDRESS) as connection:
-                connection.ask(f"OPEN {ticket}")
-                if piece:
-                    connection.ask(f"PUT 0 {PIECE}", piece)
-                connection.ask("PAUSE")
+            client.send(ADDRESS, ticket, size, lambda *_: piece, pieces)
 
-    share_out(visit, tickets)
+    share_out(send_and_pause, tickets)

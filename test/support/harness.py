@@ -41,6 +41,21 @@ def site():
     return client.Site(ADDRESS, TOKEN)
 
 
+def ask(command):
+    """Sends one command as the site, on a connection of its own."""
+    with site() as connection:
+        return connection.ask(command)
+
+
+def refusal(action, *arguments):
+    """Calls the action. Returns the word of the ERR that it gets, or None if it succeeds."""
+    try:
+        action(*arguments)
+    except client.Rejected as rejection:
+        return str(rejection)
+    return None
+
+
 def report():
     """Returns REPORT's figures by name. Of those that are compared, it has the policy's."""
     with site() as connection:
@@ -77,5 +92,14 @@ class Video:
 
     def check_and_release(self):
         self.check()
-        with site() as connection:
-            connection.ask(f"RELEASE {self.id}")
+        ask(f"RELEASE {self.id}")
+
+
+class Sender(client.Connection):
+    """Opens a new upload, sends that many of its pieces, and stays connected."""
+
+    def __init__(self, video, pieces):
+        super().__init__(ADDRESS)
+        self.hold_seconds = int(self.ask(f"OPEN {video.ticket}")[4])
+        for offset in range(0, pieces * PIECE, PIECE):
+            self.ask(f"PUT {offset} {PIECE}", video.read_at(offset, PIECE))
