@@ -66,17 +66,17 @@ None.
   again, what was trimmed stays so.
 
 ### Forgetting
-- An upload's seven days start when it's created, when its holding time starts, when it's released
-  (its sender is told `DONE` until they're over), and at its first `CANCEL`. A repeated `CANCEL` gets
-  `OK` and counts nothing again.
+- An upload that isn't active or waiting for the site is forgotten after seven days. They start when
+  it's created, when its holding time starts, when it's released (its sender is told `DONE` until
+  they're over), and at its first `CANCEL`. A repeated `CANCEL` gets `OK` and counts nothing again.
 - Downtime counts toward those days. But an upload isn't forgotten while its holding time is yet to
   start, or while it's held, as it can be after seven days if the clock was set back.
 
 ### Estimates and figures
 - Every return counts in the estimates, in `REPORT` and in `TRIALS`, even one that sends nothing, and
   it counts before anyone is trimmed for it, really or in a trial.
-- A sender who was away when their upload was cancelled counts, once, as one who never returned. If
-  the clock is set back to before a sender left, they count in the first band of idle time.
+- A cancel only counts in the estimates if the sender was away, and then once, as one who never
+  returned. If the clock is set back to before a sender left, they count in the first band of idle time.
 - History and `REPORT` cover all time, and old returns count as much as new ones. A figure in `REPORT`
   or `TRIALS` stops growing at 2^56.
 - Under `soon`, a band's figure is the highest chance of returning per hour, from its start to its
