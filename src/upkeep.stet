@@ -6,7 +6,7 @@ import ./storage { database }
 
 const pause_between_rounds = 10s
 
-// Call this once the server listens, so that those senders can return.
+// Call this once the server listens, since the senders whom a stop cut off can then return.
 pub fn start_holding_times() {
   if listener.is_stopping() or database.state().unstarted_holds().is_empty() { return }
 
